@@ -1,0 +1,1 @@
+// A paint bucket for hand-drawn line art, for a paint program in C++ to call.
