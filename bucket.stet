@@ -1,1 +1,72 @@
 // A paint bucket for hand-drawn line art, for a paint program in C++ to call.
+import ./layers { Paint, Plane, has_rows }
+import ./mask { Mask, Rect, Side }
+
+// A `tolerance` that ignores faint smudges, and still sees a thin antialiased line.
+export const usual_tolerance: u8 = 63
+
+// The line art. The canvas is `width` by `height` pixels, and so is every other layer.
+pub data Ink {
+  width: Int,
+  height: Int,
+  // 0 is bare paper, and 255 is solid ink.
+  opacity: Plane,
+  // Ink that's no more opaque than this doesn't hold paint back.
+  tolerance: u8,
+}
+
+pub data Click { x: Int, y: Int }
+
+// Why a call was refused. Nothing has been painted.
+pub type Problem =
+  | bad_canvas_size
+  | bad_ink_layer
+  | bad_color_layer
+  | bad_selection
+  | off_canvas
+  | on_ink
+
+// The pixels that a click fills.
+pub type Region { pixels: Mask, bounds: Rect }
+
+pub data Filled {
+  // How many pixels now have a different color. If it's 0, there's nothing to undo.
+  changed: Int,
+  // No pixel outside this has changed.
+  bounds: Rect,
+}
+
+// Finds the region that a click would fill, and paints nothing.
+export fn Region.find(ink: Ink, click: Click) -> Region fails Problem {
+  width = Side.of(ink.width) else fail :bad_canvas_size
+  height = Side.of(ink.height) else fail :bad_canvas_size
+  if not ink.opacity.covers(width, height) { fail :bad_ink_layer }
+  if not (0 <= click.x < width and 0 <= click.y < height) { fail :off_canvas }
+  if ink.opacity.at(click.x, click.y) > ink.tolerance { fail :on_ink }
+
+  lines = ink.opacity.above(ink.tolerance, width, height)
+  paper = Mask.of(width, height, (_, _) => true).without(lines)
+  pixels = paper.reached_from(paper.only(paper.cell(click.x, click.y)))
+  Region { bounds: pixels.bounds(), pixels }
+}
+
+// The part of the color layer to save for undo, before the region is painted.
+export fn Region.bounds(self) -> Rect { @bounds }
+
+// Paints the selected part of the region, and returns how many pixels now have a different color.
+// A pixel is at `colors[y * row_step + x]`.
+export fn Region.paint(self, edit colors: [u32], row_step: u32, paint: Paint) -> Int fails Problem {
+  if not has_rows(colors.size, row_step, @pixels.width, @pixels.height) { fail :bad_color_layer }
+  if paint.selection is some(selection) and not selection.covers(@pixels.width, @pixels.height) {
+    fail :bad_selection
+  }
+
+  paint.apply(@pixels, @bounds, edit colors, row_step)
+}
+
+// Finds a click's region and paints it. A pixel is at `colors[y * row_step + x]`.
+export fn fill(ink: Ink, click: Click, edit colors: [u32], row_step: u32, paint: Paint) -> Filled
+    fails Problem {
+  region = Region.find(ink, click)
+  Filled { changed: region.paint(edit colors, row_step, paint), bounds: region.bounds }
+}

@@ -1,0 +1,134 @@
+// A drawing's characters: # is solid ink, + is soft ink that holds paint back, and - is ink that's
+// too faint to. * is where the click is, and anything else is bare paper.
+type Drawing { width: Int, height: Int, opacity: List<u8>, click: Click }
+
+table opacity_of(mark: u8) -> u8 {
+  '#'  => 255
+  '+'  => 150
+  '-'  => 40
+  else => 0
+}
+
+fn Drawing.new(picture: Str) -> Drawing {
+  rows = picture.lines()
+  marks = rows.join("")
+  clicked = marks.find('*') else 0
+  width = rows[0].size
+  click = Click { x: clicked % width, y: clicked / width }
+  Drawing { width, height: rows.size, opacity: marks.bytes.map(opacity_of), click }
+}
+
+fn Drawing.plane(self) -> Plane {
+  Plane { bytes: @opacity, pixel_step: 1, row_step: u32(@width) }
+}
+
+fn Drawing.ink(self) -> Ink {
+  Ink { width: @width, height: @height, opacity: @plane(), tolerance: usual_tolerance }
+}
+
+fn Drawing.blank_colors(self) -> List<u32> { List.filled(@width * @height, u32(0)) }
+
+const red: u32 = 0xff0000ff
+
+fn red_everywhere() -> Paint { Paint { color: red, selection: none } }
+
+// The picture after its click, with o for each painted pixel.
+fn filled(picture: Str, paint: Paint = red_everywhere()) -> Text {
+  drawing = Drawing(picture)
+  var colors = drawing.blank_colors()
+  _ = fill(drawing.ink(), drawing.click, edit colors, u32(drawing.width), paint)
+
+  var rows = List<Text>()
+  for y, row in picture.lines() {
+    var shown = ""
+    for x, mark in row.bytes {
+      shown.push_char(if colors[y * drawing.width + x] == red { 'o' } else { Char(mark) })
+    }
+
+    rows.push(shown)
+  }
+
+  rows.join("\n")
+}
+
+const two_rooms = """
+  ..-+#+-..
+  .*-+#+-..
+  ..-+#+-..
+  """
+
+test "paint covers faint ink, and stops at a line" {
+  expect filled(two_rooms) == """
+    ooo+#+-..
+    ooo+#+-..
+    ooo+#+-..
+    """
+}
+
+test "the selection clips the paint, and isn't a wall" {
+  selection = Drawing("""
+    #.-######
+    #.-######
+    ...######
+    """)
+
+  expect filled(two_rooms, Paint { color: red, selection: selection.plane() }) == """
+    o.o+#+-..
+    o*o+#+-..
+    ..-+#+-..
+    """
+}
+
+test "a second click changes nothing" {
+  drawing = Drawing(two_rooms)
+  var colors = drawing.blank_colors()
+  first = fill(drawing.ink(), drawing.click, edit colors, 9, red_everywhere())
+  expect first.changed == 9 and first.bounds == Rect { right: 3, bottom: 3 }
+
+  once = copy colors
+  expect fill(drawing.ink(), drawing.click, edit colors, 9, red_everywhere()).changed == 0
+  expect colors == once
+}
+
+test "layers can be interleaved and padded, with no padding after the last row" {
+  rgba: List<u8> = [9, 9, 9, 0, 99, 99, 99, 255, 77, 99, 99, 99, 0, 99, 99, 99, 0]
+  opacity = Plane { bytes: rgba[3..], pixel_step: 4, row_step: 9 }
+  ink = Ink { width: 2, height: 2, opacity, tolerance: usual_tolerance }
+  var colors: List<u32> = [1, 2, 3, 4, 5]
+  _ = fill(ink, Drawing("*").click, edit colors, 3, red_everywhere())
+  expect colors == [red, 2, 3, red, red]
+}
+
+test "a bad call says what's wrong, and paints nothing" {
+  drawing = Drawing(two_rooms)
+  ink = drawing.ink()
+  click = drawing.click
+  var colors = drawing.blank_colors()
+
+  for width in [0, -1, Int.max_value()] {
+    expect Region.find(Ink { ..ink, width }, click) fails :bad_canvas_size
+  }
+
+  for (x, y) in [(-1, 0), (9, 0), (0, 3), (0, Int.min_value())] {
+    expect Region.find(ink, Click { ..click, x, y }) fails :off_canvas
+  }
+
+  expect fill(ink, Click { ..click, x: 3 }, edit colors, 9, red_everywhere()) fails :on_ink
+  expect fill(ink, click, edit colors[1..], 9, red_everywhere()) fails :bad_color_layer
+  expect fill(ink, click, edit colors, 8, red_everywhere()) fails :bad_color_layer
+
+  for bad in [
+    Plane { ..ink.opacity, bytes: drawing.opacity[1..] },
+    Plane { ..ink.opacity, pixel_step: 0 },
+    Plane { ..ink.opacity, row_step: 8 },
+    Plane { ..ink.opacity, row_step: u32.max_value() },
+  ] {
+    expect Region.find(Ink { ..ink, opacity: bad }, click) fails :bad_ink_layer
+    expect fill(ink, click, edit colors, 9, Paint {
+      color: red,
+      selection: bad,
+    }) fails :bad_selection
+  }
+
+  expect colors == drawing.blank_colors()
+}

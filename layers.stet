@@ -1,0 +1,51 @@
+// Views of the layers that the paint program owns, and the one function that writes to them.
+import ./mask { Mask, Rect, Side }
+
+// One byte for each pixel, at `bytes[y * row_step + x * pixel_step]`. For the alpha of an RGBA
+// layer, start `bytes` at the first pixel's alpha, and make `pixel_step` 4.
+pub data Plane { bytes: [u8], pixel_step: u32, row_step: u32 }
+
+pub fn Plane.at(self, x: Int, y: Int) -> u8 { @bytes[y * @row_step + x * @pixel_step] }
+
+// Whether each pixel of a canvas has a byte of its own.
+pub fn Plane.covers(self, width: Side, height: Side) -> Bool {
+  row_size = (width - 1) * @pixel_step + 1
+  @pixel_step > 0 and has_rows(@bytes.size, @row_step, row_size, height)
+}
+
+// Whether a buffer of `size` items holds that many rows, with no overlap between them.
+pub fn has_rows(size: Size, row_step: u32, row_size: Size, height: Side) -> Bool {
+  row_size <= row_step and (height - 1) * row_step + row_size <= size
+}
+
+// The pixels that are more opaque than `tolerance`.
+pub fn Plane.above(self, tolerance: u8, width: Side, height: Side) -> Mask {
+  Mask.of(width, height, (x, y) => @at(x, y) > tolerance)
+}
+
+pub data Paint {
+  // This is stored just as it is, so it's in the color layer's own pixel format.
+  color: u32,
+  // A pixel is selected if its byte isn't 0. With no selection, the whole canvas may be painted.
+  selection: Plane?,
+}
+
+fn Paint.is_allowed_at(self, x: Int, y: Int) -> Bool {
+  if @selection is some(selection) { selection.at(x, y) != 0 } else { true }
+}
+
+// Paints the selected pixels of `area` that are within `bounds`, and returns how many changed.
+pub fn Paint.apply(self, area: Mask, bounds: Rect, edit colors: [u32], row_step: u32) -> Int {
+  var changed = 0
+  for y in bounds.top..bounds.bottom {
+    for x in bounds.left..bounds.right {
+      at = y * row_step + x
+      if area.has(area.cell(x, y)) and @is_allowed_at(x, y) and colors[at] != @color {
+        colors[at] = @color
+        changed += 1
+      }
+    }
+  }
+
+  changed
+}

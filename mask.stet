@@ -1,0 +1,167 @@
+// A set of a canvas's pixels, at one bit each, so that most operations take 64 pixels at a time.
+
+// Squared distances across a canvas, counted in half pixels, have to fit in an Int.
+pub const max_side = 1 << 29
+
+pub type Side = Int where 1 <= it <= max_side
+
+// The position of a bit in a mask. Rows are `stride` cells apart, and there's a frame of spare
+// cells all around the canvas, so every pixel has eight neighbors and no run of pixels spans two
+// rows.
+pub type Cell = Int
+
+pub data Point { x: Int, y: Int }
+
+// `right` and `bottom` are just past the last column and row.
+pub data Rect { left: Int = 0, top: Int = 0, right: Int = 0, bottom: Int = 0 }
+
+pub type Mask {
+  pub readonly width: Side,
+  pub readonly height: Side,
+  pub readonly row_words: Size,
+  pub readonly words: List<u64>,
+}
+
+pub fn Mask.new(width: Side, height: Side) -> Mask {
+  row_words = (width + 2).ceil_div(64)
+  Mask { width, height, row_words, words: List.filled(row_words * (height + 2), u64(0)) }
+}
+
+// Makes a mask of the pixels whose x and y pass a test.
+pub fn Mask.of(width: Side, height: Side, is_member: fn(Int, Int) -> Bool) -> Mask {
+  var mask = Mask.new(width, height)
+  for y in 0..height {
+    for x in 0..width {
+      if is_member(x, y) { mask.add(mask.cell(x, y)) }
+    }
+  }
+
+  mask
+}
+
+// An empty mask for the same canvas.
+pub fn Mask.blank(self) -> Mask { Mask.new(@width, @height) }
+
+// A mask for the same canvas, with just one cell.
+pub fn Mask.only(self, cell: Cell) -> Mask {
+  var mask = @blank()
+  mask.add(cell)
+  mask
+}
+
+pub fn Mask.stride(self) -> Int { @row_words * 64 }
+pub fn Mask.cell(self, x: Int, y: Int) -> Cell { (y + 1) * @stride() + x + 1 }
+
+pub fn Mask.point(self, cell: Cell) -> Point {
+  Point { x: cell % @stride() - 1, y: cell / @stride() - 1 }
+}
+
+fn bit(cell: Cell) -> u64 { u64(1) << (cell & 63) }
+
+// The bits of a cell's word, from that cell on.
+fn bits_from(cell: Cell) -> u64 { u64.max_value() <<% (cell & 63) }
+
+pub fn Mask.has(self, cell: Cell) -> Bool { (@words[cell >> 6] & bit(cell)) != 0 }
+pub fn Mask.add(edit self, cell: Cell) { @words[cell >> 6] |= bit(cell) }
+
+pub fn Mask.without(take self, other: Mask) -> Mask {
+  for at, edit word in @words { word &= ~other.words[at] }
+  self
+}
+
+// The first cell in `from..to` that's in the mask, or else `to`.
+fn Mask.next_member(self, from: Cell, to: Cell) -> Cell {
+  var cell = from
+  while cell < to {
+    found = @words[cell >> 6] & bits_from(cell)
+    if found != 0 { return min((cell & ~63) + found.trailing_zeros(), to) }
+    cell = (cell | 63) + 1
+  }
+
+  to
+}
+
+// The first cell from `from` on that isn't in the mask. The frame ensures that there is one.
+fn Mask.run_end(self, from: Cell) -> Cell {
+  var at = from >> 6, missing = ~@words[at] & bits_from(from)
+  while missing == 0 {
+    at += 1
+    missing = ~@words[at]
+  }
+
+  at * 64 + missing.trailing_zeros()
+}
+
+// The first cell of the run that `member` is in.
+fn Mask.run_start(self, member: Cell) -> Cell {
+  var at = member >> 6, missing = ~@words[at] & ~bits_from(member)
+  while missing == 0 {
+    at -= 1
+    missing = ~@words[at]
+  }
+
+  at * 64 + missing.bit_width()
+}
+
+// Visits each horizontal run of cells, as `start..end`, in reading order.
+pub fn Mask.each_run(self, visit: fn(Cell, Cell)) {
+  limit = @words.size * 64
+  var start = @next_member(0, limit)
+  while start < limit {
+    end = @run_end(start)
+    visit(start, end)
+    start = @next_member(end, limit)
+  }
+}
+
+// The smallest rectangle that has every pixel, or an empty one if there are none.
+pub fn Mask.bounds(self) -> Rect {
+  var bounds = Rect { left: @width, top: @height }
+  @each_run((start, end) => {
+    first = @point(start)
+    bounds = Rect {
+      left: min(bounds.left, first.x),
+      top: min(bounds.top, first.y),
+      right: max(bounds.right, first.x + end - start),
+      bottom: first.y + 1,
+    }
+  })
+
+  if bounds.bottom == 0 { Rect {} } else { bounds }
+}
+
+// Removes the run that `member` is in, and returns its start and end.
+fn Mask.remove_run(edit self, member: Cell) -> (Cell, Cell) {
+  start = @run_start(member)
+  end = @run_end(member)
+  var cell = start
+  while cell < end {
+    before_end = if cell >> 6 == end >> 6 { ~bits_from(end) } else { u64.max_value() }
+    @words[cell >> 6] &= ~(bits_from(cell) & before_end)
+    cell = (cell | 63) + 1
+  }
+
+  (start, end)
+}
+
+// The part of the mask that can be reached from those of `seeds` that are in it, by steps to the
+// left, to the right, up and down.
+pub fn Mask.reached_from(self, seeds: Mask) -> Mask {
+  var unreached = copy self, pending = List<(Cell, Cell)>()
+  for at, word in seeds.words {
+    while (word & unreached.words[at]) != 0 {
+      pending.push(unreached.remove_run(at * 64 + (word & unreached.words[at]).trailing_zeros()))
+      while pending.pop() is some((start, end)) {
+        for step in [-@stride(), @stride()] {
+          var cell = unreached.next_member(start + step, end + step)
+          while cell < end + step {
+            pending.push(unreached.remove_run(cell))
+            cell = unreached.next_member(cell, end + step)
+          }
+        }
+      }
+    }
+  }
+
+  @without(unreached)
+}

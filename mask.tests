@@ -1,0 +1,41 @@
+import ./samples { marked, plain_flood, points, scattered }
+
+test "a flood doesn't step diagonally, or around the canvas's edge" {
+  picture = """
+    ss#..
+    s#...
+    ss#..
+    """
+
+  paper = marked(picture, "s.")
+  expect points(paper.reached_from(paper.only(paper.cell(0, 0)))) == points(marked(picture, "s"))
+}
+
+test "a flood reaches what a plain one does" (seed: u32, x: u8, y: u8) {
+  mask = scattered(seed)
+  start = Point { x: x % mask.width, y: y % mask.height }
+  reached = mask.reached_from(mask.only(mask.cell(start.x, start.y)))
+  expect Set.of(points(reached)) == plain_flood(Set.of(points(mask)), start)
+}
+
+test "runs have each pixel once, in reading order" (seed: u32) {
+  mask = scattered(seed)
+  var visited = List<Point>()
+  mask.each_run((start, end) => {
+    for cell in start..end { visited.push(mask.point(cell)) }
+  })
+
+  expect visited == points(mask)
+}
+
+test "bounds are tight" {
+  picture = """
+    .....
+    ...#.
+    .##..
+    .....
+    """
+
+  expect marked(picture, "#").bounds() == Rect { left: 1, top: 1, right: 4, bottom: 3 }
+  expect marked(picture, "x").bounds() == Rect {}
+}
