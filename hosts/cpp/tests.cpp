@@ -1,0 +1,121 @@
+// Tests the library as a C++ program sees it.
+#include <thread>
+
+#include "canvas.hpp"
+#include "check.hpp"
+
+constexpr uint32_t red = 0xffff0000, blue = 0xff0000ff;
+
+// Two rooms, with a wall at x = 50.
+static Canvas two_rooms() {
+  Canvas canvas(100, 60);
+  canvas.stroke({50, 0}, {50, 59}, 4);
+  return canvas;
+}
+
+static void fills_one_room_and_keeps_the_ink() {
+  Canvas canvas = two_rooms();
+  canvas.fill(10, 10, red);
+  for (int y = 0; y < 60; y++) {
+    for (int x = 0; x < 48; x++) CHECK(canvas.colors[canvas.at(x, y)] == red);
+    for (int x = 52; x < 100; x++) CHECK(canvas.colors[canvas.at(x, y)] == 0);
+  }
+  CHECK(canvas.ink == two_rooms().ink);
+}
+
+static void a_repeated_click_leaves_nothing_to_undo() {
+  Canvas canvas = two_rooms();
+  canvas.fill(10, 10, red);
+  auto once = canvas.colors;
+  CHECK(canvas.fill(90, 10, blue).changed > 0);
+  CHECK(canvas.fill(90, 10, blue).changed == 0);
+  CHECK(canvas.undo() && canvas.colors == once);
+  CHECK(canvas.undo() && canvas.colors == two_rooms().colors);
+  CHECK(!canvas.undo());
+}
+
+static void paints_only_the_selection() {
+  Canvas canvas = two_rooms();
+  canvas.selection.resize(canvas.ink.size());
+  canvas.selection[canvas.at(3, 4)] = 1;
+  canvas.selection[canvas.at(90, 4)] = 255;
+  CHECK(canvas.fill(10, 10, red).changed == 1);
+  CHECK(std::count(canvas.colors.begin(), canvas.colors.end(), red) == 1);
+  CHECK(canvas.colors[canvas.at(3, 4)] == red);
+}
+
+static void refuses_a_click_on_ink() {
+  try {
+    two_rooms().fill(50, 10, red);
+    CHECK(false);
+  } catch (const Refused &refused) {
+    CHECK(refused.problem == bucket_Problem_on_ink);
+  }
+}
+
+// Fills in one call, which reports a stop and doesn't end the process.
+static bucket_TryStatus try_fill(Canvas &canvas, bucket_Ink ink, size_t memory_limit = 0) {
+  bucket_Heap heap = {};
+  heap.limit = memory_limit;
+  bucket_Click click = {10, 10};
+  bucket_Paint paint = canvas.paint(red);
+  bucket_TryStatus status =
+      bucket_TRY(&heap, bucket_fill(&ink, &click, canvas.color_layer(), canvas.width, &paint));
+  bucket_free_heap(&heap);
+  return status;
+}
+
+static void reads_the_alpha_of_an_rgba_layer() {
+  Canvas plain = two_rooms(), canvas = two_rooms();
+  std::vector<uint8_t> rgba;
+  for (uint8_t opacity : canvas.ink) rgba.insert(rgba.end(), {200, 100, 0, opacity});
+  bucket_Ink ink = canvas.ink_layer();
+  ink.opacity = {{rgba.data() + 3, rgba.size() - 3}, 4, 400};
+  CHECK(try_fill(canvas, ink) == bucket_RETURNED);
+  plain.fill(10, 10, red);
+  CHECK(canvas.colors == plain.colors);
+}
+
+static void never_paints_on_the_ink_layer() {
+  Canvas canvas = two_rooms();
+  bucket_Ink ink = canvas.ink_layer();
+  ink.opacity = {{reinterpret_cast<uint8_t *>(canvas.colors.data()), canvas.colors.size() * 4}, 4, 400};
+  CHECK(try_fill(canvas, ink) == bucket_PANICKED);
+  CHECK(canvas.colors == two_rooms().colors);
+}
+
+static void paints_nothing_if_memory_runs_out() {
+  Canvas canvas = two_rooms();
+  size_t limit = 500;
+  for (; try_fill(canvas, canvas.ink_layer(), limit) == bucket_OUT_OF_MEMORY; limit += 500) {
+    CHECK(canvas.colors == two_rooms().colors);
+  }
+  CHECK(limit > 500 && canvas.colors[0] == red);
+}
+
+static void threads_can_fill_at_the_same_time() {
+  Canvas expected = two_rooms();
+  expected.fill(10, 10, red);
+  std::vector<std::thread> threads;
+  for (int i = 0; i < 4; i++) {
+    threads.emplace_back([&] {
+      Canvas canvas = two_rooms();
+      for (int round = 0; round < 100; round++) {
+        canvas.fill(10, 10, red);
+        CHECK(canvas.colors == expected.colors && canvas.undo());
+      }
+    });
+  }
+  for (auto &thread : threads) thread.join();
+}
+
+int main() {
+  fills_one_room_and_keeps_the_ink();
+  a_repeated_click_leaves_nothing_to_undo();
+  paints_only_the_selection();
+  refuses_a_click_on_ink();
+  reads_the_alpha_of_an_rgba_layer();
+  never_paints_on_the_ink_layer();
+  paints_nothing_if_memory_runs_out();
+  threads_can_fill_at_the_same_time();
+}

@@ -1,0 +1,11 @@
+#!/bin/sh
+# Builds the library, and then builds and runs each C++ program. It runs in the package's folder.
+set -e
+
+stet build --lib c bucket.stet -o dist/c
+cc -O2 -c dist/c/bucket_rt.c -o dist/bucket_rt.o
+for program in tests; do
+  c++ -std=c++17 -O2 -Wall -Wextra -Idist/c "hosts/cpp/$program.cpp" dist/bucket_rt.o dist/c/libbucket.a \
+    -pthread -o "dist/$program"
+  (cd dist && "./$program")
+done
