@@ -64,6 +64,14 @@ fn bits_from(cell: Cell) -> u64 { u64.max_value() <<% (cell & 63) }
 pub fn Mask.has(self, cell: Cell) -> Bool { (@words[cell >> 6] & bit(cell)) != 0 }
 pub fn Mask.add(edit self, cell: Cell) { @words[cell >> 6] |= bit(cell) }
 
+// The words of a row, from -1 to `height`, since the frame's rows count.
+pub fn Mask.row(self, y: Int) -> [u64] { @words[(y + 1) * @row_words..(y + 2) * @row_words] }
+
+// Replaces a row's words. The bits for the frame have to be 0.
+pub fn Mask.set_row(edit self, y: Int, words: [u64]) {
+  @words[(y + 1) * @row_words..(y + 2) * @row_words].copy_from(words)
+}
+
 pub fn Mask.without(take self, other: Mask) -> Mask {
   for at, edit word in @words { word &= ~other.words[at] }
   self

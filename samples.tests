@@ -43,3 +43,18 @@ pub fn plain_flood(within: Set<Point>, start: Point) -> Set<Point> {
 
   reached
 }
+
+// The pixels that a ball covers from a position, in reading order.
+pub fn pixels_under_ball(position: Point, size: Int) -> List<Point> {
+  shift = if size % 2 == 0 { 0.5 } else { 0.0 }
+  var pixels = List<Point>()
+  for dy in -size..=size {
+    for dx in -size..=size {
+      if (F64(dx) - shift).powi(2) + (F64(dy) - shift).powi(2) < (F64(size + 1) / 2.0).powi(2) {
+        pixels.push(Point { x: position.x + dx, y: position.y + dy })
+      }
+    }
+  }
+
+  pixels
+}
