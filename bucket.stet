@@ -1,6 +1,8 @@
 // A paint bucket for hand-drawn line art, for a paint program in C++ to call.
+import ./areas { Areas }
+import ./ball { Ball }
 import ./layers { Paint, Plane, has_rows }
-import ./mask { Mask, Rect, Side }
+import ./mask { Mask, Rect, Side, max_side }
 
 // A `tolerance` that ignores faint smudges, and still sees a thin antialiased line.
 export const usual_tolerance: u8 = 63
@@ -15,7 +17,12 @@ pub data Ink {
   tolerance: u8,
 }
 
-pub data Click { x: Int, y: Int }
+pub data Click {
+  x: Int,
+  y: Int,
+  // Gaps in the ink that are fewer than this many pixels wide are closed, so 0 and 1 close none.
+  gap: u32,
+}
 
 // Why a call was refused. Nothing has been painted.
 pub type Problem =
@@ -46,7 +53,10 @@ export fn Region.find(ink: Ink, click: Click) -> Region fails Problem {
 
   lines = ink.opacity.above(ink.tolerance, width, height)
   paper = Mask.of(width, height, (_, _) => true).without(lines)
-  pixels = paper.reached_from(paper.only(paper.cell(click.x, click.y)))
+
+  // A gap of 0 is no different from 1, and no ball that's larger than the canvas fits on it.
+  areas = Areas(paper, Ball { size: Int(click.gap).clamp(1, max_side) })
+  pixels = areas.at(paper.cell(click.x, click.y))
   Region { bounds: pixels.bounds(), pixels }
 }
 

@@ -9,12 +9,12 @@ table opacity_of(mark: u8) -> u8 {
   else => 0
 }
 
-fn Drawing.new(picture: Str) -> Drawing {
+fn Drawing.new(picture: Str, gap: u32 = 0) -> Drawing {
   rows = picture.lines()
   marks = rows.join("")
   clicked = marks.find('*') else 0
   width = rows[0].size
-  click = Click { x: clicked % width, y: clicked / width }
+  click = Click { x: clicked % width, y: clicked / width, gap }
   Drawing { width, height: rows.size, opacity: marks.bytes.map(opacity_of), click }
 }
 
@@ -33,8 +33,8 @@ const red: u32 = 0xff0000ff
 fn red_everywhere() -> Paint { Paint { color: red, selection: none } }
 
 // The picture after its click, with o for each painted pixel.
-fn filled(picture: Str, paint: Paint = red_everywhere()) -> Text {
-  drawing = Drawing(picture)
+fn filled(picture: Str, gap: u32 = 0, paint: Paint = red_everywhere()) -> Text {
+  drawing = Drawing(picture, gap)
   var colors = drawing.blank_colors()
   _ = fill(drawing.ink(), drawing.click, edit colors, u32(drawing.width), paint)
 
@@ -65,6 +65,30 @@ test "paint covers faint ink, and stops at a line" {
     """
 }
 
+const broken_wall = """
+  .......#.......
+  .*.....#.......
+  ...............
+  ...............
+  ...............
+  .......#.......
+  .......#.......
+  """
+
+test "a gap that's narrower than the chosen size is closed" {
+  expect filled(broken_wall, gap: 4) == """
+    ooooooo#.......
+    ooooooo#.......
+    ooooooo........
+    ooooooo........
+    ooooooo........
+    ooooooo#.......
+    ooooooo#.......
+    """
+}
+
+test "a gap of the chosen size stays open" { expect not filled(broken_wall, gap: 3).has('.') }
+
 test "the selection clips the paint, and isn't a wall" {
   selection = Drawing("""
     #.-######
@@ -72,7 +96,7 @@ test "the selection clips the paint, and isn't a wall" {
     ...######
     """)
 
-  expect filled(two_rooms, Paint { color: red, selection: selection.plane() }) == """
+  expect filled(two_rooms, paint: Paint { color: red, selection: selection.plane() }) == """
     o.o+#+-..
     o*o+#+-..
     ..-+#+-..

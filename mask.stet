@@ -63,6 +63,7 @@ fn bits_from(cell: Cell) -> u64 { u64.max_value() <<% (cell & 63) }
 
 pub fn Mask.has(self, cell: Cell) -> Bool { (@words[cell >> 6] & bit(cell)) != 0 }
 pub fn Mask.add(edit self, cell: Cell) { @words[cell >> 6] |= bit(cell) }
+pub fn Mask.remove(edit self, cell: Cell) { @words[cell >> 6] &= ~bit(cell) }
 
 // The words of a row, from -1 to `height`, since the frame's rows count.
 pub fn Mask.row(self, y: Int) -> [u64] { @words[(y + 1) * @row_words..(y + 2) * @row_words] }
@@ -72,9 +73,33 @@ pub fn Mask.set_row(edit self, y: Int, words: [u64]) {
   @words[(y + 1) * @row_words..(y + 2) * @row_words].copy_from(words)
 }
 
+pub fn Mask.intersection(take self, other: Mask) -> Mask {
+  for at, edit word in @words { word &= other.words[at] }
+  self
+}
+
 pub fn Mask.without(take self, other: Mask) -> Mask {
   for at, edit word in @words { word &= ~other.words[at] }
   self
+}
+
+// For each bit of the word at `at`, whether the cell to its left, to its right, above it and below
+// it is in the mask.
+fn Mask.neighbor_bits(self, at: Int) -> (u64, u64, u64, u64) {
+  left = (@words[at] <<% 1) | (@words[at - 1] >> 63)
+  right = (@words[at] >> 1) | (@words[at + 1] <<% 63)
+  (left, right, @words[at - @row_words], @words[at + @row_words])
+}
+
+// The members whose four neighbors are members too.
+pub fn Mask.interior(self) -> Mask {
+  var interior = @blank()
+  for at in @row_words..@words.size - @row_words {
+    (left, right, above, below) = @neighbor_bits(at)
+    interior.words[at] = @words[at] & left & right & above & below
+  }
+
+  interior
 }
 
 // The first cell in `from..to` that's in the mask, or else `to`.

@@ -58,3 +58,32 @@ pub fn pixels_under_ball(position: Point, size: Int) -> List<Point> {
 
   pixels
 }
+
+// The paper that's left by some random straight strokes, which leave gaps of many sizes.
+pub fn sketch(seed: u32) -> Mask {
+  var rng = random.new(seed)
+  (width, height) = (10 + rng.below(60), 10 + rng.below(20))
+  var strokes = List<Stroke>()
+  for _ in 0..rng.below(10) {
+    from = (rng.float() * F64(width), rng.float() * F64(height))
+    strokes.push(Stroke.heading(from, rng.float() * 360.0, 30.0 * rng.float(), 1.0 + rng.float()))
+  }
+
+  paper_around(strokes, width, height)
+}
+
+pub data Stroke { x: F64, y: F64, dx: F64, dy: F64, length: F64, thickness: F64 }
+
+pub fn Stroke.heading(from: (F64, F64), degrees: F64, length: F64, thickness: F64) -> Stroke {
+  angle = degrees.to_radians()
+  Stroke { x: from.0, y: from.1, dx: angle.cos(), dy: angle.sin(), length, thickness }
+}
+
+pub fn paper_around(strokes: [Stroke], width: Int, height: Int) -> Mask {
+  Mask.of(width, height, (x, y) => strokes.all(stroke => {
+    (right, down) = (F64(x) - stroke.x, F64(y) - stroke.y)
+    along = (right * stroke.dx + down * stroke.dy).clamp(0.0, stroke.length)
+    away = ((right - along * stroke.dx).powi(2) + (down - along * stroke.dy).powi(2)).sqrt()
+    away > stroke.thickness / 2.0
+  }))
+}

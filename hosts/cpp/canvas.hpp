@@ -30,6 +30,7 @@ class Canvas {
   std::vector<uint8_t> ink;        // The opacity of each pixel.
   std::vector<uint32_t> colors;    // 0xAARRGGBB.
   std::vector<uint8_t> selection;  // Empty if there's no selection.
+  uint32_t gap = 8;                // The tool's setting, in pixels.
 
   Canvas(int w, int h) : width(w), height(h), ink(size_t(w) * h), colors(ink.size()) {}
 
@@ -60,7 +61,7 @@ class Canvas {
   // Fills at a point as one step of the undo history. Throws Refused if the click is on ink, say.
   Fill fill(int x, int y, uint32_t color) {
     bucket_Ink lines = ink_layer();
-    bucket_Click click = {x, y};
+    bucket_Click click = {x, y, gap};
     bucket_RegionOrProblem found = bucket_Region_find(&lines, &click);
     if (found.kind != bucket_RegionOrProblem_ok) throw Refused(found.failed);
     std::unique_ptr<bucket_Region, void (*)(bucket_Region *)> region(&found.ok, bucket_drop_Region);

@@ -6,10 +6,12 @@
 
 constexpr uint32_t red = 0xffff0000, blue = 0xff0000ff;
 
-// Two rooms, with a wall at x = 50.
+// Two rooms, with a wall at x = 50 that has a break around y = 30.
 static Canvas two_rooms() {
   Canvas canvas(100, 60);
-  canvas.stroke({50, 0}, {50, 59}, 4);
+  canvas.gap = 5;
+  canvas.stroke({50, 0}, {50, 26}, 4);
+  canvas.stroke({50, 34}, {50, 59}, 4);
   return canvas;
 }
 
@@ -57,7 +59,7 @@ static void refuses_a_click_on_ink() {
 static bucket_TryStatus try_fill(Canvas &canvas, bucket_Ink ink, size_t memory_limit = 0) {
   bucket_Heap heap = {};
   heap.limit = memory_limit;
-  bucket_Click click = {10, 10};
+  bucket_Click click = {10, 10, canvas.gap};
   bucket_Paint paint = canvas.paint(red);
   bucket_TryStatus status =
       bucket_TRY(&heap, bucket_fill(&ink, &click, canvas.color_layer(), canvas.width, &paint));

@@ -1,0 +1,43 @@
+// Divides the paper into the areas that an artist sees, as if the gaps in the ink were closed.
+import ./ball { Ball }
+import ./mask { Cell, Mask }
+import ./nearest { Sites }
+
+// An open area is all that the ball can cover as it rolls about. The rest of the paper is narrow.
+pub type Areas {
+  paper: Mask,
+  ball: Ball,
+  // The ball's positions in all the open areas, and the pixels that it covers from them.
+  positions: Mask,
+  open: Mask,
+}
+
+pub fn Areas.new(take paper: Mask, ball: Ball) -> Areas {
+  // Where a slanted tip narrows to the ball's size, the pixel grid leaves stray spots where the
+  // ball just fits and can't roll out. Counting those as open areas would cut the tip off. So
+  // somewhere in an open area, the ball has to be free to move a pixel in each of the four
+  // directions.
+  fitting = ball.positions(paper)
+  positions = fitting.reached_from(fitting.interior())
+  Areas { open: ball.cover(positions), paper, ball, positions }
+}
+
+// The pixels that a click on this bit of paper fills.
+pub fn Areas.at(self, click: Cell) -> Mask {
+  if @open.has(click) { return @open_area_at(click) }
+  @paper.without(@open).reached_from(@paper.only(click))
+}
+
+// A ball bulges through a gap from each side, so some pixels can be covered from two open areas.
+// Each goes to the area with the nearest position, which closes the gap straight across.
+fn Areas.open_area_at(self, cell: Cell) -> Mask {
+  centers = Sites.members(@positions, @ball.offset())
+  rolled = @positions.reached_from(@paper.only(centers.nearest(cell)))
+  var area = @ball.cover(rolled)
+  disputed = @ball.cover(@positions.without(rolled)).intersection(area)
+  centers.each_nearest(disputed, (pixel, position, _) => {
+    if not rolled.has(position) { area.remove(pixel) }
+  })
+
+  area
+}

@@ -1,0 +1,87 @@
+import ./mask { Point }
+import ./samples { Stroke, beside, paper_around, pixels_under_ball, plain_flood, points, sketch }
+
+type SmallSize = Int where 1 <= it <= 7
+
+fn Areas.pixels_at(self, click: Point) -> Set<Point> {
+  Set.of(points(@at(@paper.cell(click.x, click.y))))
+}
+
+// The pixels of each open area, found by trying the ball at every pixel. They overlap at gaps.
+fn plain_open_areas(paper: Mask, size: Int) -> List<Set<Point>> {
+  bare = Set.of(points(paper))
+  shape = pixels_under_ball(Point { x: 0, y: 0 }, size)
+  fitting = Set.of(points(paper).filter(at => shape.all(step => bare.has(moved(at, step)))))
+
+  var areas = List<Set<Point>>(), seen = Set<Point>()
+  for position in fitting {
+    if seen.has(position) or not beside(position).all(next => fitting.has(next)) { continue }
+    rolled = plain_flood(fitting, position)
+    seen.add_all(rolled)
+    areas.push(Set.of(rolled.keys().flat_map(at => shape.map(step => moved(at, step)))))
+  }
+
+  areas
+}
+
+fn moved(point: Point, step: Point) -> Point { Point { x: point.x + step.x, y: point.y + step.y } }
+
+test "a click fills its own open area, and none of another" (
+  seed: u32,
+  size: SmallSize,
+  pick: u32,
+) {
+  paper = sketch(seed)
+  bare = points(paper)
+  click = bare[(Int(pick) + seed) % bare.size]
+  filled = Areas(paper, Ball { size }).pixels_at(click)
+  expect filled.has(click) and plain_flood(Set.of(bare), click).has_all(filled)
+
+  open_areas = plain_open_areas(paper, size)
+  owned = open_areas.map(area => {
+    area.filter(pixel => open_areas.count(other => other.has(pixel)) == 1)
+  })
+
+  expect owned.count(pixels => filled.has_any(pixels)) <= 1
+  for i, pixels in owned {
+    if pixels.has(click) { expect filled.has_all(pixels) }
+    if not open_areas[i].has(click) { expect not filled.has_any(pixels) }
+  }
+}
+
+test "a line at any angle holds paint back until its gap is as wide as the ball" {
+  degrees = F64(each(0..12)) * 15.0 + 2.0
+  size = each(2, 3, 6, 9)
+  gap = each(size - 2, size - 1, size + 2)
+
+  // The strokes' ends are round and 2 pixels thick, and the gap is between those.
+  line = Stroke.heading((25.3, 25.0), degrees, 0.0, 2.0)
+  half = F64(gap) / 2.0 + 1.0
+  paper = paper_around(
+    [
+      Stroke.heading((line.x + line.dx * half, line.y + line.dy * half), degrees, 99.0, 2.0),
+      Stroke.heading(
+        (line.x - line.dx * half, line.y - line.dy * half),
+        degrees + 180.0,
+        99.0,
+        2.0,
+      ),
+    ],
+    50,
+    50,
+  )
+
+  // This measures the gap as it came out in pixels, without the help of a ball.
+  ink = points(Mask.of(50, 50, (_, _) => true).without(paper))
+  ahead = ink.filter(at => (F64(at.x) - line.x) * line.dx + (F64(at.y) - line.y) * line.dy > 0.0)
+  behind = Set.of(ink).difference(Set.of(ahead)).keys()
+  squares = ahead.flat_map(a => behind.map(b => (a.x - b.x).pow(2) + (a.y - b.y).pow(2)))
+  width = F64(squares.min() else panic("both strokes have ink")).sqrt() - 1.0
+
+  (right, down) =
+    ((line.dy * 12.0).to_int_clamped(-12, 12), (line.dx * -12.0).to_int_clamped(-12, 12))
+  filled = Areas(paper, Ball { size }).pixels_at(Point { x: 25 + right, y: 25 + down })
+  has_leaked = filled.has(Point { x: 25 - right, y: 25 - down })
+  if width < F64(size) { expect not has_leaked }
+  if width >= F64(size) + 1.5 { expect has_leaked }
+}
