@@ -1,5 +1,6 @@
 // Divides the paper into the areas that an artist sees, as if the gaps in the ink were closed.
 import ./ball { Ball }
+import ./basins { Basins }
 import ./mask { Cell, Mask }
 import ./nearest { Sites }
 
@@ -10,6 +11,7 @@ pub type Areas {
   // The ball's positions in all the open areas, and the pixels that it covers from them.
   positions: Mask,
   open: Mask,
+  narrow: Mask,
 }
 
 pub fn Areas.new(take paper: Mask, ball: Ball) -> Areas {
@@ -19,13 +21,33 @@ pub fn Areas.new(take paper: Mask, ball: Ball) -> Areas {
   // directions.
   fitting = ball.positions(paper)
   positions = fitting.reached_from(fitting.interior())
-  Areas { open: ball.cover(positions), paper, ball, positions }
+  open = ball.cover(positions)
+  Areas { narrow: paper.without(open), paper, ball, positions, open }
 }
 
 // The pixels that a click on this bit of paper fills.
 pub fn Areas.at(self, click: Cell) -> Mask {
-  if @open.has(click) { return @open_area_at(click) }
-  @paper.without(@open).reached_from(@paper.only(click))
+  if not @open.has(click) { return @narrow_area_at(click) }
+
+  area = @open_area_at(click)
+  tips = @basins_from(@narrow.touching(area)).pixels_draining(outlet => area.has(outlet))
+  tips.union(area)
+}
+
+// The way from a narrow place to an open area is always narrower than the ball, so this never
+// enters one. If the click is in an open area's tip, it fills just that tip.
+fn Areas.narrow_area_at(self, click: Cell) -> Mask {
+  clicked = @paper.only(click)
+  basins = @basins_from(clicked)
+  outlet = basins.outlet(click)
+  owner = if @open.has(outlet) { @open_area_at(outlet) } else { @paper.only(outlet) }
+  basins.pixels_draining(other => owner.has(other)).intersection(@narrow).reached_from(clicked)
+}
+
+// Divides up the narrow paper that's connected to `seeds`.
+fn Areas.basins_from(self, seeds: Mask) -> Basins {
+  pockets = @narrow.reached_from(seeds)
+  Basins(pockets, @open.touching(pockets), Sites.outside(@paper), @ball)
 }
 
 // A ball bulges through a gap from each side, so some pixels can be covered from two open areas.

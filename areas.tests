@@ -1,5 +1,8 @@
-import ./mask { Point }
-import ./samples { Stroke, beside, paper_around, pixels_under_ball, plain_flood, points, sketch }
+import random
+import ./mask { Point, Side }
+import ./samples {
+  Stroke, beside, marked, paper_around, pixels_under_ball, plain_flood, points, sketch,
+}
 
 type SmallSize = Int where 1 <= it <= 7
 
@@ -84,4 +87,87 @@ test "a line at any angle holds paint back until its gap is as wide as the ball"
   has_leaked = filled.has(Point { x: 25 - right, y: 25 - down })
   if width < F64(size) { expect not has_leaked }
   if width >= F64(size) + 1.5 { expect has_leaked }
+}
+
+// Two lines run from a tip near one side of the canvas, and off its other side.
+fn expect_tip_filled(heading: F64, spread: F64, size: Side) {
+  middle = Stroke.heading((60.3, 60.6), heading, 0.0, 0.0)
+  tip = (middle.x - 55.0 * middle.dx, middle.y - 55.0 * middle.dy)
+  sides = [heading - spread, heading + spread].map(angle => Stroke.heading(tip, angle, 300.0, 2.0))
+  paper = paper_around(sides, 120, 120)
+  x = (middle.x + 50.0 * middle.dx).to_int_clamped(0, 119)
+  y = (middle.y + 50.0 * middle.dy).to_int_clamped(0, 119)
+  inside = paper.reached_from(paper.only(paper.cell(x, y)))
+
+  // The click is where the ball fits, if it fits anywhere.
+  areas = Areas(paper, Ball { size })
+  click = points(inside.intersection(areas.open)).first() else Point { x, y }
+  expect points(areas.at(paper.cell(click.x, click.y))) == points(inside)
+}
+
+test "a sharp tip is filled to its end, whichever way it points" (seed: u32) {
+  var rng = random.new(seed)
+  expect_tip_filled(rng.float() * 360.0, 1.5 + rng.float() * 12.0, 1 + rng.below(20))
+}
+
+test "the pixel grid doesn't pinch off a slender tip" {
+  for degrees in 0..90 { expect_tip_filled(F64(degrees), 1.8, 3) }
+}
+
+test "clicks on neighboring areas leave no seam, and don't overlap" (seed: u32, size: SmallSize) {
+  paper = sketch(seed)
+  areas = Areas(paper, Ball { size })
+  var painted = Set<Point>()
+  for click in points(areas.open) + points(areas.narrow) {
+    if painted.has(click) { continue }
+    filled = areas.pixels_at(click)
+    expect filled.has(click) and not painted.has_any(filled)
+    painted.add_all(filled)
+  }
+
+  expect painted == Set.of(points(paper))
+}
+
+const broken_strand = """
+  #########################
+  .........................
+  .........................
+  ...s.....................
+  .........................
+  .........................
+  ###########..############
+  .........................
+  .........................
+  .........................
+  .........................
+  .........................
+  .........................
+  .........................
+  .........................
+  .........................
+  .........................
+  """
+
+test "paint doesn't leak into or out of a strand that's too thin for the ball" {
+  paper = marked(broken_strand, ".s")
+  areas = Areas(paper, Ball { size: each(4, 5, 8, 30) })
+  strand = areas.pixels_at(Point { x: 3, y: 3 })
+  room = areas.pixels_at(Point { x: 12, y: 12 })
+  for at in points(paper) {
+    if at.y < 6 { expect strand.has(at) and not room.has(at) }
+    if at.y > 6 { expect room.has(at) and not strand.has(at) }
+  }
+}
+
+test "a click in a tip fills just the tip" {
+  picture = """
+    .....######
+    .....tttttt
+    .....######
+    .....######
+    .....######
+    """
+
+  areas = Areas(marked(picture, ".t"), Ball { size: 3 })
+  expect areas.pixels_at(Point { x: 9, y: 1 }) == Set.of(points(marked(picture, "t")))
 }

@@ -79,15 +79,41 @@ test "a gap that's narrower than the chosen size is closed" {
   expect filled(broken_wall, gap: 4) == """
     ooooooo#.......
     ooooooo#.......
-    ooooooo........
-    ooooooo........
-    ooooooo........
+    oooooooo.......
+    oooooooo.......
+    oooooooo.......
     ooooooo#.......
     ooooooo#.......
     """
 }
 
 test "a gap of the chosen size stays open" { expect not filled(broken_wall, gap: 3).has('.') }
+
+test "a hair tip is filled up to where it's left open, and no further" {
+  picture = """
+    ########..................
+    .*......#####.............
+    .............####.........
+    .................###......
+    ..........................
+    .................###......
+    .............####.........
+    ........#####.............
+    ########..................
+    """
+
+  expect filled(picture, gap: 4) == """
+    ########..................
+    oooooooo#####.............
+    ooooooooooooo####.........
+    ooooooooooooooooo###......
+    ooooooooooooooooooo.......
+    ooooooooooooooooo###......
+    ooooooooooooo####.........
+    oooooooo#####.............
+    ########..................
+    """
+}
 
 test "the selection clips the paint, and isn't a wall" {
   selection = Drawing("""

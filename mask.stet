@@ -56,6 +56,10 @@ pub fn Mask.point(self, cell: Cell) -> Point {
   Point { x: cell % @stride() - 1, y: cell / @stride() - 1 }
 }
 
+pub fn Mask.neighbors(self, cell: Cell) -> [Cell; 4] {
+  [cell - @stride(), cell - 1, cell + 1, cell + @stride()]
+}
+
 fn bit(cell: Cell) -> u64 { u64(1) << (cell & 63) }
 
 // The bits of a cell's word, from that cell on.
@@ -71,6 +75,11 @@ pub fn Mask.row(self, y: Int) -> [u64] { @words[(y + 1) * @row_words..(y + 2) * 
 // Replaces a row's words. The bits for the frame have to be 0.
 pub fn Mask.set_row(edit self, y: Int, words: [u64]) {
   @words[(y + 1) * @row_words..(y + 2) * @row_words].copy_from(words)
+}
+
+pub fn Mask.union(take self, other: Mask) -> Mask {
+  for at, edit word in @words { word |= other.words[at] }
+  self
 }
 
 pub fn Mask.intersection(take self, other: Mask) -> Mask {
@@ -100,6 +109,17 @@ pub fn Mask.interior(self) -> Mask {
   }
 
   interior
+}
+
+// The members that have a member of `other` as one of their four neighbors.
+pub fn Mask.touching(self, other: Mask) -> Mask {
+  var touching = @blank()
+  for at in @row_words..@words.size - @row_words {
+    (left, right, above, below) = other.neighbor_bits(at)
+    touching.words[at] = @words[at] & (left | right | above | below)
+  }
+
+  touching
 }
 
 // The first cell in `from..to` that's in the mask, or else `to`.
@@ -197,4 +217,23 @@ pub fn Mask.reached_from(self, seeds: Mask) -> Mask {
   }
 
   @without(unreached)
+}
+
+// Numbers a mask's members from 0 in reading order, so that a short list can hold something for
+// each.
+pub type Numbering { pub readonly members: Mask, before_word: List<Int>, pub readonly count: Int }
+
+pub fn Numbering.new(take members: Mask) -> Numbering {
+  var before_word = List<Int>(), count = 0
+  for word in members.words {
+    before_word.push(count)
+    count += word.count_ones()
+  }
+
+  Numbering { members, before_word, count }
+}
+
+pub fn Numbering.get(self, cell: Cell) -> Int? {
+  if not @members.has(cell) { return none }
+  @before_word[cell >> 6] + (@members.words[cell >> 6] & ~bits_from(cell)).count_ones()
 }

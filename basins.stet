@@ -1,0 +1,128 @@
+// Shares out the paper that's too narrow for the ball, such as tips, corners and thin strands.
+//
+// This is a watershed. Pixels are taken from the roomiest to the tightest, and each joins the basin
+// of its roomiest neighbor. So a tip is filled from its root, however long it is, and two basins
+// meet at the narrowest place between them. The result doesn't depend on which side was clicked.
+import ./ball { Ball }
+import ./mask { Cell, Mask, Numbering }
+import ./nearest { Sites }
+
+// A pixel's clearance is the distance from its center to the nearest ink's, in these parts of a
+// pixel.
+const parts_per_pixel = 16
+
+// The clearance along a smooth tip wavers by up to the first of these from the pixel grid
+// alone, and the second allows for an unsteady hand too.
+const grid_noise = parts_per_pixel
+const hand_noise = parts_per_pixel * 3 / 2
+
+// The basins are a union-find forest. A root is either a pixel of an open area or, in a basin that
+// stands alone, the roomiest pixel.
+data Node { cell: Cell, clearance: Int, parent: Int, is_open: Bool }
+
+pub type Basins { numbering: Numbering, nodes: List<Node> }
+
+// `pockets` is the narrow paper to share out, and `rim` is the pixels of open areas that touch it.
+pub fn Basins.new(pockets: Mask, rim: Mask, walls: Sites, ball: Ball) -> Basins {
+  numbering = Numbering(pockets.union(rim))
+  var nodes = List<Node>()
+  nodes.reserve(numbering.count)
+  walls.each_nearest(numbering.members, (cell, _, distance) => {
+    clearance = (distance * F64(parts_per_pixel)).to_int() else panic("a distance is finite")
+    nodes.push(Node { cell, clearance, parent: nodes.size, is_open: rim.has(cell) })
+  })
+
+  var basins = Basins { numbering, nodes }
+  for node in basins.roomiest_first() { basins.join_neighbors(node, ball) }
+  for node in 0..basins.nodes.size { basins.nodes[node].parent = basins.root(node) }
+  basins
+}
+
+// The pixel that stands for a pixel's basin. It's in an open area if the basin is a tip of that
+// area.
+pub fn Basins.outlet(self, cell: Cell) -> Cell {
+  node = @numbering.get(cell) else panic("the cell is in a pocket")
+  @nodes[@nodes[node].parent].cell
+}
+
+// The pixels, including the rim's, whose outlet passes a test.
+pub fn Basins.pixels_draining(self, is_wanted: fn(Cell) -> Bool) -> Mask {
+  var pixels = @numbering.members.blank()
+  for node in @nodes {
+    if is_wanted(@nodes[node.parent].cell) { pixels.add(node.cell) }
+  }
+
+  pixels
+}
+
+// Ties stay in reading order.
+fn Basins.roomiest_first(self) -> List<Int> {
+  var order = List.filled_by(@nodes.size, node => node)
+  order.sort_by_int(node => -@nodes[node].clearance)
+  order
+}
+
+fn Basins.comes_before(self, a: Int, b: Int) -> Bool {
+  @nodes[a].clearance > @nodes[b].clearance
+    or (@nodes[a].clearance == @nodes[b].clearance and a < b)
+}
+
+// Joins a pixel to the neighbors that have been taken already, from the roomiest on.
+fn Basins.join_neighbors(edit self, node: Int, ball: Ball) {
+  var taken = [0; 4], count = 0
+  for cell in @numbering.members.neighbors(@nodes[node].cell) {
+    if @numbering.get(cell) is some(neighbor) and @comes_before(neighbor, node) {
+      var at = count
+      while at > 0 and @comes_before(neighbor, taken[at - 1]) {
+        taken[at] = taken[at - 1]
+        at -= 1
+      }
+
+      taken[at] = neighbor
+      count += 1
+    }
+  }
+
+  for neighbor in taken[..count] { @join(node, neighbor, ball) }
+}
+
+// Two basins meet at `neck`. The lesser joins the greater, unless it's an area in its own right.
+fn Basins.join(edit self, neck: Int, neighbor: Int, ball: Ball) {
+  a = @root(neck)
+  b = @root(neighbor)
+  if a == b { return }
+
+  is_a_greater = if @nodes[a].is_open == @nodes[b].is_open {
+    @comes_before(a, b)
+  } else {
+    @nodes[a].is_open
+  }
+
+  (greater, lesser) = if is_a_greater { (a, b) } else { (b, a) }
+  if @nodes[lesser].is_open or is_chamber(@nodes[lesser].clearance, @nodes[neck].clearance, ball) {
+    return
+  }
+
+  @nodes[lesser].parent = greater
+}
+
+// Whether a place widens so much behind a neck that the neck must be a break in a line. That keeps
+// paint out of a strand that's too thin for the ball, or a spot where the ball has no room to roll.
+fn is_chamber(widest: Int, neck: Int, ball: Ball) -> Bool {
+  holds_ball = 2 * widest > ball.size * parts_per_pixel
+  if holds_ball {
+    widest - neck > grid_noise
+  } else {
+    widest - neck > hand_noise and 2 * widest >= 3 * neck
+  }
+}
+
+fn Basins.root(edit self, start: Int) -> Int {
+  var node = start
+  while @nodes[node].parent != node {
+    @nodes[node].parent = @nodes[@nodes[node].parent].parent
+    node = @nodes[node].parent
+  }
+
+  node
+}
