@@ -1,6 +1,7 @@
 // A paint bucket for hand-drawn line art, for a paint program in C++ to call.
 import ./areas { Areas }
 import ./ball { Ball }
+import ./gaps { Gap, gaps_around }
 import ./layers { Paint, Plane, has_rows }
 import ./mask { Mask, Rect, Side, max_side }
 
@@ -33,14 +34,15 @@ pub type Problem =
   | off_canvas
   | on_ink
 
-// The pixels that a click fills.
-pub type Region { pixels: Mask, bounds: Rect }
+// The pixels that a click fills, and the gaps that were closed to find them.
+pub type Region { pixels: Mask, bounds: Rect, gaps: List<Gap> }
 
 pub data Filled {
   // How many pixels now have a different color. If it's 0, there's nothing to undo.
   changed: Int,
   // No pixel outside this has changed.
   bounds: Rect,
+  gaps: List<Gap>,
 }
 
 // Finds the region that a click would fill, and paints nothing.
@@ -57,11 +59,14 @@ export fn Region.find(ink: Ink, click: Click) -> Region fails Problem {
   // A gap of 0 is no different from 1, and no ball that's larger than the canvas fits on it.
   areas = Areas(paper, Ball { size: Int(click.gap).clamp(1, max_side) })
   pixels = areas.at(paper.cell(click.x, click.y))
-  Region { bounds: pixels.bounds(), pixels }
+  Region { bounds: pixels.bounds(), gaps: gaps_around(pixels, paper), pixels }
 }
 
 // The part of the color layer to save for undo, before the region is painted.
 export fn Region.bounds(self) -> Rect { @bounds }
+
+// The gaps that were closed, from the top down. They last as long as the region does.
+export fn Region.gaps(self) -> [Gap] { @gaps }
 
 // Paints the selected part of the region, and returns how many pixels now have a different color.
 // A pixel is at `colors[y * row_step + x]`.
@@ -78,5 +83,6 @@ export fn Region.paint(self, edit colors: [u32], row_step: u32, paint: Paint) ->
 export fn fill(ink: Ink, click: Click, edit colors: [u32], row_step: u32, paint: Paint) -> Filled
     fails Problem {
   region = Region.find(ink, click)
-  Filled { changed: region.paint(edit colors, row_step, paint), bounds: region.bounds }
+  changed = region.paint(edit colors, row_step, paint)
+  Filled { changed, bounds: region.bounds, gaps: region.gaps }
 }

@@ -1,3 +1,5 @@
+import ./mask { Point }
+
 // A drawing's characters: # is solid ink, + is soft ink that holds paint back, and - is ink that's
 // too faint to. * is where the click is, and anything else is bare paper.
 type Drawing { width: Int, height: Int, opacity: List<u8>, click: Click }
@@ -113,6 +115,41 @@ test "a hair tip is filled up to where it's left open, and no further" {
     oooooooo#####.............
     ########..................
     """
+}
+
+fn gaps_in(picture: Str, gap: u32) -> List<Gap> {
+  drawing = Drawing(picture, gap)
+  var colors = drawing.blank_colors()
+  fill(drawing.ink(), drawing.click, edit colors, u32(drawing.width), red_everywhere()).gaps
+}
+
+fn gap_between(x1: Int, y1: Int, x2: Int, y2: Int) -> Gap {
+  Gap { from: Point { x: x1, y: y1 }, to: Point { x: x2, y: y2 } }
+}
+
+test "a gap is reported only if it was closed" {
+  expect gaps_in(broken_wall, 4) == [gap_between(7, 2, 7, 4)]
+  expect gaps_in(broken_wall, 3) == []
+  expect gaps_in(two_rooms, 2) == []
+}
+
+test "each gap is reported, including one at the canvas's edge" {
+  picture = """
+    ..............
+    .*............
+    ..............
+    ..............
+    ..............
+    ###.#..#####..
+    ..............
+    ..............
+    ..............
+    ..............
+    ..............
+    """
+
+  expect gaps_in(picture, 3)
+    == [gap_between(3, 5, 3, 5), gap_between(5, 5, 6, 5), gap_between(12, 5, 13, 5)]
 }
 
 test "the selection clips the paint, and isn't a wall" {

@@ -18,6 +18,7 @@ struct Refused : std::runtime_error {
 
 struct Fill {
   int64_t changed;
+  std::vector<bucket_Gap> gaps;
 };
 
 struct Spot {
@@ -71,7 +72,9 @@ class Canvas {
     bucket_IntOrProblem painted = bucket_Region_paint(region.get(), color_layer(), width, &with);
     if (painted.kind != bucket_IntOrProblem_ok) throw Refused(painted.failed);
     if (painted.ok > 0) history.push_back(std::move(before));
-    return {painted.ok};
+
+    bucket_GapSlice gaps = bucket_Region_gaps(region.get());
+    return {painted.ok, {gaps.data, gaps.data + gaps.size}};
   }
 
   // Takes back the last fill that changed something. Returns false if there's none.

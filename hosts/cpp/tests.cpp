@@ -25,6 +25,12 @@ static void fills_one_room_and_keeps_the_ink() {
   CHECK(canvas.ink == two_rooms().ink);
 }
 
+static void reports_the_gap() {
+  auto gaps = two_rooms().fill(10, 10, red).gaps;
+  CHECK(gaps.size() == 1);
+  CHECK(gaps[0].from.x == 50 && gaps[0].from.y == 29 && gaps[0].to.x == 50 && gaps[0].to.y == 31);
+}
+
 static void a_repeated_click_leaves_nothing_to_undo() {
   Canvas canvas = two_rooms();
   canvas.fill(10, 10, red);
@@ -113,6 +119,7 @@ static void threads_can_fill_at_the_same_time() {
 
 int main() {
   fills_one_room_and_keeps_the_ink();
+  reports_the_gap();
   a_repeated_click_leaves_nothing_to_undo();
   paints_only_the_selection();
   refuses_a_click_on_ink();

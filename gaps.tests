@@ -1,0 +1,45 @@
+import random
+import ./areas { Areas }
+import ./ball { Ball }
+import ./samples { Stroke, beside, paper_around, points, sketch }
+
+type SmallSize = Int where 1 <= it <= 7
+
+fn distance(a: Point, b: Point) -> F64 { F64((a.x - b.x).pow(2) + (a.y - b.y).pow(2)).sqrt() }
+
+test "a break in a line at any angle is one gap, from end to end" (seed: u32) {
+  var rng = random.new(seed)
+  degrees = rng.float() * 360.0
+  half = 2.0 + rng.float() * 6.0
+  line = Stroke.heading((35.0 + rng.float(), 35.0), degrees, 0.0, 0.0)
+  ends = [half, -half].map(along => (line.x + line.dx * along, line.y + line.dy * along))
+  strokes = [
+    Stroke.heading(ends[0], degrees, 99.0, 2.0),
+    Stroke.heading(ends[1], degrees + 180.0, 99.0, 2.0),
+  ]
+  paper = paper_around(strokes, 70, 70)
+  x = (line.x + line.dy * 15.0).to_int_clamped(0, 69)
+  y = (line.y - line.dx * 15.0).to_int_clamped(0, 69)
+
+  gaps = gaps_around(Areas(paper, Ball { size: 16 }).at(paper.cell(x, y)), paper)
+  expect gaps.size == 1
+  for (end_x, end_y) in ends {
+    end = Point { x: end_x.round().to_int_clamped(0, 69), y: end_y.round().to_int_clamped(0, 69) }
+    expect min(distance(gaps[0].from, end), distance(gaps[0].to, end)) <= 3.0
+  }
+}
+
+test "wherever an area ends on bare paper, a gap is reported" (seed: u32, size: SmallSize) {
+  paper = sketch(seed)
+  bare = points(paper)
+  click = bare[seed % bare.size]
+  area = Areas(paper, Ball { size }).at(paper.cell(click.x, click.y))
+  gaps = gaps_around(area, paper)
+
+  unpainted = Set.of(points(paper.without(area)))
+  edge = points(area).filter(at => beside(at).any(next => unpainted.has(next)))
+  for gap in gaps { expect edge.has(gap.from) and edge.has(gap.to) }
+  for at in edge {
+    expect gaps.any(gap => distance(at, gap.from) <= distance(gap.from, gap.to) + 1.0)
+  }
+}
