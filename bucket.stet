@@ -4,9 +4,13 @@ import ./ball { Ball }
 import ./gaps { Gap, gaps_around }
 import ./layers { Paint, Plane, has_rows }
 import ./mask { Mask, Rect, Side, max_side }
+import ./tuck { tucked }
 
 // A `tolerance` that ignores faint smudges, and still sees a thin antialiased line.
 export const usual_tolerance: u8 = 63
+
+// A `tuck` that reaches the middle of most lines, and the end of most tips.
+export const usual_tuck: u32 = 32
 
 // The line art. The canvas is `width` by `height` pixels, and so is every other layer.
 pub data Ink {
@@ -23,6 +27,9 @@ pub data Click {
   y: Int,
   // Gaps in the ink that are fewer than this many pixels wide are closed, so 0 and 1 close none.
   gap: u32,
+  // The most pixels that the color may go beneath the ink. It stops sooner, at a line's darkest
+  // part.
+  tuck: u32,
 }
 
 // Why a call was refused. Nothing has been painted.
@@ -58,8 +65,10 @@ export fn Region.find(ink: Ink, click: Click) -> Region fails Problem {
 
   // A gap of 0 is no different from 1, and no ball that's larger than the canvas fits on it.
   areas = Areas(paper, Ball { size: Int(click.gap).clamp(1, max_side) })
-  pixels = areas.at(paper.cell(click.x, click.y))
-  Region { bounds: pixels.bounds(), gaps: gaps_around(pixels, paper), pixels }
+  area = areas.at(paper.cell(click.x, click.y))
+  gaps = gaps_around(area, paper)
+  pixels = tucked(area, paper, lines, ink.opacity, click.tuck)
+  Region { bounds: pixels.bounds(), pixels, gaps }
 }
 
 // The part of the color layer to save for undo, before the region is painted.

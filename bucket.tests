@@ -11,12 +11,12 @@ table opacity_of(mark: u8) -> u8 {
   else => 0
 }
 
-fn Drawing.new(picture: Str, gap: u32 = 0) -> Drawing {
+fn Drawing.new(picture: Str, gap: u32 = 0, tuck: u32 = 0) -> Drawing {
   rows = picture.lines()
   marks = rows.join("")
   clicked = marks.find('*') else 0
   width = rows[0].size
-  click = Click { x: clicked % width, y: clicked / width, gap }
+  click = Click { x: clicked % width, y: clicked / width, gap, tuck }
   Drawing { width, height: rows.size, opacity: marks.bytes.map(opacity_of), click }
 }
 
@@ -35,8 +35,8 @@ const red: u32 = 0xff0000ff
 fn red_everywhere() -> Paint { Paint { color: red, selection: none } }
 
 // The picture after its click, with o for each painted pixel.
-fn filled(picture: Str, gap: u32 = 0, paint: Paint = red_everywhere()) -> Text {
-  drawing = Drawing(picture, gap)
+fn filled(picture: Str, gap: u32 = 0, tuck: u32 = 0, paint: Paint = red_everywhere()) -> Text {
+  drawing = Drawing(picture, gap, tuck)
   var colors = drawing.blank_colors()
   _ = fill(drawing.ink(), drawing.click, edit colors, u32(drawing.width), paint)
 
@@ -114,6 +114,40 @@ test "a hair tip is filled up to where it's left open, and no further" {
     ooooooooooooo####.........
     oooooooo#####.............
     ########..................
+    """
+}
+
+test "color goes under a line's soft edge to its darkest part, and never out the other side" {
+  expect filled("*.-++#+-..", tuck: usual_tuck) == "ooooo#+-.."
+  expect filled("..-++#+-.*", tuck: usual_tuck) == "..-++ooooo"
+  expect filled("*.+######+..", tuck: u32.max_value()) == "oooooo###+.."
+  expect filled("..+######+.*", tuck: u32.max_value()) == "..+###oooooo"
+}
+
+test "color goes no deeper than it's asked to" {
+  expect filled("*.+########", tuck: 1) == "ooo########"
+  expect filled("*.+########", tuck: 3) == "ooooo######"
+}
+
+test "a tip's color follows the crease where its lines merge, though the outside is nearer" {
+  picture = """
+    ............
+    ###########.
+    ###########.
+    *..++++++##.
+    ###########.
+    ###########.
+    ............
+    """
+
+  expect filled(picture, tuck: usual_tuck) == """
+    ............
+    ###########.
+    ooooooooo##.
+    oooooooooo#.
+    ooooooooo##.
+    ###########.
+    ............
     """
 }
 

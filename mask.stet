@@ -15,6 +15,15 @@ pub data Point { x: Int, y: Int }
 // `right` and `bottom` are just past the last column and row.
 pub data Rect { left: Int = 0, top: Int = 0, right: Int = 0, bottom: Int = 0 }
 
+pub fn Rect.grown(self, margin: Int) -> Rect {
+  Rect {
+    left: @left - margin,
+    top: @top - margin,
+    right: @right + margin,
+    bottom: @bottom + margin,
+  }
+}
+
 pub type Mask {
   pub readonly width: Side,
   pub readonly height: Side,

@@ -62,7 +62,7 @@ class Canvas {
   // Fills at a point as one step of the undo history. Throws Refused if the click is on ink, say.
   Fill fill(int x, int y, uint32_t color) {
     bucket_Ink lines = ink_layer();
-    bucket_Click click = {x, y, gap};
+    bucket_Click click = {x, y, gap, bucket_usual_tuck};
     bucket_RegionOrProblem found = bucket_Region_find(&lines, &click);
     if (found.kind != bucket_RegionOrProblem_ok) throw Refused(found.failed);
     std::unique_ptr<bucket_Region, void (*)(bucket_Region *)> region(&found.ok, bucket_drop_Region);

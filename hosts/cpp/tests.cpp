@@ -19,8 +19,8 @@ static void fills_one_room_and_keeps_the_ink() {
   Canvas canvas = two_rooms();
   canvas.fill(10, 10, red);
   for (int y = 0; y < 60; y++) {
-    for (int x = 0; x < 48; x++) CHECK(canvas.colors[canvas.at(x, y)] == red);
-    for (int x = 52; x < 100; x++) CHECK(canvas.colors[canvas.at(x, y)] == 0);
+    for (int x = 0; x < 50; x++) CHECK(canvas.colors[canvas.at(x, y)] == red);
+    for (int x = 51; x < 100; x++) CHECK(canvas.colors[canvas.at(x, y)] == 0);
   }
   CHECK(canvas.ink == two_rooms().ink);
 }
@@ -65,7 +65,7 @@ static void refuses_a_click_on_ink() {
 static bucket_TryStatus try_fill(Canvas &canvas, bucket_Ink ink, size_t memory_limit = 0) {
   bucket_Heap heap = {};
   heap.limit = memory_limit;
-  bucket_Click click = {10, 10, canvas.gap};
+  bucket_Click click = {10, 10, canvas.gap, bucket_usual_tuck};
   bucket_Paint paint = canvas.paint(red);
   bucket_TryStatus status =
       bucket_TRY(&heap, bucket_fill(&ink, &click, canvas.color_layer(), canvas.width, &paint));

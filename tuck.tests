@@ -1,0 +1,44 @@
+import random
+import ./mask { Point }
+import ./samples { beside, points, sketch }
+
+type SmallDepth = u32 where it <= 6
+
+// Ink of any opacity, wherever a sketch has some.
+fn rough_opacity(paper: Mask, seed: u32) -> List<u8> {
+  var rng = random.new(seed), bytes = List<u8>()
+  for y in 0..paper.height {
+    for x in 0..paper.width {
+      bytes.push(u8(if paper.has(paper.cell(x, y)) { rng.below(64) } else { 64 + rng.below(192) }))
+    }
+  }
+
+  bytes
+}
+
+test "tucking covers the near edge of the ink, and nothing it shouldn't" (
+  seed: u32,
+  depth: SmallDepth,
+) {
+  paper = sketch(seed)
+  (width, height) = (paper.width, paper.height)
+  ink = Mask.of(width, height, (_, _) => true).without(paper)
+  bytes = rough_opacity(paper, seed)
+  opacity = Plane { bytes, pixel_step: 1, row_step: u32(width) }
+  area = Mask.of(width, height, (x, _) => x < width / 2).intersection(paper)
+
+  mine = Set.of(points(area))
+  theirs = Set.of(points(paper.without(area)))
+  painted = Set.of(points(tucked(area, paper, ink, opacity, depth)))
+  expect painted.has_all(mine) and not painted.has_any(theirs)
+
+  for at in points(ink) {
+    is_near_edge = beside(at).any(next => mine.has(next))
+    is_far_edge = beside(at).any(next => theirs.has(next))
+    if is_near_edge and not is_far_edge and depth > 0 { expect painted.has(at) }
+    if is_far_edge and not is_near_edge { expect not painted.has(at) }
+    if painted.has(at) {
+      expect mine.any(from => (from.x - at.x).abs() + (from.y - at.y).abs() <= depth)
+    }
+  }
+}
