@@ -34,6 +34,14 @@ pub fn Areas.at(self, click: Cell) -> Mask {
   tips.union(area)
 }
 
+// The slivers of paper, at most two pixels wide, that ink has cut off on every side. They're left
+// where the lines of a tip merge, or sketchy strokes overlap. To a ball that small they're real
+// areas.
+pub fn Areas.specks(self) -> Mask {
+  if @ball.size <= 2 { return @paper.blank() }
+  @narrow.without(@narrow.reached_from(@narrow.touching(@open).union(@paper.interior())))
+}
+
 // The way from a narrow place to an open area is always narrower than the ball, so this never
 // enters one. If the click is in an open area's tip, it fills just that tip.
 fn Areas.narrow_area_at(self, click: Cell) -> Mask {

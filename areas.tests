@@ -1,7 +1,7 @@
 import random
 import ./mask { Point, Side }
 import ./samples {
-  Stroke, beside, marked, paper_around, pixels_under_ball, plain_flood, points, sketch,
+  Stroke, beside, marked, paper_around, pixels_under_ball, plain_flood, points, scattered, sketch,
 }
 
 type SmallSize = Int where 1 <= it <= 7
@@ -170,4 +170,15 @@ test "a click in a tip fills just the tip" {
 
   areas = Areas(marked(picture, ".t"), Ball { size: 3 })
   expect areas.pixels_at(Point { x: 9, y: 1 }) == Set.of(points(marked(picture, "t")))
+}
+
+test "a speck is thin and enclosed, and the ball doesn't fit there" (seed: u32, size: SmallSize) {
+  paper = if seed % 2 == 0 { sketch(seed) } else { scattered(seed) }
+  bare = Set.of(points(paper))
+  specks = Set.of(points(Areas(paper, Ball { size }).specks()))
+  for speck in specks {
+    expect beside(speck).any(next => not bare.has(next))
+    expect beside(speck).all(next => specks.has(next) or not bare.has(next))
+    expect not bare.has_all(Set.of(pixels_under_ball(speck, size)))
+  }
 }

@@ -67,7 +67,7 @@ export fn Region.find(ink: Ink, click: Click) -> Region fails Problem {
   areas = Areas(paper, Ball { size: Int(click.gap).clamp(1, max_side) })
   area = areas.at(paper.cell(click.x, click.y))
   gaps = gaps_around(area, paper)
-  pixels = tucked(area, paper, lines, ink.opacity, click.tuck)
+  pixels = tucked(area, paper, lines, areas.specks(), ink.opacity, click.tuck)
   Region { bounds: pixels.bounds(), pixels, gaps }
 }
 

@@ -151,6 +151,22 @@ test "a tip's color follows the crease where its lines merge, though the outside
     """
 }
 
+// The middle row of a picture that has solid ink above and below it, once it's filled.
+fn filled_crease(row: Str, gap: u32) -> Text {
+  wall = "#".repeat(row.size)
+  filled([wall, copy row, wall].join("\n"), gap, usual_tuck).lines()[1]
+}
+
+test "specks that are cut off from a tip are filled with it" {
+  expect filled_crease("*..++..+.+##", 3) == "oooooooooooo"
+  expect filled_crease("*..#..#.####", 3) == "oooooooooooo"
+}
+
+test "a highlight in solid ink is left white, and so is a speck that the ball fits" {
+  expect filled_crease("*..##..####", 3) == "ooooo..oooo"
+  expect filled_crease("*..+++..###", 1) == "ooooo+..###"
+}
+
 fn gaps_in(picture: Str, gap: u32) -> List<Gap> {
   drawing = Drawing(picture, gap)
   var colors = drawing.blank_colors()

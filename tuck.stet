@@ -4,53 +4,81 @@
 // darkest part of a line, or the middle of a solid one, and neither shows on the far side. A tip's
 // color also follows the pale crease where its two lines merge.
 import ./layers { Plane }
-import ./mask { Cell, Mask }
+import ./mask { Cell, Mask, Rect }
 
-// A pixel that some color has reached, and how many more steps that color may take from it.
-data Front { cell: Cell, steps_left: u32 }
+const solid = 255
 
-// Returns `area` with its share of `ink`, up to `depth` steps in. The rest of `paper` competes for
-// it.
-pub fn tucked(take area: Mask, paper: Mask, ink: Mask, opacity: Plane, depth: u32) -> Mask {
+// A speck behind more solid ink than this is a highlight that the artist drew, and is left alone.
+const max_solid_before_speck = 1
+
+// A pixel that some color has reached.
+data Front {
+  cell: Cell,
+  steps_left: u32,
+  // How many pixels of solid ink the color has been under since it was last on paper.
+  solid_crossed: u32 = 0,
+}
+
+// Returns `area` with its share of `ink` and of `specks`, up to `depth` steps in. The rest of
+// `paper` competes for them.
+pub fn tucked(
+  take area: Mask,
+  paper: Mask,
+  ink: Mask,
+  specks: Mask,
+  opacity: Plane,
+  depth: u32,
+) -> Mask {
   if depth == 0 { return area }
 
-  // There's a queue for each opacity.
-  var queues = List.filled(256, List<Front>())
+  var unclaimed = specks.without(area).union(ink)
+  shore = paper.without(unclaimed).touching(unclaimed)
 
-  // Paper that's farther away than this can't reach any ink that the area can.
-  window = area.bounds().grown(2 * Int(depth))
-  paper.touching(ink).each_run((start, end) => {
-    first = paper.point(start)
+  // Paper that's outside this window can't reach any ink that the area can.
+  var queues = queues_by_opacity(shore, area.bounds().grown(2 * Int(depth)), opacity, depth)
+  for level in 0..queues.size {
+    var done = 0
+    while done < queues[level].size {
+      front = queues[level][done]
+      done += 1
+      if front.steps_left == 0 { continue }
+
+      for cell in ink.neighbors(front.cell) {
+        if not unclaimed.has(cell) { continue }
+        is_speck = specks.has(cell)
+        if is_speck and front.solid_crossed > max_solid_before_speck { continue }
+
+        unclaimed.remove(cell)
+        if area.has(front.cell) { area.add(cell) }
+        at = ink.point(cell)
+        darkness = opacity.at(at.x, at.y)
+        solid_crossed = if is_speck { 0 } else { front.solid_crossed + u32(darkness == solid) }
+        queues[max(level, darkness)].push(Front {
+          cell,
+          steps_left: front.steps_left - 1,
+          solid_crossed,
+        })
+      }
+    }
+  }
+
+  area
+}
+
+// Starts a front at each pixel of `shore` that's in the window.
+fn queues_by_opacity(shore: Mask, window: Rect, opacity: Plane, depth: u32) -> List<List<Front>> {
+  var queues = List.filled(solid + 1, List<Front>())
+  shore.each_run((start, end) => {
+    first = shore.point(start)
     if window.top <= first.y < window.bottom {
       for x in max(first.x, window.left)..min(first.x + end - start, window.right) {
         queues[opacity.at(x, first.y)].push(Front {
-          cell: paper.cell(x, first.y),
+          cell: shore.cell(x, first.y),
           steps_left: depth,
         })
       }
     }
   })
 
-  var unclaimed = copy ink
-  for level in 0..queues.size {
-    var done = 0
-    while done < queues[level].size {
-      front = queues[level][done]
-      done += 1
-      for cell in ink.neighbors(front.cell) {
-        if not unclaimed.has(cell) { continue }
-        unclaimed.remove(cell)
-        if area.has(front.cell) { area.add(cell) }
-        if front.steps_left > 1 {
-          at = ink.point(cell)
-          queues[max(level, opacity.at(at.x, at.y))].push(Front {
-            cell,
-            steps_left: front.steps_left - 1,
-          })
-        }
-      }
-    }
-  }
-
-  area
+  queues
 }

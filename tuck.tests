@@ -29,7 +29,7 @@ test "tucking covers the near edge of the ink, and nothing it shouldn't" (
 
   mine = Set.of(points(area))
   theirs = Set.of(points(paper.without(area)))
-  painted = Set.of(points(tucked(area, paper, ink, opacity, depth)))
+  painted = Set.of(points(tucked(area, paper, ink, ink.blank(), opacity, depth)))
   expect painted.has_all(mine) and not painted.has_any(theirs)
 
   for at in points(ink) {
