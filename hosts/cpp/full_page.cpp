@@ -1,0 +1,83 @@
+// Fills an A4 page at 600 dpi, checks what was painted, and prints how long each click took.
+#include <chrono>
+#include <random>
+
+#include "canvas.hpp"
+#include "check.hpp"
+
+constexpr int width = 4961, height = 7016;
+constexpr uint32_t red = 0xffff0000;
+
+// Returns how many pixels changed, and how many gaps were closed.
+static std::pair<int64_t, size_t> timed_fill(const char *name, Canvas &canvas, int x, int y, uint32_t gap) {
+  std::fill(canvas.colors.begin(), canvas.colors.end(), 0);
+  bucket_Ink ink = canvas.ink_layer();
+  bucket_Click click = {x, y, gap, bucket_usual_tuck};
+  bucket_Paint paint = canvas.paint(red);
+  auto start = std::chrono::steady_clock::now();
+  bucket_FilledOrProblem filled = bucket_fill(&ink, &click, canvas.color_layer(), width, &paint);
+  std::chrono::duration<double, std::milli> time = std::chrono::steady_clock::now() - start;
+  CHECK(filled.kind == bucket_FilledOrProblem_ok);
+
+  std::pair counts(filled.ok.changed, filled.ok.gaps.size);
+  std::printf("%-22s gap %10u: %5.0f ms, %8lld pixels, %zu gaps\n", name, gap, time.count(),
+              (long long)counts.first, counts.second);
+  bucket_drop_Filled(&filled.ok);
+  return counts;
+}
+
+// 20 by 30 square cells in the middle of the page, with a break of 10 pixels in every side.
+static void broken_cells() {
+  Canvas canvas(width, height);
+  for (int row = 0; row <= 30; row++) {
+    for (int column = 0; column <= 20; column++) {
+      double x = 500 + 200 * column, y = 500 + 200 * row;
+      canvas.stroke({column > 0 ? x - 93 : x, y}, {column < 20 ? x + 92 : x, y}, 5);
+      canvas.stroke({x, row > 0 ? y - 93 : y}, {x, row < 30 ? y + 92 : y}, 5);
+    }
+  }
+
+  // Color may go beneath the outer lines, so this only counts paper.
+  auto painted_in_grid = [&] {
+    int64_t count = 0;
+    for (int y = 501; y < 6500; y++) {
+      for (size_t at = canvas.at(501, y); at < canvas.at(4500, y); at++) {
+        count += canvas.colors[at] == red && canvas.ink[at] <= bucket_usual_tolerance;
+      }
+    }
+    return count;
+  };
+
+  auto [cell_pixels, cell_gaps] = timed_fill("one cell", canvas, 2000, 3000, 20);
+  CHECK(cell_gaps == 4 && 199 * 199 <= cell_pixels && cell_pixels <= 201 * 201);
+  CHECK(timed_fill("around the cells", canvas, 100, 100, 20).second == 100 && painted_in_grid() == 0);
+  CHECK(timed_fill("around the cells", canvas, 100, 100, 150).second == 100 && painted_in_grid() == 0);
+  CHECK(timed_fill("through every break", canvas, 100, 100, 10).first == int64_t(width) * height);
+  CHECK(timed_fill("no room for the ball", canvas, 2000, 3000, UINT32_MAX).second == 4);
+}
+
+static void scribbles() {
+  Canvas canvas(width, height);
+  std::mt19937 random(1);
+  for (int i = 0; i < 8000; i++) {
+    Spot from = {500.0 + random() % 4000, 500.0 + random() % 6000};
+    canvas.stroke(from, {from.x + random() % 200 - 100, from.y + random() % 200 - 100}, 5, 2);
+  }
+  for (uint32_t gap : {0, 20, 60}) CHECK(timed_fill("around scribbles", canvas, 100, 100, gap).first > 0);
+}
+
+static void screentone() {
+  Canvas canvas(width, height);
+  for (int y = 1000; y < 3000; y++) {
+    for (int x = 0; x < width; x++) canvas.ink[canvas.at(x, y)] = x % 10 < 4 && y % 10 < 4 ? 255 : 0;
+  }
+  CHECK(timed_fill("through screentone", canvas, 100, 100, 4).first == int64_t(width) * height);
+  timed_fill("up to screentone", canvas, 100, 100, 20);
+  CHECK(canvas.colors[canvas.at(100, 999)] == red && canvas.colors[canvas.at(100, 3000)] == 0);
+}
+
+int main() {
+  broken_cells();
+  scribbles();
+  screentone();
+}
