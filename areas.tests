@@ -75,7 +75,7 @@ test "a line at any angle holds paint back until its gap is as wide as the ball"
   )
 
   // This measures the gap as it came out in pixels, without the help of a ball.
-  ink = points(Mask.of(50, 50, (_, _) => true).without(paper))
+  ink = points(paper.inverted())
   ahead = ink.filter(at => (F64(at.x) - line.x) * line.dx + (F64(at.y) - line.y) * line.dy > 0.0)
   behind = Set.of(ink).difference(Set.of(ahead)).keys()
   squares = ahead.flat_map(a => behind.map(b => (a.x - b.x).pow(2) + (a.y - b.y).pow(2)))

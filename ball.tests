@@ -1,5 +1,5 @@
 import ./mask { Point }
-import ./samples { marked, pixels_under_ball, points, scattered }
+import ./samples { marked, mask_of, pixels_under_ball, points, scattered }
 
 type SmallSize = Int where 1 <= it <= 9
 
@@ -8,7 +8,7 @@ test "positions and their cover match a ball that's tried at each pixel" (
   size: SmallSize,
 ) {
   ink = scattered(seed)
-  paper = Mask.of(ink.width, ink.height, (_, _) => true).without(ink)
+  paper = ink.inverted()
   bare = Set.of(points(paper))
   fitting = points(paper).filter(at => pixels_under_ball(at, size).all(pixel => bare.has(pixel)))
 
@@ -22,7 +22,7 @@ test "positions and their cover match a ball that's tried at each pixel" (
 
 test "a ball fits a square of its own size in just one place, and no smaller one" {
   size = each(1, 2, 3, 8, 63, 64, 65, 150)
-  square = Mask.of(size, size, (_, _) => true)
+  square = mask_of(size, size, (_, _) => true)
   middle = Point { x: (size - 1) / 2, y: (size - 1) / 2 }
   ball = Ball { size }
   expect points(ball.positions(square)) == [middle]

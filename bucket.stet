@@ -61,7 +61,7 @@ export fn Region.find(ink: Ink, click: Click) -> Region fails Problem {
   if ink.opacity.at(click.x, click.y) > ink.tolerance { fail :on_ink }
 
   lines = ink.opacity.above(ink.tolerance, width, height)
-  paper = Mask.of(width, height, (_, _) => true).without(lines)
+  paper = lines.inverted()
 
   // A gap of 0 is no different from 1, and no ball that's larger than the canvas fits on it.
   areas = Areas(paper, Ball { size: Int(click.gap).clamp(1, max_side) })

@@ -20,7 +20,41 @@ pub fn has_rows(size: Size, row_step: u32, row_size: Size, height: Side) -> Bool
 
 // The pixels that are more opaque than `tolerance`.
 pub fn Plane.above(self, tolerance: u8, width: Side, height: Side) -> Mask {
-  Mask.of(width, height, (x, y) => @at(x, y) > tolerance)
+  var mask = Mask.new(width, height)
+
+  // A byte for each cell of one row. The first is the frame's.
+  var flags = List.filled(mask.stride(), u8(0)), words = List.filled(mask.row_words, u64(0))
+  for y in 0..height {
+    row = @bytes[y * @row_step..y * @row_step + (width - 1) * @pixel_step + 1]
+    flag_above(row, @pixel_step, tolerance, edit flags[1..width + 1])
+    for at, edit word in words { word = packed(flags[at * 64..at * 64 + 64]) }
+    mask.set_row(y, words)
+  }
+
+  mask
+}
+
+// The two usual layouts have loops of their own, so that those are vectorized.
+simd fn flag_above(row: [u8], pixel_step: u32, tolerance: u8, edit flags: [u8]) {
+  require flags.size > 0, row.size == (flags.size - 1) * pixel_step + 1
+
+  match pixel_step {
+    1 => for x in 0..flags.size { flags[x] = u8(row[x] > tolerance) }
+    4 => for x in 0..flags.size { flags[x] = u8(row[x * 4] > tolerance) }
+    else => for x in 0..flags.size { flags[x] = u8(row[x * pixel_step] > tolerance) }
+  }
+}
+
+// Turns 64 bytes that are each 0 or 1 into a word. The product gathers eight in its top byte.
+fn packed(flags: [u8]) -> u64 {
+  require flags.size == 64
+
+  var word: u64 = 0
+  for part in 0..8 {
+    word |= ((flags.load_le64(part * 8) *% 0x0102_0408_1020_4080) >> 56) <<% (part * 8)
+  }
+
+  word
 }
 
 pub data Paint {

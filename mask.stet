@@ -36,18 +36,6 @@ pub fn Mask.new(width: Side, height: Side) -> Mask {
   Mask { width, height, row_words, words: List.filled(row_words * (height + 2), u64(0)) }
 }
 
-// Makes a mask of the pixels whose x and y pass a test.
-pub fn Mask.of(width: Side, height: Side, is_member: fn(Int, Int) -> Bool) -> Mask {
-  var mask = Mask.new(width, height)
-  for y in 0..height {
-    for x in 0..width {
-      if is_member(x, y) { mask.add(mask.cell(x, y)) }
-    }
-  }
-
-  mask
-}
-
 // An empty mask for the same canvas.
 pub fn Mask.blank(self) -> Mask { Mask.new(@width, @height) }
 
@@ -84,6 +72,14 @@ pub fn Mask.row(self, y: Int) -> [u64] { @words[(y + 1) * @row_words..(y + 2) * 
 // Replaces a row's words. The bits for the frame have to be 0.
 pub fn Mask.set_row(edit self, y: Int, words: [u64]) {
   @words[(y + 1) * @row_words..(y + 2) * @row_words].copy_from(words)
+}
+
+// The canvas's other pixels.
+pub fn Mask.inverted(self) -> Mask {
+  var whole_row = List.filled(@row_words, u64(0)), inverted = @blank()
+  for cell in 1..=@width { whole_row[cell >> 6] |= bit(cell) }
+  for y in 0..@height { inverted.set_row(y, whole_row) }
+  inverted.without(self)
 }
 
 pub fn Mask.union(take self, other: Mask) -> Mask {

@@ -1,6 +1,6 @@
 import random
 import ./mask { Point }
-import ./samples { points, scattered }
+import ./samples { mask_of, points, scattered }
 
 fn plain_distance(from: Point, site: Point, offset: Int) -> F64 {
   shift = F64(offset) / 2.0
@@ -29,13 +29,13 @@ test "finds what trying every site does" (seed: u32, is_offset: Bool, is_tall: B
     members.add(members.cell(rng.below(width), rng.below(height)))
   }
 
-  pixels = Mask.of(width, height, (_, _) => rng.chance(0.9))
+  pixels = mask_of(width, height, (_, _) => rng.chance(0.9))
   expect_nearest(Sites.members(members, Int(is_offset)), points(members), pixels)
 }
 
 test "what's outside a mask includes the frame" {
   ink = scattered(u32(each(0..10)))
-  paper = Mask.of(ink.width, ink.height, (_, _) => true).without(ink)
+  paper = ink.inverted()
   var walls = points(ink)
   for x in 0..ink.width {
     walls.extend([Point { x, y: -1 }, Point { x, y: ink.height }])

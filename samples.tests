@@ -1,11 +1,23 @@
 // Ways for tests to make masks, and to look at them.
 import random
-import ./mask { Mask, Point }
+import ./mask { Mask, Point, Side }
+
+// Makes a mask of the pixels whose x and y pass a test.
+pub fn mask_of(width: Side, height: Side, is_member: fn(Int, Int) -> Bool) -> Mask {
+  var mask = Mask.new(width, height)
+  for y in 0..height {
+    for x in 0..width {
+      if is_member(x, y) { mask.add(mask.cell(x, y)) }
+    }
+  }
+
+  mask
+}
 
 // A mask of the places where a picture has one of `marks`.
 pub fn marked(picture: Str, marks: Str) -> Mask {
   rows = picture.lines()
-  Mask.of(rows[0].size, rows.size, (x, y) => marks.has(rows[y][x]))
+  mask_of(rows[0].size, rows.size, (x, y) => marks.has(rows[y][x]))
 }
 
 // A mask of scattered pixels. It can be up to three words wide, and of any density.
@@ -13,7 +25,7 @@ pub fn scattered(seed: u32) -> Mask {
   var rng = random.new(seed)
   width = if rng.chance(0.5) { 1 + rng.below(140) } else { 61 + rng.below(5) }
   density = rng.float().powi(1 + rng.below(4))
-  Mask.of(width, 1 + rng.below(12), (_, _) => rng.chance(density))
+  mask_of(width, 1 + rng.below(12), (_, _) => rng.chance(density))
 }
 
 pub fn points(mask: Mask) -> List<Point> {
@@ -80,7 +92,7 @@ pub fn Stroke.heading(from: (F64, F64), degrees: F64, length: F64, thickness: F6
 }
 
 pub fn paper_around(strokes: [Stroke], width: Int, height: Int) -> Mask {
-  Mask.of(width, height, (x, y) => strokes.all(stroke => {
+  mask_of(width, height, (x, y) => strokes.all(stroke => {
     (right, down) = (F64(x) - stroke.x, F64(y) - stroke.y)
     along = (right * stroke.dx + down * stroke.dy).clamp(0.0, stroke.length)
     away = ((right - along * stroke.dx).powi(2) + (down - along * stroke.dy).powi(2)).sqrt()

@@ -1,6 +1,6 @@
 import random
 import ./mask { Point }
-import ./samples { beside, points, sketch }
+import ./samples { beside, mask_of, points, sketch }
 
 type SmallDepth = u32 where it <= 6
 
@@ -22,10 +22,10 @@ test "tucking covers the near edge of the ink, and nothing it shouldn't" (
 ) {
   paper = sketch(seed)
   (width, height) = (paper.width, paper.height)
-  ink = Mask.of(width, height, (_, _) => true).without(paper)
+  ink = paper.inverted()
   bytes = rough_opacity(paper, seed)
   opacity = Plane { bytes, pixel_step: 1, row_step: u32(width) }
-  area = Mask.of(width, height, (x, _) => x < width / 2).intersection(paper)
+  area = mask_of(width, height, (x, _) => x < width / 2).intersection(paper)
 
   mine = Set.of(points(area))
   theirs = Set.of(points(paper.without(area)))
