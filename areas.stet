@@ -55,7 +55,8 @@ fn Areas.narrow_area_at(self, click: Cell) -> Mask {
 // Divides up the narrow paper that's connected to `seeds`.
 fn Areas.basins_from(self, seeds: Mask) -> Basins {
   pockets = @narrow.reached_from(seeds)
-  Basins(pockets, @open.touching(pockets), Sites.outside(@paper), @ball)
+  rim = @open.touching(pockets)
+  Basins(pockets, rim, Sites.outside(@paper), @ball)
 }
 
 // A ball bulges through a gap from each side, so some pixels can be covered from two open areas.

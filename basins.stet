@@ -16,25 +16,28 @@ const parts_per_pixel = 16
 const grid_noise = parts_per_pixel
 const hand_noise = parts_per_pixel * 3 / 2
 
+// A pixel's number among those being shared out. There can be millions, so these are kept small.
+type Id = u32
+
 // The basins are a union-find forest. A root is either a pixel of an open area or, in a basin that
 // stands alone, the roomiest pixel.
-data Node { cell: Cell, clearance: Int, parent: Int, is_open: Bool }
+data Node { cell: Cell, clearance: u32, parent: Id }
 
-pub type Basins { numbering: Numbering, nodes: List<Node> }
+pub type Basins { numbering: Numbering, rim: Mask, nodes: List<Node> }
 
 // `pockets` is the narrow paper to share out, and `rim` is the pixels of open areas that touch it.
-pub fn Basins.new(pockets: Mask, rim: Mask, walls: Sites, ball: Ball) -> Basins {
+pub fn Basins.new(take pockets: Mask, take rim: Mask, walls: Sites, ball: Ball) -> Basins {
   numbering = Numbering(pockets.union(rim))
   var nodes = List<Node>()
   nodes.reserve(numbering.count)
   walls.each_nearest(numbering.members, (cell, _, distance) => {
     clearance = (distance * F64(parts_per_pixel)).to_int() else panic("a distance is finite")
-    nodes.push(Node { cell, clearance, parent: nodes.size, is_open: rim.has(cell) })
+    nodes.push(Node { cell, clearance: u32(clearance), parent: Id(nodes.size) })
   })
 
-  var basins = Basins { numbering, nodes }
-  for node in basins.roomiest_first() { basins.join_neighbors(node, ball) }
-  for node in 0..basins.nodes.size { basins.nodes[node].parent = basins.root(node) }
+  var basins = Basins { numbering, rim, nodes }
+  for node in roomiest_first(basins.nodes) { basins.join_neighbors(node, ball) }
+  for node in 0..basins.nodes.size { basins.nodes[node].parent = basins.root(Id(node)) }
   basins
 }
 
@@ -55,55 +58,63 @@ pub fn Basins.pixels_draining(self, is_wanted: fn(Cell) -> Bool) -> Mask {
   pixels
 }
 
-// Ties stay in reading order.
-fn Basins.roomiest_first(self) -> List<Int> {
-  var order = List.filled_by(@nodes.size, node => node)
-  order.sort_by_int(node => -@nodes[node].clearance)
+// This is a counting sort, so ties stay in reading order.
+fn roomiest_first(nodes: [Node]) -> List<Id> {
+  var places = List<Int>()
+  for node in nodes {
+    places.grow_to(Int(node.clearance) + 1, 0)
+    places[node.clearance] += 1
+  }
+
+  var placed = 0
+  for clearance in reverse 0..places.size { placed += replace(edit places[clearance], placed) }
+
+  var order = List.filled(nodes.size, Id(0))
+  for id, node in nodes {
+    order[places[node.clearance]] = Id(id)
+    places[node.clearance] += 1
+  }
+
   order
 }
 
-fn Basins.comes_before(self, a: Int, b: Int) -> Bool {
-  @nodes[a].clearance > @nodes[b].clearance
-    or (@nodes[a].clearance == @nodes[b].clearance and a < b)
+fn Basins.comes_before(self, a: Id, b: Id) -> Bool {
+  (@nodes[a].clearance, b) > (@nodes[b].clearance, a)
 }
 
-// Joins a pixel to the neighbors that have been taken already, from the roomiest on.
-fn Basins.join_neighbors(edit self, node: Int, ball: Ball) {
-  var taken = [0; 4], count = 0
-  for cell in @numbering.members.neighbors(@nodes[node].cell) {
-    if @numbering.get(cell) is some(neighbor) and @comes_before(neighbor, node) {
-      var at = count
-      while at > 0 and @comes_before(neighbor, taken[at - 1]) {
-        taken[at] = taken[at - 1]
-        at -= 1
-      }
+fn Basins.is_open(self, node: Id) -> Bool { @rim.has(@nodes[node].cell) }
 
-      taken[at] = neighbor
-      count += 1
+// Joins a pixel to the neighbors that have been taken already, from the roomiest on.
+fn Basins.join_neighbors(edit self, node: Id, ball: Ball) {
+  var taken = [Id(0); 4], count = 0
+  for cell in @rim.neighbors(@nodes[node].cell) {
+    neighbor = Id(@numbering.get(cell) else continue)
+    if not @comes_before(neighbor, node) { continue }
+
+    var at = count
+    while at > 0 and @comes_before(neighbor, taken[at - 1]) {
+      taken[at] = taken[at - 1]
+      at -= 1
     }
+
+    taken[at] = neighbor
+    count += 1
   }
 
   for neighbor in taken[..count] { @join(node, neighbor, ball) }
 }
 
 // Two basins meet at `neck`. The lesser joins the greater, unless it's an area in its own right.
-fn Basins.join(edit self, neck: Int, neighbor: Int, ball: Ball) {
+fn Basins.join(edit self, neck: Id, neighbor: Id, ball: Ball) {
   a = @root(neck)
   b = @root(neighbor)
-  if a == b { return }
+  if a == b or (@is_open(a) and @is_open(b)) { return }
 
-  is_a_greater = if @nodes[a].is_open == @nodes[b].is_open {
-    @comes_before(a, b)
-  } else {
-    @nodes[a].is_open
-  }
-
+  is_a_greater = @is_open(a) or (not @is_open(b) and @comes_before(a, b))
   (greater, lesser) = if is_a_greater { (a, b) } else { (b, a) }
-  if @nodes[lesser].is_open or is_chamber(@nodes[lesser].clearance, @nodes[neck].clearance, ball) {
-    return
+  if not is_chamber(@nodes[lesser].clearance, @nodes[neck].clearance, ball) {
+    @nodes[lesser].parent = greater
   }
-
-  @nodes[lesser].parent = greater
 }
 
 // Whether a place widens so much behind a neck that the neck must be a break in a line. That keeps
@@ -117,7 +128,7 @@ fn is_chamber(widest: Int, neck: Int, ball: Ball) -> Bool {
   }
 }
 
-fn Basins.root(edit self, start: Int) -> Int {
+fn Basins.root(edit self, start: Id) -> Id {
   var node = start
   while @nodes[node].parent != node {
     @nodes[node].parent = @nodes[@nodes[node].parent].parent

@@ -12,6 +12,9 @@ export const usual_tolerance: u8 = 63
 // A `tuck` that reaches the middle of most lines, and the end of most tips.
 export const usual_tuck: u32 = 32
 
+// Pixels are numbered in 32 bits. That's enough for a color layer of 16 GiB.
+export const max_pixels = 1 << 32
+
 // The line art. The canvas is `width` by `height` pixels, and so is every other layer.
 pub data Ink {
   width: Int,
@@ -56,6 +59,7 @@ pub data Filled {
 export fn Region.find(ink: Ink, click: Click) -> Region fails Problem {
   width = Side.of(ink.width) else fail :bad_canvas_size
   height = Side.of(ink.height) else fail :bad_canvas_size
+  if width * height > max_pixels { fail :bad_canvas_size }
   if not ink.opacity.covers(width, height) { fail :bad_ink_layer }
   if not (0 <= click.x < width and 0 <= click.y < height) { fail :off_canvas }
   if ink.opacity.at(click.x, click.y) > ink.tolerance { fail :on_ink }

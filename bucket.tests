@@ -246,6 +246,8 @@ test "a bad call says what's wrong, and paints nothing" {
     expect Region.find(Ink { ..ink, width }, click) fails :bad_canvas_size
   }
 
+  expect Region.find(Ink { ..ink, width: 65_537, height: 65_536 }, click) fails :bad_canvas_size
+
   for (x, y) in [(-1, 0), (9, 0), (0, 3), (0, Int.min_value())] {
     expect Region.find(ink, Click { ..click, x, y }) fails :off_canvas
   }
