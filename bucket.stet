@@ -2,7 +2,7 @@
 import ./areas { Areas }
 import ./ball { Ball }
 import ./gaps { Gap, gaps_around }
-import ./layers { Paint, Plane, has_rows }
+import ./layers { Paint, Plane, has_rows, is_inside }
 import ./mask { Mask, Rect, Side, max_side }
 import ./tuck { tucked }
 
@@ -84,6 +84,20 @@ export fn Region.gaps(self) -> [Gap] { @gaps }
 // Paints the selected part of the region, and returns how many pixels now have a different color.
 // A pixel is at `colors[y * row_step + x]`.
 export fn Region.paint(self, edit colors: [u32], row_step: u32, paint: Paint) -> Int fails Problem {
+  claim succeeds
+    == (has_rows(colors.size, row_step, @pixels.width, @pixels.height)
+      and (paint.selection is not some(selection)
+        or selection.covers(@pixels.width, @pixels.height)))
+  claim if fails { colors == old colors }
+  claim if succeeds {
+    every at in 0..colors.size {
+      is_painted = paint.lands_on(at, row_step, @pixels, @bounds)
+      colors[at] == if is_painted { paint.color } else { (old colors)[at] }
+    }
+  }
+
+  claim if succeeds { (result == 0) == (colors == old colors) }
+
   if not has_rows(colors.size, row_step, @pixels.width, @pixels.height) { fail :bad_color_layer }
   if paint.selection is some(selection) and not selection.covers(@pixels.width, @pixels.height) {
     fail :bad_selection
@@ -95,6 +109,22 @@ export fn Region.paint(self, edit colors: [u32], row_step: u32, paint: Paint) ->
 // Finds a click's region and paints it. A pixel is at `colors[y * row_step + x]`.
 export fn fill(ink: Ink, click: Click, edit colors: [u32], row_step: u32, paint: Paint) -> Filled
     fails Problem {
+  // A refused click changes nothing.
+  claim if fails { colors == old colors }
+
+  // Nothing outside the selection changes, and undo only needs what's inside the bounds.
+  claim if succeeds {
+    every at in 0..colors.size {
+      if colors[at] != (old colors)[at] {
+        colors[at] == paint.color
+          and paint.selects(at, row_step)
+          and is_inside(result.bounds, at, row_step)
+      }
+    }
+  }
+
+  claim if succeeds { (result.changed == 0) == (colors == old colors) }
+
   region = Region.find(ink, click)
   changed = region.paint(edit colors, row_step, paint)
   Filled { changed, bounds: region.bounds, gaps: region.gaps }

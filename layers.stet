@@ -68,14 +68,63 @@ fn Paint.is_allowed_at(self, x: Int, y: Int) -> Bool {
   if @selection is some(selection) { selection.at(x, y) != 0 } else { true }
 }
 
+// Whether the item at `at` in a color layer is a pixel that the artist has selected.
+pub spec fn Paint.selects(self, at: Int, row_step: Int) -> Bool {
+  selection = @selection else return true
+  byte = (at / row_step) * selection.row_step + (at % row_step) * selection.pixel_step
+  selection.bytes.get(byte) is some(value) and value != 0
+}
+
+// Whether the item at `at` in a color layer is a pixel inside the rectangle.
+pub spec fn is_inside(bounds: Rect, at: Int, row_step: Int) -> Bool {
+  bounds.left <= at % row_step < bounds.right and bounds.top <= at / row_step < bounds.bottom
+}
+
+pub spec fn Paint.lands_on(self, at: Int, row_step: Int, area: Mask, bounds: Rect) -> Bool {
+  is_inside(bounds, at, row_step)
+    and area.has_pixel(at % row_step, at / row_step)
+    and @selects(at, row_step)
+}
+
 // Paints the selected pixels of `area` that are within `bounds`, and returns how many changed.
 pub fn Paint.apply(self, area: Mask, bounds: Rect, edit colors: [u32], row_step: u32) -> Int {
+  require 0 <= bounds.left <= bounds.right <= row_step,
+    0 <= bounds.top <= bounds.bottom,
+    row_step > 0
+
+  claim every at in 0..colors.size {
+    colors[at] == if @lands_on(at, row_step, area, bounds) { @color } else { (old colors)[at] }
+  }
+
+  claim (result == 0) == (colors == old colors)
+
   var changed = 0
   for y in bounds.top..bounds.bottom {
+    invariant every at in 0..colors.size {
+      is_done = at / row_step < y
+      colors[at]
+        == if is_done and @lands_on(at, row_step, area, bounds) { @color } else { (old colors)[at] }
+    }
+
+    invariant changed >= 0 and (changed == 0) == (colors == old colors)
+
     for x in bounds.left..bounds.right {
-      at = y * row_step + x
-      if area.has(area.cell(x, y)) and @is_allowed_at(x, y) and colors[at] != @color {
-        colors[at] = @color
+      invariant every at in 0..colors.size {
+        is_done = at / row_step < y or (at / row_step == y and at % row_step < x)
+        colors[at]
+          == if is_done and @lands_on(at, row_step, area, bounds) {
+            @color
+          } else {
+            (old colors)[at]
+          }
+      }
+
+      invariant changed >= 0 and (changed == 0) == (colors == old colors)
+
+      pixel = y * row_step + x
+      prove pixel / row_step == y and pixel % row_step == x
+      if area.has(area.cell(x, y)) and @is_allowed_at(x, y) and colors[pixel] != @color {
+        colors[pixel] = @color
         changed += 1
       }
     }

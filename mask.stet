@@ -66,6 +66,11 @@ pub fn Mask.has(self, cell: Cell) -> Bool { (@words[cell >> 6] & bit(cell)) != 0
 pub fn Mask.add(edit self, cell: Cell) { @words[cell >> 6] |= bit(cell) }
 pub fn Mask.remove(edit self, cell: Cell) { @words[cell >> 6] &= ~bit(cell) }
 
+pub spec fn Mask.has_pixel(self, x: Int, y: Int) -> Bool {
+  cell = (y + 1) * (@row_words * 64) + x + 1
+  @words.get(cell >> 6) is some(word) and (word & (u64(1) << (cell & 63))) != 0
+}
+
 // The words of a row, from -1 to `height`, since the frame's rows count.
 pub fn Mask.row(self, y: Int) -> [u64] { @words[(y + 1) * @row_words..(y + 2) * @row_words] }
 
