@@ -1,7 +1,8 @@
 import random
 import ./mask { Point, Side }
 import ./samples {
-  Stroke, beside, marked, paper_around, pixels_under_ball, plain_flood, points, scattered, sketch,
+  Stroke, beside, marked, mask_of, paper_around, pixels_under_ball, plain_flood, plain_open_areas,
+  points, scattered, sketch,
 }
 
 type SmallSize = Int where 1 <= it <= 7
@@ -9,25 +10,6 @@ type SmallSize = Int where 1 <= it <= 7
 fn Areas.pixels_at(self, click: Point) -> Set<Point> {
   Set.of(points(@at(@paper.cell(click.x, click.y))))
 }
-
-// The pixels of each open area, found by trying the ball at every pixel. They overlap at gaps.
-fn plain_open_areas(paper: Mask, size: Int) -> List<Set<Point>> {
-  bare = Set.of(points(paper))
-  shape = pixels_under_ball(Point { x: 0, y: 0 }, size)
-  fitting = Set.of(points(paper).filter(at => shape.all(step => bare.has(moved(at, step)))))
-
-  var areas = List<Set<Point>>(), seen = Set<Point>()
-  for position in fitting {
-    if seen.has(position) or not beside(position).all(next => fitting.has(next)) { continue }
-    rolled = plain_flood(fitting, position)
-    seen.add_all(rolled)
-    areas.push(Set.of(rolled.keys().flat_map(at => shape.map(step => moved(at, step)))))
-  }
-
-  areas
-}
-
-fn moved(point: Point, step: Point) -> Point { Point { x: point.x + step.x, y: point.y + step.y } }
 
 test "a click fills its own open area, and none of another" (
   seed: u32,
@@ -181,4 +163,22 @@ test "a speck is thin and enclosed, and the ball doesn't fit there" (seed: u32, 
     expect beside(speck).all(next => specks.has(next) or not bare.has(next))
     expect not bare.has_all(Set.of(pixels_under_ball(speck, size)))
   }
+}
+
+test "a spot with no room to roll is kept clear if its gap is 4 pixels narrower than it" {
+  size = each(5..14)
+  side = size + each(0, 1)
+  gap = side - 4
+  paper = mask_of(40, 40, (x, y) => {
+    if x < 20 {
+      true
+    } else if x == 20 {
+      12 <= y < 12 + gap
+    } else {
+      x <= 20 + side and 10 <= y < 10 + side
+    }
+  })
+
+  filled = Areas(paper, Ball { size }).pixels_at(Point { x: 10, y: 10 })
+  expect filled.all(at => at.x <= 21)
 }

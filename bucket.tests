@@ -1,4 +1,5 @@
 import ./mask { Point }
+import ./samples { plain_open_areas, points, sketch }
 
 // A drawing's characters: # is solid ink, + is soft ink that holds paint back, and - is ink that's
 // too faint to. * is where the click is, and anything else is bare paper.
@@ -200,6 +201,39 @@ test "each gap is reported, including one at the canvas's edge" {
 
   expect gaps_in(picture, 3)
     == [gap_between(3, 5, 3, 5), gap_between(5, 5, 6, 5), gap_between(12, 5, 13, 5)]
+}
+
+type SmallGap = u32 where 1 <= it <= 8
+
+test "a whole fill, with its tips and its tuck, stays out of other open areas" (
+  seed: u32,
+  gap: SmallGap,
+) {
+  paper = sketch(seed)
+  (width, height) = (paper.width, paper.height)
+  var opacity = List.filled(width * height, u8(150))
+  bare = points(paper)
+  for at in bare { opacity[at.y * width + at.x] = 0 }
+  clicked = bare[seed % bare.size]
+  click = Click { x: clicked.x, y: clicked.y, gap, tuck: usual_tuck }
+
+  drawing = Drawing { width, height, opacity, click }
+  var colors = drawing.blank_colors()
+  _ = fill(drawing.ink(), click, edit colors, u32(width), red_everywhere())
+  painted = Set.of(bare.filter(at => colors[at.y * width + at.x] == red))
+  expect painted.has(clicked)
+
+  // All of the painted open paper has to be in one open area, which has the click.
+  open_areas = plain_open_areas(paper, gap)
+  in_the_open = painted.filter(at => open_areas.any(area => area.has(at)))
+  expect in_the_open.is_empty()
+    or open_areas.any(area => area.has(clicked) and area.has_all(in_the_open))
+}
+
+test "the smallest canvases are filled, whatever the gap size" {
+  picture = each("*", "*.", "*\n.", "*.\n..", "...\n.*.\n...")
+  gap = each(0, 1, 2, 3, u32.max_value())
+  expect filled(picture, gap, usual_tuck) == picture.replace(".", "o").replace("*", "o")
 }
 
 test "the selection clips the paint, and isn't a wall" {

@@ -99,3 +99,22 @@ pub fn paper_around(strokes: [Stroke], width: Int, height: Int) -> Mask {
     away > stroke.thickness / 2.0
   }))
 }
+
+// The pixels of each open area, found by trying the ball at every pixel. They overlap at gaps.
+pub fn plain_open_areas(paper: Mask, size: Int) -> List<Set<Point>> {
+  bare = Set.of(points(paper))
+  shape = pixels_under_ball(Point { x: 0, y: 0 }, size)
+  fitting = Set.of(points(paper).filter(at => shape.all(step => bare.has(moved(at, step)))))
+
+  var areas = List<Set<Point>>(), seen = Set<Point>()
+  for position in fitting {
+    if seen.has(position) or not beside(position).all(next => fitting.has(next)) { continue }
+    rolled = plain_flood(fitting, position)
+    seen.add_all(rolled)
+    areas.push(Set.of(rolled.keys().flat_map(at => shape.map(step => moved(at, step)))))
+  }
+
+  areas
+}
+
+fn moved(point: Point, step: Point) -> Point { Point { x: point.x + step.x, y: point.y + step.y } }

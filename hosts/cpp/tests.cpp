@@ -31,6 +31,28 @@ static void reports_the_gap() {
   CHECK(gaps[0].from.x == 50 && gaps[0].from.y == 29 && gaps[0].to.x == 50 && gaps[0].to.y == 31);
 }
 
+// A triangle with a sharp tip, drawn with a soft pen and turned to each angle.
+static void leaves_no_white_in_a_soft_tip() {
+  for (int degrees = 0; degrees < 360; degrees += 3) {
+    double cos = std::cos(degrees * M_PI / 180), sin = std::sin(degrees * M_PI / 180);
+    auto turned = [&](double x, double y) { return Spot{100 + x * cos - y * sin, 100 + x * sin + y * cos}; };
+    Canvas canvas(200, 200);
+    canvas.stroke(turned(-80, 0), turned(80, 14), 3, 2);
+    canvas.stroke(turned(-80, 0), turned(80, -14), 3, 2);
+    canvas.stroke(turned(80, 14), turned(80, -14), 3, 2);
+    CHECK(canvas.fill(int(turned(60, 0).x), int(turned(60, 0).y), red).gaps.empty());
+
+    for (int y = 0; y < 200; y++) {
+      for (int x = 0; x < 200; x++) {
+        double along = (x - 100) * cos + (y - 100) * sin, across = (y - 100) * cos - (x - 100) * sin;
+        bool is_inside = along < 80 && std::abs(across) < (along + 80) * 14 / 160;
+        bool is_painted = canvas.colors[canvas.at(x, y)] == red;
+        if (canvas.ink[canvas.at(x, y)] < 192) CHECK(is_painted == is_inside);
+      }
+    }
+  }
+}
+
 static void a_repeated_click_leaves_nothing_to_undo() {
   Canvas canvas = two_rooms();
   canvas.fill(10, 10, red);
@@ -120,6 +142,7 @@ static void threads_can_fill_at_the_same_time() {
 int main() {
   fills_one_room_and_keeps_the_ink();
   reports_the_gap();
+  leaves_no_white_in_a_soft_tip();
   a_repeated_click_leaves_nothing_to_undo();
   paints_only_the_selection();
   refuses_a_click_on_ink();
