@@ -56,13 +56,15 @@ fn Areas.narrow_area_at(self, click: Cell) -> Mask {
 fn Areas.basins_from(self, seeds: Mask) -> Basins {
   pockets = @narrow.reached_from(seeds)
   rim = @open.touching(pockets)
-  Basins(pockets, rim, Sites.outside(@paper), @ball)
+
+  // Paper that's much more than the ball's radius from any ink is well inside an open area.
+  Basins(pockets, rim, Sites.outside(@paper, reach: @ball.size + 4), @ball)
 }
 
 // A ball bulges through a gap from each side, so some pixels can be covered from two open areas.
 // Each goes to the area with the nearest position, which closes the gap straight across.
 fn Areas.open_area_at(self, cell: Cell) -> Mask {
-  centers = Sites.members(@positions, @ball.offset())
+  centers = Sites.members(@positions, @ball.offset(), reach: @ball.size)
   rolled = @positions.reached_from(@paper.only(centers.nearest(cell)))
   var area = @ball.cover(rolled)
   disputed = @ball.cover(@positions.without(rolled)).intersection(area)

@@ -4,15 +4,27 @@ import ./mask { Cell, Mask }
 
 // The sites, with each column's bits together. Columns and rows count from the frame here, and
 // distances are in half pixels.
-pub type Sites { columns: Size, column_words: Size, bits: List<u64>, offset: Int }
+pub type Sites {
+  columns: Size,
+  column_words: Size,
+  bits: List<u64>,
+  offset: Int,
+  // Each pixel that's asked about has to have a site within this many whole pixels. Searching no
+  // farther keeps a tall canvas from taking quadratic time.
+  reach: Size,
+}
 
 // A site at each member, `offset` half pixels to the right of its center and below it.
-pub fn Sites.members(mask: Mask, offset: Int) -> Sites { Sites.transposed(mask, 0, offset) }
+pub fn Sites.members(mask: Mask, offset: Int, reach: Size) -> Sites {
+  Sites.transposed(mask, 0, offset, reach)
+}
 
 // A site at each cell that isn't a member, including the frame.
-pub fn Sites.outside(mask: Mask) -> Sites { Sites.transposed(mask, u64.max_value(), 0) }
+pub fn Sites.outside(mask: Mask, reach: Size) -> Sites {
+  Sites.transposed(mask, u64.max_value(), 0, reach)
+}
 
-fn Sites.transposed(mask: Mask, flip: u64, offset: Int) -> Sites {
+fn Sites.transposed(mask: Mask, flip: u64, offset: Int, reach: Size) -> Sites {
   rows = mask.height + 2
   column_words = rows.ceil_div(64)
   var bits = List.filled(mask.stride() * column_words, u64(0))
@@ -28,7 +40,7 @@ fn Sites.transposed(mask: Mask, flip: u64, offset: Int) -> Sites {
     }
   }
 
-  Sites { columns: mask.stride(), column_words, bits, offset }
+  Sites { columns: mask.stride(), column_words, bits, offset, reach }
 }
 
 // Swaps the upper right and lower left quarters of a square of bits, then of each quarter, and so
@@ -62,12 +74,12 @@ fn Sites.nearest_in_column(self, column: Int, row: Int) -> Candidate? {
   words = @bits[column * @column_words..(column + 1) * @column_words]
   from_row = u64.max_value() <<% (row & 63)
   var up = row >> 6, above = words[up] & ~from_row, down = up, below = words[down] & from_row
-  while above == 0 and up > 0 {
+  while above == 0 and up * 64 > max(row - @reach, 0) {
     up -= 1
     above = words[up]
   }
 
-  while below == 0 and down + 1 < words.size {
+  while below == 0 and down + 1 < words.size and (down + 1) * 64 <= row + @reach {
     down += 1
     below = words[down]
   }
@@ -96,7 +108,7 @@ fn Sites.search(self, column: Int, row: Int) -> Candidate {
     }
   }
 
-  best else panic("there's at least one site")
+  best else panic("a site is within reach")
 }
 
 // The first column that's nearer to `right` than to `left`.

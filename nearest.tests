@@ -30,7 +30,16 @@ test "finds what trying every site does" (seed: u32, is_offset: Bool, is_tall: B
   }
 
   pixels = mask_of(width, height, (_, _) => rng.chance(0.9))
-  expect_nearest(Sites.members(members, Int(is_offset)), points(members), pixels)
+  sites = points(members)
+  expect_nearest(Sites.members(members, Int(is_offset), reach: 210), sites, pixels)
+
+  reach = 1 + rng.below(70)
+  near = mask_of(
+    width,
+    height,
+    (x, y) => sites.any(site => plain_distance(Point { x, y }, site, Int(is_offset)) <= F64(reach)),
+  )
+  expect_nearest(Sites.members(members, Int(is_offset), reach), sites, near)
 }
 
 test "what's outside a mask includes the frame" {
@@ -45,5 +54,5 @@ test "what's outside a mask includes the frame" {
     walls.extend([Point { x: -1, y }, Point { x: ink.width, y }])
   }
 
-  expect_nearest(Sites.outside(paper), walls, paper)
+  expect_nearest(Sites.outside(paper, reach: 12), walls, paper)
 }

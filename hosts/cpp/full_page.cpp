@@ -1,4 +1,4 @@
-// Fills an A4 page at 600 dpi, checks what was painted, and prints how long each click took.
+// Fills A4 pages at 600 dpi and a long strip, checks what was painted, and prints how long each click took.
 #include <chrono>
 #include <random>
 
@@ -15,7 +15,7 @@ static std::pair<int64_t, size_t> timed_fill(const char *name, Canvas &canvas, i
   bucket_Click click = {x, y, gap, bucket_usual_tuck};
   bucket_Paint paint = canvas.paint(red);
   auto start = std::chrono::steady_clock::now();
-  bucket_FilledOrProblem filled = bucket_fill(&ink, &click, canvas.color_layer(), width, &paint);
+  bucket_FilledOrProblem filled = bucket_fill(&ink, &click, canvas.color_layer(), canvas.width, &paint);
   std::chrono::duration<double, std::milli> time = std::chrono::steady_clock::now() - start;
   CHECK(filled.kind == bucket_FilledOrProblem_ok);
 
@@ -76,8 +76,16 @@ static void screentone() {
   CHECK(canvas.colors[canvas.at(100, 999)] == red && canvas.colors[canvas.at(100, 3000)] == 0);
 }
 
+// A scrolling comic, with a broken line down its margin.
+static void long_strip() {
+  Canvas canvas(800, 100000);
+  for (int y = 0; y < canvas.height; y++) canvas.ink[canvas.at(10, y)] = y % 500 < 6 ? 0 : 255;
+  CHECK(timed_fill("a long strip", canvas, 400, 0, 20).second == 200);
+}
+
 int main() {
   broken_cells();
   scribbles();
   screentone();
+  long_strip();
 }
