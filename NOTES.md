@@ -3,7 +3,14 @@
 ## Open questions
 - **What is "the selection"?** The brief names one, but doesn't list it among what the program passes.
   It's taken to be the artist's own selection, as an optional mask. It only clips the paint: its
-  edge isn't a wall, and the ink alone decides the region.
+  edge isn't a wall, and the ink alone decides the region and the gaps, wherever the click is.
+- **How small can an "open area" be?** Here it's one where the ball fits and can also move a pixel in
+  each of the four directions. If a bare fit counted, the pixel grid would cut off slanted hair tips.
+  The price is that a spot where the ball only just fits can be taken for a tip, and painted, if its
+  gap is within 3 pixels of its own width.
+- **Should a click in a tip fill the whole lock of hair?** It fills just the narrow part, and reports the
+  place where it stopped as a gap. A tip can't always be told from a thin strand with a break in it,
+  and filling onward from one of those would break rule 1.
 
 ## Rules that must always hold
 1. Paint never escapes into a neighboring open area through a gap narrower than the size I chose.
@@ -13,3 +20,17 @@
 5. The area that I clicked is filled completely: into its sharp tips, and under the soft edge of its ink.
 6. I'm told of each gap that was closed for me.
 7. A click that's refused leaves my colors as they were.
+
+## Other rules
+- A gap's width is the distance between the centers of the ink pixels at its ends, less 1. An upright or
+  level gap of exactly the chosen size stays open. A slanted one may be closed until it's 1.5 pixels wider.
+- The canvas's edge counts as ink, so a line that stops just short of it is closed too.
+- A gap that the ball can get around by another way isn't closed or reported.
+- A strand that's too thin for the ball is an area of its own if it's at least half as wide again as the
+  gap into it, and about 4 pixels wider. Otherwise it's a tip of the area that it opens into.
+- Neighboring areas meet with no bare paper between them, whichever is clicked first.
+- With a gap size of 3 or more, the tuck also paints enclosed slivers of paper up to 2 pixels wide, even
+  in a line between two areas. One that's behind 2 or more pixels of solid ink is a highlight, and is left.
+- Paint replaces what's on the color layer, with no blending, and colors that are there don't stop it.
+  A partly selected pixel is painted in full, since blending would change it again at each click.
+- A click on ink or off the canvas is refused. So is a canvas of more than 2^32 pixels, or 2^29 on a side.

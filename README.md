@@ -1,3 +1,76 @@
 # Paint Bucket for Sketchy Lines
 
-A paint bucket for hand-drawn line art, as a library for C++. SPEC.md has the brief.
+A paint bucket for hand-drawn line art, as a library for C++. It fills the area around a click without
+leaking through small gaps, reaches into sharp tips, tucks the color beneath the ink's soft edges, and
+reports the gaps that it closed. Your program keeps the layers and the undo history.
+
+## Using it
+Put this in main.cpp.
+```cpp
+#include <cstdio>
+#include <vector>
+
+#include "bucket.h"
+
+int main() {
+  const int width = 40, height = 20;
+  std::vector<uint8_t> opacity(width * height);
+  std::vector<uint32_t> colors(width * height);
+  for (int y = 0; y < height; y++) {
+    if (y < 8 || y > 10) opacity[y * width + 20] = 255;  // A line with a gap of 3 pixels.
+  }
+
+  bucket_Plane plane = {.bytes = {opacity.data(), opacity.size()}, .pixel_step = 1, .row_step = width};
+  bucket_Ink ink = {.width = width, .height = height, .opacity = plane, .tolerance = bucket_usual_tolerance};
+  bucket_Click click = {.x = 5, .y = 5, .gap = 6, .tuck = bucket_usual_tuck};
+  bucket_Paint paint = {.color = 0xffff8800, .selection = {}};
+
+  auto filled = bucket_fill(&ink, &click, {colors.data(), colors.size()}, width, &paint);
+  if (filled.kind != bucket_FilledOrProblem_ok) return 1;  // filled.failed says why.
+  std::printf("%lld pixels, %zu gap\n", (long long)filled.ok.changed, filled.ok.gaps.size);  // 420 pixels, 1 gap
+  bucket_drop_Filled(&filled.ok);
+}
+```
+```sh
+stet release bucket.stet --lib c -o out
+c++ -std=c++20 -O2 -Iout main.cpp out/libbucket.a -pthread -o out/main && out/main
+```
+out/bucket.h documents each call and field. The ink and the selection can be 8-bit planes or the alpha of
+RGBA layers, and colors are any 32-bit format. Layers are used where they lie, and rows may be padded.
+
+For undo, call `bucket_Region_find`, save the pixels in `bucket_Region_bounds`, and then call
+`bucket_Region_paint`, as hosts/cpp/canvas.hpp does. Running out of memory, or passing a color layer that
+overlaps the ink, aborts the process unless the call is inside `bucket_TRY`, as in hosts/cpp/tests.cpp.
+
+The demo colors a sketched face, and writes the picture to out/demo.ppm:
+```sh
+c++ -std=c++17 -O2 -fvisibility=hidden -Iout hosts/cpp/demo.cpp out/libbucket.a -pthread -o out/demo
+(cd out && ./demo)
+```
+
+## How it works
+1. A ball as wide as the gap size rolls from the click (ball.stet). All that it can cover is an *open
+   area* (areas.stet).
+2. Paper that's too narrow for the ball goes to the area that it opens out into, up to its narrowest
+   point (basins.stet).
+3. Wherever the area ends on bare paper, a gap is reported (gaps.stet).
+4. The color creeps beneath the ink as far as each line's darkest part (tuck.stet).
+
+On an A4 page at 600 dpi (35 million pixels), a click takes about 0.1 s for a small area, and 0.2 to 1 s
+for the whole background. A gap size so large that the ball fits nowhere takes about 5 s and 700 MB.
+NOTES.md has the finer rules.
+
+## What's proved, and what's tested
+These are proved, for calls that return:
+- No pixel outside the selection changes, nor any outside the reported bounds.
+- Each selected pixel of the region that was found gets the color, and no other pixel changes.
+- Repeating a click that worked changes nothing further, and reports that no pixel changed.
+- A refused click changes nothing.
+
+The compiler ensures that the ink layer is only read, and each call checks that the color layer doesn't
+overlap it.
+
+Finding the region is only tested. That includes the rule that paint doesn't escape through a gap, which
+is compared with a slow, plain ball on random sketches, as well as the tips, the tuck and the gap reports.
+Indexes and sums are checked at run time. test/hosts.sh builds and runs the C++ tests, the demo and the
+full-size pages.
