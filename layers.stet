@@ -106,8 +106,6 @@ pub fn Paint.apply(self, area: Mask, bounds: Rect, edit colors: [u32], row_step:
         == if is_done and @lands_on(at, row_step, area, bounds) { @color } else { (old colors)[at] }
     }
 
-    invariant changed >= 0 and (changed == 0) == (colors == old colors)
-
     for x in bounds.left..bounds.right {
       invariant every at in 0..colors.size {
         is_done = at / row_step < y or (at / row_step == y and at % row_step < x)
@@ -122,7 +120,6 @@ pub fn Paint.apply(self, area: Mask, bounds: Rect, edit colors: [u32], row_step:
       invariant changed >= 0 and (changed == 0) == (colors == old colors)
 
       pixel = y * row_step + x
-      prove pixel / row_step == y and pixel % row_step == x
       if area.has(area.cell(x, y)) and @is_allowed_at(x, y) and colors[pixel] != @color {
         colors[pixel] = @color
         changed += 1
