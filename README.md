@@ -63,14 +63,14 @@ NOTES.md has the finer rules.
 ## What's proved, and what's tested
 These are proved, for calls that return:
 - No pixel outside the selection changes, nor any outside the reported bounds.
-- Each selected pixel of the region that was found gets the color, and no other pixel changes.
+- Each selected pixel of the region that was found, within its bounds, gets the color. No other changes.
 - Repeating a click that worked changes nothing further, and reports that no pixel changed.
 - A refused click changes nothing.
 
 The compiler ensures that the ink layer is only read, and each call checks that the color layer doesn't
 overlap it.
 
-Finding the region is only tested. That includes the rule that paint doesn't escape through a gap, which
-is compared with a slow, plain ball on random sketches, as well as the tips, the tuck and the gap reports.
+Finding the region and its bounds is only tested. That includes the tips, the tuck, the gap reports, and
+the rule that paint doesn't escape through a gap, which is compared with a plain ball on random sketches.
 Indexes and sums are checked at run time. test/hosts.sh builds and runs the C++ tests, the demo and the
 full-size pages.
