@@ -1,5 +1,5 @@
-import ./mask { Point }
-import ./samples { plain_open_areas, points, sketch }
+import ./mask { Mask, Point }
+import ./samples { mask_of, plain_open_areas, points, sketch }
 
 // A drawing's characters: # is solid ink, + is soft ink that holds paint back, and - is ink that's
 // too faint to. * is where the click is, and anything else is bare paper.
@@ -21,6 +21,18 @@ fn Drawing.new(picture: Str, gap: u32 = 0, tuck: u32 = 0) -> Drawing {
   Drawing { width, height: rows.size, opacity: marks.bytes.map(opacity_of), click }
 }
 
+// A drawing that's too large to write out.
+fn Drawing.of(width: Int, height: Int, click: Click, opacity_at: fn(Int, Int) -> u8) -> Drawing {
+  opacity = List.filled_by(width * height, at => opacity_at(at % width, at / width))
+  Drawing { width, height, opacity, click }
+}
+
+// Turns a drawing so that its left edge is at the top.
+fn Drawing.transposed(self) -> Drawing {
+  click = Click { ..@click, x: @click.y, y: @click.x }
+  Drawing.of(@height, @width, click, (x, y) => @opacity[x * @width + y])
+}
+
 fn Drawing.plane(self) -> Plane {
   Plane { bytes: @opacity, pixel_step: 1, row_step: u32(@width) }
 }
@@ -34,6 +46,20 @@ fn Drawing.blank_colors(self) -> List<u32> { List.filled(@width * @height, u32(0
 const red: u32 = 0xff0000ff
 
 fn red_everywhere() -> Paint { Paint { color: red, selection: none } }
+
+// The pixels that the drawing's click paints.
+fn Drawing.painted(self) -> Mask {
+  var colors = @blank_colors()
+  _ = fill(@ink(), @click, edit colors, u32(@width), red_everywhere())
+  mask_of(@width, @height, (x, y) => colors[y * @width + x] == red)
+}
+
+// The same, but with the drawing turned for the fill if `is_turned`.
+fn Drawing.painted_turned(self, is_turned: Bool) -> Mask {
+  if not is_turned { return @painted() }
+  painted = @transposed().painted()
+  mask_of(@width, @height, (x, y) => painted.has(painted.cell(y, x)))
+}
 
 // The picture after its click, with o for each painted pixel.
 fn filled(picture: Str, gap: u32 = 0, tuck: u32 = 0, paint: Paint = red_everywhere()) -> Text {
@@ -91,6 +117,26 @@ test "a gap that's narrower than the chosen size is closed" {
 }
 
 test "a gap of the chosen size stays open" { expect not filled(broken_wall, gap: 3).has('.') }
+
+// The bounds of the paint in two square rooms, with a door in the wall between them.
+fn painted_through_door(room: Int, door: Int, gap: u32, is_turned: Bool) -> Rect {
+  top = (room - door) / 2
+  click = Click { x: room / 2, y: room / 2, gap, tuck: 0 }
+  drawing = Drawing.of(2 * room + 1, room, click, (x, y) => {
+    if x == room and not (top <= y < top + door) { 255 } else { 0 }
+  })
+
+  drawing.painted_turned(is_turned).bounds()
+}
+
+test "at any gap size, a door that's a pixel narrower is closed, and one of that size is open" {
+  gap = each(2, 5, 16, 30, 31, 32, 63, 64, 65, 100, 129, 257)
+  is_turned = each(false, true)
+  room = gap + 6
+  closed = painted_through_door(room, gap - 1, u32(gap), is_turned)
+  expect closed.left == 0 and room <= closed.right <= room + 1
+  expect painted_through_door(room, gap, u32(gap), is_turned).right == 2 * room + 1
+}
 
 test "a hair tip is filled up to where it's left open, and no further" {
   picture = """

@@ -56,6 +56,16 @@ static void broken_cells() {
   CHECK(timed_fill("no room for the ball", canvas, 2000, 3000, UINT32_MAX).second == 4);
 }
 
+// A line across the page, with a break of 1200 pixels.
+static void wide_break() {
+  Canvas canvas(width, height);
+  for (int x = 0; x < width; x++) canvas.ink[canvas.at(x, 3500)] = 2000 <= x && x < 3200 ? 0 : 255;
+  auto [pixels, gaps] = timed_fill("up to a wide break", canvas, 2500, 1500, 1201);
+  CHECK(gaps == 1 && pixels >= int64_t(width) * 3500);
+  CHECK(std::count(canvas.colors.begin() + canvas.at(0, 3501), canvas.colors.end(), red) == 0);
+  CHECK(timed_fill("through a wide break", canvas, 2500, 1500, 1200).first == int64_t(width) * height);
+}
+
 static void scribbles() {
   Canvas canvas(width, height);
   std::mt19937 random(1);
@@ -85,6 +95,7 @@ static void long_strip() {
 
 int main() {
   broken_cells();
+  wide_break();
   scribbles();
   screentone();
   long_strip();
