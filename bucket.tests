@@ -3,7 +3,13 @@ import ./samples { mask_of, plain_open_areas, points, sketch }
 
 // A drawing's characters: # is solid ink, + is soft ink that holds paint back, and - is ink that's
 // too faint to. * is where the click is, and anything else is bare paper.
-type Drawing { width: Int, height: Int, opacity: List<u8>, click: Click }
+type Drawing {
+  width: Int,
+  height: Int,
+  opacity: List<u8>,
+  click: Click,
+  tolerance: u8 = usual_tolerance,
+}
 
 table opacity_of(mark: u8) -> u8 {
   '#'  => 255
@@ -30,7 +36,8 @@ fn Drawing.of(width: Int, height: Int, click: Click, opacity_at: fn(Int, Int) ->
 // Turns a drawing so that its left edge is at the top.
 fn Drawing.transposed(self) -> Drawing {
   click = Click { ..@click, x: @click.y, y: @click.x }
-  Drawing.of(@height, @width, click, (x, y) => @opacity[x * @width + y])
+  turned = Drawing.of(@height, @width, click, (x, y) => @opacity[x * @width + y])
+  Drawing { ..turned, tolerance: @tolerance }
 }
 
 fn Drawing.plane(self) -> Plane {
@@ -38,7 +45,7 @@ fn Drawing.plane(self) -> Plane {
 }
 
 fn Drawing.ink(self) -> Ink {
-  Ink { width: @width, height: @height, opacity: @plane(), tolerance: usual_tolerance }
+  Ink { width: @width, height: @height, opacity: @plane(), tolerance: @tolerance }
 }
 
 fn Drawing.blank_colors(self) -> List<u32> { List.filled(@width * @height, u32(0)) }
@@ -92,6 +99,24 @@ test "paint covers faint ink, and stops at a line" {
     ooo+#+-..
     ooo+#+-..
     """
+}
+
+// One row that goes from bare paper to solid ink, so that each pixel's opacity is its x.
+fn ramp(tolerance: Int, clicked: Int) -> Drawing {
+  click = Click { x: clicked, y: 0, gap: 0, tuck: 0 }
+  Drawing { ..Drawing.of(256, 1, click, (x, _) => u8(x)), tolerance: u8(tolerance) }
+}
+
+test "the caller's tolerance is the most ink that's painted over, or that can be clicked" {
+  for tolerance in 0..=255 {
+    for clicked in [0, tolerance] {
+      expect ramp(tolerance, clicked).painted().bounds() == Rect { right: tolerance + 1, bottom: 1 }
+    }
+
+    if tolerance < 255 {
+      expect ramp(tolerance, tolerance + 1).painted() fails :on_ink
+    }
+  }
 }
 
 const broken_wall = """
