@@ -196,6 +196,20 @@ test "color goes under a line's soft edge to its darkest part, and never out the
   expect filled("..+######+.*", tuck: u32.max_value()) == "..+###oooooo"
 }
 
+test "color stops at the middle of a thick line, from whichever side it comes" {
+  thickness = each(2, 34, 40, 62, 64, 66, 80)
+  tuck = each(usual_tuck, 5, 100)
+  is_turned = each(false, true)
+  width = thickness + 6
+  depth = min(Int(tuck), thickness / 2)
+  for (x, left) in [(0, 0), (width - 1, width - 3 - depth)] {
+    click = Click { x, y: 0, gap: 0, tuck }
+    drawing = Drawing.of(width, 2, click, (at, _) => if 3 <= at < width - 3 { 255 } else { 0 })
+    expect drawing.painted_turned(is_turned).bounds()
+      == Rect { left, right: left + 3 + depth, bottom: 2 }
+  }
+}
+
 test "color goes no deeper than it's asked to" {
   expect filled("*.+########", tuck: 1) == "ooo########"
   expect filled("*.+########", tuck: 3) == "ooooo######"

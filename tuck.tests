@@ -42,3 +42,35 @@ test "tucking covers the near edge of the ink, and nothing it shouldn't" (
     }
   }
 }
+
+type Depth = u32 where it <= 20
+
+fn steps_between(a: Point, b: Point) -> Int { (a.x - b.x).abs() + (a.y - b.y).abs() }
+
+test "solid ink goes to the nearest paper, however far that is from the area" (
+  seed: u32,
+  depth: Depth,
+) {
+  var rng = random.new(seed)
+  (width, height) = (2 + rng.below(70), 2 + rng.below(40))
+  var spots =
+    List.filled_by(2 + rng.below(5), _ => Point { x: rng.below(width), y: rng.below(height) })
+
+  mine = spots[0]
+  spots.retain(spot => spot != mine)
+  area = mask_of(width, height, (x, y) => Point { x, y } == mine)
+  paper = mask_of(width, height, (x, y) => spots.has(Point { x, y })).union(area)
+  ink = paper.inverted()
+  var bytes = List.filled(width * height, u8(255))
+  for at in points(paper) { bytes[at.y * width + at.x] = 0 }
+  opacity = Plane { bytes, pixel_step: 1, row_step: u32(width) }
+
+  painted = tucked(area, paper, ink, ink.blank(), opacity, depth)
+  for at in points(ink) {
+    near = steps_between(at, mine)
+    rival = spots.map(spot => steps_between(at, spot)).min() else Int.max_value()
+    if near != rival {
+      expect painted.has(painted.cell(at.x, at.y)) == (near < rival and near <= depth)
+    }
+  }
+}
