@@ -4,10 +4,11 @@
 - **What is "the selection"?** The brief names one, but doesn't list it among what the program passes.
   It's taken to be the artist's own selection, as an optional mask. It only clips the paint: its
   edge isn't a wall, and the ink alone decides the region and the gaps, wherever the click is.
-- **How small can an "open area" be?** Here it's one where the ball fits and can also move a pixel in
-  each of the four directions. If a bare fit counted, the pixel grid would cut off slanted hair tips.
-  The price is that a spot where the ball only just fits can be taken for a tip, and painted, if its
-  gap is within 3 pixels of its own width.
+- **How small can an "open area" be?** Here it's any place where the ball fits, unless it's *cramped*:
+  the ball has no play there (it can't roll around a square of four positions, or a pixel in each of the
+  four directions), and it can't roll 20 pixels across or down either. The pixel grid leaves such spots in
+  every slanted hair tip, so if they counted, tips would be cut off. The price is that a cramped spot can
+  be taken for a tip, and painted, if its gap is within 3 pixels of its own width.
 - **Should a click in a tip fill the whole lock of hair?** It fills just the narrow part, and reports the
   place where it stopped as a gap. A tip can't always be told from a thin strand with a break in it,
   and filling onward from one of those would break rule 1.

@@ -14,13 +14,19 @@ pub type Areas {
   narrow: Mask,
 }
 
+// How far the ball has to roll for a snug corridor to be an open area. In a tip whose lines are at
+// least 3 degrees apart, it never rolls this far beyond a pinch that the pixel grid made.
+const long_roll = 20
+
 pub fn Areas.new(take paper: Mask, ball: Ball) -> Areas {
   // Where a slanted tip narrows to the ball's size, the pixel grid leaves stray spots where the
   // ball just fits and can't roll out. Counting those as open areas would cut the tip off. So
-  // somewhere in an open area, the ball has to be free to move a pixel in each of the four
-  // directions.
+  // somewhere in an open area, the ball has to have a pixel of play both across and down, or else
+  // it has to be able to roll a long way.
   fitting = ball.positions(paper)
-  positions = fitting.reached_from(fitting.interior())
+  roomy = fitting.reached_from(fitting.interior().union(fitting.square_corners()))
+  snug = fitting.without(roomy)
+  positions = snug.reached_from(snug.one_of_each_long_part(long_roll)).union(roomy)
   open = ball.cover(positions)
   Areas { narrow: paper.without(open), paper, ball, positions, open }
 }

@@ -2,7 +2,7 @@ import random
 import ./mask { Point, Side }
 import ./samples {
   Stroke, beside, marked, mask_of, paper_around, pixels_under_ball, plain_flood, plain_open_areas,
-  points, scattered, sketch,
+  points, scattered, sketch, sketch_or_maze,
 }
 
 type SmallSize = Int where 1 <= it <= 7
@@ -16,7 +16,7 @@ test "a click fills its own open area, and none of another" (
   size: SmallSize,
   pick: u32,
 ) {
-  paper = sketch(seed)
+  paper = sketch_or_maze(seed, size)
   bare = points(paper)
   click = bare[(Int(pick) + seed) % bare.size]
   filled = Areas(paper, Ball { size }).pixels_at(click)
@@ -97,7 +97,7 @@ test "the pixel grid doesn't pinch off a slender tip" {
 }
 
 test "clicks on neighboring areas leave no seam, and don't overlap" (seed: u32, size: SmallSize) {
-  paper = sketch(seed)
+  paper = sketch_or_maze(seed, size)
   areas = Areas(paper, Ball { size })
   var painted = Set<Point>()
   for click in points(areas.open) + points(areas.narrow) {

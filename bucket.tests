@@ -1,5 +1,5 @@
 import ./mask { Mask, Point }
-import ./samples { mask_of, plain_open_areas, points, sketch }
+import ./samples { mask_of, plain_open_areas, points, sketch_or_maze }
 
 // A drawing's characters: # is solid ink, + is soft ink that holds paint back, and - is ink that's
 // too faint to. * is where the click is, and anything else is bare paper.
@@ -163,6 +163,33 @@ test "at any gap size, a door that's a pixel narrower is closed, and one of that
   expect painted_through_door(room, gap, u32(gap), is_turned).right == 2 * room + 1
 }
 
+// A room 30 pixels square, with a door that leads to a straight corridor.
+fn corridor(gap: Int, door: Int, width: Int, length: Int) -> Drawing {
+  click = Click { x: 15, y: 15, gap: u32(gap), tuck: usual_tuck }
+  Drawing.of(32 + length, 30, click, (x, y) => {
+    is_paper =
+      x < 30 or (x == 30 and 5 <= y < 5 + door) or (30 < x <= 30 + length and 5 <= y < 5 + width)
+    if is_paper { 0 } else { 255 }
+  })
+}
+
+fn expect_corridor_left_bare(drawing: Drawing, is_turned: Bool) {
+  painted = points(drawing.painted_turned(is_turned))
+  expect painted.has(Point { x: 29, y: 5 })
+  expect painted.all(at => at.x <= 31 or drawing.plane().at(at.x, at.y) > 0)
+}
+
+test "with a gap size of 8, paint doesn't pass a gap of 7 into a corridor 9 wide and 159 long" {
+  expect_corridor_left_bare(corridor(8, 7, 9, 159), each(false, true))
+}
+
+test "paint stays out of a corridor that the ball can roll along, however snug it is" {
+  gap = each(2, 3, 4, 7, 8, 15)
+  door = max(gap - each(1, 2, 3), 1)
+  (width, length) = each((gap, gap + 20), (gap, 90), (gap + 1, gap + 1), (gap + 2, gap + 2))
+  expect_corridor_left_bare(corridor(gap, door, width, length), each(false, true))
+}
+
 test "a hair tip is filled up to where it's left open, and no further" {
   picture = """
     ########..................
@@ -294,7 +321,7 @@ test "a whole fill, with its tips and its tuck, stays out of other open areas" (
   seed: u32,
   gap: SmallGap,
 ) {
-  paper = sketch(seed)
+  paper = sketch_or_maze(seed, gap)
   (width, height) = (paper.width, paper.height)
   var opacity = List.filled(width * height, u8(150))
   bare = points(paper)

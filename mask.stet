@@ -121,6 +121,18 @@ pub fn Mask.interior(self) -> Mask {
   interior
 }
 
+// The members that are the lower left corner of a square of four.
+pub fn Mask.square_corners(self) -> Mask {
+  var corners = @blank()
+  for at in @row_words..@words.size - @row_words {
+    (_, right, above, _) = @neighbor_bits(at)
+    above_right = (above >> 1) | (@words[at - @row_words + 1] <<% 63)
+    corners.words[at] = @words[at] & right & above & above_right
+  }
+
+  corners
+}
+
 // The members that have a member of `other` as one of their four neighbors.
 pub fn Mask.touching(self, other: Mask) -> Mask {
   var touching = @blank()
@@ -177,19 +189,21 @@ pub fn Mask.each_run(self, visit: fn(Cell, Cell)) {
   }
 }
 
+// The smallest rectangle that has both `bounds` and the run of cells `start..end`.
+fn Mask.bounds_with(self, bounds: Rect, start: Cell, end: Cell) -> Rect {
+  first = @point(start)
+  Rect {
+    left: min(bounds.left, first.x),
+    top: min(bounds.top, first.y),
+    right: max(bounds.right, first.x + end - start),
+    bottom: max(bounds.bottom, first.y + 1),
+  }
+}
+
 // The smallest rectangle that has every pixel, or an empty one if there are none.
 pub fn Mask.bounds(self) -> Rect {
   var bounds = Rect { left: @width, top: @height }
-  @each_run((start, end) => {
-    first = @point(start)
-    bounds = Rect {
-      left: min(bounds.left, first.x),
-      top: min(bounds.top, first.y),
-      right: max(bounds.right, first.x + end - start),
-      bottom: first.y + 1,
-    }
-  })
-
+  @each_run((start, end) => { bounds = @bounds_with(bounds, start, end) })
   if bounds.bottom == 0 { Rect {} } else { bounds }
 }
 
@@ -207,26 +221,58 @@ fn Mask.remove_run(edit self, member: Cell) -> (Cell, Cell) {
   (start, end)
 }
 
+// Removes all that can be reached from `member`, and returns its bounds. `pending` is scratch
+// space.
+fn Mask.remove_part(edit self, member: Cell, edit pending: List<(Cell, Cell)>) -> Rect {
+  var bounds = Rect { left: @width, top: @height }
+  pending.clear()
+  pending.push(@remove_run(member))
+  while pending.pop() is some((start, end)) {
+    bounds = @bounds_with(bounds, start, end)
+    @remove_runs(start - @stride(), end - @stride(), edit pending)
+    @remove_runs(start + @stride(), end + @stride(), edit pending)
+  }
+
+  bounds
+}
+
+// Removes each run that has a cell in `from..to`, and adds it to `removed`.
+fn Mask.remove_runs(edit self, from: Cell, to: Cell, edit removed: List<(Cell, Cell)>) {
+  var cell = @next_member(from, to)
+  while cell < to {
+    removed.push(@remove_run(cell))
+    cell = @next_member(cell, to)
+  }
+}
+
 // The part of the mask that can be reached from those of `seeds` that are in it, by steps to the
 // left, to the right, up and down.
 pub fn Mask.reached_from(self, seeds: Mask) -> Mask {
   var unreached = copy self, pending = List<(Cell, Cell)>()
   for at, word in seeds.words {
     while (word & unreached.words[at]) != 0 {
-      pending.push(unreached.remove_run(at * 64 + (word & unreached.words[at]).trailing_zeros()))
-      while pending.pop() is some((start, end)) {
-        for step in [-@stride(), @stride()] {
-          var cell = unreached.next_member(start + step, end + step)
-          while cell < end + step {
-            pending.push(unreached.remove_run(cell))
-            cell = unreached.next_member(cell, end + step)
-          }
-        }
-      }
+      _ = unreached.remove_part(
+        at * 64 + (word & unreached.words[at]).trailing_zeros(),
+        edit pending,
+      )
     }
   }
 
   @without(unreached)
+}
+
+// A member of each connected part that has two pixels at least `distance` columns or rows apart.
+pub fn Mask.one_of_each_long_part(take self, distance: Int) -> Mask {
+  var found = @blank(), pending = List<(Cell, Cell)>()
+  for at in 0..@words.size {
+    while @words[at] != 0 {
+      member = at * 64 + @words[at].trailing_zeros()
+      part = @remove_part(member, edit pending)
+      if max(part.right - part.left, part.bottom - part.top) > distance { found.add(member) }
+    }
+  }
+
+  found
 }
 
 // Numbers a mask's members from 0 in reading order, so that a short list can hold something for

@@ -39,3 +39,19 @@ test "bounds are tight" {
   expect marked(picture, "#").bounds() == Rect { left: 1, top: 1, right: 4, bottom: 3 }
   expect marked(picture, "x").bounds() == Rect {}
 }
+
+test "one pixel is found in each long part, and none in a short one" (seed: u32, distance: u8) {
+  mask = scattered(seed)
+  members = Set.of(points(mask))
+  found = points(mask.one_of_each_long_part(distance % 12))
+  var seen = Set<Point>()
+  for start in members {
+    if seen.has(start) { continue }
+    part = plain_flood(members, start)
+    seen.add_all(part)
+    is_long = part.any(a => part.any(b => max(a.x - b.x, a.y - b.y) >= distance % 12))
+    expect found.count(at => part.has(at)) == Int(is_long)
+  }
+
+  expect found.all(at => members.has(at))
+}

@@ -1,6 +1,6 @@
 // Ways for tests to make masks, and to look at them.
 import random
-import ./mask { Mask, Point, Side }
+import ./mask { Mask, Point, Rect, Side }
 
 // Makes a mask of the pixels whose x and y pass a test.
 pub fn mask_of(width: Side, height: Side, is_member: fn(Int, Int) -> Bool) -> Mask {
@@ -84,6 +84,34 @@ pub fn sketch(seed: u32) -> Mask {
   paper_around(strokes, width, height)
 }
 
+// Rooms and corridors that are cut out of solid ink, with many that are about `size` wide.
+fn maze(seed: u32, size: Int) -> Mask {
+  var rng = random.new(seed), cuts = List<Rect>()
+  (width, height) = (30 + rng.below(40), 20 + rng.below(20))
+  for _ in 0..2 + rng.below(10) {
+    (left, top) = (rng.below(width), rng.below(height))
+    (long, short) = (1 + rng.below(50), max(1, size - 2 + rng.below(5)))
+    (across, down) = if rng.chance(0.5) { (long, short) } else { (short, long) }
+    cuts.push(Rect {
+      left: left - across / 2,
+      top: top - down / 2,
+      right: left + (across + 1) / 2,
+      bottom: top + (down + 1) / 2,
+    })
+  }
+
+  mask_of(
+    width,
+    height,
+    (x, y) => cuts.any(cut => cut.left <= x < cut.right and cut.top <= y < cut.bottom),
+  )
+}
+
+// One of the two kinds of drawing.
+pub fn sketch_or_maze(seed: u32, size: Int) -> Mask {
+  if seed % 2 == 0 { sketch(seed / 2) } else { maze(seed / 2, size) }
+}
+
 pub data Stroke { x: F64, y: F64, dx: F64, dy: F64, length: F64, thickness: F64 }
 
 pub fn Stroke.heading(from: (F64, F64), degrees: F64, length: F64, thickness: F64) -> Stroke {
@@ -100,21 +128,42 @@ pub fn paper_around(strokes: [Stroke], width: Int, height: Int) -> Mask {
   }))
 }
 
-// The pixels of each open area, found by trying the ball at every pixel. They overlap at gaps.
-pub fn plain_open_areas(paper: Mask, size: Int) -> List<Set<Point>> {
+// A place where the ball fits, with all the positions that it can roll to and the pixels under
+// them.
+data Place { positions: Set<Point>, pixels: Set<Point> }
+
+// Every such place, however cramped, found by trying the ball at each pixel. They overlap at gaps.
+fn plain_places(paper: Mask, size: Int) -> List<Place> {
   bare = Set.of(points(paper))
   shape = pixels_under_ball(Point { x: 0, y: 0 }, size)
   fitting = Set.of(points(paper).filter(at => shape.all(step => bare.has(moved(at, step)))))
 
-  var areas = List<Set<Point>>(), seen = Set<Point>()
+  var places = List<Place>(), seen = Set<Point>()
   for position in fitting {
-    if seen.has(position) or not beside(position).all(next => fitting.has(next)) { continue }
-    rolled = plain_flood(fitting, position)
-    seen.add_all(rolled)
-    areas.push(Set.of(rolled.keys().flat_map(at => shape.map(step => moved(at, step)))))
+    if seen.has(position) { continue }
+    positions = plain_flood(fitting, position)
+    seen.add_all(positions)
+    pixels = Set.of(positions.keys().flat_map(at => shape.map(step => moved(at, step))))
+    places.push(Place { positions, pixels })
   }
 
-  areas
+  places
+}
+
+// The one exception that NOTES.md makes to the no-leak rule: the ball is held to a single track,
+// and can't get 20 pixels along it.
+fn Place.is_cramped(self) -> Bool {
+  square = [(1, 0), (0, 1), (1, 1)].map(((x, y)) => Point { x, y })
+  @positions.all(at => {
+    not beside(at).all(next => @positions.has(next))
+      and not square.all(step => @positions.has(moved(at, step)))
+      and @positions.all(other => (other.x - at.x).abs() < 20 and (other.y - at.y).abs() < 20)
+  })
+}
+
+// The pixels of each open area.
+pub fn plain_open_areas(paper: Mask, size: Int) -> List<Set<Point>> {
+  plain_places(paper, size).filter(place => not place.is_cramped()).map(place => place.pixels)
 }
 
 fn moved(point: Point, step: Point) -> Point { Point { x: point.x + step.x, y: point.y + step.y } }
