@@ -24,6 +24,7 @@ type Id = u32
 data Node { cell: Cell, clearance: u32, parent: Id }
 
 pub type Basins { numbering: Numbering, rim: Mask, nodes: List<Node> }
+  claim every node in @nodes { @numbering.members.contains(node.cell) }
 
 // `pockets` is the narrow paper to share out, and `rim` is the pixels of open areas that touch it.
 pub fn Basins.new(take pockets: Mask, take rim: Mask, walls: Sites, ball: Ball) -> Basins {
@@ -31,6 +32,8 @@ pub fn Basins.new(take pockets: Mask, take rim: Mask, walls: Sites, ball: Ball) 
   var nodes = List<Node>()
   nodes.reserve(numbering.count)
   walls.each_nearest(numbering.members, (cell, _, distance) => {
+    invariant every node in nodes { numbering.members.contains(node.cell) }
+
     clearance = (distance * F64(parts_per_pixel)).to_int() else panic("a distance is finite")
     nodes.push(Node { cell, clearance: u32(clearance), parent: Id(nodes.size) })
   })

@@ -88,9 +88,8 @@ pub spec fn Paint.lands_on(self, at: Int, row_step: Int, area: Mask, bounds: Rec
 
 // Paints the selected pixels of `area` that are within `bounds`, and returns how many changed.
 pub fn Paint.apply(self, area: Mask, bounds: Rect, edit colors: [u32], row_step: u32) -> Int {
-  require 0 <= bounds.left <= bounds.right <= row_step,
-    0 <= bounds.top <= bounds.bottom,
-    row_step > 0
+  require 0 <= bounds.left <= bounds.right <= area.width <= row_step,
+    0 <= bounds.top <= bounds.bottom <= area.height
 
   claim every at in 0..colors.size {
     colors[at] == if @lands_on(at, row_step, area, bounds) { @color } else { (old colors)[at] }

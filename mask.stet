@@ -1,4 +1,5 @@
 // A set of a canvas's pixels, at one bit each, so that most operations take 64 pixels at a time.
+import ./bits { bit_at }
 
 // Squared distances across a canvas, counted in half pixels, have to fit in an Int.
 pub const max_side = 1 << 29
@@ -15,6 +16,8 @@ pub data Point { x: Int, y: Int }
 // `right` and `bottom` are just past the last column and row.
 pub data Rect { left: Int = 0, top: Int = 0, right: Int = 0, bottom: Int = 0 }
 
+pub spec fn Rect.has(self, x: Int, y: Int) -> Bool { @left <= x < @right and @top <= y < @bottom }
+
 pub fn Rect.grown(self, margin: Int) -> Rect {
   Rect {
     left: @left - margin,
@@ -30,8 +33,44 @@ pub type Mask {
   pub readonly row_words: Size,
   pub readonly words: List<u64>,
 }
+  claim @row_words == (@width + 65) / 64 and @words.size == @row_words * (@height + 2)
+  // The frame is always empty.
+  claim every cell: Cell {
+    if bit_at(@words, cell) { is_on_canvas(cell, @width, @height) }
+  }
+
+// Whether a cell is one of the pixels of a canvas, and not part of its frame.
+pub spec fn is_on_canvas(cell: Int, width: Int, height: Int) -> Bool {
+  stride = max((width + 65) / 64 * 64, 64)
+  1 <= cell % stride <= width and 1 <= cell / stride <= height
+}
+
+pub spec fn Mask.is_pixel(self, cell: Int) -> Bool { is_on_canvas(cell, @width, @height) }
+
+// Whether a cell's pixel is inside a rectangle.
+spec fn Mask.is_within(self, cell: Int, bounds: Rect) -> Bool {
+  bounds.has(cell % (@row_words * 64) - 1, cell / (@row_words * 64) - 1)
+}
+
+pub spec fn Mask.cell_at(self, x: Int, y: Int) -> Int { (y + 1) * (@row_words * 64) + x + 1 }
+
+// Whether a cell is a member. This is `has` for claims, where a cell can be any number.
+pub spec fn Mask.contains(self, cell: Int) -> Bool { bit_at(@words, cell) }
+
+pub spec fn Mask.has_same_canvas(self, other: Mask) -> Bool {
+  @width == other.width and @height == other.height
+}
+
+pub spec fn Mask.is_part_of(self, whole: Mask) -> Bool {
+  @has_same_canvas(whole) and every cell: Cell {
+    if @contains(cell) { whole.contains(cell) }
+  }
+}
 
 pub fn Mask.new(width: Side, height: Side) -> Mask {
+  claim result.width == width and result.height == height
+  claim every cell: Cell { not result.contains(cell) }
+
   row_words = (width + 2).ceil_div(64)
   Mask { width, height, row_words, words: List.filled(row_words * (height + 2), u64(0)) }
 }
@@ -41,6 +80,10 @@ pub fn Mask.blank(self) -> Mask { Mask.new(@width, @height) }
 
 // A mask for the same canvas, with just one cell.
 pub fn Mask.only(self, cell: Cell) -> Mask {
+  require 0 <= @point(cell).x < @width, 0 <= @point(cell).y < @height
+  claim result.has_same_canvas(self)
+  claim every other: Cell { result.contains(other) == (other == cell) }
+
   var mask = @blank()
   mask.add(cell)
   mask
@@ -62,42 +105,124 @@ fn bit(cell: Cell) -> u64 { u64(1) << (cell & 63) }
 // The bits of a cell's word, from that cell on.
 fn bits_from(cell: Cell) -> u64 { u64.max_value() <<% (cell & 63) }
 
-pub fn Mask.has(self, cell: Cell) -> Bool { (@words[cell >> 6] & bit(cell)) != 0 }
-pub fn Mask.add(edit self, cell: Cell) { @words[cell >> 6] |= bit(cell) }
-pub fn Mask.remove(edit self, cell: Cell) { @words[cell >> 6] &= ~bit(cell) }
+pub fn Mask.has(self, cell: Cell) -> Bool {
+  claim result == @contains(cell)
+
+  (@words[cell >> 6] & bit(cell)) != 0
+}
+
+pub fn Mask.add(edit self, cell: Cell) {
+  proved require @is_pixel(cell)
+  claim @has_same_canvas(old self)
+  claim every other: Cell {
+    @contains(other) == (other == cell or (old self).contains(other))
+  }
+
+  @words[cell >> 6] |= bit(cell)
+}
+
+pub fn Mask.remove(edit self, cell: Cell) {
+  claim @has_same_canvas(old self)
+  claim every other: Cell {
+    @contains(other) == (other != cell and (old self).contains(other))
+  }
+
+  @words[cell >> 6] &= ~bit(cell)
+}
 
 pub spec fn Mask.has_pixel(self, x: Int, y: Int) -> Bool {
-  cell = (y + 1) * (@row_words * 64) + x + 1
-  @words.get(cell >> 6) is some(word) and (word & (u64(1) << (cell & 63))) != 0
+  0 <= x < @width and 0 <= y < @height and @contains(@cell_at(x, y))
 }
 
 // The words of a row, from -1 to `height`, since the frame's rows count.
-pub fn Mask.row(self, y: Int) -> [u64] { @words[(y + 1) * @row_words..(y + 2) * @row_words] }
+pub fn Mask.row(self, y: Int) -> [u64] {
+  claim result.size == @row_words
+  claim every at: Int { bit_at(result, at) == @has_pixel(at - 1, y) }
+
+  @words[(y + 1) * @row_words..(y + 2) * @row_words]
+}
 
 // Replaces a row's words. The bits for the frame have to be 0.
 pub fn Mask.set_row(edit self, y: Int, words: [u64]) {
+  require 0 <= y < @height, words.size == @row_words
+  require (words[0] & 1) == 0, (words[@row_words - 1] & bits_from(@width + 1)) == 0
+  claim @has_same_canvas(old self)
+  claim every x in 0..@width {
+    every row in 0..@height {
+      @has_pixel(x, row)
+        == if row == y { bit_at(words, x + 1) } else { (old self).has_pixel(x, row) }
+    }
+  }
+
+  prove every at: Int {
+    if bit_at(words, at) { 1 <= at <= @width }
+  }
+
+  spec first = (y + 1) * (@row_words * 64)
   @words[(y + 1) * @row_words..(y + 2) * @row_words].copy_from(words)
+  prove every cell: Cell {
+    bit_at(@words, cell)
+      == if first <= cell < first + @row_words * 64 {
+        bit_at(words, cell - first)
+      } else {
+        (old self).contains(cell)
+      }
+  }
 }
 
 // The canvas's other pixels.
 pub fn Mask.inverted(self) -> Mask {
+  claim result.has_same_canvas(self)
+  claim every x in 0..@width {
+    every y in 0..@height { result.has_pixel(x, y) != @has_pixel(x, y) }
+  }
+
   var whole_row = List.filled(@row_words, u64(0)), inverted = @blank()
-  for cell in 1..=@width { whole_row[cell >> 6] |= bit(cell) }
-  for y in 0..@height { inverted.set_row(y, whole_row) }
+  for x in 0..@width {
+    invariant every done in 0..x { bit_at(whole_row, done + 1) }
+
+    whole_row[(x + 1) >> 6] |= bit(x + 1)
+  }
+
+  for y in 0..@height {
+    invariant inverted.has_same_canvas(self)
+    invariant every x in 0..@width {
+      every done in 0..y { inverted.has_pixel(x, done) }
+    }
+
+    inverted.set_row(y, whole_row)
+  }
+
   inverted.without(self)
 }
 
 pub fn Mask.union(take self, other: Mask) -> Mask {
+  require @width == other.width, @height == other.height
+  claim result.has_same_canvas(old self)
+  claim every cell: Cell {
+    result.contains(cell) == ((old self).contains(cell) or other.contains(cell))
+  }
+
   for at, edit word in @words { word |= other.words[at] }
   self
 }
 
 pub fn Mask.intersection(take self, other: Mask) -> Mask {
+  claim result.has_same_canvas(old self)
+  claim every cell: Cell {
+    result.contains(cell) == ((old self).contains(cell) and other.contains(cell))
+  }
+
   for at, edit word in @words { word &= other.words[at] }
   self
 }
 
 pub fn Mask.without(take self, other: Mask) -> Mask {
+  claim result.has_same_canvas(old self)
+  claim every cell: Cell {
+    result.contains(cell) == ((old self).contains(cell) and not other.contains(cell))
+  }
+
   for at, edit word in @words { word &= ~other.words[at] }
   self
 }
@@ -105,6 +230,11 @@ pub fn Mask.without(take self, other: Mask) -> Mask {
 // For each bit of the word at `at`, whether the cell to its left, to its right, above it and below
 // it is in the mask.
 fn Mask.neighbor_bits(self, at: Int) -> (u64, u64, u64, u64) {
+  claim every k in 0..64 { has_bit(result.0, k) == @contains(at * 64 + k - 1) }
+  claim every k in 0..64 { has_bit(result.1, k) == @contains(at * 64 + k + 1) }
+  claim every k in 0..64 { has_bit(result.2, k) == @contains(at * 64 + k - @stride()) }
+  claim every k in 0..64 { has_bit(result.3, k) == @contains(at * 64 + k + @stride()) }
+
   left = (@words[at] <<% 1) | (@words[at - 1] >> 63)
   right = (@words[at] >> 1) | (@words[at + 1] <<% 63)
   (left, right, @words[at - @row_words], @words[at + @row_words])
@@ -112,6 +242,16 @@ fn Mask.neighbor_bits(self, at: Int) -> (u64, u64, u64, u64) {
 
 // The members whose four neighbors are members too.
 pub fn Mask.interior(self) -> Mask {
+  claim result.has_same_canvas(self)
+  claim every cell: Cell {
+    result.contains(cell)
+      == (@contains(cell)
+        and @contains(cell - 1)
+        and @contains(cell + 1)
+        and @contains(cell - @stride())
+        and @contains(cell + @stride()))
+  }
+
   var interior = @blank()
   for at in @row_words..@words.size - @row_words {
     (left, right, above, below) = @neighbor_bits(at)
@@ -123,6 +263,15 @@ pub fn Mask.interior(self) -> Mask {
 
 // The members that are the lower left corner of a square of four.
 pub fn Mask.square_corners(self) -> Mask {
+  claim result.has_same_canvas(self)
+  claim every cell: Cell {
+    result.contains(cell)
+      == (@contains(cell)
+        and @contains(cell + 1)
+        and @contains(cell - @stride())
+        and @contains(cell - @stride() + 1))
+  }
+
   var corners = @blank()
   for at in @row_words..@words.size - @row_words {
     (_, right, above, _) = @neighbor_bits(at)
@@ -135,6 +284,11 @@ pub fn Mask.square_corners(self) -> Mask {
 
 // The members that have a member of `other` as one of their four neighbors.
 pub fn Mask.touching(self, other: Mask) -> Mask {
+  claim result.has_same_canvas(self)
+  claim every cell: Cell {
+    if result.contains(cell) { @contains(cell) }
+  }
+
   var touching = @blank()
   for at in @row_words..@words.size - @row_words {
     (left, right, above, below) = other.neighbor_bits(at)
@@ -146,6 +300,10 @@ pub fn Mask.touching(self, other: Mask) -> Mask {
 
 // The first cell in `from..to` that's in the mask, or else `to`.
 fn Mask.next_member(self, from: Cell, to: Cell) -> Cell {
+  claim if from <= to { from <= result <= to }
+  claim result == to or @contains(result)
+  claim every cell in from..result { not @contains(cell) }
+
   var cell = from
   while cell < to {
     found = @words[cell >> 6] & bits_from(cell)
@@ -158,6 +316,9 @@ fn Mask.next_member(self, from: Cell, to: Cell) -> Cell {
 
 // The first cell from `from` on that isn't in the mask. The frame ensures that there is one.
 fn Mask.run_end(self, from: Cell) -> Cell {
+  claim from <= result and not @contains(result)
+  claim every cell in from..result { @contains(cell) }
+
   var at = from >> 6, missing = ~@words[at] & bits_from(from)
   while missing == 0 {
     at += 1
@@ -169,8 +330,16 @@ fn Mask.run_end(self, from: Cell) -> Cell {
 
 // The first cell of the run that `member` is in.
 fn Mask.run_start(self, member: Cell) -> Cell {
+  claim result <= member and not @contains(result - 1)
+  claim every cell in result..member { @contains(cell) }
+
   var at = member >> 6, missing = ~@words[at] & ~bits_from(member)
   while missing == 0 {
+    invariant 0 <= at <= member / 64
+    invariant every cell in (at + 1) * 64..member { @contains(cell) }
+    invariant missing
+      == ~@words[at] & if at == member / 64 { ~bits_from(member) } else { u64.max_value() }
+
     at -= 1
     missing = ~@words[at]
   }
@@ -183,6 +352,8 @@ pub fn Mask.each_run(self, visit: fn(Cell, Cell)) {
   limit = @words.size * 64
   var start = @next_member(0, limit)
   while start < limit {
+    invariant start == limit or @contains(start)
+
     end = @run_end(start)
     visit(start, end)
     start = @next_member(end, limit)
@@ -191,6 +362,18 @@ pub fn Mask.each_run(self, visit: fn(Cell, Cell)) {
 
 // The smallest rectangle that has both `bounds` and the run of cells `start..end`.
 fn Mask.bounds_with(self, bounds: Rect, start: Cell, end: Cell) -> Rect {
+  proved require start < end, every cell in start..end { @is_pixel(cell) }
+  claim every cell in start..end { @is_within(cell, result) }
+  claim result.left <= bounds.left and result.top <= bounds.top
+  claim result.right >= bounds.right and result.bottom >= bounds.bottom
+  claim result.left >= min(bounds.left, 0) and result.top >= min(bounds.top, 0)
+  claim result.right <= max(bounds.right, @width) and result.bottom <= max(bounds.bottom, @height)
+
+  // A run can't go on to the next row, since the frame is in the way.
+  spec row_end = (start / @stride() + 1) * @stride()
+  prove @is_pixel(start) and not @is_pixel(row_end)
+  prove end <= row_end
+  prove @is_pixel(end - 1)
   first = @point(start)
   Rect {
     left: min(bounds.left, first.x),
@@ -202,18 +385,63 @@ fn Mask.bounds_with(self, bounds: Rect, start: Cell, end: Cell) -> Rect {
 
 // The smallest rectangle that has every pixel, or an empty one if there are none.
 pub fn Mask.bounds(self) -> Rect {
-  var bounds = Rect { left: @width, top: @height }
-  @each_run((start, end) => { bounds = @bounds_with(bounds, start, end) })
+  claim every x in 0..@width {
+    every y in 0..@height {
+      if @has_pixel(x, y) { result.has(x, y) }
+    }
+  }
+
+  claim 0 <= result.left <= result.right <= @width and 0 <= result.top <= result.bottom <= @height
+
+  limit = @words.size * 64
+  var bounds = Rect { left: @width, top: @height }, start = @next_member(0, limit)
+  while start < limit {
+    invariant start == limit or @contains(start)
+    invariant every cell in 0..start {
+      if @contains(cell) { @is_within(cell, bounds) }
+    }
+
+    invariant 0 <= bounds.left
+      and bounds.right <= @width
+      and 0 <= bounds.top
+      and bounds.bottom <= @height
+    invariant bounds.bottom == 0 or (bounds.left <= bounds.right and bounds.top <= bounds.bottom)
+
+    end = @run_end(start)
+    bounds = @bounds_with(bounds, start, end)
+    start = @next_member(end, limit)
+  }
+
   if bounds.bottom == 0 { Rect {} } else { bounds }
 }
 
 // Removes the run that `member` is in, and returns its start and end.
 fn Mask.remove_run(edit self, member: Cell) -> (Cell, Cell) {
+  require @has(member)
+  claim @has_same_canvas(old self)
+  claim result.0 <= member < result.1
+  claim not (old self).contains(result.0 - 1) and not (old self).contains(result.1)
+  claim every cell in result.0..result.1 { (old self).contains(cell) }
+  claim every cell: Cell {
+    @contains(cell) == ((old self).contains(cell) and not (result.0 <= cell < result.1))
+  }
+
   start = @run_start(member)
   end = @run_end(member)
   var cell = start
   while cell < end {
+    invariant start <= cell
+    invariant every other: Cell {
+      bit_at(@words, other)
+        == ((old self).contains(other) and not (start <= other < min(cell, end)))
+    }
+
     before_end = if cell >> 6 == end >> 6 { ~bits_from(end) } else { u64.max_value() }
+    prove every k in 0..64 {
+      has_bit(bits_from(cell) & before_end, k) == (cell <= cell / 64 * 64 + k < end)
+    }
+
+    prove (cell | 63) + 1 == cell / 64 * 64 + 64
     @words[cell >> 6] &= ~(bits_from(cell) & before_end)
     cell = (cell | 63) + 1
   }
@@ -224,10 +452,17 @@ fn Mask.remove_run(edit self, member: Cell) -> (Cell, Cell) {
 // Removes all that can be reached from `member`, and returns its bounds. `pending` is scratch
 // space.
 fn Mask.remove_part(edit self, member: Cell, edit pending: List<(Cell, Cell)>) -> Rect {
+  claim @has_same_canvas(old self)
+
   var bounds = Rect { left: @width, top: @height }
   pending.clear()
   pending.push(@remove_run(member))
   while pending.pop() is some((start, end)) {
+    invariant @has_same_canvas(old self)
+    invariant every run in pending {
+      run.0 < run.1 and every cell in run.0..run.1 { @is_pixel(cell) }
+    }
+
     bounds = @bounds_with(bounds, start, end)
     @remove_runs(start - @stride(), end - @stride(), edit pending)
     @remove_runs(start + @stride(), end + @stride(), edit pending)
@@ -238,6 +473,15 @@ fn Mask.remove_part(edit self, member: Cell, edit pending: List<(Cell, Cell)>) -
 
 // Removes each run that has a cell in `from..to`, and adds it to `removed`.
 fn Mask.remove_runs(edit self, from: Cell, to: Cell, edit removed: List<(Cell, Cell)>) {
+  proved require every run in removed {
+    run.0 < run.1 and every cell in run.0..run.1 { @is_pixel(cell) }
+  }
+
+  claim @has_same_canvas(old self)
+  claim every run in removed {
+    run.0 < run.1 and every cell in run.0..run.1 { @is_pixel(cell) }
+  }
+
   var cell = @next_member(from, to)
   while cell < to {
     removed.push(@remove_run(cell))

@@ -19,6 +19,15 @@ data Front {
   solid_crossed: u32 = 0,
 }
 
+// Whether `area` has all of `before`, and has gained nothing but ink and specks.
+pub spec fn is_extended(area: Mask, before: Mask, ink: Mask, specks: Mask) -> Bool {
+  area.has_same_canvas(before) and every cell: Cell {
+    if not (ink.contains(cell) or specks.contains(cell)) or before.contains(cell) {
+      area.contains(cell) == before.contains(cell)
+    }
+  }
+}
+
 // Returns `area` with its share of `ink` and of `specks`, up to `depth` steps in. The rest of
 // `paper` competes for them.
 pub fn tucked(
@@ -29,21 +38,34 @@ pub fn tucked(
   opacity: Plane,
   depth: u32,
 ) -> Mask {
+  require area.width == ink.width, area.height == ink.height
+  claim is_extended(result, old area, ink, specks)
+
   if depth == 0 { return area }
 
   var unclaimed = specks.without(area).union(ink)
+  spec at_stake = unclaimed
   shore = paper.without(unclaimed).touching(unclaimed)
 
   // Paper that's outside this window can't reach any ink that the area can.
   var queues = queues_by_opacity(shore, area.bounds().grown(2 * Int(depth)), opacity, depth)
   for level in 0..queues.size {
+    invariant is_extended(area, old area, ink, specks)
+    invariant unclaimed.is_part_of(at_stake)
+
     var done = 0
     while done < queues[level].size {
+      invariant is_extended(area, old area, ink, specks)
+      invariant unclaimed.is_part_of(at_stake)
+
       front = queues[level][done]
       done += 1
       if front.steps_left == 0 { continue }
 
       for cell in ink.neighbors(front.cell) {
+        invariant is_extended(area, old area, ink, specks)
+        invariant unclaimed.is_part_of(at_stake)
+
         if not unclaimed.has(cell) { continue }
         is_speck = specks.has(cell)
         if is_speck and front.solid_crossed > max_solid_before_speck { continue }
