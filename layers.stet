@@ -1,4 +1,5 @@
 // Views of the layers that the paint program owns, and the one function that writes to them.
+import ./bits { bit_at }
 import ./mask { Mask, Rect, Side }
 
 // One byte for each pixel, at `bytes[y * row_step + x * pixel_step]`. For the alpha of an RGBA
@@ -6,6 +7,11 @@ import ./mask { Mask, Rect, Side }
 pub data Plane { bytes: [u8], pixel_step: u32, row_step: u32 }
 
 pub fn Plane.at(self, x: Int, y: Int) -> u8 { @bytes[y * @row_step + x * @pixel_step] }
+
+// This is `at` for claims, where a pixel can be anywhere.
+pub spec fn Plane.byte_at(self, x: Int, y: Int) -> u8 {
+  @bytes.get(y * @row_step + x * @pixel_step) else 0
+}
 
 // Whether each pixel of a canvas has a byte of its own.
 pub fn Plane.covers(self, width: Side, height: Side) -> Bool {
@@ -20,14 +26,27 @@ pub fn has_rows(size: Size, row_step: u32, row_size: Size, height: Side) -> Bool
 
 // The pixels that are more opaque than `tolerance`.
 pub fn Plane.above(self, tolerance: u8, width: Side, height: Side) -> Mask {
+  claim result.width == width and result.height == height
+  claim every x in 0..width {
+    every y in 0..height { result.has_pixel(x, y) == (@byte_at(x, y) > tolerance) }
+  }
+
   var mask = Mask.new(width, height)
 
   // A byte for each cell of one row. The first is the frame's.
   var flags = List.filled(mask.stride(), u8(0)), words = List.filled(mask.row_words, u64(0))
   for y in 0..height {
+    invariant mask.width == width and mask.height == height
+    invariant flags.size == words.size * 64 and words.size == mask.row_words
+    invariant every flag in flags { flag <= 1 }
+    invariant every x in 0..width {
+      every done in 0..y { mask.has_pixel(x, done) == (@byte_at(x, done) > tolerance) }
+    }
+
     row = @bytes[y * @row_step..y * @row_step + (width - 1) * @pixel_step + 1]
     flag_above(row, @pixel_step, tolerance, edit flags[1..width + 1])
-    for at, edit word in words { word = packed(flags[at * 64..at * 64 + 64]) }
+    prove every x in 0..width { flags[x + 1] == u8(@byte_at(x, y) > tolerance) }
+    pack(flags, edit words)
     mask.set_row(y, words)
   }
 
@@ -37,6 +56,7 @@ pub fn Plane.above(self, tolerance: u8, width: Side, height: Side) -> Mask {
 // The two usual layouts have loops of their own, so that those are vectorized.
 simd fn flag_above(row: [u8], pixel_step: u32, tolerance: u8, edit flags: [u8]) {
   require flags.size > 0, row.size == (flags.size - 1) * pixel_step + 1
+  claim every x in 0..flags.size { flags[x] == u8(row[x * pixel_step] > tolerance) }
 
   match pixel_step {
     1 => for x in 0..flags.size { flags[x] = u8(row[x] > tolerance) }
@@ -45,16 +65,46 @@ simd fn flag_above(row: [u8], pixel_step: u32, tolerance: u8, edit flags: [u8]) 
   }
 }
 
-// Turns 64 bytes that are each 0 or 1 into a word. The product gathers eight in its top byte.
+// Turns bytes that are each 0 or 1 into bits.
+fn pack(flags: [u8], edit words: [u64]) {
+  require flags.size == words.size * 64
+  proved require every flag in flags { flag <= 1 }
+  claim every at in 0..flags.size { bit_at(words, at) == (flags[at] == 1) }
+
+  for at in 0..words.size {
+    invariant every done in 0..at * 64 { bit_at(words, done) == (flags[done] == 1) }
+
+    words[at] = packed(flags[at * 64..at * 64 + 64])
+  }
+}
+
 fn packed(flags: [u8]) -> u64 {
   require flags.size == 64
+  proved require every flag in flags { flag <= 1 }
+  claim every k in 0..64 { has_bit(result, k) == (flags[k] == 1) }
 
   var word: u64 = 0
   for part in 0..8 {
-    word |= ((flags.load_le64(part * 8) *% 0x0102_0408_1020_4080) >> 56) <<% (part * 8)
+    invariant every k in 0..64 { has_bit(word, k) == (k < part * 8 and flags[k] == 1) }
+
+    spec before = word
+    eight = gathered(flags[part * 8..part * 8 + 8])
+    word |= eight <<% (part * 8)
+    prove every k in 0..64 {
+      has_bit(word, k) == (has_bit(before, k) or has_bit(eight, k - part * 8))
+    }
   }
 
   word
+}
+
+// The product gathers eight flags in its top byte.
+inline fn gathered(flags: [u8]) -> u64 {
+  require flags.size == 8
+  proved require every flag in flags { flag <= 1 }
+  claim every k in 0..64 { has_bit(result, k) == (k < 8 and flags[k] == 1) }
+
+  (flags.load_le64(0) *% 0x0102_0408_1020_4080) >> 56
 }
 
 pub data Paint {
