@@ -2,7 +2,7 @@
 import ./areas { Areas }
 import ./ball { Ball }
 import ./gaps { Gap, gaps_around }
-import ./layers { Paint, Plane, has_rows, is_inside }
+import ./layers { Paint, Plane, fits_rows, has_rows, is_inside }
 import ./mask { Mask, Rect, Side, max_side }
 import ./tuck { tucked }
 
@@ -23,6 +23,20 @@ pub data Ink {
   opacity: Plane,
   // Ink that's no more opaque than this doesn't hold paint back.
   tolerance: u8,
+}
+
+// Whether a pixel is on the canvas, and has no ink that holds paint back.
+pub spec fn Ink.is_paper(self, x: Int, y: Int) -> Bool {
+  0 <= x < @width and 0 <= y < @height and @opacity.byte_at(x, y) <= @tolerance
+}
+
+pub spec fn Ink.has_valid_size(self) -> Bool {
+  1 <= @width <= 1 << 29 and 1 <= @height <= 1 << 29 and @width * @height <= 1 << 32
+}
+
+// Whether a click at this pixel has a region.
+pub spec fn Ink.can_be_clicked(self, x: Int, y: Int) -> Bool {
+  @has_valid_size() and @opacity.has_bytes_for(@width, @height) and @is_paper(x, y)
 }
 
 pub data Click {
@@ -46,6 +60,17 @@ pub type Problem =
 
 // The pixels that a click fills, and the gaps that were closed to find them.
 pub type Region { pixels: Mask, bounds: Rect, gaps: List<Gap> }
+  // The bounds hold the whole region, and are on the canvas.
+  claim every x in 0..@pixels.width {
+    every y in 0..@pixels.height {
+      if @pixels.has_pixel(x, y) { @bounds.has(x, y) }
+    }
+  }
+  claim 0 <= @bounds.left <= @bounds.right <= @pixels.width
+    and 0 <= @bounds.top <= @bounds.bottom <= @pixels.height
+
+// Whether a pixel is in the region.
+pub spec fn Region.has(self, x: Int, y: Int) -> Bool { @pixels.has_pixel(x, y) }
 
 pub data Filled {
   // How many pixels now have a different color. If it's 0, there's nothing to undo.
@@ -57,6 +82,12 @@ pub data Filled {
 
 // Finds the region that a click would fill, and paints nothing.
 export fn Region.find(ink: Ink, click: Click) -> Region fails Problem {
+  // Any click on the paper of a well-formed canvas is accepted, and no other is.
+  claim succeeds == ink.can_be_clicked(click.x, click.y)
+  claim if succeeds {
+    result.pixels.width == ink.width and result.pixels.height == ink.height
+  }
+
   width = Side.of(ink.width) else fail :bad_canvas_size
   height = Side.of(ink.height) else fail :bad_canvas_size
   if width * height > max_pixels { fail :bad_canvas_size }
@@ -109,6 +140,12 @@ export fn Region.paint(self, edit colors: [u32], row_step: u32, paint: Paint) ->
 // Finds a click's region and paints it. A pixel is at `colors[y * row_step + x]`.
 export fn fill(ink: Ink, click: Click, edit colors: [u32], row_step: u32, paint: Paint) -> Filled
     fails Problem {
+  claim succeeds
+    == (ink.can_be_clicked(click.x, click.y)
+      and fits_rows(colors.size, row_step, ink.width, ink.height)
+      and (paint.selection is not some(selection)
+        or selection.has_bytes_for(ink.width, ink.height)))
+
   // A refused click changes nothing.
   claim if fails { colors == old colors }
 
@@ -120,6 +157,15 @@ export fn fill(ink: Ink, click: Click, edit colors: [u32], row_step: u32, paint:
           and paint.selects(at, row_step)
           and is_inside(result.bounds, at, row_step)
       }
+    }
+  }
+
+  // Each selected pixel of the click's region gets the color, and the rest keep theirs.
+  claim if succeeds {
+    every at in 0..colors.size {
+      is_painted =
+        Region.find(ink, click).has(at % row_step, at / row_step) and paint.selects(at, row_step)
+      colors[at] == if is_painted { paint.color } else { (old colors)[at] }
     }
   }
 

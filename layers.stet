@@ -13,14 +13,27 @@ pub spec fn Plane.byte_at(self, x: Int, y: Int) -> u8 {
   @bytes.get(y * @row_step + x * @pixel_step) else 0
 }
 
+// Whether each row's last pixel is in `bytes`, and comes before the next row's first.
+pub spec fn Plane.has_bytes_for(self, width: Int, height: Int) -> Bool {
+  @pixel_step > 0 and fits_rows(@bytes.size, @row_step, (width - 1) * @pixel_step + 1, height)
+}
+
+pub spec fn fits_rows(size: Int, row_step: Int, row_size: Int, height: Int) -> Bool {
+  row_size <= row_step and every y in 0..height { y * row_step + row_size <= size }
+}
+
 // Whether each pixel of a canvas has a byte of its own.
 pub fn Plane.covers(self, width: Side, height: Side) -> Bool {
+  claim result == @has_bytes_for(width, height)
+
   row_size = (width - 1) * @pixel_step + 1
   @pixel_step > 0 and has_rows(@bytes.size, @row_step, row_size, height)
 }
 
 // Whether a buffer of `size` items holds that many rows, with no overlap between them.
 pub fn has_rows(size: Size, row_step: u32, row_size: Size, height: Side) -> Bool {
+  claim result == fits_rows(size, row_step, row_size, height)
+
   row_size <= row_step and (height - 1) * row_step + row_size <= size
 }
 
