@@ -38,16 +38,16 @@ pub type Mask {
   claim @row_words == (@width + 65) / 64 and @words.size == @row_words * (@height + 2)
   // The frame is always empty.
   claim every cell: Cell {
-    if bit_at(@words, cell) { is_on_canvas(cell, @width, @height) }
+    if bit_at(@words, cell) { is_pixel_cell(cell, @width, @height) }
   }
 
 // Whether a cell is one of the pixels of a canvas, and not part of its frame.
-pub spec fn is_on_canvas(cell: Int, width: Int, height: Int) -> Bool {
+pub spec fn is_pixel_cell(cell: Int, width: Int, height: Int) -> Bool {
   stride = max((width + 65) / 64 * 64, 64)
   1 <= cell % stride <= width and 1 <= cell / stride <= height
 }
 
-pub spec fn Mask.is_pixel(self, cell: Int) -> Bool { is_on_canvas(cell, @width, @height) }
+pub spec fn Mask.is_pixel(self, cell: Int) -> Bool { is_pixel_cell(cell, @width, @height) }
 
 // Whether a cell's pixel is inside a rectangle.
 spec fn Mask.is_within(self, cell: Int, bounds: Rect) -> Bool {
@@ -134,6 +134,12 @@ pub fn Mask.remove(edit self, cell: Cell) {
 
 pub spec fn Mask.has_pixel(self, x: Int, y: Int) -> Bool {
   0 <= x < @width and 0 <= y < @height and @contains(@cell_at(x, y))
+}
+
+pub spec fn Mask.has_point(self, at: Point) -> Bool { @has_pixel(at.x, at.y) }
+
+pub spec fn Mask.is_on_canvas(self, at: Point) -> Bool {
+  0 <= at.x < @width and 0 <= at.y < @height
 }
 
 // The words of a row, from -1 to `height`, since the frame's rows count.
