@@ -49,6 +49,10 @@ pub spec fn is_pixel_cell(cell: Int, width: Int, height: Int) -> Bool {
 
 pub spec fn Mask.is_pixel(self, cell: Int) -> Bool { is_pixel_cell(cell, @width, @height) }
 
+pub spec fn Mask.point_at(self, cell: Cell) -> Point {
+  Point { x: cell % (@row_words * 64) - 1, y: cell / (@row_words * 64) - 1 }
+}
+
 // Whether a cell's pixel is inside a rectangle.
 spec fn Mask.is_within(self, cell: Int, bounds: Rect) -> Bool {
   bounds.has(cell % (@row_words * 64) - 1, cell / (@row_words * 64) - 1)

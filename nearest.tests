@@ -1,5 +1,4 @@
 import random
-import ./mask { Point }
 import ./samples { mask_of, points, scattered }
 
 fn plain_distance(from: Point, site: Point, offset: Int) -> F64 {
