@@ -1,49 +1,92 @@
 // Divides the paper into the areas that an artist sees, as if the gaps in the ink were closed.
-import ./ball { Ball }
+part proofs/areas
+
+import ./ball { Ball, covers_by_rings, fits_on_canvas }
 import ./basins { Basins }
-import ./mask { Cell, Mask }
-import ./nearest { Sites }
+import ./mask {
+  Cell, Mask, Point, cell_of_point, part_by_points, point_of_cell, seals_by_points, steps_of_points,
+}
+import ./nearest { Sites, is_nearest, squared_distance }
+import ./rolling {
+  belongs_to, can_reach, can_roll, fills_its_area, has_no_leak, has_play, is_in_the_open,
+  is_open_position, is_pen,
+}
 
 // An open area is all that the ball can cover as it rolls about. The rest of the paper is narrow.
 pub type Areas {
-  paper: Mask,
-  ball: Ball,
+  pub readonly paper: Mask,
+  pub readonly ball: Ball,
   // The ball's positions in all the open areas, and the pixels that it covers from them.
   positions: Mask,
   open: Mask,
   narrow: Mask,
 }
+  claim is_track(@positions, @ball, @paper)
+  claim every at: Point {
+    if is_open_position(@ball, @paper, at) { @positions.has_point(at) }
+  }
+  claim @open.is_part_of(@paper) and every pixel: Point {
+    @open.has_point(pixel) == @ball.covers_from_any(@positions, pixel)
+  }
+  claim @narrow.has_same_canvas(@paper) and every cell: Cell {
+    @narrow.contains(cell) == (@paper.contains(cell) and not @open.contains(cell))
+  }
 
 // How far the ball has to roll for a snug corridor to be an open area. In a tip whose lines are at
 // least 3 degrees apart, it never rolls this far beyond a pinch that the pixel grid made.
 const long_roll = 20
 
 pub fn Areas.new(take paper: Mask, ball: Ball) -> Areas {
+  claim result.paper == old paper and result.ball == ball
+
   // Where a slanted tip narrows to the ball's size, the pixel grid leaves stray spots where the
   // ball just fits and can't roll out. Counting those as open areas would cut the tip off. So
   // somewhere in an open area, the ball has to have a pixel of play both across and down, or else
   // it has to be able to roll a long way.
   fitting = ball.positions(paper)
   roomy = fitting.reached_from(fitting.interior().union(fitting.square_corners()))
+  spec all = fitting
   snug = fitting.without(roomy)
-  positions = snug.reached_from(snug.one_of_each_long_part(long_roll)).union(roomy)
+  long = snug.reached_from(snug.one_of_each_long_part(long_roll))
+  spec corridors = long
+  positions = long.union(roomy)
+  proof has_open_positions(all, roomy, snug, corridors, positions, ball, paper)
   open = ball.cover(positions)
+  proof part_by_points(open, paper)
   Areas { narrow: paper.without(open), paper, ball, positions, open }
 }
 
 // The pixels that a click on this bit of paper fills.
 pub fn Areas.at(self, click: Cell) -> Mask {
-  if not @open.has(click) { return @narrow_area_at(click) }
+  proved require @paper.contains(click)
+  claim result.is_part_of(@paper) and result.contains(click)
+  claim has_no_leak(@ball, @paper, @paper.point_at(click), result)
+  claim fills_its_area(@ball, @paper, @paper.point_at(click), result)
+
+  proof point_of_cell(@paper, click)
+  if not @open.has(click) {
+    strand = @narrow_area_at(click)
+    proof narrow_click_keeps_rules(self, @paper.point_at(click), strand)
+    return strand
+  }
 
   area = @open_area_at(click)
   tips = @basins_from(@narrow.touching(area)).pixels_draining(outlet => area.has(outlet))
-  tips.union(area)
+  filled = tips.intersection(@narrow).union(area)
+  proof open_click_keeps_rules(self, @paper.point_at(click), area, filled)
+  filled
 }
 
 // The slivers of paper, at most two pixels wide, that ink has cut off on every side. They're left
 // where the lines of a tip merge, or sketchy strokes overlap. To a ball that small they're real
 // areas.
 pub fn Areas.specks(self) -> Mask {
+  claim every pixel: Point {
+    if result.has_point(pixel) { not is_in_the_open(@ball, @paper, pixel) }
+  }
+
+  claim result.has_same_canvas(@paper)
+
   if @ball.size <= 2 { return @paper.blank() }
   @narrow.without(@narrow.reached_from(@narrow.touching(@open).union(@paper.interior())))
 }
@@ -51,11 +94,15 @@ pub fn Areas.specks(self) -> Mask {
 // The way from a narrow place to an open area is always narrower than the ball, so this never
 // enters one. If the click is in an open area's tip, it fills just that tip.
 fn Areas.narrow_area_at(self, click: Cell) -> Mask {
+  proved require @narrow.contains(click)
+  claim result.is_part_of(@narrow) and result.contains(click)
+
   clicked = @paper.only(click)
   basins = @basins_from(clicked)
   outlet = basins.outlet(click)
   owner = if @open.has(outlet) { @open_area_at(outlet) } else { @paper.only(outlet) }
-  basins.pixels_draining(other => owner.has(other)).intersection(@narrow).reached_from(clicked)
+  drained = basins.pixels_draining(other => owner.has(other)).intersection(@narrow)
+  drained.union(clicked).reached_from(clicked)
 }
 
 // Divides up the narrow paper that's connected to `seeds`.
@@ -70,13 +117,37 @@ fn Areas.basins_from(self, seeds: Mask) -> Basins {
 // A ball bulges through a gap from each side, so some pixels can be covered from two open areas.
 // Each goes to the area with the nearest position, which closes the gap straight across.
 fn Areas.open_area_at(self, cell: Cell) -> Mask {
+  proved require @open.contains(cell)
+  claim result.is_part_of(@open) and result.contains(cell)
+  claim any start: Point {
+    @ball.covers(start, @paper.point_at(cell)) and @is_area_of(start, result)
+  }
+
   centers = Sites.members(@positions, @ball.offset(), reach: @ball.size)
-  rolled = @positions.reached_from(@paper.only(centers.nearest(cell)))
+  start = centers.nearest(cell)
+  proof point_of_cell(@open, cell)
+  proof nearest_covers(@positions, @ball, cell, start)
+  rolled = @positions.reached_from(@paper.only(start))
+  proof flood_is_rolling(rolled, @positions, @ball, @paper, start)
   var area = @ball.cover(rolled)
-  disputed = @ball.cover(@positions.without(rolled)).intersection(area)
+  spec reached = area
+  proof reached_is_open(self, rolled, reached, @paper.point_at(start), cell)
+
+  rivals = @positions.without(rolled)
+  var disputed = @ball.cover(rivals).intersection(area)
+  disputed.remove(cell)  // Its nearest position is where the ball started.
+  yield_disputed(edit area, disputed, centers, rolled)
+  proof keeps_what_belongs(self, rolled, rivals, reached, disputed, area, @paper.point_at(start))
+  area
+}
+
+// Removes each disputed pixel whose nearest position isn't one that the ball `rolled` to.
+fn yield_disputed(edit area: Mask, disputed: Mask, centers: Sites, rolled: Mask) {
+  claim has_only_lost(area, old area, disputed)
+
   centers.each_nearest(disputed, (pixel, position, _) => {
+    invariant has_only_lost(area, old area, disputed)
+
     if not rolled.has(position) { area.remove(pixel) }
   })
-
-  area
 }

@@ -100,6 +100,7 @@ export fn Region.find(ink: Ink, click: Click) -> Region fails Problem {
 
   // A gap of 0 is no different from 1, and no ball that's larger than the canvas fits on it.
   areas = Areas(paper, Ball { size: Int(click.gap).clamp(1, max_side) })
+  prove paper.has_pixel(click.x, click.y)
   area = areas.at(paper.cell(click.x, click.y))
   gaps = gaps_around(area, paper)
   pixels = tucked(area, paper, lines, areas.specks(), ink.opacity, click.tuck)

@@ -1,5 +1,5 @@
 // A set of a canvas's pixels, at one bit each, so that most operations take 64 pixels at a time.
-part flood
+part flood, proofs/mask
 
 import ./bits { bit_at }
 
@@ -14,6 +14,10 @@ pub type Side = Int where 1 <= it <= max_side
 pub type Cell = Int
 
 pub data Point { x: Int, y: Int }
+
+pub spec fn Point.is_beside(self, other: Point) -> Bool {
+  (@x - other.x).abs() + (@y - other.y).abs() == 1
+}
 
 // `right` and `bottom` are just past the last column and row.
 pub data Rect { left: Int = 0, top: Int = 0, right: Int = 0, bottom: Int = 0 }
@@ -220,6 +224,8 @@ pub fn Mask.union(take self, other: Mask) -> Mask {
 }
 
 pub fn Mask.intersection(take self, other: Mask) -> Mask {
+  require @width == other.width, @height == other.height
+  claim never panics
   claim result.has_same_canvas(old self)
   claim every cell: Cell {
     result.contains(cell) == ((old self).contains(cell) and other.contains(cell))

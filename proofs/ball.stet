@@ -50,7 +50,7 @@ proof fn covers_by_ring(ball: Ball, position: Point, pixel: Point) {
   reach_is_the_radius(ball, ball.ring_of(pixel.y - position.y), ball.ring_of(pixel.x - position.x))
 }
 
-proof fn covers_by_rings(ball: Ball) {
+pub proof fn covers_by_rings(ball: Ball) {
   claim every position: Point {
     every pixel: Point {
       if ball.covers(position, pixel) {

@@ -1,0 +1,96 @@
+// The no-leak rule, and the words that it's stated in. None of this is ever run.
+//
+// It's all in terms of pixels and a round ball, and shares no code with the fill that it judges.
+import ./ball { Ball }
+import ./mask { Mask, Point }
+
+// Whether a set of positions is one that the ball can't roll into or out of, by a step of a pixel.
+pub spec fn is_pen(pen: Mask, ball: Ball, paper: Mask) -> Bool {
+  pen.has_same_canvas(paper) and every a: Point {
+    every b: Point {
+      if a.is_beside(b) and ball.fits(paper, a) and ball.fits(paper, b) {
+        pen.has_point(a) == pen.has_point(b)
+      }
+    }
+  }
+}
+
+// The ball can roll between two positions where it fits, unless some pen has just one of them.
+pub spec fn can_roll(ball: Ball, paper: Mask, from: Point, to: Point) -> Bool {
+  ball.fits(paper, from) and ball.fits(paper, to) and every pen: Mask {
+    if is_pen(pen, ball, paper) { pen.has_point(from) == pen.has_point(to) }
+  }
+}
+
+// Whether the ball can roll around a square of four positions, or a pixel in each direction.
+pub spec fn has_play(ball: Ball, paper: Mask, at: Point) -> Bool {
+  (x, y) = (at.x, at.y)
+  0 <= x < paper.width
+    and 0 <= y < paper.height
+    and ball.fits(paper, Point { x: x + 1, y })
+    and ball.fits(paper, Point { x, y: y - 1 })
+    and (ball.fits(paper, Point { x: x + 1, y: y - 1 })
+      or (ball.fits(paper, Point { x: x - 1, y }) and ball.fits(paper, Point { x, y: y + 1 })))
+}
+
+// Whether the ball can roll 20 pixels to the left or up.
+pub spec fn can_roll_far(ball: Ball, paper: Mask, from: Point) -> Bool {
+  any to: Point {
+    can_roll(ball, paper, from, to) and (from.x - to.x >= 20 or from.y - to.y >= 20)
+  }
+}
+
+// An open area is anywhere that the ball fits, except for the cramped spots that NOTES.md explains.
+pub spec fn is_open_position(ball: Ball, paper: Mask, position: Point) -> Bool {
+  any at: Point {
+    can_roll(ball, paper, position, at)
+      and (has_play(ball, paper, at) or can_roll_far(ball, paper, at))
+  }
+}
+
+pub spec fn is_in_the_open(ball: Ball, paper: Mask, pixel: Point) -> Bool {
+  any position: Point {
+    is_open_position(ball, paper, position) and ball.covers(position, pixel)
+  }
+}
+
+// Whether the ball can roll from `start` to somewhere that it covers a pixel.
+pub spec fn can_reach(ball: Ball, paper: Mask, start: Point, pixel: Point) -> Bool {
+  any position: Point {
+    can_roll(ball, paper, start, position) and ball.covers(position, pixel)
+  }
+}
+
+// The no-leak rule. There's one way to put the ball down on the click, such that it can roll to
+// every painted pixel that's in any open area.
+pub spec fn has_no_leak(ball: Ball, paper: Mask, click: Point, painted: Mask) -> Bool {
+  any start: Point {
+    ball.covers(start, click) and every pixel: Point {
+      if painted.has_point(pixel) and is_in_the_open(ball, paper, pixel) {
+        can_reach(ball, paper, start, pixel)
+      }
+    }
+  }
+}
+
+// Whether the ball can reach a pixel from `start`, and from nowhere that it can't roll to.
+pub spec fn belongs_to(ball: Ball, paper: Mask, start: Point, pixel: Point) -> Bool {
+  can_reach(ball, paper, start, pixel) and every position: Point {
+    if ball.fits(paper, position) and ball.covers(position, pixel) {
+      can_roll(ball, paper, start, position)
+    }
+  }
+}
+
+// If the click belongs to an open area, then all that belongs to that area is painted.
+pub spec fn fills_its_area(ball: Ball, paper: Mask, click: Point, painted: Mask) -> Bool {
+  every start: Point {
+    every pixel: Point {
+      if is_open_position(ball, paper, start)
+          and belongs_to(ball, paper, start, click)
+          and belongs_to(ball, paper, start, pixel) {
+        painted.has_point(pixel)
+      }
+    }
+  }
+}
