@@ -3,8 +3,9 @@ import ./areas { Areas }
 import ./ball { Ball }
 import ./gaps { Gap, gaps_around }
 import ./layers { Paint, Plane, fits_rows, has_rows, is_inside }
-import ./mask { Mask, Rect, Side, max_side }
-import ./tuck { tucked }
+import ./mask { Mask, Point, Rect, Side, cell_of_point, max_side }
+import ./rolling { fills_its_area, has_no_leak }
+import ./tuck { tuck_keeps_rules, tucked }
 
 // A `tolerance` that ignores faint smudges, and still sees a thin antialiased line.
 export const usual_tolerance: u8 = 63
@@ -39,6 +40,14 @@ pub spec fn Ink.can_be_clicked(self, x: Int, y: Int) -> Bool {
   @has_valid_size() and @opacity.has_bytes_for(@width, @height) and @is_paper(x, y)
 }
 
+// The pixels that are paper.
+pub fn Ink.paper(self) -> Mask {
+  claim result.width == @width and result.height == @height
+  claim every at: Point { result.has_point(at) == @is_paper(at.x, at.y) }
+
+  @opacity.above(@tolerance, @width, @height).inverted()
+}
+
 pub data Click {
   x: Int,
   y: Int,
@@ -47,6 +56,14 @@ pub data Click {
   // The most pixels that the color may go beneath the ink. It stops sooner, at a line's darkest
   // part.
   tuck: u32,
+}
+
+// The ball that closes gaps. A gap of 0 is no different from 1, and no ball that's larger than the
+// canvas fits on it.
+pub fn Click.ball(self) -> Ball {
+  claim result.size == min(max(Int(@gap), 1), 1 << 29)
+
+  Ball { size: Int(@gap).clamp(1, max_side) }
 }
 
 // Why a call was refused. Nothing has been painted.
@@ -82,10 +99,23 @@ pub data Filled {
 
 // Finds the region that a click would fill, and paints nothing.
 export fn Region.find(ink: Ink, click: Click) -> Region fails Problem {
+  spec clicked = Point { x: click.x, y: click.y }
+
   // Any click on the paper of a well-formed canvas is accepted, and no other is.
   claim succeeds == ink.can_be_clicked(click.x, click.y)
   claim if succeeds {
     result.pixels.width == ink.width and result.pixels.height == ink.height
+  }
+
+  // Paint doesn't escape into another open area, through a gap that the ball can't pass.
+  claim if succeeds {
+    has_no_leak(click.ball(), ink.paper(), clicked, result.pixels)
+  }
+
+  // The region has the clicked pixel, and all of the open area that it belongs to.
+  claim if succeeds { result.has(click.x, click.y) }
+  claim if succeeds {
+    fills_its_area(click.ball(), ink.paper(), clicked, result.pixels)
   }
 
   width = Side.of(ink.width) else fail :bad_canvas_size
@@ -95,15 +125,17 @@ export fn Region.find(ink: Ink, click: Click) -> Region fails Problem {
   if not (0 <= click.x < width and 0 <= click.y < height) { fail :off_canvas }
   if ink.opacity.at(click.x, click.y) > ink.tolerance { fail :on_ink }
 
-  lines = ink.opacity.above(ink.tolerance, width, height)
-  paper = lines.inverted()
-
-  // A gap of 0 is no different from 1, and no ball that's larger than the canvas fits on it.
-  areas = Areas(paper, Ball { size: Int(click.gap).clamp(1, max_side) })
-  prove paper.has_pixel(click.x, click.y)
+  paper = ink.paper()
+  lines = paper.inverted()
+  areas = Areas(paper, click.ball())
+  prove paper.has_point(clicked)
+  proof cell_of_point(paper, clicked)
   area = areas.at(paper.cell(click.x, click.y))
   gaps = gaps_around(area, paper)
-  pixels = tucked(area, paper, lines, areas.specks(), ink.opacity, click.tuck)
+  specks = areas.specks()
+  spec untucked = area
+  pixels = tucked(area, paper, lines, specks, ink.opacity, click.tuck)
+  proof tuck_keeps_rules(click.ball(), paper, clicked, untucked, lines, specks, pixels)
   Region { bounds: pixels.bounds(), pixels, gaps }
 }
 
@@ -161,6 +193,13 @@ export fn fill(ink: Ink, click: Click, edit colors: [u32], row_step: u32, paint:
     }
   }
 
+  // The bounds hold the whole region.
+  claim if succeeds {
+    every at: Point {
+      if Region.find(ink, click).has(at.x, at.y) { result.bounds.has(at.x, at.y) }
+    }
+  }
+
   // Each selected pixel of the click's region gets the color, and the rest keep theirs.
   claim if succeeds {
     every at in 0..colors.size {
@@ -168,6 +207,12 @@ export fn fill(ink: Ink, click: Click, edit colors: [u32], row_step: u32, paint:
         Region.find(ink, click).has(at % row_step, at / row_step) and paint.selects(at, row_step)
       colors[at] == if is_painted { paint.color } else { (old colors)[at] }
     }
+  }
+
+  // The clicked pixel is painted, if it's selected.
+  claim if succeeds {
+    clicked = click.y * row_step + click.x
+    if paint.selects(clicked, row_step) { colors.get(clicked) == paint.color }
   }
 
   claim if succeeds { (result.changed == 0) == (colors == old colors) }

@@ -1,4 +1,4 @@
-import ./mask { Mask, Point }
+import ./mask { Mask }
 import ./samples { mask_of, plain_open_areas, points, sketch_or_maze }
 
 // A drawing's characters: # is solid ink, + is soft ink that holds paint back, and - is ink that's

@@ -3,8 +3,10 @@
 // Every area's color creeps in at once, always where the ink is faintest. So two colors meet at the
 // darkest part of a line, or the middle of a solid one, and neither shows on the far side. A tip's
 // color also follows the pale crease where its two lines merge.
+import ./ball { Ball }
 import ./layers { Plane }
-import ./mask { Cell, Mask, Rect }
+import ./mask { Cell, Mask, Point, Rect }
+import ./rolling { fills_its_area, has_no_leak, is_in_the_open }
 
 const solid = 255
 
@@ -103,4 +105,43 @@ fn queues_by_opacity(shore: Mask, window: Rect, opacity: Plane, depth: u32) -> L
   })
 
   queues
+}
+
+// Neither ink nor a speck is in an open area, so tucking can't make a leak.
+pub proof fn tuck_keeps_rules(
+  ball: Ball,
+  paper: Mask,
+  click: Point,
+  area: Mask,
+  ink: Mask,
+  specks: Mask,
+  painted: Mask,
+) {
+  require area.has_same_canvas(paper), ink.has_same_canvas(paper), specks.has_same_canvas(paper)
+  require has_no_leak(ball, paper, click, area), fills_its_area(ball, paper, click, area)
+  require every at: Point {
+    if ink.has_point(at) { not paper.has_point(at) }
+  }
+
+  require every at: Point {
+    if specks.has_point(at) { not is_in_the_open(ball, paper, at) }
+  }
+
+  require is_extended(painted, area, ink, specks)
+  claim has_no_leak(ball, paper, click, painted) and fills_its_area(ball, paper, click, painted)
+  claim every at: Point {
+    if area.has_point(at) { painted.has_point(at) }
+  }
+
+  prove every at: Point {
+    if area.has_point(at) { painted.has_point(at) }
+  }
+
+  prove every at: Point {
+    if is_in_the_open(ball, paper, at) { paper.has_point(at) }
+  }
+
+  prove every at: Point {
+    if painted.has_point(at) and is_in_the_open(ball, paper, at) { area.has_point(at) }
+  }
 }
