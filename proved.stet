@@ -1,6 +1,13 @@
-// Rules that take more than one call to state.
-import ./bucket { Click, Ink, fill }
+// Rules that take more than one call to state, or that are about one kind of drawing.
+part proofs/proved
+
+import ./ball { Ball, covers_by_ring, covers_its_width, fits_on_canvas }
+import ./bucket { Click, Ink, Region, fill }
 import ./layers { Paint }
+import ./mask { Mask, Point, cell_of_point }
+import ./rolling {
+  can_reach, can_roll, has_no_leak, has_play, is_in_the_open, is_open_position, is_pen,
+}
 
 // A click that worked once works again, and changes nothing further.
 pub fn repeating_a_click_changes_nothing(
@@ -16,4 +23,62 @@ pub fn repeating_a_click_changes_nothing(
   once = copy colors
   again = fill(ink, click, edit colors, row_step, paint) catch _ { return false }
   colors == once and again.changed == 0
+}
+
+// A level or upright line across the whole canvas. Its near side is at the top or the left, unless
+// `is_reversed`.
+pub data Line { at: u32, is_level: Bool, is_reversed: Bool }
+
+// How many pixels beyond the line a point is. It's negative on the near side.
+spec fn Line.distance_to(self, point: Point) -> Int {
+  distance = (if @is_level { point.y } else { point.x }) - @at
+  if @is_reversed { -distance } else { distance }
+}
+
+spec fn Line.has_paper(self, ink: Ink, along: Int) -> Bool {
+  if @is_level { ink.is_paper(along, @at) } else { ink.is_paper(@at, along) }
+}
+
+// Whether each break in the line is fewer than `size` pixels wide.
+spec fn Line.has_only_small_breaks(self, ink: Ink, size: Int) -> Bool {
+  every first: Int { not @has_break(ink, first, size) }
+}
+
+spec fn Line.has_break(self, ink: Ink, first: Int, size: Int) -> Bool {
+  every along in first..first + size { @has_paper(ink, along) }
+}
+
+spec fn is_bare_around(ink: Ink, pixel: Point, margin: Int) -> Bool {
+  every x in pixel.x - margin..=pixel.x + margin {
+    every y in pixel.y - margin..=pixel.y + margin { ink.is_paper(x, y) }
+  }
+}
+
+// Whether a line with small breaks has the click on its near side, and a bare patch on its far
+// side.
+spec fn Line.divides(self, ink: Ink, size: Int, click: Point, patch: Point) -> Bool {
+  @has_only_small_breaks(ink, size)
+    and @distance_to(click) < -size / 2
+    and @distance_to(patch) > size / 2
+    and is_bare_around(ink, patch, size / 2 + 1)
+}
+
+// The harm that the no-leak rule is there to stop, in words that have no ball or open area in them.
+// If each break in a line is narrower than the gap size, then a click on one side never paints the
+// middle of a bare patch on the other, whatever else is drawn.
+pub fn paints_past_a_broken_line(
+  ink: Ink,
+  click: Click,
+  line: Line,
+  pixel: Point,
+) -> ProofOnly<Bool> {
+  spec size = Int(click.gap)
+  spec clicked = Point { x: click.x, y: click.y }
+  claim if 1 <= size <= 1 << 29 and line.divides(ink, size, clicked, pixel) { not result }
+
+  region = Region.find(ink, click) catch _ { return proof_only(false) }
+  paper = ink.paper()
+  near_side = line.near_side(paper)
+  proof line_holds(ink, paper, click.ball(), line, near_side, clicked, pixel)
+  proof_only(region.has(pixel.x, pixel.y))
 }

@@ -39,7 +39,7 @@ proof fn reach_is_the_radius(ball: Ball, ring: Int, across: Int) {
     and ball.reaches(0, 0)
 }
 
-proof fn covers_by_ring(ball: Ball, position: Point, pixel: Point) {
+pub proof fn covers_by_ring(ball: Ball, position: Point, pixel: Point) {
   claim ball.covers(position, pixel)
     == ball.reaches(ball.ring_of(pixel.y - position.y), ball.ring_of(pixel.x - position.x))
   claim if ball.covers(position, pixel) {
@@ -48,6 +48,17 @@ proof fn covers_by_ring(ball: Ball, position: Point, pixel: Point) {
   }
 
   reach_is_the_radius(ball, ball.ring_of(pixel.y - position.y), ball.ring_of(pixel.x - position.x))
+}
+
+// The ball is a full `size` pixels across, in the row and the column of its position.
+pub proof fn covers_its_width(ball: Ball, position: Point, pixel: Point) {
+  require pixel.x == position.x or pixel.y == position.y
+  require -(ball.size - 1) / 2 <= pixel.x - position.x + pixel.y - position.y <= ball.size / 2
+  claim ball.covers(position, pixel)
+
+  covers_by_ring(ball, position, pixel)
+  reach_is_the_radius(ball, 0, 0)
+  reach_shrinks(ball)
 }
 
 pub proof fn covers_by_rings(ball: Ball) {
