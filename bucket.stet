@@ -140,7 +140,16 @@ export fn Region.find(ink: Ink, click: Click) -> Region fails Problem {
 }
 
 // The part of the color layer to save for undo, before the region is painted.
-export fn Region.bounds(self) -> Rect { @bounds }
+export fn Region.bounds(self) -> Rect {
+  claim every at: Point {
+    if @has(at.x, at.y) { result.has(at.x, at.y) }
+  }
+
+  claim 0 <= result.left <= result.right <= @pixels.width
+    and 0 <= result.top <= result.bottom <= @pixels.height
+
+  @bounds
+}
 
 // The gaps that were closed, from the top down. They last as long as the region does.
 export fn Region.gaps(self) -> [Gap] { @gaps }

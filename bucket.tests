@@ -315,6 +315,19 @@ test "each gap is reported, including one at the canvas's edge" {
     == [gap_between(3, 5, 3, 5), gap_between(5, 5, 6, 5), gap_between(12, 5, 13, 5)]
 }
 
+test "a region has the same bounds and gaps as a fill, with no limit on how many" {
+  click = Click { x: 0, y: 0, gap: 2, tuck: 0 }
+  drawing = Drawing.of(3_000, 7, click, (x, y) => if y == 3 and x % 2 == 0 { 255 } else { 0 })
+  region = Region.find(drawing.ink(), click)
+  expect region.gaps() == List.filled_by(1_500, i => gap_between(2 * i + 1, 3, 2 * i + 1, 3))
+  expect region.bounds() == Rect { right: 3_000, bottom: 4 }
+
+  var colors = drawing.blank_colors()
+  whole = fill(drawing.ink(), click, edit colors, 3_000, red_everywhere())
+  expect whole == Filled { changed: 10_500, bounds: region.bounds(), gaps: region.gaps() }
+  expect colors.count(color => color == red) == whole.changed
+}
+
 type SmallGap = u32 where 1 <= it <= 8
 
 test "a whole fill, with its tips and its tuck, stays out of other open areas" (

@@ -23,6 +23,7 @@ test "a break in a line at any angle is one gap, from end to end" (seed: u32) {
 
   gaps = gaps_around(Areas(paper, Ball { size: 16 }).at(paper.cell(x, y)), paper)
   expect gaps.size == 1
+  expect (gaps[0].from.y, gaps[0].from.x) <= (gaps[0].to.y, gaps[0].to.x)
   for (end_x, end_y) in ends {
     end = Point { x: end_x.round().to_int_clamped(0, 69), y: end_y.round().to_int_clamped(0, 69) }
     expect min(distance(gaps[0].from, end), distance(gaps[0].to, end)) <= 3.0
