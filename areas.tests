@@ -182,3 +182,38 @@ test "a spot with no room to roll is kept clear if its gap is 4 pixels narrower 
   filled = Areas(paper, Ball { size }).pixels_at(Point { x: 10, y: 10 })
   expect filled.all(at => at.x <= 21)
 }
+
+test "a click in a tip that opens out in two places fills all of that tip" {
+  picture = """
+    .....#####
+    .....ttttt
+    .....####t
+    .....####t
+    .....ttttt
+    .....#####
+    """
+
+  tip = points(marked(picture, "t"))
+  areas = Areas(marked(picture, ".t"), Ball { size: 3 })
+  for click in tip { expect areas.pixels_at(click) == Set.of(tip) }
+}
+
+test "a thin strand stands alone if it's half as wide again as its gap, and 4 pixels wider" {
+  (gap, width, is_alone) =
+    each((1, 3, false), (1, 5, true), (3, 7, true), (11, 15, false), (11, 17, true))
+  paper =
+    mask_of(71, 40, (x, y) => x < 40 or (y - 20).abs() <= if x == 40 { gap / 2 } else { width / 2 })
+  filled = Areas(paper, Ball { size: 25 }).pixels_at(Point { x: 20, y: 20 })
+  expect filled.has(Point { x: 60, y: 20 }) != is_alone
+}
+
+test "a cross-shaped spot where the ball can move a pixel each way is an open area" {
+  paper = mask_of(20, 9, (x, y) => {
+    (across, down) = ((x - 12).abs(), (y - 4).abs())
+    x < 9 or (x == 9 and y == 4) or (max(across, down) <= 2 and across + down < 4)
+  })
+
+  areas = Areas(paper, Ball { size: 3 })
+  expect areas.open.has(paper.cell(12, 4))
+  expect not areas.pixels_at(Point { x: 4, y: 4 }).has(Point { x: 12, y: 4 })
+}

@@ -1,8 +1,8 @@
 import ./mask { Mask }
 import ./samples { mask_of, plain_open_areas, points, sketch_or_maze }
 
-// A drawing's characters: # is solid ink, + is soft ink that holds paint back, and - is ink that's
-// too faint to. * is where the click is, and anything else is bare paper.
+// A drawing's characters: # is solid ink, % is nearly solid, + is soft ink that holds paint back,
+// and - is ink that's too faint to. * is where the click is, and anything else is bare paper.
 type Drawing {
   width: Int,
   height: Int,
@@ -13,6 +13,7 @@ type Drawing {
 
 table opacity_of(mark: u8) -> u8 {
   '#'  => 255
+  '%'  => 254
   '+'  => 150
   '-'  => 40
   else => 0
@@ -190,6 +191,14 @@ test "paint stays out of a corridor that the ball can roll along, however snug i
   expect_corridor_left_bare(corridor(gap, door, width, length), each(false, true))
 }
 
+test "a cramped spot behind a pinch of one pixel is still a tip" {
+  // In each of these the ball can roll 19 pixels. The round one gets a pixel into the door.
+  (gap, length) = each((2, 21), (3, 22), (8, 26))
+  painted = corridor(gap, gap - 1, gap, length).painted()
+  expect painted.has(painted.cell(30 + length, 5))
+  expect_corridor_left_bare(corridor(gap, gap - 1, gap, length + 1), false)
+}
+
 test "a hair tip is filled up to where it's left open, and no further" {
   picture = """
     ########..................
@@ -221,6 +230,11 @@ test "color goes under a line's soft edge to its darkest part, and never out the
   expect filled("..-++#+-.*", tuck: usual_tuck) == "..-++ooooo"
   expect filled("*.+######+..", tuck: u32.max_value()) == "oooooo###+.."
   expect filled("..+######+.*", tuck: u32.max_value()) == "..+###oooooo"
+}
+
+test "a line that's one pixel thick goes to the side with the paler paper" {
+  expect filled("*.#-.", tuck: usual_tuck) == "ooo-."
+  expect filled("*-#..", tuck: usual_tuck) == "oo#.."
 }
 
 test "color stops at the middle of a thick line, from whichever side it comes" {
@@ -273,6 +287,7 @@ fn filled_crease(row: Str, gap: u32) -> Text {
 test "specks that are cut off from a tip are filled with it" {
   expect filled_crease("*..++..+.+##", 3) == "oooooooooooo"
   expect filled_crease("*..#..#.####", 3) == "oooooooooooo"
+  expect filled_crease("*..%%%..####", 3) == "oooooooooooo"
 }
 
 test "a highlight in solid ink is left white, and so is a speck that the ball fits" {
@@ -326,6 +341,30 @@ test "a region has the same bounds and gaps as a fill, with no limit on how many
   whole = fill(drawing.ink(), click, edit colors, 3_000, red_everywhere())
   expect whole == Filled { changed: 10_500, bounds: region.bounds(), gaps: region.gaps() }
   expect colors.count(color => color == red) == whole.changed
+}
+
+test "a slanted line holds paint back at large gap sizes too" {
+  gap = each(33, 70)
+  (dx, dy) = each((1, 1), (3, -1), (-1, 2))
+  length = F64(dx * dx + dy * dy).sqrt()
+  middle = 3 * gap / 2
+  click = Click {
+    x: middle + dy * gap / 3,
+    y: middle - dx * gap / 3,
+    gap: u32(gap),
+    tuck: usual_tuck,
+  }
+
+  for (opening, is_closed) in [(gap - 2, true), (gap + 3, false)] {
+    drawing = Drawing.of(3 * gap, 3 * gap, click, (x, y) => {
+      along = F64((x - middle) * dx + (y - middle) * dy) / length
+      across = F64((x - middle) * dy - (y - middle) * dx) / length
+      if across.abs() <= 1.5 and along.abs() >= F64(opening) / 2.0 { 255 } else { 0 }
+    })
+
+    painted = drawing.painted()
+    expect painted.has(painted.cell(2 * middle - click.x, 2 * middle - click.y)) != is_closed
+  }
 }
 
 type SmallGap = u32 where 1 <= it <= 8
