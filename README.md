@@ -61,16 +61,37 @@ for the whole background. A gap size so large that the ball fits nowhere takes a
 NOTES.md has the finer rules.
 
 ## What's proved, and what's tested
-These are proved, for calls that return:
-- No pixel outside the selection changes, nor any outside the reported bounds.
-- Each selected pixel of the region that was found, within its bounds, gets the color. No other changes.
+These are proved for every drawing, gap size and tolerance, for calls that return:
+- **Paint doesn't leak.** A ball as wide as the gap size can be put down on the click, so that it can roll
+  to every painted pixel that's in any open area. rolling.stet states this from the pixels alone.
+- **A broken line holds.** If a level or upright line crosses the canvas, and each break in it is narrower
+  than the gap size, then a click on one side never paints the middle of a bare patch on the other. The
+  click and that pixel have to be more than half the gap size from the line, and the patch has to reach
+  that far on every side (proved.stet).
+- **The clicked area is filled.** The region has the clicked pixel. If the click is in an open area, it also
+  has all that the ball can cover from there. This leaves out a pixel, or a click, that the ball could
+  also cover from somewhere that it can't roll to, as it can in the mouth of a gap.
+- Each selected pixel of the region gets the color, and no other pixel changes.
+- The reported bounds are on the canvas, and hold the whole region.
+- A pixel counts as paper just when it's no more opaque than your tolerance. Any click on paper is accepted
+  if the canvas and layers are well formed, and no other is. A refused click changes nothing.
 - Repeating a click that worked changes nothing further, and reports that no pixel changed.
-- A refused click changes nothing.
+
+**Where the no-leak proof stops.** It only protects open areas. It says nothing about paper that's too
+narrow for the ball, about ink, or about a *cramped* spot, where the ball has no play and can't roll 20
+pixels (NOTES.md). The proof takes a gap to be closed if the ball can't roll through it. That this is so of
+every gap narrower than the chosen size is proved for level and upright lines, and only tested for others.
+
+These are only tested:
+- Who gets the narrow paper: tips, corners, thin strands, cramped spots and the mouth of a gap.
+- How far the color is tucked beneath the ink, and which specks it takes.
+- The gap reports, the exact count of changed pixels, which `Problem` a refusal names, and that the bounds
+  are no larger than they need to be.
+- That calls return. Indexes, sums and a few rules about masks are checked at run time, and would panic.
 
 The compiler ensures that the ink layer is only read, and each call checks that the color layer doesn't
 overlap it.
 
-Finding the region and its bounds is only tested. That includes the tips, the tuck, the gap reports, and
-the rule that paint doesn't escape through a gap, which is compared with a plain ball on random sketches.
-Indexes and sums are checked at run time. test/hosts.sh builds and runs the C++ tests, the demo and the
-full-size pages.
+The tests compare fills with a plain ball on random sketches and mazes, and try gap sizes up to 1201 and
+every tolerance. Every drawing is synthetic. test/hosts.sh builds and runs the C++ tests, the demo and the
+full-size pages. The longer lemmas are in proofs/.
