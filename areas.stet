@@ -63,7 +63,6 @@ pub fn Areas.at(self, click: Cell) -> Mask {
   claim has_no_leak(@ball, @paper, @paper.point_at(click), result)
   claim fills_its_area(@ball, @paper, @paper.point_at(click), result)
 
-  proof point_of_cell(@paper, click)
   if not @open.has(click) {
     strand = @narrow_area_at(click)
     proof narrow_click_keeps_rules(self, @paper.point_at(click), strand)

@@ -38,7 +38,6 @@ pub fn Ball.positions(self, paper: Mask) -> Mask {
   walls = Source { mask: paper, is_inverted: true, top: 0, bottom: paper.height }
   var positions = paper.blank(), blocked = List.filled(paper.row_words, u64(0))
   for y in (@size - 1) / 2..paper.height - @size / 2 {
-    invariant positions.has_same_canvas(paper) and blocked.size == paper.row_words
     invariant every position: Point {
       positions.has_point(position) == (position.y < y and @fits(paper, position))
     }
@@ -71,7 +70,6 @@ pub fn Ball.cover(self, positions: Mask) -> Mask {
   centers = Source { mask: positions, is_inverted: false, top: bounds.top, bottom: bounds.bottom }
   proof covers_by_rings(self)
   for y in bounds.top - (@size - 1) / 2..bounds.bottom + @size / 2 {
-    invariant covered.has_same_canvas(positions) and touched.size == positions.row_words
     invariant every pixel: Point {
       covered.has_point(pixel)
         == (pixel.y < y and positions.is_on_canvas(pixel) and @covers_from_any(positions, pixel))
@@ -129,8 +127,8 @@ fn Ball.sweep(self, edit row: [u64], source: Source, middle: Int) {
   row.fill(0)
   rings = (@size + 1) / 2
   var reach = @reach(0)
-  proof reach_shrinks(self)
   for ring in 0..rings {
+    // The rings so far are in the row, and each has `reach` steps still to spread.
     invariant @has_swept(row, source, middle, ring, reach)
     invariant if ring < rings {
       reach >= 0 and @reaches(ring, reach) and not @reaches(ring, reach + 1)
@@ -144,9 +142,6 @@ fn Ball.sweep(self, edit row: [u64], source: Source, middle: Int) {
     proof adds_a_ring(self, before, row, source, middle, ring, reach)
     next_reach = if ring + 1 < rings { @reach(ring + 1) } else { 0 }
     while reach > next_reach {
-      invariant reach >= next_reach and @reaches(ring, reach)
-      invariant @has_swept(row, source, middle, ring + 1, reach)
-
       spec narrower = row
       spread_left(edit row)
       spread_right(edit row)

@@ -47,14 +47,6 @@ inline fn swap_quarters(edit block: [u64; 64], half: Int, low_bits: u64) {
 
     prove every k in 0..64 {
       ((k & ~half) < corner + half) == ((k & ~half) < corner + 2 * half)
-    } by {
-      cases half
-    }
-
-    prove if corner + 2 * half >= 64 {
-      every k in 0..64 { (k & ~half) < corner + half }
-    } by {
-      cases half
     }
   }
 }
@@ -99,12 +91,12 @@ proof fn swaps_two_rows(start: [u64; 64], half: Int, low_bits: u64, corner: Int,
     corner <= i < corner + half
 
   spec difference = ((start[i] >> half) ^ start[i + half]) & low_bits
-  claim i + half < 64 and (i & half) == 0 by { cases half }
+  claim i + half < 64 and (i & half) == 0
   claim every k in 0..64 { ((k & ~half) == i) == (k == i or k == i + half) } by bits
   claim is_swapped_row(start[i] ^ (difference <<% half), start, half, i)
   claim is_swapped_row(start[i + half] ^ difference, start, half, i + half)
 
-  prove i + half < 64 and (i & half) == 0 by { cases half }
+  prove i + half < 64 and (i & half) == 0
   prove every j in 0..64 {
     traded(i, j, half) == i + (j & half)
       and traded(i + half, j, half) == i + (j & half)

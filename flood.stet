@@ -38,7 +38,6 @@ proof fn run_is_linked(mask: Mask, start: Cell, last: Cell) {
   if start < last {
     run_is_linked(mask, start, last - 1)
     prove mask.contains(last - 1) and mask.contains(last)
-    prove mask.links(last - 1, last)
   }
 }
 
@@ -48,10 +47,6 @@ pub proof fn links_in_part(part: Mask, whole: Mask) {
     every b: Cell {
       if part.links(a, b) { whole.links(a, b) }
     }
-  }
-
-  prove every side: Mask {
-    if side.is_sealed_in(whole) { side.is_sealed_in(part) }
   }
 }
 
@@ -170,12 +165,6 @@ fn Mask.remove_runs(
   while next < end + step {
     invariant is_flooding(whole, self, origin, pending) and @is_part_of(old self)
     invariant start + step <= next <= end + step and (next == end + step or @contains(next))
-    invariant every cell in start + step..next { not @contains(cell) }
-    invariant every cell: Cell {
-      if is_in_a_run(old pending, cell) or ((old self).contains(cell) and not @contains(cell)) {
-        is_in_a_run(pending, cell)
-      }
-    }
 
     proof links_in_part(self, whole)
     prove whole.contains(next - step) and whole.links(next - step, next)
@@ -201,13 +190,10 @@ pub fn Mask.reached_from(self, seeds: Mask) -> Mask {
 
   var unreached = copy self, pending = List<(Cell, Cell)>()
   for at, word in seeds.words {
-    invariant is_unreached(unreached, self, seeds, at * 64)
-
     while (word & unreached.words[at]) != 0 {
       invariant is_unreached(unreached, self, seeds, at * 64)
 
       seed = at * 64 + (word & unreached.words[at]).trailing_zeros()
-      prove seeds.contains(seed)
       proof links_in_part(unreached, self)
       _ = unreached.remove_part(seed, edit pending)
     }
@@ -244,7 +230,6 @@ pub fn Mask.one_of_each_long_part(self, distance: Int) -> Mask {
   var rest = copy self, found = @blank(), pending = List<(Cell, Cell)>()
   for at in 0..@words.size {
     invariant has_long_parts(found, self, rest, distance)
-    invariant every cell in 0..at * 64 { not rest.contains(cell) }
 
     while rest.words[at] != 0 {
       invariant has_long_parts(found, self, rest, distance)

@@ -49,16 +49,8 @@ pub fn Plane.above(self, tolerance: u8, width: Side, height: Side) -> Mask {
   // A byte for each cell of one row. The first is the frame's.
   var flags = List.filled(mask.stride(), u8(0)), words = List.filled(mask.row_words, u64(0))
   for y in 0..height {
-    invariant mask.width == width and mask.height == height
-    invariant flags.size == words.size * 64 and words.size == mask.row_words
-    invariant every flag in flags { flag <= 1 }
-    invariant every x in 0..width {
-      every done in 0..y { mask.has_pixel(x, done) == (@byte_at(x, done) > tolerance) }
-    }
-
     row = @bytes[y * @row_step..y * @row_step + (width - 1) * @pixel_step + 1]
     flag_above(row, @pixel_step, tolerance, edit flags[1..width + 1])
-    prove every x in 0..width { flags[x + 1] == u8(@byte_at(x, y) > tolerance) }
     pack(flags, edit words)
     mask.set_row(y, words)
   }
@@ -84,11 +76,7 @@ fn pack(flags: [u8], edit words: [u64]) {
   proved require every flag in flags { flag <= 1 }
   claim every at in 0..flags.size { bit_at(words, at) == (flags[at] == 1) }
 
-  for at in 0..words.size {
-    invariant every done in 0..at * 64 { bit_at(words, done) == (flags[done] == 1) }
-
-    words[at] = packed(flags[at * 64..at * 64 + 64])
-  }
+  for at in 0..words.size { words[at] = packed(flags[at * 64..at * 64 + 64]) }
 }
 
 fn packed(flags: [u8]) -> u64 {
@@ -100,12 +88,8 @@ fn packed(flags: [u8]) -> u64 {
   for part in 0..8 {
     invariant every k in 0..64 { has_bit(word, k) == (k < part * 8 and flags[k] == 1) }
 
-    spec before = word
     eight = gathered(flags[part * 8..part * 8 + 8])
     word |= eight <<% (part * 8)
-    prove every k in 0..64 {
-      has_bit(word, k) == (has_bit(before, k) or has_bit(eight, k - part * 8))
-    }
   }
 
   word
@@ -162,12 +146,6 @@ pub fn Paint.apply(self, area: Mask, bounds: Rect, edit colors: [u32], row_step:
 
   var changed = 0
   for y in bounds.top..bounds.bottom {
-    invariant every at in 0..colors.size {
-      is_done = at / row_step < y
-      colors[at]
-        == if is_done and @lands_on(at, row_step, area, bounds) { @color } else { (old colors)[at] }
-    }
-
     for x in bounds.left..bounds.right {
       invariant every at in 0..colors.size {
         is_done = at / row_step < y or (at / row_step == y and at % row_step < x)

@@ -201,7 +201,6 @@ pub fn Mask.inverted(self) -> Mask {
   }
 
   for y in 0..@height {
-    invariant inverted.has_same_canvas(self)
     invariant every x in 0..@width {
       every done in 0..y { inverted.has_pixel(x, done) }
     }
@@ -370,8 +369,6 @@ pub fn Mask.each_run(self, visit: fn(Cell, Cell)) {
   limit = @words.size * 64
   var start = @next_member(0, limit)
   while start < limit {
-    invariant start == limit or @contains(start)
-
     end = @run_end(start)
     visit(start, end)
     start = @next_member(end, limit)
@@ -390,8 +387,9 @@ fn Mask.bounds_with(self, bounds: Rect, start: Cell, end: Cell) -> Rect {
   // A run can't go on to the next row, since the frame is in the way.
   spec row_end = (start / @stride() + 1) * @stride()
   prove @is_pixel(start) and not @is_pixel(row_end)
+
+  // So it ends on the row where it starts.
   prove end <= row_end
-  prove @is_pixel(end - 1)
   first = @point(start)
   Rect {
     left: min(bounds.left, first.x),

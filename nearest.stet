@@ -55,16 +55,11 @@ fn Sites.transposed(mask: Mask, flip: u64, offset: Int, reach: Size) -> Sites {
   column_words = rows.ceil_div(64)
   var bits = List.filled(mask.stride() * column_words, u64(0))
   for down in 0..column_words {
-    invariant bits.size == mask.stride() * column_words
-    invariant if flip == 0 { is_transposed(bits, mask, column_words, down, 0) }
-
     for across in 0..mask.row_words {
-      invariant bits.size == mask.stride() * column_words
       invariant if flip == 0 { is_transposed(bits, mask, column_words, down, across * 64) }
 
       block = transposed_block(mask, flip, down, across)
       for i in 0..64 {
-        invariant bits.size == mask.stride() * column_words
         invariant if flip == 0 {
           is_transposed(bits, mask, column_words, down, across * 64 + i)
         }
@@ -105,7 +100,6 @@ inline fn transposed_block(mask: Mask, flip: u64, down: Int, across: Int) -> [u6
 
   var block = [u64(0); 64]
   for i in 0..min(64, mask.height + 2 - down * 64) {
-    invariant every row in i..64 { block[row] == 0 }
     invariant if flip == 0 {
       every row in 0..i {
         every k in 0..64 {
@@ -115,7 +109,6 @@ inline fn transposed_block(mask: Mask, flip: u64, down: Int, across: Int) -> [u6
     }
 
     words = mask.row(down * 64 + i - 1)
-    prove every k in 0..64 { has_bit(words[across], k) == bit_at(words, across * 64 + k) }
     block[i] = words[across] ^ flip
   }
 
@@ -153,7 +146,6 @@ fn Sites.nearest_in_column(self, column: Int, row: Int) -> Candidate? {
   from_row = u64.max_value() <<% (row & 63)
   var up = row >> 6, above = words[up] & ~from_row, down = up, below = words[down] & from_row
   while above == 0 and up * 64 > max(row - @reach, 0) {
-    invariant 0 <= up <= row / 64
     invariant every k in 0..64 {
       has_bit(above, k) == (up * 64 + k < row and bit_at(words, up * 64 + k))
     }
@@ -165,12 +157,9 @@ fn Sites.nearest_in_column(self, column: Int, row: Int) -> Candidate? {
   }
 
   while below == 0 and down + 1 < words.size and (down + 1) * 64 <= row + @reach {
-    invariant row / 64 <= down < words.size
     invariant every k in 0..64 {
       has_bit(below, k) == (down * 64 + k >= row and bit_at(words, down * 64 + k))
     }
-
-    invariant every other in row..down * 64 { not bit_at(words, other) }
 
     down += 1
     below = words[down]
@@ -180,7 +169,6 @@ fn Sites.nearest_in_column(self, column: Int, row: Int) -> Candidate? {
   upper = up * 64 + above.bit_width() - 1
   lower = down * 64 + below.trailing_zeros()
   prove if above != 0 { upper < row and bit_at(words, upper) }
-  prove if below != 0 { lower >= row and bit_at(words, lower) }
   prove every other in row - @reach..row {
     if bit_at(words, other) { above != 0 and other <= upper }
   }

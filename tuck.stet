@@ -57,17 +57,11 @@ pub fn tucked(
 
     var done = 0
     while done < queues[level].size {
-      invariant is_extended(area, old area, ink, specks)
-      invariant unclaimed.is_part_of(at_stake)
-
       front = queues[level][done]
       done += 1
       if front.steps_left == 0 { continue }
 
       for cell in ink.neighbors(front.cell) {
-        invariant is_extended(area, old area, ink, specks)
-        invariant unclaimed.is_part_of(at_stake)
-
         if not unclaimed.has(cell) { continue }
         is_speck = specks.has(cell)
         if is_speck and front.solid_crossed > max_solid_before_speck { continue }

@@ -95,7 +95,6 @@ proof fn has_open_positions(
     fitting.has_point(at) == (roomy.has_point(at) or snug.has_point(at))
   }
 
-  prove is_track(positions, ball, paper)
   prove every at: Point {
     if ball.fits(paper, at) and has_play(ball, paper, at) { roomy.has_point(at) }
   } by {
@@ -147,8 +146,6 @@ proof fn play_is_roomy(fitting: Mask, roomy: Mask, ball: Ball, paper: Mask, at: 
   require roomy.has_same_canvas(paper), has_those_with_play(roomy, fitting)
   require ball.fits(paper, at), has_play(ball, paper, at)
   claim roomy.has_point(at)
-
-  prove fitting.contains(fitting.cell_at(at.x, at.y))
 }
 
 proof fn far_is_long(snug: Mask, long: Mask, ball: Ball, paper: Mask, from: Point, to: Point) {
@@ -157,8 +154,6 @@ proof fn far_is_long(snug: Mask, long: Mask, ball: Ball, paper: Mask, from: Poin
     can_roll(ball, paper, from, to),
     from.x - to.x >= 20 or from.y - to.y >= 20
   claim long.has_point(from)
-
-  prove snug.has_point(to)
 
   linked_can_roll(snug, ball, paper, from, to)
   cell_of_point(snug, from)
@@ -183,7 +178,6 @@ proof fn flood_is_rolling(rolled: Mask, positions: Mask, ball: Ball, paper: Mask
   claim has_rolled(rolled, ball, paper, paper.point_at(start))
 
   sealed_part_is_track(rolled, positions, ball, paper)
-  point_of_cell(rolled, start)
   prove every at: Point {
     if rolled.has_point(at) { can_roll(ball, paper, paper.point_at(start), at) }
   } by {
@@ -283,10 +277,6 @@ proof fn narrow_is_not_open(areas: Areas, part: Mask) {
   claim every pixel: Point {
     if part.has_point(pixel) { not is_in_the_open(areas.ball, areas.paper, pixel) }
   }
-
-  prove every pixel: Point {
-    if is_in_the_open(areas.ball, areas.paper, pixel) { areas.open.has_point(pixel) }
-  }
 }
 
 proof fn narrow_click_keeps_rules(areas: Areas, click: Point, strand: Mask) {
@@ -298,7 +288,6 @@ proof fn narrow_click_keeps_rules(areas: Areas, click: Point, strand: Mask) {
   claim has_no_leak(ball, paper, click, strand) and fills_its_area(ball, paper, click, strand)
 
   narrow_is_not_open(areas, strand)
-  prove ball.covers(click, click)
   prove every start: Point {
     if is_open_position(ball, paper, start) { not can_reach(ball, paper, start, click) }
   }

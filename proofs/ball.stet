@@ -89,8 +89,6 @@ pub proof fn fits_on_canvas(ball: Ball, paper: Mask, position: Point) {
   claim (ball.size - 1) / 2 <= position.x < paper.width - ball.size / 2
   claim (ball.size - 1) / 2 <= position.y < paper.height - ball.size / 2
 
-  prove ball.covers(position, position)
-  prove paper.has_point(position)
   prove ball.covers(position, Point { ..position, x: position.x - (ball.size - 1) / 2 })
   prove ball.covers(position, Point { ..position, x: position.x + ball.size / 2 })
   prove ball.covers(position, Point { ..position, y: position.y - (ball.size - 1) / 2 })
@@ -150,8 +148,6 @@ proof fn adds_a_ring(
   }
 
   claim ball.has_swept(row, source, middle, ring + 1, reach)
-
-  reach_shrinks(ball)
 }
 
 proof fn spreads_a_step(
@@ -204,6 +200,7 @@ proof fn fits_unless_swept(ball: Ball, walls: Source, position: Point) {
     wall_is_swept(ball, walls, position, pixel)
   }
 
+  // A ball of even size has two middle columns, and nothing is swept to either.
   if ball.fits(walls.mask, position) {
     paper_is_not_swept(ball, walls, position, position.x + 1)
     paper_is_not_swept(ball, walls, position, position.x + 1 + ball.offset())
@@ -215,8 +212,6 @@ proof fn is_swept(ball: Ball, source: Source, middle: Int, at: Int, ring: Int, f
     ball.has_in_ring(source, middle, ring, from),
     ball.reaches(ring, (at - from).abs())
   claim ball.sweeps_all(source, middle, at)
-
-  reach_is_the_radius(ball, ring, (at - from).abs())
 }
 
 proof fn wall_is_swept(ball: Ball, walls: Source, position: Point, pixel: Point) {
@@ -247,11 +242,7 @@ proof fn paper_is_not_swept(ball: Ball, walls: Source, position: Point, at: Int)
     }
   } by {
     upper = Point { x: from - 1, y: position.y - ring }
-    lower = Point { x: from - 1, y: position.y + ring + ball.offset() }
     covers_by_ring(ball, position, upper)
-    covers_by_ring(ball, position, lower)
-    prove ball.reaches(ring, ball.ring_of(from - 1 - position.x))
-    prove walls.mask.has_point(upper) and walls.mask.has_point(lower)
   }
 }
 
@@ -273,16 +264,7 @@ proof fn covered_if_swept(ball: Ball, centers: Source, pixel: Point) {
       ball.is_touched(centers, pixel)
     }
   } by {
-    at = pixel.x + 1 - if pixel.x > position.x { ball.offset() } else { 0 }
     covers_by_ring(ball, position, pixel)
-    is_swept(
-      ball,
-      centers,
-      pixel.y - ball.offset(),
-      at,
-      ball.ring_of(pixel.y - position.y),
-      position.x + 1,
-    )
   }
 
   if not ball.covers_from_any(centers.mask, pixel) {
@@ -305,12 +287,5 @@ proof fn bare_is_not_swept(ball: Ball, centers: Source, pixel: Point, at: Int) {
         not ball.has_in_ring(centers, pixel.y - ball.offset(), ring, from)
       }
     }
-  } by {
-    upper = Point { x: from - 1, y: pixel.y - ball.offset() - ring }
-    lower = Point { x: from - 1, y: pixel.y + ring }
-    covers_by_ring(ball, upper, pixel)
-    covers_by_ring(ball, lower, pixel)
-    prove ball.reaches(ring, ball.ring_of(pixel.x - from + 1))
-    prove not centers.mask.has_point(upper) and not centers.mask.has_point(lower)
   }
 }

@@ -66,6 +66,5 @@ pub proof fn seals_by_points(side: Mask, within: Mask) {
     neighbors_are_beside(within, a, b)
     point_of_cell(within, a)
     point_of_cell(within, b)
-    prove side.has_point(within.point_at(a)) == side.has_point(within.point_at(b))
   }
 }

@@ -9,14 +9,7 @@ fn Line.near_side(self, canvas: Mask) -> Mask {
 
   var side = canvas.blank()
   for y in 0..canvas.height {
-    invariant side.has_same_canvas(canvas)
-    invariant every point: Point {
-      side.has_point(point)
-        == (canvas.is_on_canvas(point) and @distance_to(point) < 0 and point.y < y)
-    }
-
     for x in 0..canvas.width {
-      invariant side.has_same_canvas(canvas)
       invariant every point: Point {
         side.has_point(point)
           == (canvas.is_on_canvas(point)
@@ -87,7 +80,6 @@ proof fn line_is_a_pen(ink: Ink, paper: Mask, ball: Ball, line: Line, near_side:
   prove every at: Point {
     if ball.fits(paper, at) { paper.has_point(at) and line.distance_to(at) != 0 }
   } by {
-    fits_on_canvas(ball, paper, at)
     if line.distance_to(at) == 0 { fits_only_in_a_break(ink, paper, ball, line, at) }
   }
 }
@@ -104,7 +96,6 @@ proof fn fits_only_in_a_break(ink: Ink, paper: Mask, ball: Ball, line: Line, at:
   prove every along in first..first + ball.size { line.has_paper(ink, along) } by {
     under = if line.is_level { Point { x: along, y: at.y } } else { Point { x: at.x, y: along } }
     covers_its_width(ball, at, under)
-    prove paper.has_point(under)
   }
 }
 
@@ -124,7 +115,6 @@ proof fn bare_patch_is_open(ink: Ink, paper: Mask, ball: Ball, pixel: Point) {
   require is_paper_of(paper, ink), is_bare_around(ink, pixel, ball.size / 2 + 1)
   claim is_in_the_open(ball, paper, pixel)
 
-  prove ink.is_paper(pixel.x, pixel.y) and paper.has_point(pixel)
   prove every at: Point {
     every under: Point {
       if (at.x - pixel.x).abs() <= 1 and (at.y - pixel.y).abs() <= 1 and ball.covers(at, under) {
@@ -136,5 +126,4 @@ proof fn bare_patch_is_open(ink: Ink, paper: Mask, ball: Ball, pixel: Point) {
   }
 
   prove has_play(ball, paper, pixel) and can_roll(ball, paper, pixel, pixel)
-  prove is_open_position(ball, paper, pixel) and ball.covers(pixel, pixel)
 }
