@@ -469,3 +469,12 @@ test "a bad call says what's wrong, and paints nothing" {
 
   expect colors == drawing.blank_colors()
 }
+
+test "a layer whose steps are absurd is refused, however wide the canvas is" {
+  drawing = Drawing(two_rooms)
+
+  // This is what a step of -4 becomes.
+  opacity = Plane { ..drawing.plane(), pixel_step: u32.max_value() - 3 }
+  ink = Ink { ..drawing.ink(), width: each(9, 1 << 25, 1 << 29), opacity }
+  expect Region.find(ink, drawing.click) fails :bad_ink_layer
+}
