@@ -24,6 +24,7 @@ pub spec fn fits_rows(size: Int, row_step: Int, row_size: Int, height: Int) -> B
 
 // Whether each pixel of a canvas has a byte of its own.
 pub fn Plane.covers(self, width: Side, height: Side) -> Bool {
+  claim never panics
   claim result == @has_bytes_for(width, height)
 
   row_size = (width - 1) * @pixel_step + 1
@@ -32,6 +33,7 @@ pub fn Plane.covers(self, width: Side, height: Side) -> Bool {
 
 // Whether a buffer of `size` items holds that many rows, with no overlap between them.
 pub fn has_rows(size: Size, row_step: u32, row_size: Size, height: Side) -> Bool {
+  claim never panics
   claim result == fits_rows(size, row_step, row_size, height)
 
   row_size <= row_step and (height - 1) * row_step + row_size <= size
