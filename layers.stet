@@ -32,7 +32,7 @@ pub fn Plane.covers(self, width: Side, height: Side) -> Bool {
 }
 
 // Whether a buffer of `size` items holds that many rows, with no overlap between them.
-pub fn has_rows(size: Size, row_step: u32, row_size: Size, height: Side) -> Bool {
+pub fn has_rows(size: Size, row_step: u32, row_size: Int, height: Side) -> Bool {
   claim never panics
   claim result == fits_rows(size, row_step, row_size, height)
 
