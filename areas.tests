@@ -217,3 +217,19 @@ test "a cross-shaped spot where the ball can move a pixel each way is an open ar
   expect areas.open.has(paper.cell(12, 4))
   expect not areas.pixels_at(Point { x: 4, y: 4 }).has(Point { x: 12, y: 4 })
 }
+
+// A ring of ink in the middle of a canvas that has room for the ball all around it. `opening`
+// starts at the ring's center, and erases the ink that it crosses.
+fn broken_ring(side: Int, radius: F64, opening: Stroke) -> Mask {
+  erased = paper_around([opening], side, side).inverted()
+  erased.union(mask_of(side, side, (x, y) => {
+    away = ((F64(x) - opening.x).powi(2) + (F64(y) - opening.y).powi(2)).sqrt()
+    not (radius <= away < radius + 2.0)
+  }))
+}
+
+test "with a gap size of 28, paint doesn't pass a gap of 20 into a round eye that's 28 wide" {
+  paper = broken_ring(100, 14.5, Stroke.heading((50.5, 50.5), 0.0, 99.0, 20.0))
+  filled = Areas(paper, Ball { size: 28 }).pixels_at(Point { x: 15, y: 15 })
+  expect not filled.has(Point { x: 50, y: 50 })
+}
