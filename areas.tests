@@ -233,3 +233,22 @@ test "with a gap size of 28, paint doesn't pass a gap of 20 into a round eye tha
   filled = Areas(paper, Ball { size: 28 }).pixels_at(Point { x: 15, y: 15 })
   expect not filled.has(Point { x: 50, y: 50 })
 }
+
+type EyeSize = Int where 8 <= it <= 48
+
+test "no spot that holds the ball is painted through a gap that's 4 pixels narrower" (
+  seed: u32,
+  size: EyeSize,
+) {
+  var rng = random.new(seed)
+  middle = 3 * size / 2 + 6
+  center = F64(middle) + if size % 2 == 0 { 0.5 } else { 0.0 }
+  radius = F64(size + 1) / 2.0 + rng.float().powi(4)
+
+  // The pixel grid can make the gap up to a pixel wider than this.
+  opening = Stroke.heading((center, center), rng.float() * 360.0, 99.0, F64(size - 5))
+  paper = broken_ring(2 * middle + 1, radius, opening)
+  areas = Areas(paper, Ball { size })
+  (inside, outside) = (paper.cell(middle, middle), paper.cell(size / 2, size / 2))
+  expect not areas.at(outside).has(inside) and not areas.at(inside).has(outside)
+}
