@@ -8,7 +8,9 @@
   the ball has no play there (it can't roll around a square of four positions, or a pixel in each of the
   four directions), and it can't roll 20 pixels across or down either. The pixel grid leaves such spots in
   every slanted hair tip, so if they counted, tips would be cut off. The price is that a cramped spot can
-  be taken for a tip, and painted, if its gap is within 3 pixels of its own width.
+  be taken for a tip, and painted, if its gap is within about 4 pixels of its own width, or within a sixth
+  of it, when the ball reaches its middle from outside. At a gap size of 48, a round eye 48 wide is painted
+  through a break of 43. Should every spot that holds the ball count, at the cost of clicking tips again?
 - **Should a click in a tip fill the whole lock of hair?** It fills just the narrow part, and reports the
   place where it stopped as a gap. A tip can't always be told from a thin strand with a break in it,
   and filling onward from one of those would break rule 1.

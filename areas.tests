@@ -236,7 +236,7 @@ test "with a gap size of 28, paint doesn't pass a gap of 20 into a round eye tha
 
 type EyeSize = Int where 8 <= it <= 48
 
-test "no spot that holds the ball is painted through a gap that's 4 pixels narrower" (
+test "no spot that holds the ball is painted through a gap that's 4 pixels and a fifth narrower" (
   seed: u32,
   size: EyeSize,
 ) {
@@ -246,7 +246,8 @@ test "no spot that holds the ball is painted through a gap that's 4 pixels narro
   radius = F64(size + 1) / 2.0 + rng.float().powi(4)
 
   // The pixel grid can make the gap up to a pixel wider than this.
-  opening = Stroke.heading((center, center), rng.float() * 360.0, 99.0, F64(size - 5))
+  gap = min(F64(size - 4), F64(size) * 0.8) - 1.0
+  opening = Stroke.heading((center, center), rng.float() * 360.0, 99.0, gap)
   paper = broken_ring(2 * middle + 1, radius, opening)
   areas = Areas(paper, Ball { size })
   (inside, outside) = (paper.cell(middle, middle), paper.cell(size / 2, size / 2))

@@ -16,6 +16,10 @@ const parts_per_pixel = 16
 const grid_noise = parts_per_pixel
 const hand_noise = parts_per_pixel * 3 / 2
 
+// A ball of even size is centered on a corner, which is this far from the nearest pixel's center.
+// It's half a diagonal, rounded up.
+const corner_to_center = parts_per_pixel * 3 / 4
+
 // A pixel's number among those being shared out. There can be millions, so these are kept small.
 type Id = u32
 
@@ -123,7 +127,7 @@ fn Basins.join(edit self, neck: Id, neighbor: Id, ball: Ball) {
 // Whether a place widens so much behind a neck that the neck must be a break in a line. That keeps
 // paint out of a strand that's too thin for the ball, or a spot where the ball has no room to roll.
 fn is_chamber(widest: Int, neck: Int, ball: Ball) -> Bool {
-  holds_ball = 2 * widest > ball.size * parts_per_pixel
+  holds_ball = 2 * (widest + ball.offset() * corner_to_center) > ball.size * parts_per_pixel
   if holds_ball {
     widest - neck > grid_noise
   } else {
