@@ -1,5 +1,6 @@
 // Fills A4 pages at 600 dpi and a long strip, checks what was painted, and prints how long each click took.
 #include <chrono>
+#include <ctime>
 #include <random>
 
 #include "canvas.hpp"
@@ -93,10 +94,26 @@ static void long_strip() {
   CHECK(timed_fill("a long strip", canvas, 400, 0, 20).second == 200);
 }
 
+// The processor time that it takes to fill all of a blank canvas.
+static double seconds_to_fill(int across, int down, uint32_t gap) {
+  Canvas canvas(across, down);
+  canvas.gap = gap;
+  std::clock_t start = std::clock();
+  CHECK(canvas.fill(across / 2, down / 2, red).changed == int64_t(across) * down);
+  return double(std::clock() - start) / CLOCKS_PER_SEC;
+}
+
+// A click's time depends on how many pixels there are, and not on the canvas's shape.
+static void strips_take_no_longer_than_a_square() {
+  double limit = 8 * seconds_to_fill(2000, 2000, UINT32_MAX);
+  CHECK(seconds_to_fill(10, 400000, UINT32_MAX) < limit);
+}
+
 int main() {
   broken_cells();
   wide_break();
   scribbles();
   screentone();
   long_strip();
+  strips_take_no_longer_than_a_square();
 }
