@@ -106,7 +106,10 @@ static double seconds_to_fill(int across, int down, uint32_t gap) {
 // A click's time depends on how many pixels there are, and not on the canvas's shape.
 static void strips_take_no_longer_than_a_square() {
   double limit = 8 * seconds_to_fill(2000, 2000, UINT32_MAX);
-  CHECK(seconds_to_fill(10, 400000, UINT32_MAX) < limit);
+  for (uint32_t gap : {0u, 10u, 11u, 200000u, 400000u, UINT32_MAX}) {
+    CHECK(seconds_to_fill(10, 400000, gap) < limit);
+    CHECK(seconds_to_fill(400000, 10, gap) < limit);
+  }
 }
 
 int main() {
