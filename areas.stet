@@ -109,8 +109,10 @@ fn Areas.basins_from(self, seeds: Mask) -> Basins {
   pockets = @narrow.reached_from(seeds)
   rim = @open.touching(pockets)
 
-  // Paper that's much more than the ball's radius from any ink is well inside an open area.
-  Basins(pockets, rim, Sites.outside(@paper, reach: @ball.size + 4), @ball)
+  // Paper that's much more than the ball's radius from any ink is well inside an open area. And
+  // no pixel is farther from the frame than the canvas is wide.
+  reach = min(@ball.size + 4, @paper.width)
+  Basins(pockets, rim, Sites.outside(@paper, reach), @ball)
 }
 
 // A ball bulges through a gap from each side, so some pixels can be covered from two open areas.

@@ -35,6 +35,8 @@ pub fn Ball.positions(self, paper: Mask) -> Mask {
   claim every position: Point { result.has_point(position) == @fits(paper, position) }
 
   proof stays_on_canvas(self, paper)
+  if @size > paper.width { return paper.blank() }
+
   walls = Source { mask: paper, is_inverted: true, top: 0, bottom: paper.height }
   var positions = paper.blank(), blocked = List.filled(paper.row_words, u64(0))
   for y in (@size - 1) / 2..paper.height - @size / 2 {

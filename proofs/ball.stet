@@ -76,7 +76,9 @@ pub proof fn covers_by_rings(ball: Ball) {
 proof fn stays_on_canvas(ball: Ball, paper: Mask) {
   claim every position: Point {
     if ball.fits(paper, position) {
-      paper.has_point(position) and (ball.size - 1) / 2 <= position.y < paper.height - ball.size / 2
+      paper.has_point(position)
+        and ball.size <= paper.width
+        and (ball.size - 1) / 2 <= position.y < paper.height - ball.size / 2
     }
   } by {
     fits_on_canvas(ball, paper, position)
