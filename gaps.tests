@@ -1,7 +1,7 @@
 import random
 import ./areas { Areas }
 import ./ball { Ball }
-import ./samples { Stroke, beside, paper_around, points, sketch }
+import ./samples { Stroke, beside, mask_of, paper_around, points, sketch }
 
 type SmallSize = Int where 1 <= it <= 7
 
@@ -43,4 +43,10 @@ test "wherever an area ends on bare paper, a gap is reported" (seed: u32, size: 
   for at in edge {
     expect gaps.any(gap => distance(at, gap.from) <= distance(gap.from, gap.to) + 1.0)
   }
+}
+
+test "each break in a diagonal row of dots is a gap of its own, from either side" {
+  paper = mask_of(30, 30, (x, y) => x != y or (8 < x < 20 and x % 2 == 1))
+  (x, y) = each((22, 5), (5, 22))
+  expect gaps_around(Areas(paper, Ball { size: 5 }).at(paper.cell(x, y)), paper).size == 6
 }
