@@ -50,3 +50,26 @@ test "each break in a diagonal row of dots is a gap of its own, from either side
   (x, y) = each((22, 5), (5, 22))
   expect gaps_around(Areas(paper, Ball { size: 5 }).at(paper.cell(x, y)), paper).size == 6
 }
+
+test "a grainy line at any slope has as many gaps as breaks" (seed: u32, is_steep: Bool) {
+  var rng = random.new(seed)
+  slope = rng.float() * 2.0 - 1.0
+  var is_inked = List.filled(70, true), breaks = 0, next = 20
+  while next < 48 {
+    length = 1 + rng.below(3)
+    is_inked[next..next + length].fill(false)
+    breaks += 1
+    next += length + 1 + rng.below(2)
+  }
+
+  paper = mask_of(70, 70, (x, y) => {
+    (along, across) = if is_steep { (y, x) } else { (x, y) }
+    not (is_inked[along] and F64(across - 35) == (F64(along - 35) * slope).round())
+  })
+
+  areas = Areas(paper, Ball { size: 6 + rng.below(4) })
+  for side in [15, 55] {
+    click = if is_steep { paper.cell(side, 35) } else { paper.cell(35, side) }
+    expect gaps_around(areas.at(click), paper).size == breaks
+  }
+}
