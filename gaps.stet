@@ -1,41 +1,55 @@
 // Works out which gaps were closed, from where a region ends without meeting ink.
-import ./mask { Mask, Point }
+import ./mask { Cell, Mask, Point }
 
 // A place where the fill stopped though there's no ink. `from` and `to` are the region's last
 // pixels at the two ends of the opening, in reading order.
 pub data Gap { from: Point, to: Point }
 
+// The side that two pixels of paper share, when just one of them is in the area. A seam is a chain
+// of these, which ends wherever it touches ink, if only at a corner.
+data Edge { inside: Cell, outside: Cell }
+
 // The gaps around an area of the paper, from the top down.
 pub fn gaps_around(area: Mask, paper: Mask) -> List<Gap> {
-  seams = area.touching(paper.without(area))
-  var unreported = copy seams, gaps = List<Gap>()
-  seams.each_run((start, _) => {
-    if unreported.has(start) {
-      gaps.push(gap_across(take_seam(edit unreported, seams.point(start))))
+  bare = paper.without(area)
+  var reported = Set<Edge>(), gaps = List<Gap>()
+  area.touching(bare).each_run((start, end) => {
+    for inside in start..end {
+      for outside in area.neighbors(inside) {
+        edge = Edge { inside, outside }
+        if bare.has(outside) and not reported.has(edge) {
+          gaps.push(gap_across(follow_seam(edge, area, paper, edit reported)))
+        }
+      }
     }
   })
 
   gaps
 }
 
-// Removes and returns the pixels that are connected to `start`, including diagonally.
-fn take_seam(edit seams: Mask, start: Point) -> List<Point> {
-  var seam: List<Point> = [start], done = 0
-  seams.remove(seams.cell(start.x, start.y))
-  while done < seam.size {
-    around = seam[done]
-    done += 1
-    for y in around.y - 1..=around.y + 1 {
-      for x in around.x - 1..=around.x + 1 {
-        if seams.has(seams.cell(x, y)) {
-          seams.remove(seams.cell(x, y))
-          seam.push(Point { x, y })
-        }
-      }
+// Returns the area's pixels along the seam that `start` is in, and adds its edges to `reported`.
+fn follow_seam(start: Edge, area: Mask, paper: Mask, edit reported: Set<Edge>) -> List<Point> {
+  var seam = List<Point>(), pending: List<Edge> = [start]
+  while pending.pop() is some(edge) {
+    if reported.has(edge) { continue }
+    reported.add(edge)
+    seam.push(area.point(edge.inside))
+    along = if (edge.outside - edge.inside).abs() == 1 { area.stride() } else { 1 }
+    for step in [along, -along] {
+      if edge.next(step, area, paper) is some(next) { pending.push(next) }
     }
   }
 
   seam
+}
+
+// The edge that carries on from one end of this one, unless there's ink at that corner.
+fn Edge.next(self, step: Int, area: Mask, paper: Mask) -> Edge? {
+  ahead = Edge { inside: @inside + step, outside: @outside + step }
+  if not (paper.has(ahead.inside) and paper.has(ahead.outside)) { return none }
+  if not area.has(ahead.inside) { return Edge { inside: @inside, outside: ahead.inside } }
+  if area.has(ahead.outside) { return Edge { inside: ahead.outside, outside: @outside } }
+  ahead
 }
 
 // A seam is nearly straight, so the pixel that's farthest from any of its pixels is one of its
