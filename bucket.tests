@@ -295,6 +295,12 @@ test "a highlight in solid ink is left white, and so is a speck that the ball fi
   expect filled_crease("*..+++..###", 1) == "ooooo+..###"
 }
 
+test "color doesn't cross an unbroken line to shading, or to the soft edge of a highlight" {
+  expect filled("*..####++++++++++", tuck: usual_tuck) == "ooooo##++++++++++"
+  expect filled("*..%%++++++++++", tuck: usual_tuck) == "oooo%++++++++++"
+  expect filled_crease("*..##+.+####", 3) == "ooooo+.+oooo"
+}
+
 fn gaps_in(picture: Str, gap: u32) -> List<Gap> {
   drawing = Drawing(picture, gap)
   var colors = drawing.blank_colors()
