@@ -1,3 +1,4 @@
+import random
 import ./mask { Mask }
 import ./samples { mask_of, plain_open_areas, points, sketch_or_maze }
 
@@ -299,6 +300,50 @@ test "color doesn't cross an unbroken line to shading, or to the soft edge of a 
   expect filled("*..####++++++++++", tuck: usual_tuck) == "ooooo##++++++++++"
   expect filled("*..%%++++++++++", tuck: usual_tuck) == "oooo%++++++++++"
   expect filled_crease("*..##+.+####", 3) == "ooooo+.+oooo"
+}
+
+// Clicks outside a round shape, whose opacity depends on how far in from its edge a pixel is.
+// Returns that depth for each pixel, and whether it was painted.
+fn painted_by_depth(radius: F64, tuck: u32, opacity_at: fn(F64) -> F64) -> List<(F64, Bool)> {
+  depths = List.filled_by(60 * 60, at => {
+    radius - ((F64(at % 60) - 30.3).powi(2) + (F64(at / 60) - 29.6).powi(2)).sqrt()
+  })
+
+  opacity = depths.map(depth => u8(opacity_at(depth).to_int_clamped(0, 255)))
+  drawing = Drawing { width: 60, height: 60, opacity, click: Click { x: 2, y: 2, gap: 3, tuck } }
+  painted = drawing.painted()
+  List.filled_by(60 * 60, at => (depths[at], painted.has(painted.cell(at % 60, at / 60))))
+}
+
+test "color covers the near edge of any outline, and none of the paler shading in it" (seed: u32) {
+  var rng = random.new(seed)
+  shade = 64 + rng.below(160)
+  darkest = F64(shade + 32 + rng.below(224 - shade))
+  (softness, core) = (0.1 + 3.0 * rng.float(), 1.0 + 3.0 * rng.float())
+  tuck = each(usual_tuck, 3, 8, u32.max_value())
+  pixels = painted_by_depth(16.0 + 8.0 * rng.float(), tuck, depth => {
+    line = darkest * (min(depth, 2.0 * softness + core - depth) / softness).clamp(0.0, 1.0)
+    if depth > softness { max(line, F64(shade)) } else { line }
+  })
+
+  for (depth, is_painted) in pixels {
+    if depth < min(softness - 1.0, F64(tuck) / 2.0) { expect is_painted }
+    if depth > softness + core + min(softness, 1.0) { expect not is_painted }
+  }
+}
+
+test "a highlight of any size and paleness is left, behind 2 pixels of solid ink" (seed: u32) {
+  var rng = random.new(seed)
+  (wall, size, palest) = (2.0 + 9.0 * rng.float(), 1.0 + 6.0 * rng.float(), 220.0 * rng.float())
+  pixels = painted_by_depth(wall + size, usual_tuck, depth => {
+    highlight = 220.0 - (220.0 - palest) * (depth - wall) / size
+    if depth < 0.0 { 0.0 } else if depth <= wall { 255.0 } else { highlight }
+  })
+
+  for (depth, is_painted) in pixels {
+    if depth < 0.5 { expect is_painted }
+    if depth > wall { expect not is_painted }
+  }
 }
 
 fn gaps_in(picture: Str, gap: u32) -> List<Gap> {
