@@ -33,7 +33,10 @@
   gap into it, and about 4 pixels wider. Otherwise it's a tip of the area that it opens into.
 - Neighboring areas meet with no bare paper between them, whichever is clicked first.
 - With a gap size of 3 or more, the tuck also paints enclosed slivers of paper up to 2 pixels wide, even
-  in a line between two areas. One that's behind 2 or more pixels of solid ink is a highlight, and is left.
+  in a line between two areas. Behind 2 or more pixels of solid ink, a sliver or ink of opacity 223 or less
+  is a highlight, and is left.
+- Pale ink that's at least 7 pixels across and down is shading. The tuck doesn't cross a line to it, if the
+  line is at least 32 more opaque. Thinner pale ink is a crease between strokes, and is painted.
 - Paint replaces what's on the color layer, with no blending, and colors that are there don't stop it.
   A partly selected pixel is painted in full, since blending would change it again at each click.
 - A click on ink or off the canvas is refused. So is a canvas of more than 2^32 pixels, or 2^29 on a side.

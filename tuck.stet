@@ -2,7 +2,8 @@
 //
 // Every area's color creeps in at once, always where the ink is faintest. So two colors meet at the
 // darkest part of a line, or the middle of a solid one, and neither shows on the far side. A tip's
-// color also follows the pale crease where its two lines merge.
+// color also follows the pale crease where its two lines merge. Shading that no color has
+// reached holds its own side of a line, as paper does.
 import ./ball { Ball }
 import ./layers { Plane }
 import ./mask { Cell, Mask, Point, Rect }
@@ -10,8 +11,15 @@ import ./rolling { fills_its_area, has_no_leak, is_in_the_open }
 
 const solid = 255
 
-// A speck behind more solid ink than this is a highlight that the artist drew, and is left alone.
-const max_solid_before_speck = 1
+// Opacities that differ by less than this are taken for the grain of a single stroke.
+const contrast = 32
+
+// A speck or pale ink that's behind more solid ink than this is a highlight, and is left alone.
+const max_solid_before_highlight = 1
+
+// Pale ink is shading if it reaches this far to each side of some pixel. Anything thinner is a
+// crease between strokes, which would show as a pale streak if it weren't painted.
+const shading_radius = 3
 
 // A pixel that some color has reached.
 data Front {
@@ -50,10 +58,19 @@ pub fn tucked(
   shore = paper.without(unclaimed).touching(unclaimed)
 
   // Paper that's outside this window can't reach any ink that the area can.
-  var queues = queues_by_opacity(shore, area.bounds().grown(2 * Int(depth)), opacity, depth)
+  window = area.bounds().grown(2 * Int(depth))
+  var queues = queues_by_opacity(shore, window, opacity, depth)
+  shading = shading_by_level(ink, window.grown(shading_radius), opacity)
   for level in 0..queues.size {
     invariant is_extended(area, old area, ink, specks)
     invariant unclaimed.is_part_of(at_stake)
+
+    for cell in shading[level] {
+      if unclaimed.has(cell) {
+        unclaimed.remove(cell)
+        queues[level].push(Front { cell, steps_left: depth.saturating_add(shading_radius) })
+      }
+    }
 
     var done = 0
     while done < queues[level].size {
@@ -63,13 +80,14 @@ pub fn tucked(
 
       for cell in ink.neighbors(front.cell) {
         if not unclaimed.has(cell) { continue }
+        at = ink.point(cell)
+        darkness = opacity.at(at.x, at.y)
         is_speck = specks.has(cell)
-        if is_speck and front.solid_crossed > max_solid_before_speck { continue }
+        is_pale = is_speck or darkness <= solid - contrast
+        if is_pale and front.solid_crossed > max_solid_before_highlight { continue }
 
         unclaimed.remove(cell)
         if area.has(front.cell) { area.add(cell) }
-        at = ink.point(cell)
-        darkness = opacity.at(at.x, at.y)
         solid_crossed = if is_speck { 0 } else { front.solid_crossed + u32(darkness == solid) }
         queues[max(level, darkness)].push(Front {
           cell,
@@ -86,19 +104,42 @@ pub fn tucked(
 // Starts a front at each pixel of `shore` that's in the window.
 fn queues_by_opacity(shore: Mask, window: Rect, opacity: Plane, depth: u32) -> List<List<Front>> {
   var queues = List.filled(solid + 1, List<Front>())
-  shore.each_run((start, end) => {
-    first = shore.point(start)
-    if window.top <= first.y < window.bottom {
-      for x in max(first.x, window.left)..min(first.x + end - start, window.right) {
-        queues[opacity.at(x, first.y)].push(Front {
-          cell: shore.cell(x, first.y),
-          steps_left: depth,
-        })
-      }
-    }
+  each_in_window(shore, window, (x, y) => {
+    queues[opacity.at(x, y)].push(Front { cell: shore.cell(x, y), steps_left: depth })
   })
 
   queues
+}
+
+// The middles of the patches of pale ink, each listed at the level just below the faintest line
+// that could outline it. If no color has reached one by then, it's shading.
+fn shading_by_level(ink: Mask, window: Rect, opacity: Plane) -> List<List<Cell>> {
+  var middles = List.filled(solid + 1, List<Cell>())
+  each_in_window(ink, window, (x, y) => {
+    var outline = Int(opacity.at(x, y)) + contrast
+    for step in 1..=shading_radius {
+      if outline > solid { break }
+      across = max(opacity.at(max(x - step, 0), y), opacity.at(min(x + step, ink.width - 1), y))
+      down = max(opacity.at(x, max(y - step, 0)), opacity.at(x, min(y + step, ink.height - 1)))
+      outline = max(outline, Int(max(across, down)) + contrast)
+    }
+
+    if outline <= solid { middles[outline - 1].push(ink.cell(x, y)) }
+  })
+
+  middles
+}
+
+// Visits the x and y of each of `pixels` that's in the window, in reading order.
+fn each_in_window(pixels: Mask, window: Rect, visit: fn(Int, Int)) {
+  pixels.each_run((start, end) => {
+    first = pixels.point(start)
+    if window.top <= first.y < window.bottom {
+      for x in max(first.x, window.left)..min(first.x + end - start, window.right) {
+        visit(x, first.y)
+      }
+    }
+  })
 }
 
 // Neither ink nor a speck is in an open area, so tucking can't make a leak.

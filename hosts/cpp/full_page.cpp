@@ -87,6 +87,17 @@ static void screentone() {
   CHECK(canvas.colors[canvas.at(100, 999)] == red && canvas.colors[canvas.at(100, 3000)] == 0);
 }
 
+// A panel with a thin border, which is shaded all over.
+static void shaded_panel() {
+  Canvas canvas(width, height);
+  for (int y = 500; y < 6500; y++) {
+    for (int x = 500; x < 4500; x++) {
+      canvas.ink[canvas.at(x, y)] = x < 502 || x >= 4498 || y < 502 || y >= 6498 ? 230 : 90;
+    }
+  }
+  CHECK(timed_fill("around a shaded panel", canvas, 100, 100, 20).first == int64_t(width) * height - 3998 * 5998 + 4);
+}
+
 // A scrolling comic, with a broken line down its margin.
 static void long_strip() {
   Canvas canvas(800, 100000);
@@ -117,6 +128,7 @@ int main() {
   wide_break();
   scribbles();
   screentone();
+  shaded_panel();
   long_strip();
   strips_take_no_longer_than_a_square();
 }
