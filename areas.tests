@@ -207,6 +207,19 @@ test "a thin strand stands alone if it's half as wide again as its gap, and 4 pi
   expect filled.has(Point { x: 60, y: 20 }) != is_alone
 }
 
+test "a tip that swells by less than an unsteady hand would make it is still a tip" {
+  picture = """
+    .........#####.###
+    .........####...##
+    ..................
+    .........####...##
+    .........#####.###
+    """
+
+  paper = marked(picture, ".")
+  expect Areas(paper, Ball { size: 5 }).pixels_at(Point { x: 4, y: 2 }) == Set.of(points(paper))
+}
+
 test "a cross-shaped spot where the ball can move a pixel each way is an open area" {
   paper = mask_of(20, 9, (x, y) => {
     (across, down) = ((x - 12).abs(), (y - 4).abs())
