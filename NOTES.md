@@ -13,7 +13,14 @@
   through a break of 43. Should every spot that holds the ball count, at the cost of clicking tips again?
 - **Should a click in a tip fill the whole lock of hair?** It fills just the narrow part, and reports the
   place where it stopped as a gap. A tip can't always be told from a thin strand with a break in it,
-  and filling onward from one of those would break rule 1.
+  and filling onward from one of those would break rule 1. Corners are tips too: at a gap size of 20, a
+  click in the very corner of a blank canvas paints 17 pixels.
+- **Whose is the paper just behind a wide break?** The ball bulges through a gap that it can't pass. If it
+  has no room on the far side, all that it covers there belongs to the open area. So at a gap size of 20, a
+  click in a thin strand, 5 pixels behind a break of 19, fills the background. Closing every break straight
+  across would stop that, but would cut off tips at their roots, which look the same to the ball.
+- **Should color run all the way under shading that's on the ink layer?** Above the tolerance it's ink, so
+  color goes only as far under it as the tuck. A higher tolerance fills it, but overlooks lines that faint.
 
 ## Rules that must always hold
 1. Paint never escapes into a neighboring open area through a gap narrower than the size I chose.
@@ -29,6 +36,7 @@
   level gap of exactly the chosen size stays open. A slanted one may be closed until it's 1.5 pixels wider.
 - The canvas's edge counts as ink, so a line that stops just short of it is closed too.
 - A gap that the ball can get around by another way isn't closed or reported.
+- Breaks with any ink between them are reported separately, if the fill's edge touches that ink.
 - A strand that's too thin for the ball is an area of its own if it's at least half as wide again as the
   gap into it, and about 4 pixels wider. Otherwise it's a tip of the area that it opens into.
 - Neighboring areas meet with no bare paper between them, whichever is clicked first.

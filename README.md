@@ -39,8 +39,9 @@ out/bucket.h documents each call and field. The ink and the selection can be 8-b
 RGBA layers, and colors are any 32-bit format. Layers are used where they lie, and rows may be padded.
 
 For undo, call `bucket_Region_find`, save the pixels in `bucket_Region_bounds`, and then call
-`bucket_Region_paint`, as hosts/cpp/canvas.hpp does. Running out of memory, or passing a color layer that
-overlaps the ink, aborts the process unless the call is inside `bucket_TRY`, as in hosts/cpp/tests.cpp.
+`bucket_Region_paint`, as hosts/cpp/canvas.hpp does. Running out of memory, or passing a call a color layer
+that overlaps its ink or its selection, aborts the process unless the call is inside `bucket_TRY`, as in
+hosts/cpp/tests.cpp. So to select by the color layer's own alpha, pass a copy of it.
 
 The demo colors a sketched face, and writes the picture to out/demo.ppm:
 ```sh
@@ -81,16 +82,19 @@ These are proved for every drawing, gap size and tolerance, for calls that retur
 narrow for the ball, about ink, or about a *cramped* spot, where the ball has no play and can't roll 20
 pixels (NOTES.md). The proof takes a gap to be closed if the ball can't roll through it. That this is so of
 every gap narrower than the chosen size is proved for level and upright lines, and only tested for others.
+The ball also bulges through a gap that it can't pass, by up to half its size. The proof lets paint go that
+far, and lets a click in the bulge fill the area that the ball is in.
 
 These are only tested:
 - Who gets the narrow paper: tips, corners, thin strands, cramped spots and the mouth of a gap.
-- How far the color is tucked beneath the ink, and which specks it takes.
+- How far the color is tucked beneath the ink, which specks it takes, and that it leaves shading and highlights.
 - The gap reports, the exact count of changed pixels, which `Problem` a refusal names, and that the bounds
   are no larger than they need to be.
 - That calls return. Indexes, sums and a few rules about masks are checked at run time, and would panic.
+  Only the checks of a layer's shape are proved not to.
 
-The compiler ensures that the ink layer is only read, and each call checks that the color layer doesn't
-overlap it.
+The compiler ensures that the ink layer is only read, and `bucket_fill` checks that the color layer doesn't
+overlap it. `bucket_Region_paint` isn't given the ink, so there it's up to you to pass the right layer.
 
 The tests compare fills with a plain ball on random sketches and mazes, and try gap sizes up to 1201 and
 every tolerance. Every drawing is synthetic. test/hosts.sh builds and runs the C++ tests, the demo and the
