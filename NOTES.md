@@ -1,28 +1,10 @@
 # Notes
 
 ## Open questions
-- **What is "the selection"?** The brief names one, but doesn't list it among what the program passes.
-  It's taken to be the artist's own selection, as an optional mask. It only clips the paint: its
-  edge isn't a wall, and the ink alone decides the region and the gaps, wherever the click is.
-- **How small can an "open area" be?** Here it's any place where the ball fits, unless it's *cramped*:
-  the ball has no play there (it can't roll around a square of four positions, or a pixel in each of the
-  four directions), and it can't roll 20 pixels across or down either. The pixel grid leaves such spots in
-  every slanted hair tip, so if they counted, tips would be cut off. The price is that a cramped spot can
-  be taken for a tip, and painted, if its gap is within about 4 pixels of its own width, or within a sixth
-  of it, when the ball reaches its middle from outside. At a gap size of 48, a round eye 48 wide is painted
-  through a break of 43. Should every spot that holds the ball count, at the cost of clicking tips again?
-- **Should a click in a tip fill the whole lock of hair?** It fills just the narrow part, and reports the
-  place where it stopped as a gap. A tip can't always be told from a thin strand with a break in it,
-  and filling onward from one of those would break rule 1. Corners are tips too: at a gap size of 20, a
-  click in the very corner of a blank canvas paints 17 pixels.
-- **Whose is the paper just behind a wide break?** The ball bulges through a gap that it can't pass. If it
-  has no room on the far side, all that it covers there belongs to the open area. So at a gap size of 20, a
-  click in a thin strand, 5 pixels behind a break of 19, fills the background. Closing every break straight
-  across would stop that, but would cut off tips at their roots, which look the same to the ball.
-- **Should color run all the way under shading that's on the ink layer?** Above the tolerance it's ink, so
-  color goes only as far under it as the tuck. A higher tolerance fills it, but overlooks lines that faint.
+None.
 
 ## Rules that must always hold
+Rules 1 to 7 hold for a lasso and a drag as they do for a click.
 1. Paint never escapes into a neighboring open area through a gap narrower than the size I chose.
 2. My ink layer is never changed.
 3. No pixel outside my selection is changed.
@@ -30,8 +12,19 @@
 5. The area that I clicked is filled completely: into its sharp tips, and under the soft edge of its ink.
 6. I'm told of each gap that was closed for me.
 7. A click that's refused leaves my colors as they were.
+8. A lasso never paints an open area that it doesn't enclose, and a drag never paints one that it doesn't touch.
+9. When I ask to keep my colors, no pixel that I've colored changes.
 
 ## Other rules
+- The selection is the artist's own, as an optional mask. It only clips the paint: its edge isn't a wall,
+  and it doesn't choose areas or change the gaps.
+- An open area is any place where the ball fits, unless it's *cramped*: the ball has no play there (it
+  can't roll around a square of four positions, or a pixel in each of the four directions), and it can't
+  roll 20 pixels across or down either. A cramped spot is shared out as narrow paper is.
+- A click in a tip or a corner fills just the narrow part, and reports the place where it stopped as a gap.
+- The ball bulges through a gap that it can't pass. If it has no room on the far side, all that it covers
+  there belongs to the open area.
+- Shading on the ink layer is ink if it's above the tolerance, so color goes only as far under it as the tuck.
 - A gap's width is the distance between the centers of the ink pixels at its ends, less 1. An upright or
   level gap of exactly the chosen size stays open. A slanted one may be closed until it's 1.5 pixels wider.
 - The canvas's edge counts as ink, so a line that stops just short of it is closed too.
@@ -48,3 +41,20 @@
 - Paint replaces what's on the color layer, with no blending, and colors that are there don't stop it.
   A partly selected pixel is painted in full, since blending would change it again at each click.
 - A click on ink or off the canvas is refused. So is a canvas of more than 2^32 pixels, or 2^29 on a side.
+
+### Lassos, drags and kept colors
+- An area is the paper that a click fills with a tuck of 0, with all its tips. A tip or a corner isn't an
+  area by itself.
+- A lasso's points are joined in order by straight lines, and the last to the first. A pixel is inside if
+  its center is on that loop, or the loop's net number of turns around it isn't zero. The lasso fills each
+  area whose paper is all inside, however small, and no other. The loop is never a wall.
+- A drag has no closing line. It touches each of its points, and in each column that a line spans (each
+  row, if it's steeper than 45 degrees) the pixel nearest the line, or both on a tie. It fills what clicks
+  on all the touched paper would, and passes over ink and anything off the canvas.
+- A gesture makes one region. The tuck starts from all of its paper at once, by a click's rules, and may go
+  outside the loop. A gap is reported wherever the region ends on bare paper, so not between its own areas.
+- A gesture that finds nothing succeeds, with empty bounds, no gaps and no change.
+- A gesture with no points, or with a coordinate beyond 2^29 either side of zero, is refused. A bad canvas
+  or ink layer is named ahead of those, and a bad color layer or selection after them.
+- To keep colors, the caller names the one value that means "not colored yet". Only selected pixels that
+  hold exactly that value are painted. The region, its bounds and its gaps are the same either way.
