@@ -2,7 +2,7 @@
 import ./areas { Areas }
 import ./ball { Ball }
 import ./gaps { Gap, gaps_around }
-import ./layers { Paint, Plane, fits_rows, has_rows, is_inside }
+import ./layers { Paint, Plane, fits_rows, has_rows, is_inside, is_kept }
 import ./mask { Mask, Point, Rect, Side, cell_of_point, max_side }
 import ./rolling { fills_its_area, has_no_leak }
 import ./tuck { tuck_keeps_rules, tucked }
@@ -89,12 +89,34 @@ pub type Region { pixels: Mask, bounds: Rect, gaps: List<Gap> }
 // Whether a pixel is in the region.
 pub spec fn Region.has(self, x: Int, y: Int) -> Bool { @pixels.has_pixel(x, y) }
 
+// Whether each pixel of the region that's selected and isn't kept has the paint's color, and the
+// rest of `colors` is as it was `before`.
+pub spec fn Region.is_painted(
+  self,
+  colors: [u32],
+  before: [u32],
+  row_step: u32,
+  paint: Paint,
+  uncolored: u32?,
+) -> Bool {
+  row_step > 0 and colors.size == before.size and every at in 0..colors.size {
+    is_painted = @has(at % row_step, at / row_step)
+      and paint.selects(at, row_step)
+      and not is_kept(before[at], uncolored)
+    colors[at] == if is_painted { paint.color } else { before[at] }
+  }
+}
+
 pub data Filled {
   // How many pixels now have a different color. If it's 0, there's nothing to undo.
   changed: Int,
   // No pixel outside this has changed.
   bounds: Rect,
   gaps: List<Gap>,
+}
+
+pub spec fn Filled.describes(self, region: Region) -> Bool {
+  @bounds == region.bounds and @gaps == region.gaps
 }
 
 // Finds the region that a click would fill, and paints nothing.
@@ -171,12 +193,31 @@ export fn Region.paint(self, edit colors: [u32], row_step: u32, paint: Paint) ->
 
   claim if succeeds { (result == 0) == (colors == old colors) }
 
+  @paint_keeping(edit colors, row_step, paint, none)
+}
+
+// Paints as `Region.paint` does, but keeps your colors. `uncolored` is the one value that means
+// "not colored yet", and only pixels that hold it are painted. With none, no color is kept.
+//
+// It isn't a field of `Paint`, since a caller that sets those one by one would leave it undefined.
+export fn Region.paint_keeping(
+  self,
+  edit colors: [u32],
+  row_step: u32,
+  paint: Paint,
+  uncolored: u32?,
+) -> Int fails Problem {
+  claim succeeds == paint.fits(colors.size, row_step, @pixels.width, @pixels.height)
+  claim if fails { colors == old colors }
+  claim if succeeds { @is_painted(colors, old colors, row_step, paint, uncolored) }
+  claim if succeeds { (result == 0) == (colors == old colors) }
+
   if not has_rows(colors.size, row_step, @pixels.width, @pixels.height) { fail :bad_color_layer }
   if paint.selection is some(selection) and not selection.covers(@pixels.width, @pixels.height) {
     fail :bad_selection
   }
 
-  paint.apply(@pixels, @bounds, edit colors, row_step)
+  paint.apply(@pixels, @bounds, edit colors, row_step, uncolored)
 }
 
 // Finds a click's region and paints it. A pixel is at `colors[y * row_step + x]`.
@@ -226,7 +267,32 @@ export fn fill(ink: Ink, click: Click, edit colors: [u32], row_step: u32, paint:
 
   claim if succeeds { (result.changed == 0) == (colors == old colors) }
 
+  fill_keeping(ink, click, edit colors, row_step, paint, none)
+}
+
+// Fills as `fill` does, but keeps your colors as `Region.paint_keeping` does.
+export fn fill_keeping(
+  ink: Ink,
+  click: Click,
+  edit colors: [u32],
+  row_step: u32,
+  paint: Paint,
+  uncolored: u32?,
+) -> Filled fails Problem {
+  claim succeeds
+    == (ink.can_be_clicked(click.x, click.y)
+      and paint.fits(colors.size, row_step, ink.width, ink.height))
+  claim if fails { colors == old colors }
+  claim if succeeds {
+    Region.find(ink, click).is_painted(colors, old colors, row_step, paint, uncolored)
+  }
+
+  claim if succeeds { (result.changed == 0) == (colors == old colors) }
+
+  // Colors aren't walls, so keeping them makes no difference to the bounds or the gaps.
+  claim if succeeds { result.describes(Region.find(ink, click)) }
+
   region = Region.find(ink, click)
-  changed = region.paint(edit colors, row_step, paint)
+  changed = region.paint_keeping(edit colors, row_step, paint, uncolored)
   Filled { changed, bounds: region.bounds, gaps: region.gaps }
 }

@@ -476,6 +476,30 @@ test "a second click changes nothing" {
   expect colors == once
 }
 
+test "keeping colors paints just the selected pixels that hold the uncolored value" (seed: u32) {
+  var rng = random.new(seed)
+  values: List<u32> = [0, 1, red, 0xff000000, u32.max_value()]
+  uncolored = values[each(0..5)]
+  drawing = Drawing(broken_wall, gap: 4, tuck: usual_tuck)
+  selection = Drawing.of(15, 7, drawing.click, (_, _) => u8(rng.below(3)))
+  paint = Paint { color: red, selection: selection.plane() }
+  before = List.filled_by(15 * 7, _ => values[rng.below(values.size)])
+
+  var plain = drawing.blank_colors(), colors = copy before
+  unkept = fill(drawing.ink(), drawing.click, edit plain, 15, paint)
+  kept = fill_keeping(drawing.ink(), drawing.click, edit colors, 15, paint, uncolored)
+  expect kept.bounds == unkept.bounds and kept.gaps == unkept.gaps
+
+  var changed = 0
+  for at, color in colors {
+    expect color == if plain[at] == red and before[at] == uncolored { red } else { before[at] }
+    changed += Int(color != before[at])
+  }
+
+  expect kept.changed == changed
+  expect fill_keeping(drawing.ink(), drawing.click, edit colors, 15, paint, uncolored).changed == 0
+}
+
 test "layers can be interleaved and padded, with no padding after the last row" {
   rgba: List<u8> = [9, 9, 9, 0, 99, 99, 99, 255, 77, 99, 99, 99, 0, 99, 99, 99, 0]
   opacity = Plane { bytes: rgba[3..], pixel_step: 4, row_step: 9 }

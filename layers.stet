@@ -113,6 +113,12 @@ pub data Paint {
   selection: Plane?,
 }
 
+// Whether a color layer of `size` items, and any selection, have each pixel of a canvas.
+pub spec fn Paint.fits(self, size: Int, row_step: Int, width: Int, height: Int) -> Bool {
+  fits_rows(size, row_step, width, height)
+    and (@selection is not some(selection) or selection.has_bytes_for(width, height))
+}
+
 fn Paint.is_allowed_at(self, x: Int, y: Int) -> Bool {
   if @selection is some(selection) { selection.at(x, y) != 0 } else { true }
 }
@@ -135,13 +141,27 @@ pub spec fn Paint.lands_on(self, at: Int, row_step: Int, area: Mask, bounds: Rec
     and @selects(at, row_step)
 }
 
-// Paints the selected pixels of `area` that are within `bounds`, and returns how many changed.
-pub fn Paint.apply(self, area: Mask, bounds: Rect, edit colors: [u32], row_step: u32) -> Int {
+// Whether a pixel's color has to stay, since it isn't the value that means "not colored yet".
+pub spec fn is_kept(color: u32, uncolored: u32?) -> Bool {
+  uncolored is some(blank) and color != blank
+}
+
+// Paints the selected pixels of `area` that are within `bounds`, and returns how many changed. If
+// there's an `uncolored`, it only paints those that hold it.
+pub fn Paint.apply(
+  self,
+  area: Mask,
+  bounds: Rect,
+  edit colors: [u32],
+  row_step: u32,
+  uncolored: u32?,
+) -> Int {
   require 0 <= bounds.left <= bounds.right <= area.width <= row_step,
     0 <= bounds.top <= bounds.bottom <= area.height
 
   claim every at in 0..colors.size {
-    colors[at] == if @lands_on(at, row_step, area, bounds) { @color } else { (old colors)[at] }
+    is_painted = @lands_on(at, row_step, area, bounds) and not is_kept((old colors)[at], uncolored)
+    colors[at] == if is_painted { @color } else { (old colors)[at] }
   }
 
   claim (result == 0) == (colors == old colors)
@@ -151,18 +171,16 @@ pub fn Paint.apply(self, area: Mask, bounds: Rect, edit colors: [u32], row_step:
     for x in bounds.left..bounds.right {
       invariant every at in 0..colors.size {
         is_done = at / row_step < y or (at / row_step == y and at % row_step < x)
-        colors[at]
-          == if is_done and @lands_on(at, row_step, area, bounds) {
-            @color
-          } else {
-            (old colors)[at]
-          }
+        is_painted =
+          @lands_on(at, row_step, area, bounds) and not is_kept((old colors)[at], uncolored)
+        colors[at] == if is_done and is_painted { @color } else { (old colors)[at] }
       }
 
       invariant changed >= 0 and (changed == 0) == (colors == old colors)
 
       pixel = y * row_step + x
       if area.has(area.cell(x, y)) and @is_allowed_at(x, y) and colors[pixel] != @color {
+        if uncolored is some(blank) and colors[pixel] != blank { continue }
         colors[pixel] = @color
         changed += 1
       }

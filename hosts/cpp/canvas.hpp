@@ -6,6 +6,7 @@
 #include <cmath>
 #include <cstdint>
 #include <memory>
+#include <optional>
 #include <stdexcept>
 #include <vector>
 
@@ -32,6 +33,9 @@ class Canvas {
   std::vector<uint32_t> colors;    // 0xAARRGGBB.
   std::vector<uint8_t> selection;  // Empty if there's no selection.
   uint32_t gap = 8;                // The tool's setting, in pixels.
+
+  // To keep the colors that are there, set this to the value that means "not colored yet".
+  std::optional<uint32_t> uncolored;
 
   Canvas(int w, int h) : width(w), height(h), ink(size_t(w) * h), colors(ink.size()) {}
 
@@ -69,7 +73,8 @@ class Canvas {
 
     Patch before = save(bucket_Region_bounds(region.get()));
     bucket_Paint with = paint(color);
-    bucket_IntOrProblem painted = bucket_Region_paint(region.get(), color_layer(), width, &with);
+    bucket_U32OrNone blank = {uncolored.has_value(), uncolored.value_or(0)};
+    bucket_IntOrProblem painted = bucket_Region_paint_keeping(region.get(), color_layer(), width, &with, blank);
     if (painted.kind != bucket_IntOrProblem_ok) throw Refused(painted.failed);
     if (painted.ok > 0) history.push_back(std::move(before));
 

@@ -1,4 +1,5 @@
 // Tests the library as a C++ program sees it.
+#include <cstring>
 #include <thread>
 
 #include "canvas.hpp"
@@ -74,6 +75,36 @@ static void paints_only_the_selection() {
   CHECK(canvas.colors[canvas.at(3, 4)] == red);
 }
 
+static void keeps_the_colors_that_are_there() {
+  Canvas canvas = two_rooms();
+  canvas.colors[canvas.at(3, 4)] = blue;
+  auto before = canvas.colors;
+  canvas.uncolored = 0;
+  CHECK(canvas.fill(10, 10, red).changed == two_rooms().fill(10, 10, red).changed - 1);
+  CHECK(canvas.colors[canvas.at(3, 4)] == blue);
+  CHECK(canvas.undo() && canvas.colors == before);
+}
+
+// A caller from before colors could be kept, which sets the fields that it knows one by one.
+static void an_older_caller_paints_over_colors() {
+  Canvas canvas = two_rooms();
+  canvas.colors[0] = blue;
+  bucket_Paint paint;
+  std::memset(&paint, 1, sizeof paint);
+  auto &[color, selection] = paint;
+  color = red;
+  selection.is_some = false;
+
+  bucket_Ink ink = canvas.ink_layer();
+  bucket_Click click = {10, 10, canvas.gap, bucket_usual_tuck};
+  bucket_RegionOrProblem found = bucket_Region_find(&ink, &click);
+  CHECK(found.kind == bucket_RegionOrProblem_ok);
+  bucket_IntOrProblem painted = bucket_Region_paint(&found.ok, canvas.color_layer(), canvas.width, &paint);
+  CHECK(painted.kind == bucket_IntOrProblem_ok && painted.ok == two_rooms().fill(10, 10, red).changed);
+  CHECK(canvas.colors[0] == red);
+  bucket_drop_Region(&found.ok);
+}
+
 static void refuses_a_click_on_ink() {
   try {
     two_rooms().fill(50, 10, red);
@@ -145,6 +176,8 @@ int main() {
   leaves_no_white_in_a_soft_tip();
   a_repeated_click_leaves_nothing_to_undo();
   paints_only_the_selection();
+  keeps_the_colors_that_are_there();
+  an_older_caller_paints_over_colors();
   refuses_a_click_on_ink();
   reads_the_alpha_of_an_rgba_layer();
   never_paints_on_the_ink_layer();
