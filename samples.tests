@@ -167,3 +167,28 @@ pub fn plain_open_areas(paper: Mask, size: Int) -> List<Set<Point>> {
 }
 
 fn moved(point: Point, step: Point) -> Point { Point { x: point.x + step.x, y: point.y + step.y } }
+
+pub fn path_of(pairs: [(Int, Int)]) -> List<Point> { pairs.map(((x, y)) => Point { x, y }) }
+
+// A gesture's points. Most are on or near the canvas, some are repeated, and some are the ends of a
+// line that crosses it from as far away as they may be.
+pub fn random_path(edit rng: random.Rng, canvas: Mask) -> List<Point> {
+  var path = List<Point>()
+  for _ in 0..1 + rng.below(7) {
+    near = Point { x: rng.below(canvas.width + 20) - 10, y: rng.below(canvas.height + 20) - 10 }
+    match rng.below(8) {
+      0 => path.extend([near, near])
+      1 => {
+        far = 1 << 29
+        (x, y) = if rng.chance(0.5) { (far, rng.below(far)) } else { (-rng.below(far), far) }
+        path.extend([
+          Point { x, y },
+          Point { x: (near.x - x).clamp(-far, far), y: (near.y - y).clamp(-far, far) },
+        ])
+      }
+      else => path.push(near)
+    }
+  }
+
+  path
+}
