@@ -1,5 +1,5 @@
 // Divides the paper into the areas that an artist sees, as if the gaps in the ink were closed.
-part proofs/areas
+part sweeps, proofs/areas
 
 import ./ball { Ball, covers_by_rings, fits_on_canvas }
 import ./basins { Basins }

@@ -266,3 +266,66 @@ test "no spot that holds the ball is painted through a gap that's 4 pixels and a
   (inside, outside) = (paper.cell(middle, middle), paper.cell(size / 2, size / 2))
   expect not areas.at(outside).has(inside) and not areas.at(inside).has(outside)
 }
+
+// Every area with its tips, found by a click on each. A tip is never the first to be clicked.
+fn Areas.clicked_one_by_one(self) -> List<Mask> {
+  var found = List<Mask>(), painted = @paper.blank()
+  for click in points(@open) + points(@narrow) {
+    cell = @paper.cell(click.x, click.y)
+    if painted.has(cell) { continue }
+    area = @at(cell)
+    painted = painted.union(area)
+    found.push(area)
+  }
+
+  found
+}
+
+// A sketch, a maze, or grainy paper with many small areas.
+fn any_paper(seed: u32, size: Int) -> Mask {
+  if seed % 3 == 0 { scattered(seed / 3).inverted() } else { sketch_or_maze(seed / 3, size) }
+}
+
+test "a loop takes just the areas that it has all of, down to the last pixel" (
+  seed: u32,
+  size: SmallSize,
+) {
+  var rng = random.new(seed)
+  paper = any_paper(seed, size)
+  areas = Areas(paper, Ball { size })
+  clicked = areas.clicked_one_by_one()
+  for _ in 0..6 {
+    // Each area is left out, or is inside, or is inside but for one pixel.
+    var inside = if rng.chance(0.5) { paper.inverted() } else { paper.blank() }
+    var expected = paper.blank()
+    for area in clicked {
+      choice = rng.below(4)
+      if choice > 0 { inside = inside.union(area) }
+      if choice > 1 { expected = expected.union(area) }
+      if choice == 1 {
+        pixels = points(area)
+        stray = pixels[rng.below(pixels.size)]
+        inside.remove(paper.cell(stray.x, stray.y))
+      }
+    }
+
+    expect points(areas.within(inside)) == points(expected)
+  }
+}
+
+// With a ball of size 2, the pixel where these rooms meet is a position in one, but it's the
+// other's.
+const rooms_that_share_a_corner = """
+  aaa##
+  aaa##
+  aaabb
+  ##bbb
+  ##bbb
+  """
+
+test "a pixel that two areas can cover is only missed by the one that a click gives it to" {
+  paper = marked(rooms_that_share_a_corner, "ab")
+  inside = paper.without(paper.only(paper.cell(2, 2)))
+  expect points(Areas(paper, Ball { size: 2 }).within(inside))
+    == points(marked(rooms_that_share_a_corner, "b"))
+}

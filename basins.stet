@@ -55,6 +55,16 @@ pub fn Basins.outlet(self, cell: Cell) -> Cell {
   @nodes[@nodes[node].parent].cell
 }
 
+// The outlets of those of `pixels` that were shared out.
+pub fn Basins.outlets_of(self, pixels: Mask) -> Mask {
+  var outlets = @numbering.members.blank()
+  for node in @nodes {
+    if pixels.has(node.cell) { outlets.add(@nodes[node.parent].cell) }
+  }
+
+  outlets
+}
+
 // The pixels, including the rim's, whose outlet passes a test.
 pub fn Basins.pixels_draining(self, is_wanted: fn(Cell) -> Bool) -> Mask {
   var pixels = @numbering.members.blank()
