@@ -4,7 +4,8 @@ part sweeps, proofs/areas
 import ./ball { Ball, covers_by_rings, fits_on_canvas }
 import ./basins { Basins }
 import ./mask {
-  Cell, Mask, Point, cell_of_point, part_by_points, point_of_cell, seals_by_points, steps_of_points,
+  Cell, Mask, Numbering, Point, cell_of_point, part_by_points, point_of_cell, seals_by_points,
+  steps_of_points,
 }
 import ./nearest { Sites, is_nearest, squared_distance }
 import ./rolling {
@@ -124,7 +125,7 @@ fn Areas.open_area_at(self, cell: Cell) -> Mask {
     @ball.covers(start, @paper.point_at(cell)) and @is_area_of(start, result)
   }
 
-  centers = Sites.members(@positions, @ball.offset(), reach: @ball.size)
+  centers = @centers()
   start = centers.nearest(cell)
   proof point_of_cell(@open, cell)
   proof nearest_covers(@positions, @ball, cell, start)
@@ -141,6 +142,9 @@ fn Areas.open_area_at(self, cell: Cell) -> Mask {
   proof keeps_what_belongs(self, rolled, rivals, reached, disputed, area, @paper.point_at(start))
   area
 }
+
+// The ball's center at each of its positions.
+fn Areas.centers(self) -> Sites { Sites.members(@positions, @ball.offset(), reach: @ball.size) }
 
 // Removes each disputed pixel whose nearest position isn't one that the ball `rolled` to.
 fn yield_disputed(edit area: Mask, disputed: Mask, centers: Sites, rolled: Mask) {

@@ -329,3 +329,48 @@ test "a pixel that two areas can cover is only missed by the one that a click gi
   expect points(Areas(paper, Ball { size: 2 }).within(inside))
     == points(marked(rooms_that_share_a_corner, "b"))
 }
+
+fn Areas.expect_same_as_clicks(self, clicks: [Point]) {
+  var clicked = @paper.blank(), expected = @paper.blank()
+  for click in clicks {
+    clicked.add(@paper.cell(click.x, click.y))
+    expected = expected.union(@at(@paper.cell(click.x, click.y)))
+  }
+
+  expect points(@at_each(clicked)) == points(expected)
+}
+
+test "many clicks at once fill what they would one at a time" (seed: u32, size: SmallSize) {
+  var rng = random.new(seed)
+  areas = Areas(any_paper(seed, size), Ball { size })
+  (bare, narrow) = (points(areas.paper), points(areas.narrow))
+  for count in [0, 1, 1, 2, 3, 8] {
+    var clicks = List<Point>()
+    for _ in 0..count {
+      if rng.choice(if rng.chance(0.7) { narrow } else { bare }) is some(click) {
+        clicks.push(click)
+      }
+    }
+
+    areas.expect_same_as_clicks(clicks)
+  }
+}
+
+test "a tip ends at the tip of another area, and not at another of its own area's" {
+  paper = marked(
+    """
+      .....#######.....
+      .................
+      .....#######.....
+      ........####.....
+      .....##.####.....
+      ........####.....
+      .....#######.....
+      """,
+    ".",
+  )
+
+  areas = Areas(paper, Ball { size: 3 })
+  for click in points(paper) { areas.expect_same_as_clicks([click]) }
+  areas.expect_same_as_clicks(points(areas.narrow))
+}

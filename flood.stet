@@ -275,3 +275,31 @@ spec fn has_long_parts(found: Mask, whole: Mask, rest: Mask, distance: Int) -> B
       }
     }
 }
+
+// Numbers the connected parts that have a mark, and returns the part's number for each mark. The
+// marks have to be members.
+pub fn Mask.parts_at(self, marks: Numbering) -> List<Int> {
+  var rest = copy self
+  var parts = List.filled(marks.count, 0)
+  var pending = List<(Cell, Cell)>()
+  var count = 0
+  marks.members.each_run((first, _) => {
+    if not rest.has(first) { return }
+
+    pending.push(rest.remove_run(first))
+    while pending.pop() is some((start, end)) {
+      parts[marks.count_before(start)..marks.count_before(end)].fill(count)
+      for step in [-@stride(), @stride()] {
+        var next = rest.next_member(start + step, end + step)
+        while next < end + step {
+          pending.push(rest.remove_run(next))
+          next = rest.next_member(next, end + step)
+        }
+      }
+    }
+
+    count += 1
+  })
+
+  parts
+}

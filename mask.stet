@@ -99,6 +99,8 @@ pub fn Mask.only(self, cell: Cell) -> Mask {
   mask
 }
 
+pub fn Mask.is_empty(self) -> Bool { @words.all(word => word == 0) }
+
 pub fn Mask.stride(self) -> Int { @row_words * 64 }
 pub fn Mask.cell(self, x: Int, y: Int) -> Cell { (y + 1) * @stride() + x + 1 }
 
@@ -447,5 +449,9 @@ pub fn Numbering.new(take members: Mask) -> Numbering {
 
 pub fn Numbering.get(self, cell: Cell) -> Int? {
   if not @members.has(cell) { return none }
+  @count_before(cell)
+}
+
+fn Numbering.count_before(self, cell: Cell) -> Int {
   @before_word[cell >> 6] + (@members.words[cell >> 6] & ~bits_from(cell)).count_ones()
 }

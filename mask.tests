@@ -1,4 +1,4 @@
-import ./samples { marked, plain_flood, points, scattered }
+import ./samples { marked, mask_of, plain_flood, points, scattered }
 
 test "a flood doesn't step diagonally, or around the canvas's edge" {
   picture = """
@@ -54,4 +54,18 @@ test "one pixel is found in each long part, and none in a short one" (seed: u32,
   }
 
   expect found.all(at => members.has(at))
+}
+
+test "two marks have the same number just when they're in one part" (seed: u32) {
+  mask = scattered(seed)
+  marked_pixels = mask_of(mask.width, mask.height, (x, y) => (x + 2 * y) % 5 < 2).intersection(mask)
+  (members, marks) = (Set.of(points(mask)), points(marked_pixels))
+  parts = mask.parts_at(Numbering(marked_pixels))
+  var seen = Set<Int>()
+  for i, start in marks {
+    if seen.has(parts[i]) { continue }
+    seen.add(parts[i])
+    part = plain_flood(members, start)
+    for j, other in marks { expect (parts[i] == parts[j]) == part.has(other) }
+  }
 }

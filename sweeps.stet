@@ -13,9 +13,66 @@ pub fn Areas.within(self, inside: Mask) -> Mask {
   basins.pixels_draining(outlet => outlets.has(outlet)).intersection(@narrow).union(area)
 }
 
+// The pixels that clicks on all of this paper would fill.
+pub fn Areas.at_each(self, clicks: Mask) -> Mask {
+  area = @open_areas_at(clicks)
+  basins = @basins_from(@narrow.touching(area).union(clicks))
+  outlets = basins.outlets_of(clicks).intersection(@narrow).union(area)
+  whole = basins.pixels_draining(outlet => outlets.has(outlet))
+
+  // The clicks that are left are in tips, and don't fill the open areas that those belong to.
+  tips = @tips_at(clicks.intersection(@narrow).without(whole), basins)
+  whole.union(tips).intersection(@narrow).union(area)
+}
+
+// The tips that have these pixels. A tip ends where it meets the narrow paper of another area.
+fn Areas.tips_at(self, clicks: Mask, basins: Basins) -> Mask {
+  var tips = @paper.blank(), pending = Deque<Cell>()
+  if clicks.is_empty() { return tips }
+
+  owners = @owners_of(basins.outlets_of(@narrow).intersection(@open))
+  clicks.each_run((start, end) => {
+    for click in start..end {
+      if tips.has(click) { continue }
+
+      owner = owners.get(basins.outlet(click))
+      tips.add(click)
+      pending.push_back(click)
+      while pending.pop_front() is some(cell) {
+        for next in tips.neighbors(cell) {
+          if @narrow.has(next) and not tips.has(next) and owners.get(basins.outlet(next)) == owner {
+            tips.add(next)
+            pending.push_back(next)
+          }
+        }
+      }
+    }
+  })
+
+  tips
+}
+
+// A number for each of some pixels, which is the same for those of one open area.
+data Owners { pixels: Numbering, areas: List<Int> }
+
+fn Owners.get(self, pixel: Cell) -> Int? { @areas[try @pixels.get(pixel)] }
+
+fn Areas.owners_of(self, take pixels: Mask) -> Owners {
+  var nearest = List<Cell>(), marked = @paper.blank()
+  @centers().each_nearest(pixels, (_, position, _) => {
+    nearest.push(position)
+    marked.add(position)
+  })
+
+  marks = Numbering(marked)
+  parts = @positions.parts_at(marks)
+  areas = nearest.map(position => parts[marks.get(position) else panic("it was marked")])
+  Owners { pixels: Numbering(pixels), areas }
+}
+
 // The open areas that have any of these pixels, without their tips.
 fn Areas.open_areas_at(self, pixels: Mask) -> Mask {
-  centers = Sites.members(@positions, @ball.offset(), reach: @ball.size)
+  centers = @centers()
   rolled = @positions.reached_from(@starts_for(pixels, centers))
   var area = @ball.cover(rolled)
   disputed = @ball.cover(@positions.without(rolled)).intersection(area)
