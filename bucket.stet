@@ -4,6 +4,7 @@ import ./ball { Ball }
 import ./gaps { Gap, gaps_around }
 import ./layers { Paint, Plane, fits_rows, has_rows, is_inside, is_kept }
 import ./mask { Mask, Point, Rect, Side, cell_of_point, max_side }
+import ./paths { enclosed_by, is_in_range, touched_by }
 import ./rolling { fills_its_area, has_no_leak }
 import ./tuck { tuck_keeps_rules, tucked }
 
@@ -35,9 +36,22 @@ pub spec fn Ink.has_valid_size(self) -> Bool {
   1 <= @width <= 1 << 29 and 1 <= @height <= 1 << 29 and @width * @height <= 1 << 32
 }
 
+pub spec fn Ink.is_well_formed(self) -> Bool {
+  @has_valid_size() and @opacity.has_bytes_for(@width, @height)
+}
+
+fn Ink.check(self) fails Problem {
+  claim succeeds == @is_well_formed()
+
+  width = Side.of(@width) else fail :bad_canvas_size
+  height = Side.of(@height) else fail :bad_canvas_size
+  if width * height > max_pixels { fail :bad_canvas_size }
+  if not @opacity.covers(width, height) { fail :bad_ink_layer }
+}
+
 // Whether a click at this pixel has a region.
 pub spec fn Ink.can_be_clicked(self, x: Int, y: Int) -> Bool {
-  @has_valid_size() and @opacity.has_bytes_for(@width, @height) and @is_paper(x, y)
+  @is_well_formed() and @is_paper(x, y)
 }
 
 // The pixels that are paper.
@@ -58,12 +72,31 @@ pub data Click {
   tuck: u32,
 }
 
+// A lasso fills each area whose paper is all on its loop or inside it. A drag fills what clicks on
+// all the paper that it touches would.
+pub type Tool = lasso | drag
+
+// A lasso or a drag, which fills many areas at once.
+pub data Gesture {
+  tool: Tool,
+  // Straight lines join these in order, and a lasso's last to its first. They may be repeated, or
+  // be off the canvas by as far as `max_coordinate` allows.
+  points: [Point],
+  // These two are as for a click.
+  gap: u32,
+  tuck: u32,
+}
+
+pub spec fn Gesture.has_valid_points(self) -> Bool {
+  @points.size > 0 and every at in @points { at.x.abs() <= 1 << 29 and at.y.abs() <= 1 << 29 }
+}
+
 // The ball that closes gaps. A gap of 0 is no different from 1, and no ball that's larger than the
 // canvas fits on it.
-pub fn Click.ball(self) -> Ball {
-  claim result.size == min(max(Int(@gap), 1), 1 << 29)
+pub fn ball_for(gap: u32) -> Ball {
+  claim result.size == min(max(Int(gap), 1), 1 << 29)
 
-  Ball { size: Int(@gap).clamp(1, max_side) }
+  Ball { size: Int(gap).clamp(1, max_side) }
 }
 
 // Why a call was refused. Nothing has been painted.
@@ -74,8 +107,10 @@ pub type Problem =
   | bad_selection
   | off_canvas
   | on_ink
+  | no_points
+  | point_too_far
 
-// The pixels that a click fills, and the gaps that were closed to find them.
+// The pixels that a click or a gesture fills, and the gaps that were closed to find them.
 pub type Region { pixels: Mask, bounds: Rect, gaps: List<Gap> }
   // The bounds hold the whole region, and are on the canvas.
   claim every x in 0..@pixels.width {
@@ -131,25 +166,22 @@ export fn Region.find(ink: Ink, click: Click) -> Region fails Problem {
 
   // Paint doesn't escape into another open area, through a gap that the ball can't pass.
   claim if succeeds {
-    has_no_leak(click.ball(), ink.paper(), clicked, result.pixels)
+    has_no_leak(ball_for(click.gap), ink.paper(), clicked, result.pixels)
   }
 
   // The region has the clicked pixel, and all of the open area that it belongs to.
   claim if succeeds { result.has(click.x, click.y) }
   claim if succeeds {
-    fills_its_area(click.ball(), ink.paper(), clicked, result.pixels)
+    fills_its_area(ball_for(click.gap), ink.paper(), clicked, result.pixels)
   }
 
-  width = Side.of(ink.width) else fail :bad_canvas_size
-  height = Side.of(ink.height) else fail :bad_canvas_size
-  if width * height > max_pixels { fail :bad_canvas_size }
-  if not ink.opacity.covers(width, height) { fail :bad_ink_layer }
-  if not (0 <= click.x < width and 0 <= click.y < height) { fail :off_canvas }
+  ink.check()
+  if not (0 <= click.x < ink.width and 0 <= click.y < ink.height) { fail :off_canvas }
   if ink.opacity.at(click.x, click.y) > ink.tolerance { fail :on_ink }
 
   paper = ink.paper()
   lines = paper.inverted()
-  areas = Areas(paper, click.ball())
+  areas = Areas(paper, ball_for(click.gap))
   prove paper.has_point(clicked)
   proof cell_of_point(paper, clicked)
   area = areas.at(paper.cell(click.x, click.y))
@@ -157,7 +189,30 @@ export fn Region.find(ink: Ink, click: Click) -> Region fails Problem {
   specks = areas.specks()
   spec untucked = area
   pixels = tucked(area, paper, lines, specks, ink.opacity, click.tuck)
-  proof tuck_keeps_rules(click.ball(), paper, clicked, untucked, lines, specks, pixels)
+  proof tuck_keeps_rules(ball_for(click.gap), paper, clicked, untucked, lines, specks, pixels)
+  Region { bounds: pixels.bounds(), pixels, gaps }
+}
+
+// Finds the region that a lasso or a drag would fill, and paints nothing. It may be empty.
+export fn Region.find_gesture(ink: Ink, gesture: Gesture) -> Region fails Problem {
+  claim succeeds == (ink.is_well_formed() and gesture.has_valid_points())
+  claim if succeeds {
+    result.pixels.width == ink.width and result.pixels.height == ink.height
+  }
+
+  ink.check()
+  if gesture.points.is_empty() { fail :no_points }
+  if not gesture.points.all(is_in_range) { fail :point_too_far }
+
+  paper = ink.paper()
+  areas = Areas(paper, ball_for(gesture.gap))
+  area = match gesture.tool {
+    :lasso => areas.within(enclosed_by(gesture.points, paper))
+    :drag => areas.at_each(touched_by(gesture.points, paper).intersection(paper))
+  }
+
+  gaps = gaps_around(area, paper)
+  pixels = tucked(area, paper, paper.inverted(), areas.specks(), ink.opacity, gesture.tuck)
   Region { bounds: pixels.bounds(), pixels, gaps }
 }
 
@@ -293,6 +348,32 @@ export fn fill_keeping(
   claim if succeeds { result.describes(Region.find(ink, click)) }
 
   region = Region.find(ink, click)
+  changed = region.paint_keeping(edit colors, row_step, paint, uncolored)
+  Filled { changed, bounds: region.bounds, gaps: region.gaps }
+}
+
+// Finds a lasso's or a drag's region, and paints it as `Region.paint_keeping` does.
+export fn fill_gesture(
+  ink: Ink,
+  gesture: Gesture,
+  edit colors: [u32],
+  row_step: u32,
+  paint: Paint,
+  uncolored: u32?,
+) -> Filled fails Problem {
+  claim succeeds
+    == (ink.is_well_formed()
+      and gesture.has_valid_points()
+      and paint.fits(colors.size, row_step, ink.width, ink.height))
+  claim if fails { colors == old colors }
+  claim if succeeds {
+    Region.find_gesture(ink, gesture).is_painted(colors, old colors, row_step, paint, uncolored)
+  }
+
+  claim if succeeds { (result.changed == 0) == (colors == old colors) }
+  claim if succeeds { result.describes(Region.find_gesture(ink, gesture)) }
+
+  region = Region.find_gesture(ink, gesture)
   changed = region.paint_keeping(edit colors, row_step, paint, uncolored)
   Filled { changed, bounds: region.bounds, gaps: region.gaps }
 }

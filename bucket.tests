@@ -1,6 +1,6 @@
 import random
 import ./mask { Mask }
-import ./samples { mask_of, plain_open_areas, points, sketch_or_maze }
+import ./samples { mask_of, path_of, plain_open_areas, points, random_path, sketch_or_maze }
 
 // A drawing's characters: # is solid ink, % is nearly solid, + is soft ink that holds paint back,
 // and - is ink that's too faint to. * is where the click is, and anything else is bare paper.
@@ -552,4 +552,210 @@ test "a layer whose steps are absurd is refused, however wide the canvas is" {
   opacity = Plane { ..drawing.plane(), pixel_step: u32.max_value() - 3 }
   ink = Ink { ..drawing.ink(), width: each(9, 1 << 25, 1 << 29), opacity }
   expect Region.find(ink, drawing.click) fails :bad_ink_layer
+}
+
+// The wall down column 20 has a break in rows 8 to 10, and the one down column 41 has none.
+fn three_rooms(gap: u32 = 6, tuck: u32 = 0) -> Drawing {
+  Drawing.of(62, 20, Click { x: 5, y: 5, gap, tuck }, (x, y) => {
+    if x == 41 or (x == 20 and not (8 <= y <= 10)) { 255 } else { 0 }
+  })
+}
+
+// Makes a gesture that has the gap size and the tuck of the drawing's click.
+fn Drawing.sweep(
+  self,
+  tool: Tool,
+  path: [Point],
+  edit colors: [u32],
+  paint: Paint = red_everywhere(),
+  uncolored: u32? = none,
+) -> Filled {
+  gesture = Gesture { tool, points: path, gap: @click.gap, tuck: @click.tuck }
+  fill_gesture(@ink(), gesture, edit colors, u32(@width), paint, uncolored)
+}
+
+// What a gesture does on a fresh layer.
+data Swept { filled: Filled, pixels: List<Point> }
+
+fn Drawing.swept(self, tool: Tool, path: [Point]) -> Swept {
+  var colors = @blank_colors()
+  outcome = @sweep(tool, path, edit colors)
+  pixels = points(mask_of(@width, @height, (x, y) => colors[y * @width + x] == red))
+  expect outcome.changed == pixels.size
+  Swept { filled: outcome, pixels }
+}
+
+fn Drawing.lasso(self, path: [(Int, Int)]) -> Swept { @swept(:lasso, path_of(path)) }
+fn Drawing.drag(self, path: [(Int, Int)]) -> Swept { @swept(:drag, path_of(path)) }
+
+// A loop from off the left of the three rooms, to a column.
+fn loop_to(right: Int) -> List<(Int, Int)> { [(-5, -5), (right, -5), (right, 25), (-5, 25)] }
+
+fn nothing_swept() -> Swept {
+  Swept { filled: Filled { changed: 0, bounds: Rect {}, gaps: [] }, pixels: [] }
+}
+
+test "a lasso fills the room that it goes around, and not the one that it cuts through" {
+  drawing = three_rooms(gap: each(6, 30))
+  left_room = drawing.lasso(loop_to(30))
+  expect left_room.pixels == points(drawing.painted())
+  expect left_room.filled == Filled {
+    changed: 403,
+    bounds: Rect { right: 21, bottom: 20 },
+    gaps: [gap_between(20, 8, 20, 10)],
+  }
+
+  var colors = drawing.blank_colors()
+  for changed in [403, 0] {
+    expect drawing.sweep(:lasso, path_of(loop_to(30)), edit colors).changed == changed
+  }
+}
+
+test "a lasso's color is tucked as a click's is, even outside the loop" {
+  drawing = three_rooms(tuck: usual_tuck)
+  expect drawing.lasso(loop_to(30)).pixels == points(drawing.painted())
+  expect drawing.lasso(loop_to(30)).filled.changed == 420
+  expect drawing.lasso(loop_to(each(40, 50))).pixels == points(mask_of(62, 20, (x, _) => x <= 41))
+}
+
+test "a lasso's loop isn't a wall" {
+  expect three_rooms(gap: 0).lasso(loop_to(30)) == nothing_swept()
+}
+
+test "a gap between two of a gesture's own areas isn't reported" {
+  both = Filled { changed: 803, bounds: Rect { right: 41, bottom: 20 }, gaps: [] }
+  expect three_rooms().lasso(loop_to(50)).filled == both
+  expect three_rooms().drag([(5, 5), (30, 5)]).filled == both
+}
+
+test "pixels on the loop are inside it, whichever way and however often it goes around" {
+  edge: List<(Int, Int)> = [(42, 0), (61, 0), (61, 19), (42, 19)]
+  for path in [edge, edge.reversed(), edge + edge] {
+    expect three_rooms().lasso(path).pixels == points(mask_of(62, 20, (x, _) => x >= 42))
+  }
+
+  expect three_rooms().lasso([(43, 0), (61, 0), (61, 19), (43, 19)]) == nothing_swept()
+}
+
+test "a corner isn't an area to a lasso, but a drag fills it as a click does" {
+  expect three_rooms().lasso([(-2, -2), (3, -2), (3, 3), (-2, 3)]) == nothing_swept()
+
+  drawing = Drawing { ..three_rooms(), click: Click { x: 0, y: 0, gap: 6, tuck: 0 } }
+  expect points(drawing.painted()) == [Point { x: 0, y: 0 }]
+  expect drawing.drag([(0, 0)]).pixels == [Point { x: 0, y: 0 }]
+}
+
+test "a drag fills each room that it touches, and passes over ink and what's off the canvas" {
+  across = three_rooms().drag([(30, 5), (90, 5)])
+  expect across.pixels == points(mask_of(62, 20, (x, _) => x > 20 and x != 41))
+  expect across.filled.changed == 800 and across.filled.gaps == [gap_between(21, 8, 21, 10)]
+
+  over = three_rooms().drag([(5, 5), (5, -9), (50, -9), (50, 5)])
+  expect over.pixels.all(at => at.x <= 20 or at.x >= 42)
+  expect over.filled.changed == 803 and over.filled.gaps == [gap_between(20, 8, 20, 10)]
+
+  expect three_rooms(tuck: each(0, usual_tuck)).drag([(41, 2), (41, 17)]) == nothing_swept()
+}
+
+test "a drag that passes midway between two pixels touches both" {
+  (picture, changed) = each(("#.#\n###", 1), ("###\n#.#", 1), ("###\n.##", 0))
+  expect Drawing(picture).drag([(0, 0), (2, 1)]).filled.changed == changed
+}
+
+test "a lasso can sweep up around a room that's been colored" {
+  blue: u32 = 0xffff0000
+  drawing = three_rooms()
+  middle = Click { ..drawing.click, x: 30 }
+  var before = drawing.blank_colors()
+  _ = fill(drawing.ink(), middle, edit before, 62, red_everywhere())
+
+  top_half = Drawing.of(62, 20, middle, (_, y) => u8(y < 10))
+  (is_kept, is_selected, changed) =
+    each((true, false, 803), (true, true, 402), (false, false, 1_203))
+  paint = Paint { color: blue, selection: if is_selected { top_half.plane() } else { none } }
+  var colors = copy before
+  expect drawing.sweep(
+    :lasso,
+    path_of(loop_to(70)),
+    edit colors,
+    paint,
+    if is_kept { 0 } else { none },
+  ) == Filled { changed, bounds: Rect { right: 62, bottom: 20 }, gaps: [] }
+  expect colors.count(color => color == red) == if is_kept { 400 } else { 0 }
+
+  again = fill_keeping(drawing.ink(), middle, edit before, 62, paint, 0)
+  expect again.changed == 0 and again.gaps == [gap_between(21, 8, 21, 10)]
+}
+
+test "a bad gesture says what's wrong, and paints nothing" {
+  tool = each(Tool.all)
+  drawing = three_rooms()
+  var colors = drawing.blank_colors()
+  expect drawing.sweep(tool, [], edit colors) fails :no_points
+  for far in [536_870_913, -536_870_913, Int.max_value(), Int.min_value()] {
+    for point in [(far, 0), (0, far)] {
+      for path in [[point], loop_to(70) + [point]] {
+        expect drawing.sweep(tool, path_of(path), edit colors) fails :point_too_far
+      }
+    }
+  }
+
+  // The layers are checked even if the gesture finds nothing.
+  path = path_of(if each(false, true) { loop_to(70) } else { [(-9, -9)] })
+  expect Drawing { ..drawing, height: 0 }.sweep(tool, path, edit colors) fails :bad_canvas_size
+  expect Drawing { ..drawing, height: 21 }.sweep(tool, path, edit colors) fails :bad_ink_layer
+  expect drawing.sweep(tool, path, edit colors[1..]) fails :bad_color_layer
+  paint = Paint { color: red, selection: Plane { ..drawing.plane(), pixel_step: 0 } }
+  expect drawing.sweep(tool, path, edit colors, paint) fails :bad_selection
+  expect colors == drawing.blank_colors()
+}
+
+test "a gesture's points can be as far as 2^29 from zero" {
+  far = 536_870_912
+  expect three_rooms().drag([(-far, 5), (far, 5)]).filled.changed == 1_203
+  expect three_rooms().lasso([(-far, -far), (far, -far), (far, far), (-far, far)]).filled.changed
+    == 1_203
+}
+
+fn expect_drag_matches_clicks(seed: u32, gap: u32, tuck: u32) {
+  var rng = random.new(seed)
+  paper = sketch_or_maze(seed, gap)
+  (width, height) = (paper.width, paper.height)
+  drawing = Drawing.of(width, height, Click { x: 0, y: 0, gap, tuck }, (x, y) => {
+    u8(if paper.has(paper.cell(x, y)) { rng.below(64) } else { 64 + rng.below(192) })
+  })
+
+  path = random_path(edit rng, paper)
+  touched = touched_by(path, paper).intersection(paper)
+  var colors = drawing.blank_colors()
+  for at in points(touched) {
+    click = Click { x: at.x, y: at.y, gap, tuck }
+    _ = fill(drawing.ink(), click, edit colors, u32(width), red_everywhere())
+  }
+
+  // A drag tucks from a speck that it touches, where another click would creep through it. So the
+  // tuck's depth can run out in other places, and then only the rest of the paper is the same.
+  specks = Areas(paper, ball_for(gap)).specks()
+  is_exact = tuck == 0 or touched.intersection(specks).is_empty()
+  compared = if is_exact { paper.blank().inverted() } else { paper.without(specks).union(touched) }
+  expect drawing.swept(:drag, path).pixels.filter(at => compared.has(paper.cell(at.x, at.y)))
+    == points(compared).filter(at => colors[at.y * width + at.x] == red)
+}
+
+test "a drag paints what its clicks would, with their tucks" (seed: u32, gap: SmallGap) {
+  expect_drag_matches_clicks(seed, gap, each(0, usual_tuck))
+}
+
+test "a gesture's tuck takes specks as a click's does, and starts from those that it fills" {
+  tool = each(Tool.all)
+  wall = "#".repeat(13)
+  crease = Drawing("{wall}\n...+.+++##.##\n{wall}", gap: 3, tuck: 2)
+  for (right, reached) in [(2, 5), (4, 7)] {
+    painted = crease.swept(tool, path_of([(0, 1), (right, 1)])).pixels
+    expect painted.filter(at => at.y == 1).map(at => at.x) == List.filled_by(reached, x => x)
+  }
+}
+
+test "a drag over specks in grainy ink paints the paper that its clicks would" {
+  expect_drag_matches_clicks(4_024_833_777, 3, usual_tuck)
 }

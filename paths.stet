@@ -2,8 +2,8 @@
 // on the canvas's size and never on a line's length.
 import ./mask { Mask, Point }
 
-// Twice the product of two distances between points has to fit in an Int.
-pub const max_coordinate = 1 << 29
+// How far from 0 a gesture's x and y may be, to either side.
+export const max_coordinate = 1 << 29
 
 pub fn is_in_range(point: Point) -> Bool {
   -max_coordinate <= point.x <= max_coordinate and -max_coordinate <= point.y <= max_coordinate

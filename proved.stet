@@ -2,7 +2,7 @@
 part proofs/proved
 
 import ./ball { Ball, covers_by_ring, covers_its_width, fits_on_canvas }
-import ./bucket { Click, Ink, Region, fill }
+import ./bucket { Click, Ink, Region, ball_for, fill }
 import ./layers { Paint }
 import ./mask { Mask, Point, cell_of_point }
 import ./rolling {
@@ -79,6 +79,6 @@ pub fn paints_past_a_broken_line(
   region = Region.find(ink, click) catch _ { return proof_only(false) }
   paper = ink.paper()
   near_side = line.near_side(paper)
-  proof line_holds(ink, paper, click.ball(), line, near_side, clicked, pixel)
+  proof line_holds(ink, paper, ball_for(click.gap), line, near_side, clicked, pixel)
   proof_only(region.has(pixel.x, pixel.y))
 }
