@@ -26,6 +26,8 @@ struct Spot {
   double x, y;
 };
 
+using Path = std::vector<bucket_Point>;
+
 class Canvas {
  public:
   const int width, height;
@@ -67,20 +69,14 @@ class Canvas {
   Fill fill(int x, int y, uint32_t color) {
     bucket_Ink lines = ink_layer();
     bucket_Click click = {x, y, gap, bucket_usual_tuck};
-    bucket_RegionOrProblem found = bucket_Region_find(&lines, &click);
-    if (found.kind != bucket_RegionOrProblem_ok) throw Refused(found.failed);
-    std::unique_ptr<bucket_Region, void (*)(bucket_Region *)> region(&found.ok, bucket_drop_Region);
-
-    Patch before = save(bucket_Region_bounds(region.get()));
-    bucket_Paint with = paint(color);
-    bucket_U32OrNone blank = {uncolored.has_value(), uncolored.value_or(0)};
-    bucket_IntOrProblem painted = bucket_Region_paint_keeping(region.get(), color_layer(), width, &with, blank);
-    if (painted.kind != bucket_IntOrProblem_ok) throw Refused(painted.failed);
-    if (painted.ok > 0) history.push_back(std::move(before));
-
-    bucket_GapSlice gaps = bucket_Region_gaps(region.get());
-    return {painted.ok, {gaps.data, gaps.data + gaps.size}};
+    return paint_region(bucket_Region_find(&lines, &click), color);
   }
+
+  // Fills each area that's wholly inside a loop, as one step of the undo history.
+  Fill lasso(const Path &points, uint32_t color) { return sweep(bucket_Tool_lasso, points, color); }
+
+  // Fills each area that a stroke touches, as one step of the undo history.
+  Fill drag(const Path &points, uint32_t color) { return sweep(bucket_Tool_drag, points, color); }
 
   // Takes back the last fill that changed something. Returns false if there's none.
   bool undo() {
@@ -101,6 +97,28 @@ class Canvas {
   };
 
   std::vector<Patch> history;
+
+  Fill sweep(bucket_Tool tool, const Path &points, uint32_t color) {
+    bucket_Ink lines = ink_layer();
+    bucket_Gesture gesture = {tool, {points.data(), points.size()}, gap, bucket_usual_tuck};
+    return paint_region(bucket_Region_find_gesture(&lines, &gesture), color);
+  }
+
+  // Saves what's beneath a region that was just found, paints it, and frees it.
+  Fill paint_region(bucket_RegionOrProblem found, uint32_t color) {
+    if (found.kind != bucket_RegionOrProblem_ok) throw Refused(found.failed);
+    std::unique_ptr<bucket_Region, void (*)(bucket_Region *)> region(&found.ok, bucket_drop_Region);
+
+    Patch before = save(bucket_Region_bounds(region.get()));
+    bucket_Paint with = paint(color);
+    bucket_U32OrNone blank = {uncolored.has_value(), uncolored.value_or(0)};
+    bucket_IntOrProblem painted = bucket_Region_paint_keeping(region.get(), color_layer(), width, &with, blank);
+    if (painted.kind != bucket_IntOrProblem_ok) throw Refused(painted.failed);
+    if (painted.ok > 0) history.push_back(std::move(before));
+
+    bucket_GapSlice gaps = bucket_Region_gaps(region.get());
+    return {painted.ok, {gaps.data, gaps.data + gaps.size}};
+  }
 
   bucket_Plane plane(const std::vector<uint8_t> &bytes) const {
     return {{bytes.data(), bytes.size()}, 1, uint32_t(width)};

@@ -30,6 +30,11 @@ static void sketch(Canvas &canvas) {
       {{191, 162}, {200, 230}, {236, 285}}, {{236, 285}, {222, 220}, {245, 150}},
       {{245, 150}, {255, 210}, {283, 252}}, {{288, 249}, {280, 200}, {296, 160}},
       {{296, 160}, {318, 210}, {320, 262}}, {{320, 262}, {338, 230}, {342, 190}},
+      // Strokes in the hair, which leave lanes and stray bits between them.
+      {{170, 75}, {110, 140}, {98, 250}}, {{172, 74}, {128, 150}, {101, 243}},
+      {{205, 70}, {160, 100}, {148, 170}}, {{204, 74}, {176, 110}, {146, 172}},
+      {{280, 68}, {340, 100}, {362, 190}}, {{283, 66}, {322, 115}, {366, 186}},
+      {{318, 70}, {345, 130}, {388, 250}}, {{322, 74}, {378, 130}, {386, 246}},
       // The jaw, which stops short of the hair, the eyes and the mouth.
       {{125, 330}, {150, 410}, {237, 438}}, {{244, 438}, {330, 410}, {358, 330}},
       {{158, 305}, {182, 265}, {208, 305}}, {{160, 311}, {184, 345}, {208, 305}},
@@ -59,22 +64,31 @@ int main() {
   sketch(canvas);
   canvas.gap = 12;
 
-  const struct {
-    const char *name;
-    int x, y;
-    uint32_t color;
-  } clicks[] = {
-      {"hair", 240, 90, 0xff6f8fe0},      {"face", 240, 340, 0xffffe2cc},
-      {"left eye", 183, 305, 0xff40b090}, {"right eye", 299, 305, 0xff40b090},
-      {"background", 10, 10, 0xfffff2a8}, {"hair again", 240, 90, 0xff6f8fe0},
-  };
-  for (const auto &click : clicks) {
-    Fill fill = canvas.fill(click.x, click.y, click.color);
-    std::printf("%s: %" PRId64 " pixels changed, gaps closed: %zu\n", click.name, fill.changed, fill.gaps.size());
+  auto report = [&](const char *name, const Fill &fill) {
+    std::printf("%s: %" PRId64 " pixels changed, gaps closed: %zu\n", name, fill.changed, fill.gaps.size());
     for (auto [from, to] : fill.gaps) {
       marks.stroke({double(from.x), double(from.y)}, {double(to.x), double(to.y)}, 2);
     }
-  }
+  };
+
+  const uint32_t hair = 0xff6f8fe0, skin = 0xffffe2cc, eyes = 0xff40b090;
+  report("hair", canvas.fill(240, 90, hair));
+  report("face", canvas.fill(240, 340, skin));
+  report("hair again", canvas.fill(240, 90, hair));
+
+  // A drag from one eye to the other crosses the face, and spoils it. One undo takes all that back.
+  const Path across_the_eyes = {{183, 305}, {240, 315}, {299, 305}};
+  report("a drag across the eyes, then undone", canvas.drag(across_the_eyes, eyes));
+  canvas.undo();
+
+  // From here on, only what isn't colored yet is painted.
+  canvas.uncolored = 0;
+  report("the same drag, keeping colors", canvas.drag(across_the_eyes, eyes));
+
+  // A rough loop around the head sweeps up the pockets in the hair, and leaves the background.
+  const Path around_the_head = {{240, 5}, {440, 70}, {470, 460}, {15, 465}, {40, 80}};
+  report("a lasso around the head", canvas.lasso(around_the_head, hair));
+  report("background", canvas.fill(10, 10, 0xfffff2a8));
 
   std::ofstream file("demo.ppm", std::ios::binary);
   write_picture(file, canvas, marks);

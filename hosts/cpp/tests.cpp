@@ -85,6 +85,43 @@ static void keeps_the_colors_that_are_there() {
   CHECK(canvas.undo() && canvas.colors == before);
 }
 
+static void a_gesture_is_one_step_to_undo() {
+  Canvas canvas = two_rooms();
+  const Path around = {{-5, -5}, {105, -5}, {105, 65}, {-5, 65}}, across = {{10, 10}, {200, 10}};
+  Fill both = canvas.lasso(around, red);
+  CHECK(both.changed == 100 * 60 && both.gaps.empty());
+  auto lassoed = canvas.colors;
+  CHECK(canvas.lasso(around, red).changed == 0);
+  CHECK(canvas.lasso({{5, 5}, {30, 5}, {30, 30}}, blue).changed == 0);
+  CHECK(canvas.drag(across, blue).changed == 100 * 60);
+  CHECK(canvas.drag(across, blue).changed == 0);
+  CHECK(canvas.undo() && canvas.colors == lassoed);
+  CHECK(canvas.undo() && canvas.colors == two_rooms().colors);
+  CHECK(!canvas.undo() && canvas.ink == two_rooms().ink);
+}
+
+static void a_gesture_keeps_colors_and_the_selection() {
+  Canvas canvas = two_rooms();
+  int64_t left_room = canvas.fill(10, 10, red).changed;
+  canvas.uncolored = 0;
+  canvas.selection.assign(canvas.ink.size(), 255);
+  canvas.selection[canvas.at(90, 10)] = 0;
+  CHECK(canvas.drag({{10, 10}, {90, 10}}, blue).changed == 100 * 60 - left_room - 1);
+  CHECK(std::count(canvas.colors.begin(), canvas.colors.end(), red) == left_room);
+  CHECK(canvas.colors[canvas.at(90, 10)] == 0);
+}
+
+static void refuses_a_gesture_with_no_points_or_a_far_one() {
+  for (const Path &points : {Path{}, Path{{10, 10}, {bucket_max_coordinate + 1, 0}}}) {
+    try {
+      two_rooms().drag(points, red);
+      CHECK(false);
+    } catch (const Refused &refused) {
+      CHECK(refused.problem == (points.empty() ? bucket_Problem_no_points : bucket_Problem_point_too_far));
+    }
+  }
+}
+
 // A caller from before colors could be kept, which sets the fields that it knows one by one.
 static void an_older_caller_paints_over_colors() {
   Canvas canvas = two_rooms();
@@ -145,6 +182,20 @@ static void never_paints_on_the_ink_layer() {
   CHECK(canvas.colors == two_rooms().colors);
 }
 
+static void a_gesture_never_paints_on_the_ink_layer() {
+  Canvas canvas = two_rooms();
+  bucket_Ink ink = canvas.ink_layer();
+  ink.opacity = {{reinterpret_cast<uint8_t *>(canvas.colors.data()), canvas.colors.size() * 4}, 4, 400};
+  bucket_Point point = {10, 10};
+  bucket_Gesture gesture = {bucket_Tool_drag, {&point, 1}, canvas.gap, bucket_usual_tuck};
+  bucket_Paint paint = canvas.paint(red);
+  bucket_Heap heap = {};
+  CHECK(bucket_TRY(&heap, bucket_fill_gesture(&ink, &gesture, canvas.color_layer(), 100, &paint, {})) ==
+        bucket_PANICKED);
+  bucket_free_heap(&heap);
+  CHECK(canvas.colors == two_rooms().colors);
+}
+
 static void paints_nothing_if_memory_runs_out() {
   Canvas canvas = two_rooms();
   size_t limit = 500;
@@ -177,10 +228,14 @@ int main() {
   a_repeated_click_leaves_nothing_to_undo();
   paints_only_the_selection();
   keeps_the_colors_that_are_there();
+  a_gesture_is_one_step_to_undo();
+  a_gesture_keeps_colors_and_the_selection();
+  refuses_a_gesture_with_no_points_or_a_far_one();
   an_older_caller_paints_over_colors();
   refuses_a_click_on_ink();
   reads_the_alpha_of_an_rgba_layer();
   never_paints_on_the_ink_layer();
+  a_gesture_never_paints_on_the_ink_layer();
   paints_nothing_if_memory_runs_out();
   threads_can_fill_at_the_same_time();
 }
