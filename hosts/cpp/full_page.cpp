@@ -1,4 +1,4 @@
-// Fills A4 pages at 600 dpi and a long strip, checks what was painted, and prints how long each click took.
+// Fills A4 pages at 600 dpi and a long strip, checks what was painted, and prints how long each fill took.
 #include <chrono>
 #include <ctime>
 #include <random>
@@ -105,6 +105,57 @@ static void long_strip() {
   CHECK(timed_fill("a long strip", canvas, 400, 0, 20).second == 200);
 }
 
+// Makes a gesture with no tuck, which has to take under 10 s of processor time. Returns how many pixels
+// changed, and how many gaps were closed.
+static std::pair<int64_t, size_t> timed_gesture(const char *name, Canvas &canvas, bucket_Tool tool,
+                                                const Path &points, uint32_t gap) {
+  std::fill(canvas.colors.begin(), canvas.colors.end(), 0);
+  bucket_Ink ink = canvas.ink_layer();
+  bucket_Gesture gesture = {tool, {points.data(), points.size()}, gap, 0};
+  bucket_Paint paint = canvas.paint(red);
+  std::clock_t start = std::clock();
+  auto filled = bucket_fill_gesture(&ink, &gesture, canvas.color_layer(), canvas.width, &paint, {true, 0});
+  double seconds = double(std::clock() - start) / CLOCKS_PER_SEC;
+  CHECK(filled.kind == bucket_FilledOrProblem_ok);
+
+  std::pair counts(filled.ok.changed, filled.ok.gaps.size);
+  std::printf("%-22s gap %10u: %5.0f ms, %8lld pixels, %zu gaps\n", name, gap, 1000 * seconds,
+              (long long)counts.first, counts.second);
+  bucket_drop_Filled(&filled.ok);
+  CHECK(seconds < 10);
+  return counts;
+}
+
+// 14,100 cells, with ink in every fiftieth row and column.
+static void many_cells() {
+  Canvas canvas(width, height);
+  for (int y = 0; y < height; y++) {
+    for (int x = 0; x < width; x++) canvas.ink[canvas.at(x, y)] = x % 50 == 0 || y % 50 == 0 ? 255 : 0;
+  }
+
+  const std::pair<int64_t, size_t> every_cell(33419375, 0);
+  const Path page = {{0, 0}, {4960, 0}, {4960, 7015}, {0, 7015}};
+  CHECK(timed_gesture("a lasso of every cell", canvas, bucket_Tool_lasso, page, 6) == every_cell);
+
+  // 4,000 points, as far above the page and below it as they may be.
+  Path zigzag;
+  for (int i = 0; i < 4000; i++) {
+    zigzag.push_back({i * width / 4000, i % 2 == 0 ? bucket_max_coordinate : -bucket_max_coordinate});
+  }
+  CHECK(timed_gesture("a drag over every cell", canvas, bucket_Tool_drag, zigzag, 6) == every_cell);
+  CHECK(timed_gesture("a lasso that cuts each", canvas, bucket_Tool_lasso, zigzag, 6).first == 0);
+
+  // A diamond of 4,000 points, which has the cells whose four corners it has.
+  Path diamond;
+  for (int i = 0; i < 4000; i++) {
+    int side = i / 1000, out = 2 * (i % 1000), in = 2000 - out;
+    const bucket_Point steps[] = {{in, out}, {-out, in}, {-in, -out}, {out, -in}};
+    diamond.push_back({2500 + steps[side].x, 3500 + steps[side].y});
+  }
+  int64_t cells = 4 * (39 * 40 / 2);
+  CHECK(timed_gesture("a lasso of some cells", canvas, bucket_Tool_lasso, diamond, 20).first == cells * 49 * 49);
+}
+
 // The processor time that it takes to fill all of a blank canvas.
 static double seconds_to_fill(int across, int down, uint32_t gap) {
   Canvas canvas(across, down);
@@ -130,5 +181,6 @@ int main() {
   screentone();
   shaded_panel();
   long_strip();
+  many_cells();
   strips_take_no_longer_than_a_square();
 }
