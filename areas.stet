@@ -1,5 +1,5 @@
 // Divides the paper into the areas that an artist sees, as if the gaps in the ink were closed.
-part sweeps, proofs/areas
+part sweeps, proofs/areas, proofs/sweeps
 
 import ./ball { Ball, covers_by_rings, fits_on_canvas }
 import ./basins { Basins }
@@ -9,8 +9,9 @@ import ./mask {
 }
 import ./nearest { Sites, is_nearest, squared_distance }
 import ./rolling {
-  belongs_to, can_reach, can_roll, fills_its_area, has_no_leak, has_play, is_in_the_open,
-  is_open_position, is_pen,
+  belongs_to, can_reach, can_reach_from_any, covers_any, fills_touched_areas, has_area,
+  has_only_enclosed_areas, has_only_touched_areas, can_roll, fills_its_area, has_no_leak, has_play,
+  is_in_the_open, is_open_position, is_pen,
 }
 
 // An open area is all that the ball can cover as it rolls about. The rest of the paper is narrow.

@@ -22,6 +22,15 @@ pub spec fn Ball.covers(self, position: Point, pixel: Point) -> Bool {
   right * right + down * down < (@size + 1) * (@size + 1)
 }
 
+// This is `covers` for code.
+pub fn Ball.is_over(self, position: Point, pixel: Point) -> Bool {
+  claim result == @covers(position, pixel)
+
+  right = 2 * (pixel.x - position.x) - @offset()
+  down = 2 * (pixel.y - position.y) - @offset()
+  right * right + down * down < (@size + 1) * (@size + 1)
+}
+
 // Whether the ball covers nothing but paper from a position.
 pub spec fn Ball.fits(self, paper: Mask, position: Point) -> Bool {
   every pixel: Point {

@@ -5,8 +5,10 @@ import ./gaps { Gap, gaps_around }
 import ./layers { Paint, Plane, fits_rows, has_rows, is_inside, is_kept }
 import ./mask { Mask, Point, Rect, Side, cell_of_point, max_side }
 import ./paths { enclosed_by, is_in_range, touched_by }
-import ./rolling { fills_its_area, has_no_leak }
-import ./tuck { tuck_keeps_rules, tucked }
+import ./rolling {
+  fills_its_area, fills_touched_areas, has_no_leak, has_only_enclosed_areas, has_only_touched_areas,
+}
+import ./tuck { tuck_keeps_gesture_rules, tuck_keeps_rules, tucked }
 
 // A `tolerance` that ignores faint smudges, and still sees a thin antialiased line.
 export const usual_tolerance: u8 = 63
@@ -200,19 +202,53 @@ export fn Region.find_gesture(ink: Ink, gesture: Gesture) -> Region fails Proble
     result.pixels.width == ink.width and result.pixels.height == ink.height
   }
 
+  // A lasso paints no open area that it doesn't enclose, and no part of one without the rest.
+  claim if succeeds and gesture.tool == :lasso {
+    has_only_enclosed_areas(
+      ball_for(gesture.gap),
+      ink.paper(),
+      enclosed_by(gesture.points, ink.paper()),
+      result.pixels,
+    )
+  }
+
+  // A drag paints each open area that it touches, and no other.
+  claim if succeeds and gesture.tool == :drag {
+    touched = touched_by(gesture.points, ink.paper())
+    has_only_touched_areas(ball_for(gesture.gap), ink.paper(), touched, result.pixels)
+      and fills_touched_areas(ball_for(gesture.gap), ink.paper(), touched, result.pixels)
+  }
+
   ink.check()
   if gesture.points.is_empty() { fail :no_points }
   if not gesture.points.all(is_in_range) { fail :point_too_far }
 
   paper = ink.paper()
+  lines = paper.inverted()
   areas = Areas(paper, ball_for(gesture.gap))
+  chosen = match gesture.tool {
+    :lasso => enclosed_by(gesture.points, paper)
+    :drag => touched_by(gesture.points, paper)
+  }
+
   area = match gesture.tool {
-    :lasso => areas.within(enclosed_by(gesture.points, paper))
-    :drag => areas.at_each(touched_by(gesture.points, paper).intersection(paper))
+    :lasso => areas.within(chosen)
+    :drag => areas.at_each(chosen)
   }
 
   gaps = gaps_around(area, paper)
-  pixels = tucked(area, paper, paper.inverted(), areas.specks(), ink.opacity, gesture.tuck)
+  specks = areas.specks()
+  spec untucked = area
+  pixels = tucked(area, paper, lines, specks, ink.opacity, gesture.tuck)
+  proof tuck_keeps_gesture_rules(
+    ball_for(gesture.gap),
+    paper,
+    chosen,
+    untucked,
+    lines,
+    specks,
+    pixels,
+  )
   Region { bounds: pixels.bounds(), pixels, gaps }
 }
 
@@ -266,6 +302,11 @@ export fn Region.paint_keeping(
   claim if fails { colors == old colors }
   claim if succeeds { @is_painted(colors, old colors, row_step, paint, uncolored) }
   claim if succeeds { (result == 0) == (colors == old colors) }
+
+  // No pixel that's been colored changes.
+  claim if uncolored is some(blank) {
+    every at in 0..colors.size { (old colors)[at] == blank or colors[at] == (old colors)[at] }
+  }
 
   if not has_rows(colors.size, row_step, @pixels.width, @pixels.height) { fail :bad_color_layer }
   if paint.selection is some(selection) and not selection.covers(@pixels.width, @pixels.height) {

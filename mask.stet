@@ -99,7 +99,13 @@ pub fn Mask.only(self, cell: Cell) -> Mask {
   mask
 }
 
-pub fn Mask.is_empty(self) -> Bool { @words.all(word => word == 0) }
+pub fn Mask.is_empty(self) -> Bool {
+  claim if result {
+    every cell: Cell { not @contains(cell) }
+  }
+
+  @words.all(word => word == 0)
+}
 
 pub fn Mask.stride(self) -> Int { @row_words * 64 }
 pub fn Mask.cell(self, x: Int, y: Int) -> Cell { (y + 1) * @stride() + x + 1 }

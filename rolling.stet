@@ -94,3 +94,53 @@ pub spec fn fills_its_area(ball: Ball, paper: Mask, click: Point, painted: Mask)
     }
   }
 }
+
+// The no-leak rule for a drag. The ball can roll to each painted pixel that's in an open area, from
+// somewhere that it covers a touched one.
+pub spec fn has_only_touched_areas(ball: Ball, paper: Mask, touched: Mask, painted: Mask) -> Bool {
+  every pixel: Point {
+    if painted.has_point(pixel) and is_in_the_open(ball, paper, pixel) {
+      can_reach_from_any(ball, paper, touched, pixel)
+    }
+  }
+}
+
+pub spec fn can_reach_from_any(ball: Ball, paper: Mask, clicks: Mask, pixel: Point) -> Bool {
+  any start: Point {
+    covers_any(ball, start, clicks) and can_reach(ball, paper, start, pixel)
+  }
+}
+
+pub spec fn covers_any(ball: Ball, position: Point, pixels: Mask) -> Bool {
+  any pixel: Point { pixels.has_point(pixel) and ball.covers(position, pixel) }
+}
+
+// Each touched pixel of paper is painted, and so is all that a click there has to fill.
+pub spec fn fills_touched_areas(ball: Ball, paper: Mask, touched: Mask, painted: Mask) -> Bool {
+  every click: Point {
+    if touched.has_point(click) and paper.has_point(click) {
+      painted.has_point(click) and fills_its_area(ball, paper, click, painted)
+    }
+  }
+}
+
+// The no-leak rule for a lasso. Each painted pixel that's in an open area is inside the loop, and
+// is in an area that's all inside and all painted.
+pub spec fn has_only_enclosed_areas(ball: Ball, paper: Mask, inside: Mask, painted: Mask) -> Bool {
+  every pixel: Point {
+    if painted.has_point(pixel) and is_in_the_open(ball, paper, pixel) {
+      inside.has_point(pixel) and any start: Point {
+        can_reach(ball, paper, start, pixel)
+          and has_area(ball, paper, start, inside)
+          and has_area(ball, paper, start, painted)
+      }
+    }
+  }
+}
+
+// Whether `pixels` has all that belongs to the area where the ball is at `start`.
+pub spec fn has_area(ball: Ball, paper: Mask, start: Point, pixels: Mask) -> Bool {
+  every pixel: Point {
+    if belongs_to(ball, paper, start, pixel) { pixels.has_point(pixel) }
+  }
+}
