@@ -2,9 +2,10 @@
 part proofs/proved
 
 import ./ball { Ball, covers_by_ring, covers_its_width, fits_on_canvas }
-import ./bucket { Click, Ink, Region, ball_for, fill }
+import ./bucket { Click, Gesture, Ink, Region, ball_for, fill, fill_gesture, fill_keeping }
 import ./layers { Paint }
 import ./mask { Mask, Point, cell_of_point }
+import ./paths { encloses, touches }
 import ./rolling {
   can_reach, can_roll, has_no_leak, has_play, is_in_the_open, is_open_position, is_pen,
 }
@@ -22,6 +23,43 @@ pub fn repeating_a_click_changes_nothing(
   _ = fill(ink, click, edit colors, row_step, paint) catch _ { return true }
   once = copy colors
   again = fill(ink, click, edit colors, row_step, paint) catch _ { return false }
+  colors == once and again.changed == 0
+}
+
+// So does one that keeps colors.
+pub fn repeating_a_keeping_click_changes_nothing(
+  ink: Ink,
+  click: Click,
+  edit colors: [u32],
+  row_step: u32,
+  paint: Paint,
+  uncolored: u32?,
+) -> Bool {
+  claim result
+
+  _ = fill_keeping(ink, click, edit colors, row_step, paint, uncolored) catch _ { return true }
+  once = copy colors
+  again = fill_keeping(ink, click, edit colors, row_step, paint, uncolored) catch _ { return false }
+  colors == once and again.changed == 0
+}
+
+// And so does a lasso or a drag.
+pub fn repeating_a_gesture_changes_nothing(
+  ink: Ink,
+  gesture: Gesture,
+  edit colors: [u32],
+  row_step: u32,
+  paint: Paint,
+  uncolored: u32?,
+) -> Bool {
+  claim result
+
+  _ = fill_gesture(ink, gesture, edit colors, row_step, paint, uncolored) catch _ { return true }
+  once = copy colors
+  again = fill_gesture(ink, gesture, edit colors, row_step, paint, uncolored) catch _ {
+    return false
+  }
+
   colors == once and again.changed == 0
 }
 
@@ -80,5 +118,34 @@ pub fn paints_past_a_broken_line(
   paper = ink.paper()
   near_side = line.near_side(paper)
   proof line_holds(ink, paper, ball_for(click.gap), line, near_side, clicked, pixel)
+  proof_only(region.has(pixel.x, pixel.y))
+}
+
+// The same harm for a gesture. A drag whose points are all on one side of such a line never paints
+// the middle of a bare patch on the other. Nor does a lasso paint one that's outside its loop.
+pub fn gesture_paints_a_patch(
+  ink: Ink,
+  gesture: Gesture,
+  line: Line,
+  pixel: Point,
+) -> ProofOnly<Bool> {
+  spec size = Int(gesture.gap)
+  claim if gesture.tool == :drag
+      and 1 <= size <= 1 << 29
+      and (every at in gesture.points { line.divides(ink, size, at, pixel) }) {
+    not result
+  }
+
+  claim if gesture.tool == :lasso
+      and size <= 1 << 29
+      and is_bare_around(ink, pixel, size / 2 + 1)
+      and not encloses(gesture.points, pixel) {
+    not result
+  }
+
+  region = Region.find_gesture(ink, gesture) catch _ { return proof_only(false) }
+  paper = ink.paper()
+  near_side = line.near_side(paper)
+  proof line_holds_a_drag(ink, paper, ball_for(gesture.gap), line, near_side, gesture.points, pixel)
   proof_only(region.has(pixel.x, pixel.y))
 }

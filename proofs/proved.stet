@@ -66,6 +66,49 @@ proof fn line_holds(
   }
 }
 
+proof fn line_holds_a_drag(
+  ink: Ink,
+  paper: Mask,
+  ball: Ball,
+  line: Line,
+  near_side: Mask,
+  points: [Point],
+  patch: Point,
+) {
+  require is_paper_of(paper, ink), near_side.has_same_canvas(paper), points.size > 0
+  require every at: Point {
+    near_side.has_point(at) == (paper.is_on_canvas(at) and line.distance_to(at) < 0)
+  }
+
+  spec is_divided = every at in points { line.divides(ink, ball.size, at, patch) }
+  claim if is_bare_around(ink, patch, ball.size / 2 + 1) { is_in_the_open(ball, paper, patch) }
+  claim if is_divided {
+    is_in_the_open(ball, paper, patch) and every start: Point {
+      every click: Point {
+        if touches(points, click) and ball.covers(start, click) {
+          not can_reach(ball, paper, start, patch)
+        }
+      }
+    }
+  }
+
+  if is_bare_around(ink, patch, ball.size / 2 + 1) { bare_patch_is_open(ink, paper, ball, patch) }
+  if is_divided {
+    prove line.divides(ink, ball.size, points[0], patch)
+    line_is_a_pen(ink, paper, ball, line, near_side)
+    stays_near(ball, line)
+    prove every click: Point {
+      if touches(points, click) { line.distance_to(click) < -ball.size / 2 }
+    }
+
+    prove every at: Point {
+      if ball.fits(paper, at) { paper.has_point(at) }
+    } by {
+      fits_on_canvas(ball, paper, at)
+    }
+  }
+}
+
 // A ball that's centered on the line would cover `size` pixels of it, so it can't get across.
 proof fn line_is_a_pen(ink: Ink, paper: Mask, ball: Ball, line: Line, near_side: Mask) {
   require is_paper_of(paper, ink),
