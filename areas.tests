@@ -1,8 +1,9 @@
 import random
 import ./mask { Point, Side }
+import ./paths { enclosed_by, touched_by }
 import ./samples {
   Stroke, beside, marked, mask_of, paper_around, pixels_under_ball, plain_flood, plain_open_areas,
-  points, scattered, sketch, sketch_or_maze,
+  points, random_path, scattered, sketch, sketch_or_maze,
 }
 
 type SmallSize = Int where 1 <= it <= 7
@@ -373,4 +374,36 @@ test "a tip ends at the tip of another area, and not at another of its own area'
   areas = Areas(paper, Ball { size: 3 })
   for click in points(paper) { areas.expect_same_as_clicks([click]) }
   areas.expect_same_as_clicks(points(areas.narrow))
+}
+
+type LargeSize = Int where 8 <= it <= 70
+
+test "gestures agree with clicks on a larger drawing, with a larger ball" (
+  seed: u32,
+  size: LargeSize,
+) {
+  var rng = random.new(seed)
+  (width, height) = (60 + rng.below(90), 60 + rng.below(90))
+  strokes = List.filled_by(2 + rng.below(12), _ => {
+    from = (rng.float() * F64(width), rng.float() * F64(height))
+    Stroke.heading(from, rng.float() * 360.0, 100.0 * rng.float(), 1.0 + rng.float())
+  })
+
+  paper = paper_around(strokes, width, height)
+  areas = Areas(paper, Ball { size })
+
+  // A random loop seldom holds a whole area, so this takes what's outside one.
+  cut = random_path(edit rng, paper)
+  inside = enclosed_by(cut, paper).inverted()
+  var enclosed = paper.blank()
+  for area in areas.clicked_one_by_one() {
+    if area.without(inside).is_empty() { enclosed = enclosed.union(area) }
+  }
+
+  expect areas.within(inside).words == enclosed.words
+
+  // This keeps just a few of the touched pixels, so that the clicks don't take long.
+  areas.expect_same_as_clicks(
+    points(touched_by(cut, paper).intersection(paper)).filter(_ => rng.chance(0.03))
+  )
 }
