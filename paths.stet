@@ -2,7 +2,7 @@
 // on the canvas's size and never on a line's length.
 part proofs/paths
 
-import ./mask { Mask, Point, cell_of_point }
+import ./mask { Mask, Point }
 
 // How far from 0 a gesture's x and y may be, to either side.
 export const max_coordinate = 1 << 29
@@ -69,17 +69,7 @@ pub fn touched_by(points: [Point], canvas: Mask) -> Mask {
   }
 
   var touched = canvas.blank()
-  for at, to in points {
-    invariant touched.has_same_canvas(canvas)
-    invariant every pixel: Point {
-      touched.has_point(pixel)
-        == (canvas.is_on_canvas(pixel) and any i in 0..at {
-          is_on_line(pixel, points[max(i - 1, 0)], points[i], :nearest)
-        })
-    }
-
-    add_line(edit touched, points[max(at - 1, 0)], to, :nearest)
-  }
+  for at, to in points { add_line(edit touched, points[max(at - 1, 0)], to, :nearest) }
 
   touched
 }
@@ -93,7 +83,6 @@ pub fn enclosed_by(points: [Point], canvas: Mask) -> Mask {
 
   var inside = canvas.blank()
   for at, to in points {
-    invariant inside.has_same_canvas(canvas)
     invariant every pixel: Point {
       inside.has_point(pixel) == (canvas.is_on_canvas(pixel) and is_on_loop(points, at, pixel))
     }
@@ -103,8 +92,6 @@ pub fn enclosed_by(points: [Point], canvas: Mask) -> Mask {
 
   var changes = List.filled(canvas.width, 0)
   for y in 0..canvas.height {
-    invariant has_rows_to(inside, points, 0, y) and inside.has_same_canvas(canvas)
-
     find_changes(edit changes, points, y)
     var turns = 0
     for x, change in changes {
@@ -112,6 +99,8 @@ pub fn enclosed_by(points: [Point], canvas: Mask) -> Mask {
       invariant turns == changes[..x].sum()
 
       turns += change
+
+      // The changes so far add up to the turns around this pixel.
       prove turns == turns_around(points, points.size, Point { x, y })
       if turns != 0 { add_if_on_canvas(edit inside, Point { x, y }) }
     }
@@ -187,7 +176,6 @@ fn add_line(edit pixels: Mask, from: Point, to: Point, closeness: Closeness) {
   slack = if closeness == :exact { 0 } else { run / 2 }
   columns = if is_steep { pixels.height } else { pixels.width }
   for x in max(left.x, 0)..min(right.x + 1, columns) {
-    invariant pixels.has_same_canvas(old pixels)
     invariant every pixel: Point {
       is_done = pixels.is_on_canvas(pixel) and (if is_steep { pixel.y } else { pixel.x }) < x
       pixels.has_point(pixel)
@@ -219,8 +207,5 @@ fn add_if_on_canvas(edit pixels: Mask, at: Point) {
       == ((old pixels).has_point(pixel) or (pixel == at and pixels.is_on_canvas(at)))
   }
 
-  if 0 <= at.x < pixels.width and 0 <= at.y < pixels.height {
-    proof cell_of_point(pixels, at)
-    pixels.add(pixels.cell(at.x, at.y))
-  }
+  if 0 <= at.x < pixels.width and 0 <= at.y < pixels.height { pixels.add(pixels.cell(at.x, at.y)) }
 }

@@ -153,9 +153,6 @@ fn Areas.add_start(self, edit starts: Mask, pixels: Mask, pixel: Cell, position:
   claim @are_starts(starts, pixels)
 
   @check_nearest(pixel, position)
-  proof point_of_cell(pixels, pixel)
-  prove pixels.has_point(@paper.point_at(pixel))
-  prove covers_any(@ball, @paper.point_at(position), pixels)
   starts.add(position)
 }
 

@@ -221,18 +221,10 @@ pub proof fn tuck_keeps_gesture_rules(
   }
 
   prove every at: Point {
-    if is_in_the_open(ball, paper, at) { paper.has_point(at) }
-  }
-
-  prove every at: Point {
     if painted.has_point(at) and is_in_the_open(ball, paper, at) { area.has_point(at) }
   }
 
   prove every start: Point {
     if has_area(ball, paper, start, area) { has_area(ball, paper, start, painted) }
-  }
-
-  prove every click: Point {
-    if fills_its_area(ball, paper, click, area) { fills_its_area(ball, paper, click, painted) }
   }
 }

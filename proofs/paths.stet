@@ -22,13 +22,9 @@ proof fn finds_the_line(
   } by {
     if left.x < right.x {
       prove offset_from(Point { x, y: row }, left, right) == (y - row) * run + past
-      prove if row < y { (y - row) * run >= run }
-      prove if row > y + 1 { (y - row) * run <= -2 * run }
       prove min(right.y - left.y, 0) * run
         <= (x - left.x) * (right.y - left.y)
         <= max(right.y - left.y, 0) * run
-      prove min(left.y, right.y) <= y <= max(left.y, right.y)
-      prove if past > 0 { y < max(left.y, right.y) }
     }
   }
 }
@@ -50,9 +46,6 @@ proof fn either_way(
   claim every pixel: Point {
     is_on_line(pixel, from, to, closeness)
       == is_on_line(swapped_if(is_steep, pixel), left, right, closeness)
-  } by {
-    prove offset_from(pixel, from, to).abs()
-      == offset_from(swapped_if(is_steep, pixel), left, right).abs()
   }
 }
 
@@ -63,7 +56,6 @@ proof fn finds_the_crossing(top: Point, bottom: Point, y: Int, first: Int) {
     turn_at(Point { x, y }, top, bottom) == Int(x >= first)
       and turn_at(Point { x, y }, bottom, top) == -Int(x >= first)
   } by {
-    prove offset_from(Point { x, y }, bottom, top) == -offset_from(Point { x, y }, top, bottom)
     prove (offset_from(Point { x, y }, top, bottom) > 0) == (x >= first)
   }
 }

@@ -103,8 +103,6 @@ proof fn line_holds_a_drag(
 
     prove every at: Point {
       if ball.fits(paper, at) { paper.has_point(at) }
-    } by {
-      fits_on_canvas(ball, paper, at)
     }
   }
 }

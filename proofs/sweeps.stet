@@ -34,9 +34,6 @@ proof fn own_positions_are_starts(areas: Areas, starts: Mask, pixels: Mask) {
 
   prove every cell: Cell {
     if starts.contains(cell) { covers_any(areas.ball, areas.paper.point_at(cell), pixels) }
-  } by {
-    point_of_cell(pixels, cell)
-    prove areas.ball.covers(areas.paper.point_at(cell), areas.paper.point_at(cell))
   }
 }
 
@@ -136,8 +133,6 @@ proof fn takes_whole_areas(
         can_reach(ball, paper, start, pixel)
       }
     }
-  } by {
-    prove can_roll(ball, paper, start, start)
   }
 
   prove every pixel: Point {
