@@ -52,7 +52,8 @@ Rules 1 to 7 hold for a lasso and a drag as they do for a click.
   row, if it's steeper than 45 degrees) the pixel nearest the line, or both on a tie. It fills what clicks
   on all the touched paper would, and passes over ink and anything off the canvas.
 - A gesture makes one region. The tuck starts from all of its paper at once, by a click's rules, and may go
-  outside the loop. A gap is reported wherever the region ends on bare paper, so not between its own areas.
+  outside the loop. So its depth is counted afresh from a sliver that the gesture itself fills.
+- A gap is reported wherever a gesture's region ends on bare paper, so not between two of its own areas.
 - A gesture that finds nothing succeeds, with empty bounds, no gaps and no change.
 - A gesture with no points, or with a coordinate beyond 2^29 either side of zero, is refused. A bad canvas
   or ink layer is named ahead of those, and a bad color layer or selection after them.

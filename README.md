@@ -2,7 +2,8 @@
 
 A paint bucket for hand-drawn line art, as a library for C++. It fills the area around a click without
 leaking through small gaps, reaches into sharp tips, tucks the color beneath the ink's soft edges, and
-reports the gaps that it closed. Your program keeps the layers and the undo history.
+reports the gaps that it closed. A lasso or a drag fills many areas at once, and any fill can keep the
+colors that are already there. Your program keeps the layers and the undo history.
 
 ## Using it
 Put this in main.cpp.
@@ -38,12 +39,50 @@ c++ -std=c++20 -O2 -Iout main.cpp out/libbucket.a -pthread -o out/main && out/ma
 out/bucket.h documents each call and field. The ink and the selection can be 8-bit planes or the alpha of
 RGBA layers, and colors are any 32-bit format. Layers are used where they lie, and rows may be padded.
 
-For undo, call `bucket_Region_find`, save the pixels in `bucket_Region_bounds`, and then call
-`bucket_Region_paint`, as hosts/cpp/canvas.hpp does. Running out of memory, or passing a call a color layer
-that overlaps its ink or its selection, aborts the process unless the call is inside `bucket_TRY`, as in
-hosts/cpp/tests.cpp. So to select by the color layer's own alpha, pass a copy of it.
+### Lassos, drags and keeping your colors
+A lasso fills each area whose paper is all inside its loop, however small, and leaves the others. A drag
+fills what clicks on all the paper that it touches would. Their points may be repeated, or off the canvas.
+To keep your colors, name the value that means "not colored yet", and only pixels that hold it are painted.
 
-The demo colors a sketched face, and writes the picture to out/demo.ppm:
+Add this to the end of `main`:
+```cpp
+  bucket_MutableU32Slice layer = {colors.data(), colors.size()};
+  bucket_U32OrNone uncolored = {.is_some = true, .value = 0};  // With {}, colors are painted over.
+  paint.color = 0xff0088ff;
+
+  // A lasso around both rooms fills the right one, and keeps the left one's color.
+  bucket_Point loop[] = {{-5, -5}, {45, -5}, {45, 25}, {-5, 25}};
+  bucket_Gesture lasso = {.tool = bucket_Tool_lasso, .points = {loop, 4}, .gap = 6, .tuck = bucket_usual_tuck};
+  filled = bucket_fill_gesture(&ink, &lasso, layer, width, &paint, uncolored);
+  if (filled.kind != bucket_FilledOrProblem_ok) return 1;
+  std::printf("%lld pixels\n", (long long)filled.ok.changed);  // 380 pixels
+  bucket_drop_Filled(&filled.ok);
+
+  // A drag through both rooms that doesn't keep colors. This one is found first, and painted afterwards.
+  bucket_Point stroke[] = {{5, 5}, {30, 5}};
+  bucket_Gesture drag = {.tool = bucket_Tool_drag, .points = {stroke, 2}, .gap = 6, .tuck = bucket_usual_tuck};
+  auto region = bucket_Region_find_gesture(&ink, &drag);
+  if (region.kind != bucket_RegionOrProblem_ok) return 1;
+  // For undo, save the pixels in bucket_Region_bounds(&region.ok) here.
+  auto painted = bucket_Region_paint(&region.ok, layer, width, &paint);
+  bucket_drop_Region(&region.ok);
+  if (painted.kind != bucket_IntOrProblem_ok) return 1;
+  std::printf("%lld pixels\n", (long long)painted.ok);  // 420 pixels
+```
+For a click that keeps colors, call `bucket_fill_keeping`.
+
+### Undo, and calls that abort
+For undo, call `bucket_Region_find` or `bucket_Region_find_gesture`, save the pixels in `bucket_Region_bounds`,
+and then call `bucket_Region_paint` or `bucket_Region_paint_keeping`, as hosts/cpp/canvas.hpp does. A whole
+gesture is one region, so it's one step to undo.
+
+Running out of memory, or passing a call a color layer that overlaps its ink or its selection, aborts the
+process unless the call is inside `bucket_TRY`, as in hosts/cpp/tests.cpp. So to select by the color layer's
+own alpha, pass a copy of it.
+
+### The demo
+It colors a sketched face with clicks, a drag and a lasso, undoes a drag that spoils it, and writes the
+picture to out/demo.ppm:
 ```sh
 c++ -std=c++17 -O2 -fvisibility=hidden -Iout hosts/cpp/demo.cpp out/libbucket.a -pthread -o out/demo
 (cd out && ./demo)
@@ -57,9 +96,27 @@ c++ -std=c++17 -O2 -fvisibility=hidden -Iout hosts/cpp/demo.cpp out/libbucket.a 
 3. Wherever the area ends on bare paper, a gap is reported (gaps.stet).
 4. The color creeps beneath the ink as far as each line's darkest part (tuck.stet).
 
+A gesture's points are turned into the pixels that it encloses or touches (paths.stet). Steps 1 and 2 then
+find all of its areas together (sweeps.stet), and steps 3 and 4 treat them as one.
+
 On an A4 page at 600 dpi (35 million pixels), a click takes about 0.1 s for a small area, and 0.2 to 1 s
 for the whole background. A gap size so large that the ball fits nowhere takes about 5 s and 700 MB.
-NOTES.md has the finer rules.
+A gesture of 4,000 points over 14,100 areas takes about 1 s at a gap size of 6. On scribbles it takes 1 to 3 s at a
+gap size of 20, and about 5 s at 60. Where the gap size leaves most of the page too narrow for the ball, or
+is in the thousands, it takes 5 to 11 s and up to 900 MB. NOTES.md has the finer rules.
+
+## Limits
+- **The selection only clips the paint.** Its edge isn't a wall, and it doesn't choose a gesture's areas.
+- **A cramped spot can be taken for a tip,** and painted. That's a spot where the ball fits, but has no play
+  and can't roll 20 pixels. It happens if its gap is within about 4 pixels of its own width, or within a sixth
+  of it. At a gap size of 48, a round eye 48 wide is painted through a break of 43.
+- **A click in a tip fills just the tip,** and reports the place where it stopped as a gap. So does a drag that
+  touches only the tip. Corners are tips too: at a gap size of 20, a click in the very corner of a blank canvas
+  paints 17 pixels. A lasso has to go around an area's tips and corners too, or it leaves the whole area.
+- **The paper just behind a wide break can belong to the open area in front of it.** At a gap size of 20, a
+  click in a thin strand, 5 pixels behind a break of 19, fills the background. So does a drag through there.
+- **Color goes only as far under shading as the tuck,** if the shading is on the ink layer and above the
+  tolerance. A higher tolerance fills it, but overlooks lines that faint.
 
 ## What's proved, and what's tested
 These are proved for every drawing, gap size and tolerance, for calls that return:
@@ -72,30 +129,47 @@ These are proved for every drawing, gap size and tolerance, for calls that retur
 - **The clicked area is filled.** The region has the clicked pixel. If the click is in an open area, it also
   has all that the ball can cover from there. This leaves out a pixel, or a click, that the ball could
   also cover from somewhere that it can't roll to, as it can in the mouth of a gap.
-- Each selected pixel of the region gets the color, and no other pixel changes.
+- **A lasso paints no open area that it doesn't enclose.** Each painted pixel that's in an open area is inside
+  the loop. It's also in an area whose other pixels are all inside and all painted, leaving out its tips and
+  the mouths of its gaps. So the middle of a bare patch that's outside the loop is never painted.
+- **A drag paints no open area that it doesn't touch.** The ball can roll to each painted pixel that's in an open
+  area, from somewhere that it covers a touched pixel. A broken line holds, as above, if all of the drag's
+  points are on one side. Each touched pixel of paper is filled, with all that's proved for a click there.
+- The pixels that a lasso encloses, or a drag touches, are just those that NOTES.md says.
+- Each selected pixel of the region gets the color, unless you're keeping the one it has. No other pixel changes.
+- **Your colors are kept.** If you name the value for "not colored yet", no pixel that holds another changes.
+  The bounds and the gaps are the same either way.
 - The reported bounds are on the canvas, and hold the whole region.
 - A pixel counts as paper just when it's no more opaque than your tolerance. Any click on paper is accepted
-  if the canvas and layers are well formed, and no other is. A refused click changes nothing.
-- Repeating a click that worked changes nothing further, and reports that no pixel changed.
+  if the canvas and layers are well formed, and no other is. The same goes for any gesture that has a point,
+  and no coordinate beyond 2^29 either side of zero. A refused click or gesture changes nothing.
+- Repeating a click or a gesture that worked changes nothing further, and reports that no pixel changed.
+
+The proofs of which areas a gesture fills rest on two facts that are checked on every call, and would panic:
+that a ball which was found for a pixel covers it, and that no open pixel was missed.
 
 **Where the no-leak proof stops.** It only protects open areas. It says nothing about paper that's too
 narrow for the ball, about ink, or about a *cramped* spot, where the ball has no play and can't roll 20
 pixels (NOTES.md). The proof takes a gap to be closed if the ball can't roll through it. That this is so of
 every gap narrower than the chosen size is proved for level and upright lines, and only tested for others.
 The ball also bulges through a gap that it can't pass, by up to half its size. The proof lets paint go that
-far, and lets a click in the bulge fill the area that the ball is in.
+far, and lets a click in the bulge fill the area that the ball is in. For a drag that touches the mouth
+of a gap, it allows the areas on both sides.
 
 These are only tested:
 - Who gets the narrow paper: tips, corners, thin strands, cramped spots and the mouth of a gap.
+- That a lasso does fill each area that's all inside it, and leaves one that has only a tip outside. That a
+  drag fills exactly what its clicks would.
 - How far the color is tucked beneath the ink, which specks it takes, and that it leaves shading and highlights.
 - The gap reports, the exact count of changed pixels, which `Problem` a refusal names, and that the bounds
   are no larger than they need to be.
 - That calls return. Indexes, sums and a few rules about masks are checked at run time, and would panic.
   Only the checks of a layer's shape are proved not to.
 
-The compiler ensures that the ink layer is only read, and `bucket_fill` checks that the color layer doesn't
-overlap it. `bucket_Region_paint` isn't given the ink, so there it's up to you to pass the right layer.
+The compiler ensures that the ink layer is only read, and each `bucket_fill` call checks that the color layer
+doesn't overlap it. The `bucket_Region_paint` calls aren't given the ink, so there it's up to you to pass the
+right layer.
 
 The tests compare fills with a plain ball on random sketches and mazes, and try gap sizes up to 1201 and
-every tolerance. Every drawing is synthetic. test/hosts.sh builds and runs the C++ tests, the demo and the
-full-size pages. The longer lemmas are in proofs/.
+every tolerance. They compare gestures with separate clicks, at gap sizes up to 70. Every drawing is synthetic.
+test/hosts.sh builds and runs the C++ tests, the demo and the full-size pages. The longer lemmas are in proofs/.
