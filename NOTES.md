@@ -1,10 +1,15 @@
 # Notes
 
 ## Open questions
-None.
+1. **May a spread paint into another open area?** The ticket has it take each pixel within its distance. Through
+   a closed gap, or over a thin line, that would break rules 1 and 8, which the ticket doesn't name. So the rules
+   win, and the spread leaves the paper of other open areas bare, with their tips and corners. Rule 1 only
+   speaks of gaps, but a click's spread stops at an unbroken line too: that should hold no less than a broken
+   one, and a drag has to fill what its clicks would. The cost is that a white spot that's large enough to be an
+   open area isn't covered as a pinhole is. At a gap size of 0 or 1, that's any spot of 2 by 2 pixels.
 
 ## Rules that must always hold
-Rules 1 to 7 hold for a lasso and a drag as they do for a click.
+Rules 1 to 7 hold for a lasso and a drag as they do for a click. All of them hold with any spread.
 1. Paint never escapes into a neighboring open area through a gap narrower than the size I chose.
 2. My ink layer is never changed.
 3. No pixel outside my selection is changed.
@@ -14,6 +19,9 @@ Rules 1 to 7 hold for a lasso and a drag as they do for a click.
 7. A click that's refused leaves my colors as they were.
 8. A lasso never paints an open area that it doesn't enclose, and a drag never paints one that it doesn't touch.
 9. When I ask to keep my colors, no pixel that I've colored changes.
+10. A spread never loses a pixel that would be painted without it.
+11. A spread never paints a pixel that's further than the spread from the region that I'd get without it.
+12. With a spread of 0, every answer is as it is with no spread, and as fast.
 
 ## Other rules
 - The selection is the artist's own, as an optional mask. It only clips the paint: its edge isn't a wall,
@@ -24,7 +32,8 @@ Rules 1 to 7 hold for a lasso and a drag as they do for a click.
 - A click in a tip or a corner fills just the narrow part, and reports the place where it stopped as a gap.
 - The ball bulges through a gap that it can't pass. If it has no room on the far side, all that it covers
   there belongs to the open area.
-- Shading on the ink layer is ink if it's above the tolerance, so color goes only as far under it as the tuck.
+- Shading on the ink layer is ink if it's above the tolerance, so color goes only as far under it as the tuck
+  and the spread.
 - A gap's width is the distance between the centers of the ink pixels at its ends, less 1. An upright or
   level gap of exactly the chosen size stays open. A slanted one may be closed until it's 1.5 pixels wider.
 - The canvas's edge counts as ink, so a line that stops just short of it is closed too.
@@ -59,3 +68,15 @@ Rules 1 to 7 hold for a lasso and a drag as they do for a click.
   or ink layer is named ahead of those, and a bad color layer or selection after them.
 - To keep colors, the caller names the one value that means "not colored yet". Only selected pixels that
   hold exactly that value are painted. The region, its bounds and its gaps are the same either way.
+
+### The spread
+- A click, a lasso or a drag may have a spread, from 0 to 4,294,967,295 pixels. Its region is found with its
+  tuck, and then takes each pixel of the canvas that's within the spread of one of its own. That's measured in a
+  straight line from center to center, and a distance of exactly the spread counts.
+- The only pixels that it leaves are those that a click in another open area would fill with a tuck of 0. It
+  takes ink of any darkness, pinholes, highlights, and thin strands that are areas of their own. What it leaves
+  isn't a wall, so a large spread takes the ink on the far side of another area.
+- The bounds and the count of changed pixels include the spread. The selection and kept colors limit the paint
+  afterwards, so the spread of a region that isn't selected can still paint pixels that are.
+- The gaps and the refusals are the same as with no spread, and an empty region stays empty.
+- On an A4 page at 600 dpi, a spread of any size adds a few seconds at most.
