@@ -192,3 +192,11 @@ pub fn random_path(edit rng: random.Rng, canvas: Mask) -> List<Point> {
 
   path
 }
+
+// The pixels within `radius` of a member, found by measuring to each.
+pub fn plain_grown(mask: Mask, radius: u32) -> Mask {
+  members = points(mask)
+  mask_of(mask.width, mask.height, (x, y) => members.any(at => {
+    i128((at.x - x).pow(2) + (at.y - y).pow(2)) <= i128(radius) * i128(radius)
+  }))
+}
