@@ -92,6 +92,14 @@ pub fn Areas.specks(self) -> Mask {
   @narrow.without(@narrow.reached_from(@narrow.touching(@open).union(@paper.interior())))
 }
 
+// Those of `pixels` that are in an open area, or in one of its tips.
+pub fn Areas.open_or_tips(self, pixels: Mask) -> Mask {
+  // Sharing out narrow paper is slow, and what doesn't lead to an open area can't be a tip.
+  pockets = @narrow.reached_from(@narrow.touching(@open))
+  basins = @basins_from(pockets.intersection(pixels))
+  basins.pixels_draining(outlet => @open.has(outlet)).union(@open).intersection(pixels)
+}
+
 // The way from a narrow place to an open area is always narrower than the ball, so this never
 // enters one. If the click is in an open area's tip, it fills just that tip.
 fn Areas.narrow_area_at(self, click: Cell) -> Mask {

@@ -407,3 +407,18 @@ test "gestures agree with clicks on a larger drawing, with a larger ball" (
     points(touched_by(cut, paper).intersection(paper)).filter(_ => rng.chance(0.03))
   )
 }
+
+test "the open areas and their tips are what clicks in the open fill" (seed: u32, size: SmallSize) {
+  paper = any_paper(seed, size)
+  areas = Areas(paper, Ball { size })
+  var filled = paper.blank()
+  for at in plain_open_areas(paper, size).flat_map(area => area.keys()) {
+    click = paper.cell(at.x, at.y)
+    if not filled.has(click) { filled = filled.union(areas.at(click)) }
+  }
+
+  var rng = random.new(seed)
+  density = each(0.02, 1.0)
+  asked = mask_of(paper.width, paper.height, (_, _) => rng.chance(density))
+  expect points(areas.open_or_tips(asked)) == points(filled.intersection(asked))
+}
