@@ -92,12 +92,14 @@ pub fn Areas.specks(self) -> Mask {
   @narrow.without(@narrow.reached_from(@narrow.touching(@open).union(@paper.interior())))
 }
 
-// Those of `pixels` that are in an open area, or in one of its tips.
-pub fn Areas.open_or_tips(self, pixels: Mask) -> Mask {
-  // Sharing out narrow paper is slow, and what doesn't lead to an open area can't be a tip.
-  pockets = @narrow.reached_from(@narrow.touching(@open))
-  basins = @basins_from(pockets.intersection(pixels))
-  basins.pixels_draining(outlet => @open.has(outlet)).union(@open).intersection(pixels)
+// Those of `pixels` that are outside a filled region, and in an open area or one of its tips.
+pub fn Areas.others_among(self, pixels: Mask, region: Mask) -> Mask {
+  // Sharing out narrow paper is slow, so this skips what can't be a tip of one of those areas.
+  others = @open.without(region)
+  wanted = pixels.without(region)
+  pockets = @narrow.reached_from(@narrow.touching(others))
+  basins = @basins_from(pockets.intersection(wanted))
+  basins.pixels_draining(outlet => others.has(outlet)).union(others).intersection(wanted)
 }
 
 // The way from a narrow place to an open area is always narrower than the ball, so this never

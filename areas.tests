@@ -408,7 +408,10 @@ test "gestures agree with clicks on a larger drawing, with a larger ball" (
   )
 }
 
-test "the open areas and their tips are what clicks in the open fill" (seed: u32, size: SmallSize) {
+test "the other open areas and their tips are what clicks in them fill" (
+  seed: u32,
+  size: SmallSize,
+) {
   paper = any_paper(seed, size)
   areas = Areas(paper, Ball { size })
   var filled = paper.blank()
@@ -420,5 +423,9 @@ test "the open areas and their tips are what clicks in the open fill" (seed: u32
   var rng = random.new(seed)
   density = each(0.02, 1.0)
   asked = mask_of(paper.width, paper.height, (_, _) => rng.chance(density))
-  expect points(areas.open_or_tips(asked)) == points(filled.intersection(asked))
+  some_clicks = mask_of(paper.width, paper.height, (_, _) => rng.chance(0.003))
+  for region in [paper.blank(), areas.at_each(some_clicks)] {
+    expect points(areas.others_among(asked, region))
+      == points(filled.intersection(asked).without(region))
+  }
 }

@@ -8,6 +8,7 @@ import ./paths { enclosed_by, is_in_range, touched_by }
 import ./rolling {
   fills_its_area, fills_touched_areas, has_no_leak, has_only_enclosed_areas, has_only_touched_areas,
 }
+import ./spread { spread_out }
 import ./tuck { tuck_keeps_gesture_rules, tuck_keeps_rules, tucked }
 
 // A `tolerance` that ignores faint smudges, and still sees a thin antialiased line.
@@ -177,6 +178,34 @@ export fn Region.find(ink: Ink, click: Click) -> Region fails Problem {
     fills_its_area(ball_for(click.gap), ink.paper(), clicked, result.pixels)
   }
 
+  Region.find_spreading(ink, click, 0)
+}
+
+// Finds a click's region as `Region.find` does, and then spreads it for print. It takes each pixel
+// that's at most `spread` from one of its own, however dark, but leaves other open areas and their
+// tips. The bounds include the spread, and the gaps are the same as without it.
+//
+// It isn't a field of `Click`, since a caller that sets those one by one would leave it undefined.
+export fn Region.find_spreading(ink: Ink, click: Click, spread: u32) -> Region fails Problem {
+  spec clicked = Point { x: click.x, y: click.y }
+
+  // Any click on the paper of a well-formed canvas is accepted, and no other is.
+  claim succeeds == ink.can_be_clicked(click.x, click.y)
+  claim if succeeds {
+    result.pixels.width == ink.width and result.pixels.height == ink.height
+  }
+
+  // Paint doesn't escape into another open area, through a gap that the ball can't pass.
+  claim if succeeds {
+    has_no_leak(ball_for(click.gap), ink.paper(), clicked, result.pixels)
+  }
+
+  // The region has the clicked pixel, and all of the open area that it belongs to.
+  claim if succeeds { result.has(click.x, click.y) }
+  claim if succeeds {
+    fills_its_area(ball_for(click.gap), ink.paper(), clicked, result.pixels)
+  }
+
   ink.check()
   if not (0 <= click.x < ink.width and 0 <= click.y < ink.height) { fail :off_canvas }
   if ink.opacity.at(click.x, click.y) > ink.tolerance { fail :on_ink }
@@ -190,8 +219,9 @@ export fn Region.find(ink: Ink, click: Click) -> Region fails Problem {
   gaps = gaps_around(area, paper)
   specks = areas.specks()
   spec untucked = area
-  pixels = tucked(area, paper, lines, specks, ink.opacity, click.tuck)
-  proof tuck_keeps_rules(ball_for(click.gap), paper, clicked, untucked, lines, specks, pixels)
+  unspread = tucked(area, paper, lines, specks, ink.opacity, click.tuck)
+  proof tuck_keeps_rules(ball_for(click.gap), paper, clicked, untucked, lines, specks, unspread)
+  pixels = spread_out(unspread, areas, spread)
   Region { bounds: pixels.bounds(), pixels, gaps }
 }
 
@@ -388,7 +418,32 @@ export fn fill_keeping(
   // Colors aren't walls, so keeping them makes no difference to the bounds or the gaps.
   claim if succeeds { result.describes(Region.find(ink, click)) }
 
-  region = Region.find(ink, click)
+  fill_spreading(ink, click, 0, edit colors, row_step, paint, uncolored)
+}
+
+// Fills as `fill_keeping` does, with a spread as for `Region.find_spreading`.
+export fn fill_spreading(
+  ink: Ink,
+  click: Click,
+  spread: u32,
+  edit colors: [u32],
+  row_step: u32,
+  paint: Paint,
+  uncolored: u32?,
+) -> Filled fails Problem {
+  claim succeeds
+    == (ink.can_be_clicked(click.x, click.y)
+      and paint.fits(colors.size, row_step, ink.width, ink.height))
+  claim if fails { colors == old colors }
+  claim if succeeds {
+    Region.find_spreading(ink, click, spread)
+      .is_painted(colors, old colors, row_step, paint, uncolored)
+  }
+
+  claim if succeeds { (result.changed == 0) == (colors == old colors) }
+  claim if succeeds { result.describes(Region.find_spreading(ink, click, spread)) }
+
+  region = Region.find_spreading(ink, click, spread)
   changed = region.paint_keeping(edit colors, row_step, paint, uncolored)
   Filled { changed, bounds: region.bounds, gaps: region.gaps }
 }

@@ -759,3 +759,106 @@ test "a gesture's tuck takes specks as a click's does, and starts from those tha
 test "a drag over specks in grainy ink paints the paper that its clicks would" {
   expect_drag_matches_clicks(4_024_833_777, 3, usual_tuck)
 }
+
+// Solid ink, but for the square of paper from (10, 10) to (19, 19).
+fn one_room(tuck: u32 = 0) -> Drawing {
+  Drawing.of(30, 30, Click { x: 15, y: 15, gap: 6, tuck }, (x, y) => {
+    if 10 <= x < 20 and 10 <= y < 20 { 0 } else { 255 }
+  })
+}
+
+// What the drawing's click does on a fresh layer, with a spread. Repeating it has to change
+// nothing.
+fn Drawing.spread(self, spread: u32, paint: Paint = red_everywhere()) -> Swept {
+  var colors = @blank_colors()
+  outcome = fill_spreading(@ink(), @click, spread, edit colors, u32(@width), paint, none)
+  pixels = points(mask_of(@width, @height, (x, y) => colors[y * @width + x] == red))
+  expect outcome.changed == pixels.size
+  expect fill_spreading(@ink(), @click, spread, edit colors, u32(@width), paint, none).changed == 0
+  Swept { filled: outcome, pixels }
+}
+
+test "a spread takes each pixel within its distance, and the bounds include it" {
+  (spread, changed, margin) = each(
+    (0, 100, 10),
+    (1, 140, 9),
+    (2, 184, 8),
+    (3, 236, 7),
+    (5, 360, 5),
+    (12, 860, 0),
+    (4_294_967_295, 900, 0),
+  )
+
+  bounds = Rect { left: margin, top: margin, right: 30 - margin, bottom: 30 - margin }
+  expect one_room().spread(u32(spread)).filled == Filled { changed, bounds, gaps: [] }
+  expect Region.find_spreading(one_room().ink(), one_room().click, u32(spread)).bounds() == bounds
+}
+
+test "a distance of exactly the spread counts" {
+  painted = one_room().spread(5).pixels
+  expect painted.has(Point { x: 7, y: 6 }) and not painted.has(Point { x: 6, y: 6 })
+}
+
+test "a spread starts from where the tuck ends" {
+  expect one_room(tuck: 2).spread(0).filled.changed == 184
+  expect one_room(tuck: 2).spread(1).filled.changed == 232
+}
+
+test "a click on ink is refused, though the spread would reach paper" {
+  drawing = Drawing { ..one_room(), click: Click { ..one_room().click, x: 9 } }
+  expect drawing.spread(3) fails :on_ink
+}
+
+test "the selection limits the paint after the spread" {
+  selection = Drawing.of(30, 30, one_room().click, (x, _) => u8(x < 10))
+  painted = one_room().spread(3, Paint { color: red, selection: selection.plane() }).pixels
+  expect painted.size == 38 and painted.all(at => at.x < 10)
+}
+
+test "a spread covers a pinhole that the tuck leaves" {
+  var tucking = one_room(usual_tuck), spreading = one_room()
+  tucking.opacity[15 * 30 + 22] = 0
+  spreading.opacity[15 * 30 + 22] = 0
+  pinhole = Point { x: 22, y: 15 }
+  expect tucking.spread(0).pixels.size == 899 and not tucking.spread(0).pixels.has(pinhole)
+  expect spreading.spread(3).pixels.size == 236 and spreading.spread(3).pixels.has(pinhole)
+}
+
+test "a spread goes past the middle of a line, and over colors unless they're kept" {
+  blue = Paint { color: 0xffff0000, selection: none }
+  left = Click { x: 5, y: 5, gap: 6, tuck: usual_tuck }
+  drawing = Drawing.of(46, 20, left, (x, _) => if 19 <= x <= 26 { 255 } else { 0 })
+  expect drawing.spread(0).pixels == points(mask_of(46, 20, (x, _) => x <= 22))
+  expect drawing.spread(3).pixels == points(mask_of(46, 20, (x, _) => x <= 25))
+
+  (is_kept, changed, first_blue) = each((false, 520, 20), (true, 400, 26))
+  uncolored: u32? = if is_kept { 0 } else { none }
+  var colors = drawing.blank_colors()
+  _ = fill_spreading(drawing.ink(), left, 3, edit colors, 46, red_everywhere(), none)
+  right = Click { ..left, x: 40 }
+  expect fill_spreading(drawing.ink(), right, 3, edit colors, 46, blue, uncolored).changed
+    == changed
+  expect colors
+    == List.filled_by(46 * 20, at => if at % 46 < first_blue { red } else { blue.color })
+}
+
+test "a spread leaves other open areas and their corners, behind a gap or an unbroken line" {
+  near = three_rooms().spread(each(3, 20))
+  expect near.pixels == points(mask_of(62, 20, (x, _) => x <= 20))
+  expect near.filled.bounds == Rect { right: 21, bottom: 20 }
+  expect near.filled.gaps == [gap_between(20, 8, 20, 10)]
+
+  // It still takes the ink beyond them.
+  expect three_rooms().spread(u32.max_value()).pixels
+    == points(mask_of(62, 20, (x, _) => x <= 20 or x == 41))
+}
+
+test "a spread takes a strand that's too thin for the ball, even if it leads to an open area" {
+  // The strand is columns 21 to 27, and each of its walls has a break of one pixel.
+  drawing = Drawing.of(49, 20, Click { x: 5, y: 5, gap: 12, tuck: 0 }, (x, y) => {
+    if (x == 20 or x == 28) and y != 10 { 255 } else { 0 }
+  })
+
+  expect drawing.spread(0).filled.bounds.right == 21
+  expect drawing.spread(6).pixels.count(at => at.x == 25) == 20
+}

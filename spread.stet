@@ -1,11 +1,22 @@
-// Grows a set of pixels by a distance, in a time that doesn't depend on how far that is.
-//
-// Each member has a disc around it. Of one column's members, the nearest to a row has the widest
-// disc there. So a pass down the canvas, and another one up it, only has to remember one for each.
+// Spreads a region a little further, so that no white shows if the color slips in print.
+import ./areas { Areas }
 import ./mask { Mask, Point }
 
+// Returns `region` with each pixel that's within `spread` of it, but for those of other open areas.
+// Taking those would let paint escape, through a closed gap or over a thin line.
+pub fn spread_out(take region: Mask, areas: Areas, spread: u32) -> Mask {
+  if spread == 0 { return region }
+
+  nearby = grown(region, spread)
+  neighbors = areas.others_among(nearby, region)
+  nearby.without(neighbors)
+}
+
 // The pixels of the canvas that are at most `radius` from a member, from center to center.
-pub fn grown(members: Mask, radius: u32) -> Mask {
+//
+// Each member has a disc around it. Of one column's members, the nearest to a row has the widest
+// disc there. So a pass down the canvas and another one up it will do, however large the discs are.
+fn grown(members: Mask, radius: u32) -> Mask {
   // No two pixels are further apart than this, and its square fits in an Int.
   reach = min(Int(radius), members.width + members.height)
   half_widths = half_widths_of(reach, members.height)
