@@ -249,6 +249,34 @@ export fn Region.find_gesture(ink: Ink, gesture: Gesture) -> Region fails Proble
       and fills_touched_areas(ball_for(gesture.gap), ink.paper(), touched, result.pixels)
   }
 
+  Region.find_gesture_spreading(ink, gesture, 0)
+}
+
+// Finds a lasso's or a drag's region, and spreads it as `Region.find_spreading` does.
+export fn Region.find_gesture_spreading(ink: Ink, gesture: Gesture, spread: u32) -> Region
+    fails Problem {
+  claim succeeds == (ink.is_well_formed() and gesture.has_valid_points())
+  claim if succeeds {
+    result.pixels.width == ink.width and result.pixels.height == ink.height
+  }
+
+  // A lasso paints no open area that it doesn't enclose, and no part of one without the rest.
+  claim if succeeds and gesture.tool == :lasso {
+    has_only_enclosed_areas(
+      ball_for(gesture.gap),
+      ink.paper(),
+      enclosed_by(gesture.points, ink.paper()),
+      result.pixels,
+    )
+  }
+
+  // A drag paints each open area that it touches, and no other.
+  claim if succeeds and gesture.tool == :drag {
+    touched = touched_by(gesture.points, ink.paper())
+    has_only_touched_areas(ball_for(gesture.gap), ink.paper(), touched, result.pixels)
+      and fills_touched_areas(ball_for(gesture.gap), ink.paper(), touched, result.pixels)
+  }
+
   ink.check()
   if gesture.points.is_empty() { fail :no_points }
   if not gesture.points.all(is_in_range) { fail :point_too_far }
@@ -269,7 +297,7 @@ export fn Region.find_gesture(ink: Ink, gesture: Gesture) -> Region fails Proble
   gaps = gaps_around(area, paper)
   specks = areas.specks()
   spec untucked = area
-  pixels = tucked(area, paper, lines, specks, ink.opacity, gesture.tuck)
+  unspread = tucked(area, paper, lines, specks, ink.opacity, gesture.tuck)
   proof tuck_keeps_gesture_rules(
     ball_for(gesture.gap),
     paper,
@@ -277,8 +305,9 @@ export fn Region.find_gesture(ink: Ink, gesture: Gesture) -> Region fails Proble
     untucked,
     lines,
     specks,
-    pixels,
+    unspread,
   )
+  pixels = spread_out(unspread, areas, spread)
   Region { bounds: pixels.bounds(), pixels, gaps }
 }
 
@@ -469,7 +498,35 @@ export fn fill_gesture(
   claim if succeeds { (result.changed == 0) == (colors == old colors) }
   claim if succeeds { result.describes(Region.find_gesture(ink, gesture)) }
 
-  region = Region.find_gesture(ink, gesture)
+  fill_gesture_spreading(ink, gesture, 0, edit colors, row_step, paint, uncolored)
+}
+
+// Fills as `fill_gesture` does, with a spread as for `Region.find_spreading`.
+export fn fill_gesture_spreading(
+  ink: Ink,
+  gesture: Gesture,
+  spread: u32,
+  edit colors: [u32],
+  row_step: u32,
+  paint: Paint,
+  uncolored: u32?,
+) -> Filled fails Problem {
+  claim succeeds
+    == (ink.is_well_formed()
+      and gesture.has_valid_points()
+      and paint.fits(colors.size, row_step, ink.width, ink.height))
+  claim if fails { colors == old colors }
+  claim if succeeds {
+    region = Region.find_gesture_spreading(ink, gesture, spread)
+    region.is_painted(colors, old colors, row_step, paint, uncolored)
+  }
+
+  claim if succeeds { (result.changed == 0) == (colors == old colors) }
+  claim if succeeds {
+    result.describes(Region.find_gesture_spreading(ink, gesture, spread))
+  }
+
+  region = Region.find_gesture_spreading(ink, gesture, spread)
   changed = region.paint_keeping(edit colors, row_step, paint, uncolored)
   Filled { changed, bounds: region.bounds, gaps: region.gaps }
 }

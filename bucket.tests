@@ -1,6 +1,8 @@
 import random
 import ./mask { Mask }
-import ./samples { mask_of, path_of, plain_open_areas, points, random_path, sketch_or_maze }
+import ./samples {
+  mask_of, path_of, plain_grown, plain_open_areas, points, random_path, sketch_or_maze,
+}
 
 // A drawing's characters: # is solid ink, % is nearly solid, + is soft ink that holds paint back,
 // and - is ink that's too faint to. * is where the click is, and anything else is bare paper.
@@ -861,4 +863,77 @@ test "a spread takes a strand that's too thin for the ball, even if it leads to 
 
   expect drawing.spread(0).filled.bounds.right == 21
   expect drawing.spread(6).pixels.count(at => at.x == 25) == 20
+}
+
+// The same as `Drawing.spread`, for a gesture.
+fn Drawing.spread_gesture(self, tool: Tool, path: [Point], spread: u32) -> Swept {
+  gesture = Gesture { tool, points: path, gap: @click.gap, tuck: @click.tuck }
+  (paint, row_step) = (red_everywhere(), u32(@width))
+  var colors = @blank_colors()
+  outcome = fill_gesture_spreading(@ink(), gesture, spread, edit colors, row_step, paint, none)
+  pixels = points(mask_of(@width, @height, (x, y) => colors[y * @width + x] == red))
+  expect outcome.changed == pixels.size
+  again = fill_gesture_spreading(@ink(), gesture, spread, edit colors, row_step, paint, none)
+  expect again.changed == 0
+  Swept { filled: outcome, pixels }
+}
+
+test "a lasso and a drag spread as a click does" {
+  clicked = one_room().spread(3)
+  edge = path_of([(10, 10), (19, 10), (19, 19), (10, 19)])
+  expect one_room().spread_gesture(:lasso, edge, 3) == clicked
+  expect one_room().spread_gesture(:drag, path_of([(0, 15), (15, 15)]), 3) == clicked
+}
+
+test "a gesture that finds nothing has nothing to spread, and a bad one is still refused" {
+  (tool, spread) = (each(Tool.all), each(3, u32.max_value()))
+  expect one_room().spread_gesture(tool, path_of([(0, 8), (15, 8)]), spread) == nothing_swept()
+  expect one_room().spread_gesture(tool, [], spread) fails :no_points
+  expect one_room().spread_gesture(tool, path_of([(536_870_913, 0)]), spread) fails :point_too_far
+}
+
+test "a gesture's spread leaves the rooms that it doesn't enclose or touch" {
+  (tool, path) = each((Tool.lasso, path_of(loop_to(50))), (Tool.drag, path_of([(5, 5), (30, 5)])))
+  expect three_rooms().spread_gesture(tool, path, each(3, u32.max_value())).pixels
+    == points(mask_of(62, 20, (x, _) => x <= 41))
+}
+
+// The paper that clicks in the open areas fill, with no tuck.
+fn Drawing.open_areas_with_tips(self) -> Mask {
+  var found = Mask.new(@width, @height)
+  for at in plain_open_areas(@ink().paper(), @click.gap).flat_map(area => area.keys()) {
+    if found.has(found.cell(at.x, at.y)) { continue }
+    click = Click { x: at.x, y: at.y, gap: @click.gap, tuck: 0 }
+    found = found.union(Drawing { ..self, click }.painted())
+  }
+
+  found
+}
+
+test "a spread adds all that's near but for other open areas, and keeps the gaps" (
+  seed: u32,
+  gap: SmallGap,
+) {
+  var rng = random.new(seed)
+  paper = sketch_or_maze(seed, gap)
+  (width, height) = (paper.width, paper.height)
+  clicked = rng.choice(points(paper)) else panic("each drawing has paper")
+  click = Click { x: clicked.x, y: clicked.y, gap, tuck: u32(rng.below(4)) }
+  drawing = Drawing.of(width, height, click, (x, y) => {
+    u8(if paper.has(paper.cell(x, y)) { rng.below(64) } else { 64 + rng.below(192) })
+  })
+
+  spread = if rng.chance(0.1) { u32.max_value() } else { u32(rng.below(12)) }
+  path = random_path(edit rng, paper)
+  (before, after) = match rng.below(3) {
+    0 => (drawing.spread(0), drawing.spread(spread))
+    1 => (drawing.swept(:lasso, path), drawing.spread_gesture(:lasso, path, spread))
+    else => (drawing.swept(:drag, path), drawing.spread_gesture(:drag, path, spread))
+  }
+
+  var region = paper.blank()
+  for at in before.pixels { region.add(region.cell(at.x, at.y)) }
+  expected = plain_grown(region, spread).without(drawing.open_areas_with_tips()).union(region)
+  expect after.pixels == points(expected)
+  expect after.filled.bounds == expected.bounds() and after.filled.gaps == before.filled.gaps
 }
