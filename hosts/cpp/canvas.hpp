@@ -35,6 +35,7 @@ class Canvas {
   std::vector<uint32_t> colors;    // 0xAARRGGBB.
   std::vector<uint8_t> selection;  // Empty if there's no selection.
   uint32_t gap = 8;                // The tool's setting, in pixels.
+  uint32_t spread = 0;             // How many pixels further the color goes, for print.
 
   // To keep the colors that are there, set this to the value that means "not colored yet".
   std::optional<uint32_t> uncolored;
@@ -69,7 +70,7 @@ class Canvas {
   Fill fill(int x, int y, uint32_t color) {
     bucket_Ink lines = ink_layer();
     bucket_Click click = {x, y, gap, bucket_usual_tuck};
-    return paint_region(bucket_Region_find(&lines, &click), color);
+    return paint_region(bucket_Region_find_spreading(&lines, &click, spread), color);
   }
 
   // Fills each area that's wholly inside a loop, as one step of the undo history.
@@ -101,7 +102,7 @@ class Canvas {
   Fill sweep(bucket_Tool tool, const Path &points, uint32_t color) {
     bucket_Ink lines = ink_layer();
     bucket_Gesture gesture = {tool, {points.data(), points.size()}, gap, bucket_usual_tuck};
-    return paint_region(bucket_Region_find_gesture(&lines, &gesture), color);
+    return paint_region(bucket_Region_find_gesture_spreading(&lines, &gesture, spread), color);
   }
 
   // Saves what's beneath a region that was just found, paints it, and frees it.

@@ -90,6 +90,11 @@ int main() {
   report("a lasso around the head", canvas.lasso(around_the_head, hair));
   report("background", canvas.fill(10, 10, 0xfffff2a8));
 
+  // For print, the hair's color goes past the middle of its lines. It stays out of the face.
+  canvas.uncolored.reset();
+  canvas.spread = 3;
+  report("hair, with a spread of 3", canvas.fill(240, 90, hair));
+
   std::ofstream file("demo.ppm", std::ios::binary);
   write_picture(file, canvas, marks);
   if (!file.flush()) {

@@ -142,6 +142,53 @@ static void an_older_caller_paints_over_colors() {
   bucket_drop_Region(&found.ok);
 }
 
+// Two rooms, with solid ink between them in columns 19 to 26.
+static Canvas thick_wall() {
+  Canvas canvas(46, 20);
+  canvas.gap = 6;
+  for (int y = 0; y < 20; y++) std::fill_n(&canvas.ink[canvas.at(19, y)], 8, 255);
+  return canvas;
+}
+
+static void a_spread_is_undone_with_its_fill() {
+  for (bool is_keeping : {false, true}) {
+    Canvas canvas = thick_wall();
+    canvas.spread = 3;
+    CHECK(canvas.fill(5, 5, red).changed == 520);
+    auto red_alone = canvas.colors;
+    if (is_keeping) canvas.uncolored = 0;
+
+    const int64_t changed = is_keeping ? 400 : 520;
+    CHECK(canvas.fill(40, 5, blue).changed == changed);
+    CHECK(canvas.undo() && canvas.colors == red_alone);
+    CHECK(canvas.drag({{40, 5}, {30, 5}}, blue).changed == changed);
+    CHECK(canvas.undo() && canvas.colors == red_alone);
+    CHECK(canvas.lasso({{27, 0}, {45, 0}, {45, 19}, {27, 19}}, blue).changed == changed);
+    CHECK(canvas.undo() && canvas.colors == red_alone);
+    CHECK(canvas.undo() && canvas.colors == thick_wall().colors && canvas.ink == thick_wall().ink);
+  }
+}
+
+// A caller from before the spread, which sets the fields that it knows one by one.
+static void an_older_caller_gets_no_spread() {
+  Canvas canvas = thick_wall();
+  bucket_Ink ink = canvas.ink_layer();
+  bucket_Paint paint = canvas.paint(red);
+  bucket_Click click;
+  std::memset(&click, 1, sizeof click);
+  auto &[x, y, gap, tuck] = click;
+  x = y = 5, gap = 6, tuck = bucket_usual_tuck;
+  auto filled = bucket_fill(&ink, &click, canvas.color_layer(), canvas.width, &paint);
+  CHECK(filled.kind == bucket_FilledOrProblem_ok && filled.ok.changed == 460);
+  bucket_drop_Filled(&filled.ok);
+
+  bucket_Point point = {40, 5};
+  bucket_Gesture drag = {bucket_Tool_drag, {&point, 1}, gap, tuck};
+  auto found = bucket_Region_find_gesture(&ink, &drag);
+  CHECK(found.kind == bucket_RegionOrProblem_ok && bucket_Region_bounds(&found.ok).left == 23);
+  bucket_drop_Region(&found.ok);
+}
+
 static void refuses_a_click_on_ink() {
   try {
     two_rooms().fill(50, 10, red);
@@ -232,6 +279,8 @@ int main() {
   a_gesture_keeps_colors_and_the_selection();
   refuses_a_gesture_with_no_points_or_a_far_one();
   an_older_caller_paints_over_colors();
+  a_spread_is_undone_with_its_fill();
+  an_older_caller_gets_no_spread();
   refuses_a_click_on_ink();
   reads_the_alpha_of_an_rgba_layer();
   never_paints_on_the_ink_layer();
