@@ -156,6 +156,55 @@ static void many_cells() {
   CHECK(timed_gesture("a lasso of some cells", canvas, bucket_Tool_lasso, diamond, 20).first == cells * 49 * 49);
 }
 
+// Makes a gesture with a spread and no tuck, which has to take under 10 s of processor time. Returns how
+// many pixels changed.
+static int64_t timed_spread(const char *name, Canvas &canvas, bucket_Tool tool, const Path &points,
+                            uint32_t spread) {
+  std::fill(canvas.colors.begin(), canvas.colors.end(), 0);
+  bucket_Ink ink = canvas.ink_layer();
+  bucket_Gesture gesture = {tool, {points.data(), points.size()}, 6, 0};
+  bucket_Paint paint = canvas.paint(red);
+  std::clock_t start = std::clock();
+  auto filled = bucket_fill_gesture_spreading(&ink, &gesture, spread, canvas.color_layer(), canvas.width, &paint, {});
+  double seconds = double(std::clock() - start) / CLOCKS_PER_SEC;
+  CHECK(filled.kind == bucket_FilledOrProblem_ok && filled.ok.gaps.size == 0);
+
+  int64_t changed = filled.ok.changed;
+  std::printf("%-19s spread %10u: %5.0f ms, %8lld pixels\n", name, spread, 1000 * seconds, (long long)changed);
+  bucket_drop_Filled(&filled.ok);
+  CHECK(seconds < 10);
+  return changed;
+}
+
+// Cells of 40 by 40 pixels, between lines that are 10 thick.
+static void spreads_under_thick_lines() {
+  Canvas canvas(width, height);
+  for (int y = 0; y < height; y++) {
+    for (int x = 0; x < width; x++) canvas.ink[canvas.at(x, y)] = x % 50 < 10 || y % 50 < 10 ? 255 : 0;
+  }
+
+  const Path page = {{0, 0}, {4960, 0}, {4960, 7015}, {0, 7015}};
+  const int64_t paper = 22205366, all = int64_t(width) * height;
+  CHECK(timed_spread("every cell", canvas, bucket_Tool_lasso, page, 0) == paper);
+  CHECK(timed_spread("every cell", canvas, bucket_Tool_lasso, page, 3) == 29114947);
+  CHECK(timed_spread("every cell", canvas, bucket_Tool_lasso, page, UINT32_MAX) == all);
+
+  // One cell's spread takes all the ink, and leaves the other cells but for the slivers in the last column.
+  const int64_t slivers = 140 * 40 + 6;
+  for (uint32_t spread : {5000u, UINT32_MAX}) {
+    CHECK(timed_spread("one cell", canvas, bucket_Tool_drag, {{2525, 3525}}, spread) ==
+          all - paper + 40 * 40 + slivers);
+  }
+}
+
+// Solid ink, with one bare pixel in its corner.
+static void spreads_along_a_strip(int across, int down) {
+  Canvas canvas(across, down);
+  std::fill(canvas.ink.begin() + 1, canvas.ink.end(), 255);
+  CHECK(timed_spread("a strip", canvas, bucket_Tool_drag, {{0, 0}}, 300000) == 10 * 300000 + 1);
+  CHECK(timed_spread("a strip", canvas, bucket_Tool_drag, {{0, 0}}, UINT32_MAX) == int64_t(across) * down);
+}
+
 // The processor time that it takes to fill all of a blank canvas.
 static double seconds_to_fill(int across, int down, uint32_t gap) {
   Canvas canvas(across, down);
@@ -182,5 +231,8 @@ int main() {
   shaded_panel();
   long_strip();
   many_cells();
+  spreads_under_thick_lines();
+  spreads_along_a_strip(10, 400000);
+  spreads_along_a_strip(400000, 10);
   strips_take_no_longer_than_a_square();
 }
