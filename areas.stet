@@ -94,12 +94,25 @@ pub fn Areas.specks(self) -> Mask {
 
 // Those of `pixels` that are outside a filled region, and in an open area or one of its tips.
 pub fn Areas.others_among(self, pixels: Mask, region: Mask) -> Mask {
+  proved require pixels.has_same_canvas(@paper), region.has_same_canvas(@paper)
+  claim result.has_same_canvas(@paper)
+  claim every at: Point {
+    if result.has_point(at) { @paper.has_point(at) and not region.has_point(at) }
+  }
+
+  claim every at: Point {
+    if is_in_the_open(@ball, @paper, at) and pixels.has_point(at) and not region.has_point(at) {
+      result.has_point(at)
+    }
+  }
+
   // Sharing out narrow paper is slow, so this skips what can't be a tip of one of those areas.
   others = @open.without(region)
   wanted = pixels.without(region)
   pockets = @narrow.reached_from(@narrow.touching(others))
   basins = @basins_from(pockets.intersection(wanted))
-  basins.pixels_draining(outlet => others.has(outlet)).union(others).intersection(wanted)
+  tips = basins.pixels_draining(outlet => others.has(outlet)).intersection(@narrow)
+  tips.union(others).intersection(wanted)
 }
 
 // The way from a narrow place to an open area is always narrower than the ball, so this never

@@ -8,7 +8,7 @@ import ./paths { enclosed_by, is_in_range, touched_by }
 import ./rolling {
   fills_its_area, fills_touched_areas, has_no_leak, has_only_enclosed_areas, has_only_touched_areas,
 }
-import ./spread { spread_out }
+import ./spread { spread_keeps_gesture_rules, spread_keeps_rules, spread_out }
 import ./tuck { tuck_keeps_gesture_rules, tuck_keeps_rules, tucked }
 
 // A `tolerance` that ignores faint smudges, and still sees a thin antialiased line.
@@ -178,6 +178,8 @@ export fn Region.find(ink: Ink, click: Click) -> Region fails Problem {
     fills_its_area(ball_for(click.gap), ink.paper(), clicked, result.pixels)
   }
 
+  claim if succeeds { identical(result, Region.find_spreading(ink, click, 0)) }
+
   Region.find_spreading(ink, click, 0)
 }
 
@@ -221,7 +223,10 @@ export fn Region.find_spreading(ink: Ink, click: Click, spread: u32) -> Region f
   spec untucked = area
   unspread = tucked(area, paper, lines, specks, ink.opacity, click.tuck)
   proof tuck_keeps_rules(ball_for(click.gap), paper, clicked, untucked, lines, specks, unspread)
+  spec before = unspread
   pixels = spread_out(unspread, areas, spread)
+  proof spread_keeps_rules(ball_for(click.gap), paper, clicked, before, pixels)
+  prove before.has_point(clicked) and pixels.has_point(clicked)
   Region { bounds: pixels.bounds(), pixels, gaps }
 }
 
@@ -247,6 +252,10 @@ export fn Region.find_gesture(ink: Ink, gesture: Gesture) -> Region fails Proble
     touched = touched_by(gesture.points, ink.paper())
     has_only_touched_areas(ball_for(gesture.gap), ink.paper(), touched, result.pixels)
       and fills_touched_areas(ball_for(gesture.gap), ink.paper(), touched, result.pixels)
+  }
+
+  claim if succeeds {
+    identical(result, Region.find_gesture_spreading(ink, gesture, 0))
   }
 
   Region.find_gesture_spreading(ink, gesture, 0)
@@ -307,7 +316,9 @@ export fn Region.find_gesture_spreading(ink: Ink, gesture: Gesture, spread: u32)
     specks,
     unspread,
   )
+  spec before = unspread
   pixels = spread_out(unspread, areas, spread)
+  proof spread_keeps_gesture_rules(ball_for(gesture.gap), paper, chosen, before, pixels)
   Region { bounds: pixels.bounds(), pixels, gaps }
 }
 
