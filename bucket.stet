@@ -8,7 +8,7 @@ import ./paths { enclosed_by, is_in_range, touched_by }
 import ./rolling {
   fills_its_area, fills_touched_areas, has_no_leak, has_only_enclosed_areas, has_only_touched_areas,
 }
-import ./spread { spread_keeps_gesture_rules, spread_keeps_rules, spread_out }
+import ./spread { is_spread, spread_keeps_gesture_rules, spread_keeps_rules, spread_out }
 import ./tuck { tuck_keeps_gesture_rules, tuck_keeps_rules, tucked }
 
 // A `tolerance` that ignores faint smudges, and still sees a thin antialiased line.
@@ -143,6 +143,12 @@ pub spec fn Region.is_painted(
       and not is_kept(before[at], uncolored)
     colors[at] == if is_painted { paint.color } else { before[at] }
   }
+}
+
+// Whether the region has all of one that wasn't spread, all the ink that's within `spread` of that,
+// and nothing that's further. It has the same gaps.
+pub spec fn Region.is_spread_from(self, plain: Region, paper: Mask, spread: Int) -> Bool {
+  is_spread(@pixels, plain.pixels, paper, spread) and @gaps == plain.gaps
 }
 
 pub data Filled {

@@ -2,7 +2,10 @@
 part proofs/proved
 
 import ./ball { Ball, covers_by_ring, covers_its_width, fits_on_canvas }
-import ./bucket { Click, Gesture, Ink, Region, ball_for, fill, fill_gesture, fill_keeping }
+import ./bucket {
+  Click, Gesture, Ink, Region, ball_for, fill, fill_gesture, fill_gesture_spreading, fill_keeping,
+  fill_spreading,
+}
 import ./layers { Paint }
 import ./mask { Mask, Point, cell_of_point }
 import ./paths { encloses, touches }
@@ -63,6 +66,69 @@ pub fn repeating_a_gesture_changes_nothing(
   colors == once and again.changed == 0
 }
 
+// A spread makes no difference to that, for a click or for a gesture.
+pub fn repeating_a_spread_click_changes_nothing(
+  ink: Ink,
+  click: Click,
+  spread: u32,
+  edit colors: [u32],
+  row_step: u32,
+  paint: Paint,
+  uncolored: u32?,
+) -> Bool {
+  claim result
+
+  _ = fill_spreading(ink, click, spread, edit colors, row_step, paint, uncolored) catch _ {
+    return true
+  }
+
+  once = copy colors
+  again = fill_spreading(ink, click, spread, edit colors, row_step, paint, uncolored) catch _ {
+    return false
+  }
+
+  colors == once and again.changed == 0
+}
+
+pub fn repeating_a_spread_gesture_changes_nothing(
+  ink: Ink,
+  gesture: Gesture,
+  spread: u32,
+  edit colors: [u32],
+  row_step: u32,
+  paint: Paint,
+  uncolored: u32?,
+) -> Bool {
+  claim result
+
+  _ = fill_gesture_spreading(
+    ink,
+    gesture,
+    spread,
+    edit colors,
+    row_step,
+    paint,
+    uncolored,
+  ) catch _ {
+    return true
+  }
+
+  once = copy colors
+  again = fill_gesture_spreading(
+    ink,
+    gesture,
+    spread,
+    edit colors,
+    row_step,
+    paint,
+    uncolored,
+  ) catch _ {
+    return false
+  }
+
+  colors == once and again.changed == 0
+}
+
 // A level or upright line across the whole canvas. Its near side is at the top or the left, unless
 // `is_reversed`.
 pub data Line { at: u32, is_level: Bool, is_reversed: Bool }
@@ -103,10 +169,11 @@ spec fn Line.divides(self, ink: Ink, size: Int, click: Point, patch: Point) -> B
 
 // The harm that the no-leak rule is there to stop, in words that have no ball or open area in them.
 // If each break in a line is narrower than the gap size, then a click on one side never paints the
-// middle of a bare patch on the other, whatever else is drawn.
+// middle of a bare patch on the other, whatever else is drawn and however large the spread is.
 pub fn paints_past_a_broken_line(
   ink: Ink,
   click: Click,
+  spread: u32,
   line: Line,
   pixel: Point,
 ) -> ProofOnly<Bool> {
@@ -114,7 +181,7 @@ pub fn paints_past_a_broken_line(
   spec clicked = Point { x: click.x, y: click.y }
   claim if 1 <= size <= 1 << 29 and line.divides(ink, size, clicked, pixel) { not result }
 
-  region = Region.find(ink, click) catch _ { return proof_only(false) }
+  region = Region.find_spreading(ink, click, spread) catch _ { return proof_only(false) }
   paper = ink.paper()
   near_side = line.near_side(paper)
   proof line_holds(ink, paper, ball_for(click.gap), line, near_side, clicked, pixel)
@@ -126,6 +193,7 @@ pub fn paints_past_a_broken_line(
 pub fn gesture_paints_a_patch(
   ink: Ink,
   gesture: Gesture,
+  spread: u32,
   line: Line,
   pixel: Point,
 ) -> ProofOnly<Bool> {
@@ -143,9 +211,36 @@ pub fn gesture_paints_a_patch(
     not result
   }
 
-  region = Region.find_gesture(ink, gesture) catch _ { return proof_only(false) }
+  region = Region.find_gesture_spreading(ink, gesture, spread) catch _ { return proof_only(false) }
   paper = ink.paper()
   near_side = line.near_side(paper)
   proof line_holds_a_drag(ink, paper, ball_for(gesture.gap), line, near_side, gesture.points, pixel)
   proof_only(region.has(pixel.x, pixel.y))
+}
+
+// A spread loses no pixel, takes none that's too far, and makes no difference to the gaps.
+pub fn a_click_spreads_from_its_plain_region(
+  ink: Ink,
+  click: Click,
+  spread: u32,
+) -> ProofOnly<Bool> {
+  claim result
+
+  plain = Region.find_spreading(ink, click, 0) catch _ { return proof_only(true) }
+  wider = Region.find_spreading(ink, click, spread) catch _ { return proof_only(false) }
+  prove wider.gaps() == plain.gaps()
+  proof_only(wider.is_spread_from(plain, ink.paper(), spread))
+}
+
+pub fn a_gesture_spreads_from_its_plain_region(
+  ink: Ink,
+  gesture: Gesture,
+  spread: u32,
+) -> ProofOnly<Bool> {
+  claim result
+
+  plain = Region.find_gesture_spreading(ink, gesture, 0) catch _ { return proof_only(true) }
+  wider = Region.find_gesture_spreading(ink, gesture, spread) catch _ { return proof_only(false) }
+  prove wider.gaps() == plain.gaps()
+  proof_only(wider.is_spread_from(plain, ink.paper(), spread))
 }
