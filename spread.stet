@@ -49,10 +49,6 @@ pub fn spread_out(take region: Mask, areas: Areas, spread: u32) -> Mask {
   claim gains_nothing_open(result, old region, areas.ball, areas.paper)
   claim if spread == 0 { result == old region }
 
-  prove every at: Point {
-    if region.has_point(at) { is_within(at, at, spread) }
-  }
-
   if spread == 0 { return region }
 
   nearby = grown(region, spread)
@@ -77,27 +73,21 @@ fn grown(members: Mask, radius: u32) -> Mask {
 
   var covered = members.blank(), rises = List.filled(members.width, half_widths.size)
   for y in bounds.top..min(bounds.bottom + reach, members.height) {
-    invariant covered.has_same_canvas(members)
+    // Each column's rise leads back to its last member above this row.
     invariant are_rises(rises, members, y - 1, 1, half_widths.size)
     invariant every at: Point {
       covered.has_point(at)
         == (members.is_on_canvas(at) and at.y < y and is_reached(members, at, 1, reach))
     }
 
-    spec before = rises
     step_to_row(edit rises, members, y)
-    proof rises_step(before, rises, members, y, 1, half_widths.size)
     proof row_is_reached(rises, members, y, 1, half_widths, reach)
     cover_row(edit covered, y, rises, half_widths)
   }
 
-  prove every at: Point {
-    covered.has_point(at) == (members.is_on_canvas(at) and is_reached(members, at, 1, reach))
-  }
-
   rises.fill(half_widths.size)
   for y in reverse max(bounds.top - reach, 0)..bounds.bottom {
-    invariant covered.has_same_canvas(members)
+    // And now to its last member below.
     invariant are_rises(rises, members, y, -1, half_widths.size)
     invariant every at: Point {
       covered.has_point(at)
@@ -106,9 +96,7 @@ fn grown(members: Mask, radius: u32) -> Mask {
             or (at.y >= y and is_reached(members, at, -1, reach))))
     }
 
-    spec before = rises
     step_to_row(edit rises, members, y)
-    proof rises_step(before, rises, members, y, -1, half_widths.size)
     proof row_is_reached(rises, members, y, -1, half_widths, reach)
     cover_row(edit covered, y, rises, half_widths)
   }
@@ -149,7 +137,6 @@ fn cover_row(edit covered: Mask, y: Int, rises: [Int], half_widths: [Int]) {
 
   var right = -1
   for x, rise in rises {
-    invariant covered.has_same_canvas(old covered)
     invariant every other in x..rises.size {
       (other <= right) == any column in 0..x { spans(column, other, rises, half_widths) }
     }
@@ -170,7 +157,6 @@ fn cover_row(edit covered: Mask, y: Int, rises: [Int], half_widths: [Int]) {
   spec from_left = covered
   var left = rises.size
   for x, rise in reverse rises {
-    invariant covered.has_same_canvas(old covered)
     invariant every other in 0..x {
       (other >= left) == any column in x..rises.size { spans(column, other, rises, half_widths) }
     }

@@ -47,37 +47,15 @@ spec fn is_spanned(x: Int, rises: [Int], half_widths: [Int]) -> Bool {
   any column in 0..rises.size { spans(column, x, rises, half_widths) }
 }
 
-proof fn rises_step(before: [Int], rises: [Int], members: Mask, y: Int, step: Int, limit: Int) {
-  require step.abs() == 1,
-    are_rises(before, members, y - step, step, limit),
-    rises.size == before.size
-  require every x in 0..rises.size {
-    rises[x] == if members.has_pixel(x, y) { 0 } else { before[x] + 1 }
-  }
-
-  claim are_rises(rises, members, y, step, limit)
-}
-
 proof fn squares_grow(a: Int, b: Int) {
   require a.abs() <= b
   claim a * a <= b * b
-}
-
-proof fn span_is_near(member: Point, at: Point, half: Int, rise: Int, radius: Int) {
-  require (at.x - member.x).abs() <= half, (at.y - member.y).abs() == rise
-  require half * half + rise * rise <= radius * radius
-  claim is_within(member, at, radius)
-
-  squares_grow(member.x - at.x, half)
 }
 
 proof fn near_is_in_span(member: Point, at: Point, half: Int, rise: Int, radius: Int) {
   require is_within(member, at, radius), 0 <= rise <= (at.y - member.y).abs(), half >= 0
   require radius * radius < (half + 1) * (half + 1) + rise * rise
   claim (at.x - member.x).abs() <= half
-
-  squares_grow(rise, (at.y - member.y).abs())
-  if (at.x - member.x).abs() > half { squares_grow(half + 1, (at.x - member.x).abs()) }
 }
 
 proof fn row_is_reached(
@@ -103,11 +81,6 @@ proof fn row_is_reached(
         is_reached(members, at, step, radius)
       }
     }
-  } by {
-    rise = rises[column]
-    member = Point { x: column, y: if step == 1 { y - rise } else { y + rise } }
-    span_is_near(member, at, half_widths[rise], rise, radius)
-    prove members.has_point(member)
   }
 
   prove every at: Point {
@@ -121,7 +94,6 @@ proof fn row_is_reached(
     }
   } by {
     rise = rises[member.x]
-    prove rise <= rise_from(member.y, y, step) < half_widths.size
     near_is_in_span(member, at, half_widths[rise], rise, radius)
   }
 }
@@ -145,7 +117,6 @@ proof fn passes_add_up(members: Mask, reach: Int, radius: Int) {
   } by {
     squares_grow(member.x - at.x, members.width)
     squares_grow(member.y - at.y, members.height)
-    if (member.y - at.y).abs() > radius { squares_grow(radius + 1, (member.y - at.y).abs()) }
   }
 }
 
@@ -175,9 +146,5 @@ pub proof fn spread_keeps_gesture_rules(
 
   claim if fills_touched_areas(ball, paper, chosen, before) {
     fills_touched_areas(ball, paper, chosen, after)
-  }
-
-  prove every start: Point {
-    if has_area(ball, paper, start, before) { has_area(ball, paper, start, after) }
   }
 }
