@@ -3,7 +3,8 @@
 A paint bucket for hand-drawn line art, as a library for C++. It fills the area around a click without
 leaking through small gaps, reaches into sharp tips, tucks the color beneath the ink's soft edges, and
 reports the gaps that it closed. A lasso or a drag fills many areas at once, and any fill can keep the
-colors that are already there. Your program keeps the layers and the undo history.
+colors that are already there, or spread its own a little further for print. Your program keeps the
+layers and the undo history.
 
 ## Using it
 Put this in main.cpp.
@@ -71,18 +72,37 @@ Add this to the end of `main`:
 ```
 For a click that keeps colors, call `bucket_fill_keeping`.
 
+### Spreading the color, for print
+A spread takes the color a number of pixels further than the tuck, measured in a straight line. It goes past the
+middle of a line, and covers pinholes, highlights and shading. **It never enters another open area or its tips,**
+through a closed gap or over a thin line. The bounds and the count include it, and the gaps are as without it.
+
+Add this to the end of `main` too:
+```cpp
+  // A click in the right room stops short of the line. With a spread, it goes beneath it too.
+  click = {.x = 30, .y = 5, .gap = 6, .tuck = 0};
+  paint.color = 0xff00cc44;
+  const uint32_t spread = 3;
+  filled = bucket_fill_spreading(&ink, &click, spread, layer, width, &paint, {});
+  if (filled.kind != bucket_FilledOrProblem_ok) return 1;
+  std::printf("%lld pixels\n", (long long)filled.ok.changed);  // 397 pixels: 380 of paper, and 17 of ink
+  bucket_drop_Filled(&filled.ok);
+```
+For a lasso or a drag, call `bucket_fill_gesture_spreading`. To find a region first, call
+`bucket_Region_find_spreading` or `bucket_Region_find_gesture_spreading`. The other calls have no spread.
+
 ### Undo, and calls that abort
-For undo, call `bucket_Region_find` or `bucket_Region_find_gesture`, save the pixels in `bucket_Region_bounds`,
+For undo, call one of the `bucket_Region_find` functions, save the pixels in `bucket_Region_bounds`,
 and then call `bucket_Region_paint` or `bucket_Region_paint_keeping`, as hosts/cpp/canvas.hpp does. A whole
-gesture is one region, so it's one step to undo.
+gesture is one region, with its spread, so it's one step to undo.
 
 Running out of memory, or passing a call a color layer that overlaps its ink or its selection, aborts the
 process unless the call is inside `bucket_TRY`, as in hosts/cpp/tests.cpp. So to select by the color layer's
 own alpha, pass a copy of it.
 
 ### The demo
-It colors a sketched face with clicks, a drag and a lasso, undoes a drag that spoils it, and writes the
-picture to out/demo.ppm:
+It colors a sketched face with clicks, a drag and a lasso, undoes a drag that spoils it, spreads the hair's
+color, and writes the picture to out/demo.ppm:
 ```sh
 c++ -std=c++17 -O2 -fvisibility=hidden -Iout hosts/cpp/demo.cpp out/libbucket.a -pthread -o out/demo
 (cd out && ./demo)
@@ -95,15 +115,20 @@ c++ -std=c++17 -O2 -fvisibility=hidden -Iout hosts/cpp/demo.cpp out/libbucket.a 
    point (basins.stet).
 3. Wherever the area ends on bare paper, a gap is reported (gaps.stet).
 4. The color creeps beneath the ink as far as each line's darkest part (tuck.stet).
+5. Any spread adds the pixels near all that, but for those of other open areas (spread.stet).
 
 A gesture's points are turned into the pixels that it encloses or touches (paths.stet). Steps 1 and 2 then
-find all of its areas together (sweeps.stet), and steps 3 and 4 treat them as one.
+find all of its areas together (sweeps.stet), and steps 3 to 5 treat them as one.
 
 On an A4 page at 600 dpi (35 million pixels), a click takes about 0.1 s for a small area, and 0.2 to 1 s
 for the whole background. A gap size so large that the ball fits nowhere takes about 5 s and 700 MB.
 A gesture of 4,000 points over 14,100 areas takes about 1 s at a gap size of 6. On scribbles it takes 1 to 3 s at a
 gap size of 20, and about 5 s at 60. Where the gap size leaves most of the page too narrow for the ball, or
-is in the thousands, it takes 5 to 11 s and up to 900 MB. NOTES.md has the finer rules.
+is in the thousands, it takes 5 to 11 s and up to 900 MB.
+
+A spread of any size adds under 1 s at gap sizes up to 20 on line art. If it reaches a large stretch of paper
+that's too narrow for the ball, it has to find whose tips those are. That adds about 3 s for a page of
+screentone, or of scribbles at a gap size of 60, and about 5 s at 300. NOTES.md has the finer rules.
 
 ## Limits
 - **The selection only clips the paint.** Its edge isn't a wall, and it doesn't choose a gesture's areas.
@@ -116,10 +141,13 @@ is in the thousands, it takes 5 to 11 s and up to 900 MB. NOTES.md has the finer
 - **The paper just behind a wide break can belong to the open area in front of it.** At a gap size of 20, a
   click in a thin strand, 5 pixels behind a break of 19, fills the background. So does a drag through there.
 - **Color goes only as far under shading as the tuck,** if the shading is on the ink layer and above the
-  tolerance. A higher tolerance fills it, but overlooks lines that faint.
+  tolerance. A spread takes it further. A higher tolerance fills it, but overlooks lines that faint.
+- **A spread leaves a white spot that's large enough to be an open area.** At a gap size of 0 or 1, a pinhole of
+  2 by 2 pixels is. It does paint into a neighboring strand that's too thin for the ball, and a large spread
+  takes the ink on the far side of other areas.
 
 ## What's proved, and what's tested
-These are proved for every drawing, gap size and tolerance, for calls that return:
+These are proved for every drawing, gap size, tolerance and spread, for calls that return:
 - **Paint doesn't leak.** A ball as wide as the gap size can be put down on the click, so that it can roll
   to every painted pixel that's in any open area. rolling.stet states this from the pixels alone.
 - **A broken line holds.** If a level or upright line crosses the canvas, and each break in it is narrower
@@ -135,6 +163,9 @@ These are proved for every drawing, gap size and tolerance, for calls that retur
 - **A drag paints no open area that it doesn't touch.** The ball can roll to each painted pixel that's in an open
   area, from somewhere that it covers a touched pixel. A broken line holds, as above, if all of the drag's
   points are on one side. Each touched pixel of paper is filled, with all that's proved for a click there.
+- **A spread only adds what's near.** The region keeps each pixel that it has with no spread, and gains none
+  that's further from those than the spread. It gains all the ink that's within the spread, and the gaps and
+  the clicks and gestures that are refused stay the same.
 - The pixels that a lasso encloses, or a drag touches, are just those that NOTES.md says.
 - Each selected pixel of the region gets the color, unless you're keeping the one it has. No other pixel changes.
 - **Your colors are kept.** If you name the value for "not colored yet", no pixel that holds another changes.
@@ -161,6 +192,7 @@ These are only tested:
 - That a lasso does fill each area that's all inside it, and leaves one that has only a tip outside. That a
   drag fills exactly what its clicks would.
 - How far the color is tucked beneath the ink, which specks it takes, and that it leaves shading and highlights.
+- Which narrow paper a spread takes: that it covers pinholes and thin strands, and leaves other areas' tips.
 - The gap reports, the exact count of changed pixels, which `Problem` a refusal names, and that the bounds
   are no larger than they need to be.
 - That calls return. Indexes, sums and a few rules about masks are checked at run time, and would panic.
@@ -171,5 +203,6 @@ doesn't overlap it. The `bucket_Region_paint` calls aren't given the ink, so the
 right layer.
 
 The tests compare fills with a plain ball on random sketches and mazes, and try gap sizes up to 1201 and
-every tolerance. They compare gestures with separate clicks, at gap sizes up to 70. Every drawing is synthetic.
+every tolerance. They compare gestures with separate clicks, at gap sizes up to 70, and spreads with measuring to
+each pixel. Every drawing is synthetic.
 test/hosts.sh builds and runs the C++ tests, the demo and the full-size pages. The longer lemmas are in proofs/.
