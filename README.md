@@ -147,22 +147,24 @@ screentone, or of scribbles at a gap size of 60, and about 5 s at 300. NOTES.md 
   takes the ink on the far side of other areas.
 
 ## What's proved, and what's tested
-These are proved for every drawing, gap size, tolerance and spread, for calls that return:
-- **Paint doesn't leak.** A ball as wide as the gap size can be put down on the click, so that it can roll
-  to every painted pixel that's in any open area. rolling.stet states this from the pixels alone.
-- **A broken line holds.** If a level or upright line crosses the canvas, and each break in it is narrower
-  than the gap size, then a click on one side never paints the middle of a bare patch on the other. The
-  click and that pixel have to be more than half the gap size from the line, and the patch has to reach
-  that far on every side (proved.stet).
-- **The clicked area is filled.** The region has the clicked pixel. If the click is in an open area, it also
-  has all that the ball can cover from there. This leaves out a pixel, or a click, that the ball could
-  also cover from somewhere that it can't roll to, as it can in the mouth of a gap.
-- **A lasso paints no open area that it doesn't enclose.** Each painted pixel that's in an open area is inside
-  the loop. It's also in an area whose other pixels are all inside and all painted, leaving out its tips and
-  the mouths of its gaps. So the middle of a bare patch that's outside the loop is never painted.
-- **A drag paints no open area that it doesn't touch.** The ball can roll to each painted pixel that's in an open
-  area, from somewhere that it covers a touched pixel. A broken line holds, as above, if all of the drag's
-  points are on one side. Each touched pixel of paper is filled, with all that's proved for a click there.
+The proofs protect *open areas*, which are where a ball as wide as the gap size can roll about. **They don't say
+who gets the paper that's too narrow for the ball, such as a hair's tip.** A break beside a tip can let a neighbor's
+color fill it, and a tip in hard-edged ink can keep a few white pixels. REVIEWS.md has examples.
+
+These are proved for every drawing, gap size, tolerance and spread, for calls that return. The *region* is the
+pixels that a click or a gesture finds, before your selection and kept colors limit the paint.
+- **Paint doesn't leak into another open area.** The ball can be put down on the click, so that it can roll to
+  every painted pixel that's in an open area. rolling.stet states this from the pixels alone.
+- **A broken line holds.** Say that a level or upright line crosses the canvas, and each break in it is narrower
+  than the gap size. Then a click on one side never paints a pixel on the other that has bare paper all around it.
+  Both have to be more than half the gap size from the line, and the bare paper has to reach that far on every
+  side (proved.stet).
+- **The clicked area is filled, as far as the ball goes.** The region has the clicked pixel. If that's in an open
+  area, it also has all that the ball can cover as it rolls from there.
+- **A lasso paints no open area that it doesn't enclose.** Nor does it fill one part of an open area without the
+  rest. So a pixel outside the loop that has bare paper all around it, as above, is never painted.
+- **A drag paints no open area that it doesn't touch.** A broken line holds, as above, if all of the drag's points
+  are on one side. Each touched pixel of paper is in the region, and so is its open area, as for a click.
 - **A spread only adds what's near.** The region keeps each pixel that it has with no spread, and gains none
   that's further from those than the spread. It gains all the ink that's within the spread, and the gaps and
   the clicks and gestures that are refused stay the same.
@@ -179,13 +181,13 @@ These are proved for every drawing, gap size, tolerance and spread, for calls th
 The proofs of which areas a gesture fills rest on two facts that are checked on every call, and would panic:
 that a ball which was found for a pixel covers it, and that no open pixel was missed.
 
-**Where the no-leak proof stops.** It only protects open areas. It says nothing about paper that's too
-narrow for the ball, about ink, or about a *cramped* spot, where the ball has no play and can't roll 20
-pixels (NOTES.md). The proof takes a gap to be closed if the ball can't roll through it. That this is so of
-every gap narrower than the chosen size is proved for level and upright lines, and only tested for others.
-The ball also bulges through a gap that it can't pass, by up to half its size. The proof lets paint go that
-far, and lets a click in the bulge fill the area that the ball is in. For a drag that touches the mouth
-of a gap, it allows the areas on both sides.
+**Where the proofs about areas stop.** This goes for a click, a lasso and a drag alike.
+- Like narrow paper, ink isn't part of an open area. Nor is a *cramped* spot (see Limits).
+- They take a gap to be closed if the ball can't roll through it. That every gap narrower than the chosen size
+  stops the ball is proved for level and upright lines, and only tested for others.
+- The ball bulges through a gap that it can't pass, by up to half its size, and the proofs let paint go that far.
+  Where it can cover a pixel from both sides, in the *mouth* of a gap, they don't say which side gets it. For a click
+  or a drag there, they don't promise that either side is filled. A click may fill one side, and a drag both.
 
 These are only tested:
 - Who gets the narrow paper: tips, corners, thin strands, cramped spots and the mouth of a gap.
@@ -193,8 +195,9 @@ These are only tested:
   drag fills exactly what its clicks would.
 - How far the color is tucked beneath the ink, which specks it takes, and that it leaves shading and highlights.
 - Which narrow paper a spread takes: that it covers pinholes and thin strands, and leaves other areas' tips.
-- The gap reports, the exact count of changed pixels, which `Problem` a refusal names, and that the bounds
-  are no larger than they need to be.
+- The gap reports, whose ends can be misplaced where several lines stop short of a junction (REVIEWS.md).
+- The exact count of changed pixels, which `Problem` a refusal names, and that the bounds are no larger than
+  they need to be.
 - That calls return. Indexes, sums and a few rules about masks are checked at run time, and would panic.
   Only the checks of a layer's shape are proved not to.
 
