@@ -59,3 +59,60 @@ All of it was through the released C library, from C++ callers that aren't commi
 - Four threads at once, no points, the extreme coordinates, and the largest gap size, tuck and spread together.
 - A4 pages of noise, dust, hatching and gray, in 16 s at worst. A blank canvas 65,536 square took 21 s and 6 GB, and
   one 2^29 by 8 took 33 s and 11 GB. One more row than the first is refused.
+
+## 2027-01-07, a second review, at 2b5c352
+This looked where the first didn't. The code is the same, so the first review's bugs still stand. The tolerance, the
+tuck and a *hard line* are as above.
+
+### Bugs, worst first
+**1. A long, slender tip is cut off and left white, though its lines have no break.**
+- Input: a canvas 525 by 40, with a triangle of hard lines 3 thick, at opacity 255, through (10, 10), (510, 11) and
+  (510, 29). Its tip is about 2 degrees. Click inside it at (500, 20), with a gap size of 6.
+- Right answer: all 3,095 pixels of paper that are connected to the click are painted, by rule 5, and no gap is
+  reported. The outline is closed, and the lines only converge. Each other gap size from 2 to 12 paints them all.
+- What it did: it left 552 of them white, which is all of the tip from x = 103 to 260. It reported a gap from
+  (261, 13) to (260, 17), straight across the hair. A tuck of 1000 or a spread of 3 leaves the same 552.
+- This isn't the first review's bug 1, which is a few enclosed pixels. Antialiased ink does it too. With
+  `Canvas::stroke` lines 3 thick through (10, 10), (525, 15) and (525, 33), on a canvas 540 by 45, a click at
+  (515, 24) with a gap size of 8 leaves 931 of 2,962 pixels.
+- How often: of antialiased tips that lie within about 5 degrees of level, at gap sizes 2 to 12, it cut off 35% at
+  half a degree, 8% at 1 degree, under 1% at 2, and none at 3. Of curved locks 600 or 1,200 pixels long, at any
+  angle, it cut off 6 of 2,000, and the worst lost 11,185 pixels. Locks 150 or 300 long were all filled.
+  Neither README.md nor NOTES.md gives a least angle for a tip.
+
+**2. The tuck crosses an unbroken line into a band of shading that's a little wider than the tuck.**
+- Input: a canvas 130 by 40. Columns 30 to 32 are a line of opacity 230, and columns 33 to 67 are shading of opacity
+  100. The rest is bare. Click (5, 5), with a gap size of 6.
+- Right answer: nothing right of column 32 is painted. NOTES.md says that the tuck doesn't cross a line to shading
+  that's at least 7 pixels across, if the line is at least 32 more opaque. With the shading one column wider, or a
+  tuck of 31, the color does stop in the line.
+- What it did: it painted columns 33 to 35 too, which is a stripe of 120 pixels that shows through the shading on
+  the wrong side of the line.
+- It happens when the band is 1 to 3 pixels wider than the tuck, and has paper on its far side. It did so behind a
+  solid line 1 thick, and a line of opacity 200 that's 6 thick. Behind an antialiased black line 2 thick, bands 2 or
+  3 wider did it at each slope and tuck that was tried. A solid hard line 2 thick held, and a widening shadow was clean.
+
+### For the owner to decide
+1. **Should a break be closed when there's shading behind it?** On a canvas 120 by 100, make columns 38 to 41 solid,
+   and all that's right of them shading of opacity 100. Erase the line in row 50 alone. At a gap size of 12, a click
+   at (5, 5) goes through that break of 1, and paints a triangle of 1,024 pixels under the shading, as far as
+   x = 73. No gap is reported. Shading isn't an open area, so rule 1 allows it, but it looks just like a leak.
+2. **May a shaded hair's tip take the background's color, through unbroken lines?** On a canvas 340 by 100, shade a
+   triangle through (20, 50), (320, 30) and (320, 70) at opacity 100, and outline it with antialiased lines 2 thick.
+   At a gap size of 6, a click at (5, 5) paints 10 pixels of the shading in its tip, or 50 if the lines are 230.
+   NOTES.md calls pale ink that thin a crease, though here it's the end of a wide patch.
+
+### What was tried
+All of it was through the released C library, from C++ callers that aren't committed. Nothing panicked.
+- 12,580 clicks on random curved sketches, each done again with interleaved and padded layers, a random selection,
+  kept colors and a spread. Every pixel and count agreed. Of 13,732 gaps, 4 were over 2 pixels longer than the gap
+  size, and none was a tenth longer.
+- The same clicks on a mirrored drawing. In 3% of them, over 100 pixels differed. The two that differed most were
+  clicks on the very line where two areas meet. The rest weren't looked into.
+- About 15,000 closed tips, straight and curved, of half a degree to 10 degrees, which found bug 1.
+- Bands of shading up to 69 wide, which found bug 2. Grainy pencil lines 4 to 30 thick, where the two sides' colors
+  never overlapped, and left 1 pixel bare at most.
+- 18,000 calls in a row, and 9,000 regions found on short-lived threads and then painted and freed on another.
+  Memory didn't grow. The library also works from inside a shared object, as a plug-in would use it.
+- A strip 1,600 by 60,000 took 1 to 3 s at gap sizes 8 and 60, and 29 s at 1,500. On A4, a gesture of 100,000
+  points took 1.4 s at most, one over screentone under 4 s, and gap sizes of 1,000 to 4,900 under 10 s.
