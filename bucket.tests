@@ -1,7 +1,7 @@
 import random
 import ./mask { Mask }
 import ./samples {
-  mask_of, path_of, plain_grown, plain_open_areas, points, random_path, sketch_or_maze,
+  Stroke, mask_of, path_of, plain_grown, plain_open_areas, points, random_path, sketch_or_maze,
 }
 
 // A drawing's characters: # is solid ink, % is nearly solid, + is soft ink that holds paint back,
@@ -936,4 +936,84 @@ test "a spread adds all that's near but for other open areas, and keeps the gaps
   expected = plain_grown(region, spread).without(drawing.open_areas_with_tips()).union(region)
   expect after.pixels == points(expected)
   expect after.filled.bounds == expected.bounds() and after.filled.gaps == before.filled.gaps
+}
+
+// Hard ink has one opacity. Soft ink fades out over a pixel, as the small caller's does.
+type Pen = hard(u8) | soft
+
+fn Pen.opacity_at(self, depth: F64) -> u8 {
+  match self {
+    :hard(opacity) => if depth >= 0.0 { opacity } else { 0 }
+    :soft => u8((255.0 * (depth + 0.5)).to_int_clamped(0, 255))
+  }
+}
+
+// A closed outline through some corners.
+fn Drawing.outlined(
+  size: (Int, Int),
+  corners: [(F64, F64)],
+  thickness: F64,
+  pen: Pen,
+  click: Click,
+) -> Drawing {
+  sides = List.filled_by(corners.size, i => {
+    Stroke.between(corners[i], corners[(i + 1) % corners.size], thickness)
+  })
+
+  Drawing.of(size.0, size.1, click, (x, y) => {
+    var opacity: u8 = 0
+    for side in sides { opacity = max(opacity, pen.opacity_at(side.depth_at(x, y))) }
+    opacity
+  })
+}
+
+// The paper that's connected to a pixel.
+fn Drawing.paper_at(self, x: Int, y: Int) -> Mask {
+  paper = @ink().paper()
+  paper.reached_from(paper.only(paper.cell(x, y)))
+}
+
+// The drawing's click, a drag there, and a lasso of all but the canvas's edge each have to paint
+// just this paper, and report no gap.
+fn Drawing.expect_each_tool_fills(self, expected: Mask) {
+  (right, bottom) = (@width - 2, @height - 2)
+  paper = @ink().paper()
+  for outcome in [
+    @spread(0),
+    @drag([(@click.x, @click.y)]),
+    @lasso([(1, 1), (right, 1), (right, bottom), (1, bottom)]),
+  ] {
+    painted = outcome.pixels.filter(at => paper.has(paper.cell(at.x, at.y)))
+    expect painted.size == points(expected).size
+    expect painted == points(expected) and outcome.filled.gaps == []
+  }
+}
+
+test "a long, slender tip is filled at each gap size, with no gap reported" {
+  click = Click { x: 500, y: 20, gap: u32(each(2..13)), tuck: usual_tuck }
+  corners = [(10.0, 10.0), (510.0, 11.0), (510.0, 29.0)]
+  hair = Drawing.outlined((525, 40), corners, 3.0, :hard(255), click)
+  expect points(hair.paper_at(500, 20)).size == 3_095
+  hair.expect_each_tool_fills(hair.paper_at(500, 20))
+}
+
+test "a long, slender tip is filled in antialiased ink too" {
+  click = Click { x: 515, y: 24, gap: 8, tuck: usual_tuck }
+  corners = [(10.0, 10.0), (525.0, 15.0), (525.0, 33.0)]
+  hair = Drawing.outlined((540, 45), corners, 3.0, :soft, click)
+  expect points(hair.paper_at(515, 24)).size == 2_962
+  hair.expect_each_tool_fills(hair.paper_at(515, 24))
+}
+
+test "a corridor stays bare if the ball has play there, or its door is 2 pixels too narrow" {
+  (last_row, changed) = each((18, 2_407), (17, 2_406))
+  drawing = Drawing.of(200, 60, Click { x: 10, y: 30, gap: 8, tuck: 0 }, (x, y) => {
+    is_paper = x < 40 or if x == 40 { 11 <= y < last_row } else { 10 <= y <= last_row }
+    if is_paper { 0 } else { 255 }
+  })
+
+  for outcome in [drawing.spread(0), drawing.drag([(10, 30)])] {
+    expect outcome.filled.changed == changed and outcome.filled.gaps.size == 1
+    expect outcome.filled.bounds.right == 41
+  }
 }

@@ -119,13 +119,21 @@ pub fn Stroke.heading(from: (F64, F64), degrees: F64, length: F64, thickness: F6
   Stroke { x: from.0, y: from.1, dx: angle.cos(), dy: angle.sin(), length, thickness }
 }
 
+pub fn Stroke.between(from: (F64, F64), to: (F64, F64), thickness: F64) -> Stroke {
+  (right, down) = (to.0 - from.0, to.1 - from.1)
+  length = (right.powi(2) + down.powi(2)).sqrt()
+  Stroke { x: from.0, y: from.1, dx: right / length, dy: down / length, length, thickness }
+}
+
+// How far a pixel's center is inside the stroke's edge. It's negative outside.
+pub fn Stroke.depth_at(self, x: Int, y: Int) -> F64 {
+  (right, down) = (F64(x) - @x, F64(y) - @y)
+  along = (right * @dx + down * @dy).clamp(0.0, @length)
+  @thickness / 2.0 - ((right - along * @dx).powi(2) + (down - along * @dy).powi(2)).sqrt()
+}
+
 pub fn paper_around(strokes: [Stroke], width: Int, height: Int) -> Mask {
-  mask_of(width, height, (x, y) => strokes.all(stroke => {
-    (right, down) = (F64(x) - stroke.x, F64(y) - stroke.y)
-    along = (right * stroke.dx + down * stroke.dy).clamp(0.0, stroke.length)
-    away = ((right - along * stroke.dx).powi(2) + (down - along * stroke.dy).powi(2)).sqrt()
-    away > stroke.thickness / 2.0
-  }))
+  mask_of(width, height, (x, y) => strokes.all(stroke => stroke.depth_at(x, y) < 0.0))
 }
 
 // A place where the ball fits, with all the positions that it can roll to and the pixels under
