@@ -97,6 +97,41 @@ test "the pixel grid doesn't pinch off a slender tip" {
   for degrees in 0..90 { expect_tip_filled(F64(degrees), 1.8, 3) }
 }
 
+// Paper between two lines that only converge, from `root` pixels apart at the left to nothing. It
+// starts at a slope, and may bend.
+fn slender_hair(edit rng: random.Rng, root: F64) -> Mask {
+  length = 200 + rng.below(1_000)
+  slope = if rng.chance(0.8) { 0.06 * rng.float() } else { 0.9 + 0.2 * rng.float() }
+  bend = if rng.chance(0.5) { 0.0 } else { 0.1 * rng.float() / F64(length) }
+  top = root + rng.float()
+  height = (2.0 * top + F64(length) * (slope + bend * F64(length))).to_int_clamped(1, 2_000)
+  mask_of(length, height, (x, y) => {
+    along = F64(x)
+    below = F64(y) - top - along * (slope + bend * along)
+    across = below / (1.0 + (slope + 2.0 * bend * along).powi(2)).sqrt()
+    across.abs() < root / 2.0 * (1.0 - along / F64(length))
+  })
+}
+
+type HairSize = Int where 2 <= it <= 16
+
+test "where two lines only converge, a click at the root fills all between them" (
+  seed: u32,
+  size: HairSize,
+) {
+  var rng = random.new(seed)
+
+  // The ball may have plenty of play at the root, or none.
+  paper = slender_hair(edit rng, F64(size) + 4.0 * rng.float().powi(2))
+  ball = Ball { size }
+  root = points(ball.positions(paper)).min_by(at => at.x) else return
+  clicked = paper.only(paper.cell(root.x, root.y))
+  areas = Areas(paper, ball)
+  hair = paper.reached_from(clicked)
+  expect points(hair.without(areas.at(paper.cell(root.x, root.y)))).size == 0
+  expect areas.at_each(clicked).words == hair.words and areas.within(hair).words == hair.words
+}
+
 test "clicks on neighboring areas leave no seam, and don't overlap" (seed: u32, size: SmallSize) {
   paper = sketch_or_maze(seed, size)
   areas = Areas(paper, Ball { size })
