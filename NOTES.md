@@ -29,6 +29,11 @@ Rules 1 to 7 hold for a lasso and a drag as they do for a click. All of them hol
 - An open area is any place where the ball fits, unless it's *cramped*: the ball has no play there (it
   can't roll around a square of four positions, or a pixel in each of the four directions), and it can't
   roll 20 pixels across or down either. A cramped spot is shared out as narrow paper is.
+- A longer stretch with no play is a tip, and not an open area, if a ball that's one size smaller can get into it
+  from another place where the ball fits. That ball may step diagonally. The stretch goes to the area at the
+  other end of that way, and never through a narrower door. Between two such ways, it's divided at the narrowest.
+- Such a stretch stays an open area if another one's ball bulges into it through a narrower door. Stretches with
+  no way to any open area are a strand of their own, which a spread leaves.
 - A click in a tip or a corner fills just the narrow part, and reports the place where it stopped as a gap.
 - The ball bulges through a gap that it can't pass. If it has no room on the far side, all that it covers
   there belongs to the open area.

@@ -1,5 +1,5 @@
 // Divides the paper into the areas that an artist sees, as if the gaps in the ink were closed.
-part sweeps, proofs/areas, proofs/sweeps
+part snug, sweeps, proofs/areas, proofs/snug, proofs/sweeps
 
 import ./ball { Ball, covers_by_rings, fits_on_canvas }
 import ./basins { Basins }
@@ -11,7 +11,8 @@ import ./nearest { Sites, is_nearest, squared_distance }
 import ./rolling {
   belongs_to, can_reach, can_reach_from_any, covers_any, fills_touched_areas, has_area,
   has_only_enclosed_areas, has_only_touched_areas, can_roll, fills_its_area, has_no_leak, has_play,
-  is_in_the_open, is_open_position, is_pen,
+  is_in_the_open, is_open_position, is_pen, has_way_between, has_way_in, holds_ways, is_on_a_way,
+  nearly_fits,
 }
 
 // An open area is all that the ball can cover as it rolls about. The rest of the paper is narrow.
@@ -22,6 +23,8 @@ pub type Areas {
   positions: Mask,
   open: Mask,
   narrow: Mask,
+  // The ways that lead to the tips where the ball fits snugly. Each is shared out as one piece.
+  lanes: Mask,
 }
   claim is_track(@positions, @ball, @paper)
   claim every at: Point {
@@ -34,8 +37,7 @@ pub type Areas {
     @narrow.contains(cell) == (@paper.contains(cell) and not @open.contains(cell))
   }
 
-// How far the ball has to roll for a snug corridor to be an open area. In a tip whose lines are at
-// least 3 degrees apart, it never rolls this far beyond a pinch that the pixel grid made.
+// How far the ball has to roll for a snug corridor to be an open area.
 const long_roll = 20
 
 pub fn Areas.new(take paper: Mask, ball: Ball) -> Areas {
@@ -44,18 +46,23 @@ pub fn Areas.new(take paper: Mask, ball: Ball) -> Areas {
   // Where a slanted tip narrows to the ball's size, the pixel grid leaves stray spots where the
   // ball just fits and can't roll out. Counting those as open areas would cut the tip off. So
   // somewhere in an open area, the ball has to have a pixel of play both across and down, or else
-  // it has to be able to roll a long way.
+  // it has to be able to roll a long way, in a stretch that isn't part of a slender tip.
   fitting = ball.positions(paper)
   roomy = fitting.reached_from(fitting.interior().union(fitting.square_corners()))
   spec all = fitting
   snug = fitting.without(roomy)
   long = snug.reached_from(snug.one_of_each_long_part(long_roll))
-  spec corridors = long
-  positions = long.union(roomy)
-  proof has_open_positions(all, roomy, snug, corridors, positions, ball, paper)
+  spec stretches = long
+  proof are_tracks(all, roomy, snug, stretches, ball, paper)
+  tips = SnugTips.find(long, roomy, fitting, ball, paper)
+  corridors = if tips is some(found) { long.without(found.positions) } else { long }
+  spec kept = corridors
+  positions = corridors.union(roomy)
+  proof has_open_positions(all, roomy, snug, stretches, kept, positions, ball, paper)
   open = ball.cover(positions)
   proof part_by_points(open, paper)
-  Areas { narrow: paper.without(open), paper, ball, positions, open }
+  lanes = if tips is some(found) { found.lanes(positions, open) } else { paper.blank() }
+  Areas { narrow: paper.without(open), paper, ball, positions, open, lanes }
 }
 
 // The pixels that a click on this bit of paper fills.
@@ -92,7 +99,8 @@ pub fn Areas.specks(self) -> Mask {
   @narrow.without(@narrow.reached_from(@narrow.touching(@open).union(@paper.interior())))
 }
 
-// Those of `pixels` that are outside a filled region, and in an open area or one of its tips.
+// Those of `pixels` that are outside a filled region, and in an open area or one of its tips. A
+// strand with a lane in it counts as an open area here, since it isn't too thin for the ball.
 pub fn Areas.others_among(self, pixels: Mask, region: Mask) -> Mask {
   proved require pixels.has_same_canvas(@paper), region.has_same_canvas(@paper)
   claim result.has_same_canvas(@paper)
@@ -107,7 +115,7 @@ pub fn Areas.others_among(self, pixels: Mask, region: Mask) -> Mask {
   }
 
   // Sharing out narrow paper is slow, so this skips what can't be a tip of one of those areas.
-  others = @open.without(region)
+  others = @lanes.intersection(@narrow).union(@open).without(region)
   wanted = pixels.without(region)
   pockets = @narrow.reached_from(@narrow.touching(others))
   basins = @basins_from(pockets.intersection(wanted))
@@ -137,7 +145,7 @@ fn Areas.basins_from(self, seeds: Mask) -> Basins {
   // Paper that's much more than the ball's radius from any ink is well inside an open area. And
   // no pixel is farther from the frame than the canvas is wide.
   reach = min(@ball.size + 4, @paper.width)
-  Basins(pockets, rim, Sites.outside(@paper, reach), @ball)
+  Basins(pockets, rim, @lanes, Sites.outside(@paper, reach), @ball)
 }
 
 // A ball bulges through a gap from each side, so some pixels can be covered from two open areas.

@@ -3,7 +3,7 @@ import ./mask { Point, Side }
 import ./paths { enclosed_by, touched_by }
 import ./samples {
   Stroke, beside, marked, mask_of, paper_around, pixels_under_ball, plain_flood, plain_open_areas,
-  points, random_path, scattered, sketch, sketch_or_maze,
+  plain_places, points, random_path, scattered, sketch, sketch_or_maze,
 }
 
 type SmallSize = Int where 1 <= it <= 7
@@ -24,14 +24,35 @@ test "a click fills its own open area, and none of another" (
   expect filled.has(click) and plain_flood(Set.of(bare), click).has_all(filled)
 
   open_areas = plain_open_areas(paper, size)
+  places = plain_places(paper, size)
   owned = open_areas.map(area => {
-    area.filter(pixel => open_areas.count(other => other.has(pixel)) == 1)
+    area.filter(pixel => places.count(other => other.pixels.has(pixel)) == 1)
   })
 
   expect owned.count(pixels => filled.has_any(pixels)) <= 1
   for i, pixels in owned {
     if pixels.has(click) { expect filled.has_all(pixels) }
     if not open_areas[i].has(click) { expect not filled.has_any(pixels) }
+  }
+}
+
+test "an open area's paint only enters a snug stretch by a way that's about a pixel too narrow" (
+  seed: u32,
+  size: SmallSize,
+) {
+  paper = sketch_or_maze(seed, size)
+  areas = Areas(paper, Ball { size })
+  places = plain_places(paper, size)
+  for room in places.filter(place => place.has_play()) {
+    click = room.pixels.keys()
+        .first_where(at => { places.count(place => place.pixels.has(at)) == 1 })
+      else continue
+    filled = areas.pixels_at(click)
+    for stretch in places.filter(place => not place.has_play()) {
+      if not stretch.entrances(paper, size).has_any(room.positions) {
+        expect not filled.has_any(stretch.pixels.difference(room.pixels))
+      }
+    }
   }
 }
 
@@ -450,7 +471,7 @@ test "the other open areas and their tips are what clicks in them fill" (
   paper = any_paper(seed, size)
   areas = Areas(paper, Ball { size })
   var filled = paper.blank()
-  for at in plain_open_areas(paper, size).flat_map(area => area.keys()) {
+  for at in plain_places(paper, size).flat_map(place => place.pixels.keys()) {
     click = paper.cell(at.x, at.y)
     if not filled.has(click) { filled = filled.union(areas.at(click)) }
   }

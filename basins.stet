@@ -20,6 +20,10 @@ const hand_noise = parts_per_pixel * 3 / 2
 // It's half a diagonal, rounded up.
 const corner_to_center = parts_per_pixel * 3 / 4
 
+// This is added to the clearance along a lane, which is within 2 pixels of the ball's radius, as
+// the roomiest of the other pixels is. So lanes are taken first, and each is a chamber to the rest.
+const lane_bonus = parts_per_pixel * 8
+
 // A pixel's number among those being shared out. There can be millions, so these are kept small.
 type Id = u32
 
@@ -31,7 +35,14 @@ pub type Basins { numbering: Numbering, rim: Mask, nodes: List<Node> }
   claim every node in @nodes { @numbering.members.contains(node.cell) }
 
 // `pockets` is the narrow paper to share out, and `rim` is the pixels of open areas that touch it.
-pub fn Basins.new(take pockets: Mask, take rim: Mask, walls: Sites, ball: Ball) -> Basins {
+// `lanes` are ways through both that only the pixel grid has pinched, so no neck there is a gap.
+pub fn Basins.new(
+  take pockets: Mask,
+  take rim: Mask,
+  lanes: Mask,
+  walls: Sites,
+  ball: Ball,
+) -> Basins {
   numbering = Numbering(pockets.union(rim))
   var nodes = List<Node>()
   nodes.reserve(numbering.count)
@@ -39,11 +50,12 @@ pub fn Basins.new(take pockets: Mask, take rim: Mask, walls: Sites, ball: Ball) 
     invariant every node in nodes { numbering.members.contains(node.cell) }
 
     clearance = (distance * F64(parts_per_pixel)).to_int() else panic("a distance is finite")
-    nodes.push(Node { cell, clearance: u32(clearance), parent: Id(nodes.size) })
+    bonus = if lanes.has(cell) { lane_bonus } else { 0 }
+    nodes.push(Node { cell, clearance: u32(clearance + bonus), parent: Id(nodes.size) })
   })
 
   var basins = Basins { numbering, rim, nodes }
-  for node in roomiest_first(basins.nodes) { basins.join_neighbors(node, ball) }
+  for node in roomiest_first(basins.nodes) { basins.join_neighbors(node, lanes, ball) }
   for node in 0..basins.nodes.size { basins.nodes[node].parent = basins.root(Id(node)) }
   basins
 }
@@ -102,7 +114,7 @@ fn Basins.comes_before(self, a: Id, b: Id) -> Bool {
 fn Basins.is_open(self, node: Id) -> Bool { @rim.has(@nodes[node].cell) }
 
 // Joins a pixel to the neighbors that have been taken already, from the roomiest on.
-fn Basins.join_neighbors(edit self, node: Id, ball: Ball) {
+fn Basins.join_neighbors(edit self, node: Id, lanes: Mask, ball: Ball) {
   var taken = [Id(0); 4], count = 0
   for cell in @rim.neighbors(@nodes[node].cell) {
     neighbor = Id(@numbering.get(cell) else continue)
@@ -118,18 +130,19 @@ fn Basins.join_neighbors(edit self, node: Id, ball: Ball) {
     count += 1
   }
 
-  for neighbor in taken[..count] { @join(node, neighbor, ball) }
+  for neighbor in taken[..count] { @join(node, neighbor, lanes, ball) }
 }
 
 // Two basins meet at `neck`. The lesser joins the greater, unless it's an area in its own right.
-fn Basins.join(edit self, neck: Id, neighbor: Id, ball: Ball) {
+fn Basins.join(edit self, neck: Id, neighbor: Id, lanes: Mask, ball: Ball) {
   a = @root(neck)
   b = @root(neighbor)
   if a == b or (@is_open(a) and @is_open(b)) { return }
 
   is_a_greater = @is_open(a) or (not @is_open(b) and @comes_before(a, b))
   (greater, lesser) = if is_a_greater { (a, b) } else { (b, a) }
-  if not is_chamber(@nodes[lesser].clearance, @nodes[neck].clearance, ball) {
+  if lanes.has(@nodes[neck].cell)
+      or not is_chamber(@nodes[lesser].clearance, @nodes[neck].clearance, ball) {
     @nodes[lesser].parent = greater
   }
 }

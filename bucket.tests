@@ -1,7 +1,8 @@
 import random
 import ./mask { Mask }
 import ./samples {
-  Stroke, mask_of, path_of, plain_grown, plain_open_areas, points, random_path, sketch_or_maze,
+  Stroke, mask_of, path_of, plain_grown, plain_open_areas, plain_places, points, random_path,
+  sketch_or_maze,
 }
 
 // A drawing's characters: # is solid ink, % is nearly solid, + is soft ink that holds paint back,
@@ -187,19 +188,74 @@ test "with a gap size of 8, paint doesn't pass a gap of 7 into a corridor 9 wide
   expect_corridor_left_bare(corridor(8, 7, 9, 159), each(false, true))
 }
 
-test "paint stays out of a corridor that the ball can roll along, however snug it is" {
+test "paint stays out of a corridor where the ball has play, however little" {
   gap = each(2, 3, 4, 7, 8, 15)
   door = max(gap - each(1, 2, 3), 1)
-  (width, length) = each((gap, gap + 20), (gap, 90), (gap + 1, gap + 1), (gap + 2, gap + 2))
+  (width, length) = each((gap + 1, gap + 1), (gap + 2, gap + 2), (gap + 1, 90))
   expect_corridor_left_bare(corridor(gap, door, width, length), each(false, true))
 }
 
-test "a cramped spot behind a pinch of one pixel is still a tip" {
-  // In each of these the ball can roll 19 pixels. The round one gets a pixel into the door.
-  (gap, length) = each((2, 21), (3, 22), (8, 26))
-  painted = corridor(gap, gap - 1, gap, length).painted()
-  expect painted.has(painted.cell(30 + length, 5))
-  expect_corridor_left_bare(corridor(gap, gap - 1, gap, length + 1), false)
+test "paint stays out of a corridor that the ball can roll along, if the door is 2 pixels too narrow" {
+  gap = each(3, 4, 7, 8, 15)
+  door = max(gap - each(2, 3), 1)
+  expect_corridor_left_bare(corridor(gap, door, gap, each(gap + 20, 90)), each(false, true))
+}
+
+test "a spot with no play is a tip at any length, behind a pinch of one pixel" {
+  gap = each(2, 3, 4, 7, 8, 15)
+  drawing = corridor(gap, gap - 1, gap, gap + each(18, 19, 20, 90))
+  paper = drawing.ink().paper()
+  expect drawing.painted_turned(each(false, true)).intersection(paper).words == paper.words
+}
+
+// Two rooms 30 pixels wide, and a corridor between them in columns 31 to 130 that's just as wide as
+// the ball. It has a door at each end, and may be pinched in the middle.
+fn corridor_between_rooms(gap: Int, doors: (Int, Int), pinch: Int) -> Drawing {
+  Drawing.of(162, 30, Click { x: 15, y: 15, gap: u32(gap), tuck: 0 }, (x, y) => {
+    width = match x {
+      30 => doors.0
+      80 => pinch
+      131 => doors.1
+      else => gap
+    }
+
+    top = 5 + (gap - width) / 2
+    if x < 30 or x > 131 or top <= y < top + width { 0 } else { 255 }
+  })
+}
+
+fn Drawing.clicked_at(self, x: Int, y: Int) -> Drawing {
+  Drawing { ..self, click: Click { ..@click, x, y } }
+}
+
+test "a snug corridor doesn't carry paint between two rooms" {
+  gap = each(2, 3, 4, 7, 8, 15)
+  drawing = corridor_between_rooms(gap, (gap - 1, gap - 1), gap - each(0, 1))
+  (left, right) = (drawing.painted(), drawing.clicked_at(146, 15).painted())
+  expect left.bounds().right <= 132 and right.bounds().left >= 30
+  expect left.intersection(right).is_empty()
+    and left.union(right).words == drawing.ink().paper().words
+
+  // Nor does a click in the corridor fill either.
+  inside = drawing.clicked_at(50, 5 + gap / 2).painted().bounds()
+  expect inside.left >= 30 and inside.right <= 132
+}
+
+test "a way into a snug corridor from elsewhere doesn't let paint through a narrower door" {
+  gap = each(3, 4, 7, 8, 15, 24)
+  (other_door, pinch) = each((gap - 1, gap), (gap - 1, gap - 1), (1, gap - 1), (0, gap - 1))
+  door = max(gap - each(2, 3, 6), 1)
+  drawing = corridor_between_rooms(gap, (door, other_door), pinch)
+  expect drawing.painted_turned(each(false, true)).bounds().right <= 31
+  expect drawing.spread(100).pixels.all(at => at.x <= 30 or drawing.plane().at(at.x, at.y) > 0)
+}
+
+test "a closed strand that the ball can roll along is one area, and a spread leaves it" {
+  gap = each(2, 3, 8)
+  drawing = corridor_between_rooms(gap, (0, 0), gap - 1)
+  strand = drawing.paper_at(50, 5)
+  expect drawing.clicked_at(each(31, 50, 100), 5).painted().words == strand.words
+  expect drawing.spread(200).pixels.all(at => not strand.has(strand.cell(at.x, at.y)))
 }
 
 test "a hair tip is filled up to where it's left open, and no further" {
@@ -898,10 +954,10 @@ test "a gesture's spread leaves the rooms that it doesn't enclose or touch" {
     == points(mask_of(62, 20, (x, _) => x <= 41))
 }
 
-// The paper that clicks in the open areas fill, with no tuck.
+// The paper that clicks fill with no tuck, wherever the ball has play or can roll a long way.
 fn Drawing.open_areas_with_tips(self) -> Mask {
   var found = Mask.new(@width, @height)
-  for at in plain_open_areas(@ink().paper(), @click.gap).flat_map(area => area.keys()) {
+  for at in plain_places(@ink().paper(), @click.gap).flat_map(place => place.pixels.keys()) {
     if found.has(found.cell(at.x, at.y)) { continue }
     click = Click { x: at.x, y: at.y, gap: @click.gap, tuck: 0 }
     found = found.union(Drawing { ..self, click }.painted())
@@ -974,18 +1030,18 @@ fn Drawing.paper_at(self, x: Int, y: Int) -> Mask {
 }
 
 // The drawing's click, a drag there, and a lasso of all but the canvas's edge each have to paint
-// just this paper, and report no gap.
-fn Drawing.expect_each_tool_fills(self, expected: Mask) {
+// all of `inside` and none of the background, and report no gap.
+fn Drawing.expect_each_tool_fills(self, inside: Mask) {
   (right, bottom) = (@width - 2, @height - 2)
-  paper = @ink().paper()
+  (wanted, background) = (Set.of(points(inside)), Set.of(points(@paper_at(0, 0))))
   for outcome in [
     @spread(0),
     @drag([(@click.x, @click.y)]),
     @lasso([(1, 1), (right, 1), (right, bottom), (1, bottom)]),
   ] {
-    painted = outcome.pixels.filter(at => paper.has(paper.cell(at.x, at.y)))
-    expect painted.size == points(expected).size
-    expect painted == points(expected) and outcome.filled.gaps == []
+    painted = Set.of(outcome.pixels)
+    expect wanted.difference(painted).size == 0
+    expect not painted.has_any(background) and outcome.filled.gaps == []
   }
 }
 

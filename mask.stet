@@ -307,6 +307,26 @@ pub fn Mask.square_corners(self) -> Mask {
   corners
 }
 
+// The members that have a member of `other` above them, and one to their left or right.
+pub fn Mask.corners_between(self, other: Mask) -> Mask {
+  require @width == other.width, @height == other.height
+  claim result.has_same_canvas(self)
+  claim every cell: Cell {
+    result.contains(cell)
+      == (@contains(cell)
+        and other.contains(cell - @stride())
+        and (other.contains(cell - 1) or other.contains(cell + 1)))
+  }
+
+  var corners = @blank()
+  for at in @row_words..@words.size - @row_words {
+    (left, right, above, _) = other.neighbor_bits(at)
+    corners.words[at] = @words[at] & above & (left | right)
+  }
+
+  corners
+}
+
 // The members that have a member of `other` as one of their four neighbors.
 pub fn Mask.touching(self, other: Mask) -> Mask {
   claim result.has_same_canvas(self)

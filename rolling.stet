@@ -40,11 +40,55 @@ pub spec fn can_roll_far(ball: Ball, paper: Mask, from: Point) -> Bool {
   }
 }
 
-// An open area is anywhere that the ball fits, except for the cramped spots that NOTES.md explains.
+// Whether the ball fits at a position, or one that's a size smaller does.
+pub spec fn nearly_fits(ball: Ball, paper: Mask, at: Point) -> Bool {
+  ball.fits(paper, at) or (ball.size > 1 and Ball { size: ball.size - 1 }.fits(paper, at))
+}
+
+// A way is where the ball nearly fits, with the paper at the corner of each diagonal step.
+pub spec fn is_on_a_way(ball: Ball, paper: Mask, at: Point) -> Bool {
+  (x, y) = (at.x, at.y)
+  nearly_fits(ball, paper, at)
+    or (paper.has_point(at)
+      and nearly_fits(ball, paper, Point { x, y: y - 1 })
+      and (nearly_fits(ball, paper, Point { x: x - 1, y })
+        or nearly_fits(ball, paper, Point { x: x + 1, y })))
+}
+
+// Whether no step along a way goes into a set of positions, or out of it.
+pub spec fn holds_ways(pen: Mask, ball: Ball, paper: Mask) -> Bool {
+  pen.has_same_canvas(paper) and every a: Point {
+    every b: Point {
+      if a.is_beside(b) and is_on_a_way(ball, paper, a) and is_on_a_way(ball, paper, b) {
+        pen.has_point(a) == pen.has_point(b)
+      }
+    }
+  }
+}
+
+pub spec fn has_way_between(ball: Ball, paper: Mask, from: Point, to: Point) -> Bool {
+  every pen: Mask {
+    if holds_ways(pen, ball, paper) { pen.has_point(from) == pen.has_point(to) }
+  }
+}
+
+// Whether there's a way here from another place where the ball fits, which is only about a pixel
+// too narrow for it.
+pub spec fn has_way_in(ball: Ball, paper: Mask, at: Point) -> Bool {
+  any from: Point {
+    ball.fits(paper, from)
+      and not can_roll(ball, paper, from, at)
+      and has_way_between(ball, paper, from, at)
+  }
+}
+
+// An open area is anywhere that the ball fits, except for the cramped spots and the snug stretches
+// of tips that NOTES.md explains.
 pub spec fn is_open_position(ball: Ball, paper: Mask, position: Point) -> Bool {
   any at: Point {
     can_roll(ball, paper, position, at)
-      and (has_play(ball, paper, at) or can_roll_far(ball, paper, at))
+      and (has_play(ball, paper, at)
+        or (can_roll_far(ball, paper, at) and not has_way_in(ball, paper, at)))
   }
 }
 

@@ -138,13 +138,19 @@ pub fn paper_around(strokes: [Stroke], width: Int, height: Int) -> Mask {
 
 // A place where the ball fits, with all the positions that it can roll to and the pixels under
 // them.
-data Place { positions: Set<Point>, pixels: Set<Point> }
+pub data Place { positions: Set<Point>, pixels: Set<Point> }
 
-// Every such place, however cramped, found by trying the ball at each pixel. They overlap at gaps.
-fn plain_places(paper: Mask, size: Int) -> List<Place> {
+// Where the ball fits, found by trying it at each pixel.
+fn plain_positions(paper: Mask, size: Int) -> Set<Point> {
   bare = Set.of(points(paper))
   shape = pixels_under_ball(Point { x: 0, y: 0 }, size)
-  fitting = Set.of(points(paper).filter(at => shape.all(step => bare.has(moved(at, step)))))
+  Set.of(points(paper).filter(at => shape.all(step => bare.has(moved(at, step)))))
+}
+
+// Every place where the ball has play or can roll 20 pixels. They overlap at gaps.
+pub fn plain_places(paper: Mask, size: Int) -> List<Place> {
+  shape = pixels_under_ball(Point { x: 0, y: 0 }, size)
+  fitting = plain_positions(paper, size)
 
   var places = List<Place>(), seen = Set<Point>()
   for position in fitting {
@@ -155,23 +161,50 @@ fn plain_places(paper: Mask, size: Int) -> List<Place> {
     places.push(Place { positions, pixels })
   }
 
-  places
+  places.filter(place => place.has_play() or place.is_long())
 }
 
-// The one exception that NOTES.md makes to the no-leak rule: the ball is held to a single track,
-// and can't get 20 pixels along it.
-fn Place.is_cramped(self) -> Bool {
+// Whether the ball isn't held to a single track.
+pub fn Place.has_play(self) -> Bool {
   square = [(1, 0), (0, 1), (1, 1)].map(((x, y)) => Point { x, y })
-  @positions.all(at => {
-    not beside(at).all(next => @positions.has(next))
-      and not square.all(step => @positions.has(moved(at, step)))
-      and @positions.all(other => (other.x - at.x).abs() < 20 and (other.y - at.y).abs() < 20)
+  @positions.any(at => {
+    beside(at).all(next => @positions.has(next))
+      or square.all(step => @positions.has(moved(at, step)))
   })
 }
 
-// The pixels of each open area.
+fn Place.is_long(self) -> Bool {
+  @positions.any(at => @positions.any(other => other.x - at.x >= 20 or other.y - at.y >= 20))
+}
+
+// The ball's positions anywhere else that a ball one size smaller can get to from here. It may step
+// diagonally, but not through a line.
+pub fn Place.entrances(self, paper: Mask, size: Int) -> Set<Point> {
+  if size == 1 { return Set() }
+
+  fitting = plain_positions(paper, size)
+  passable = plain_positions(paper, size - 1).union(fitting)
+  var reached = Set<Point>(), pending = @positions.keys()
+  while pending.pop() is some(at) {
+    if not passable.has(at) or reached.has(at) { continue }
+    reached.add(at)
+    pending.append(beside(at))
+    if size > 2 {
+      pending.append([(-1, -1), (1, -1), (-1, 1), (1, 1)].map(((x, y)) => moved(at, Point {
+        x,
+        y,
+      })))
+    }
+  }
+
+  reached.intersection(fitting).difference(@positions)
+}
+
+// The pixels of each open area. Those places are left out that NOTES.md lets count as tips.
 pub fn plain_open_areas(paper: Mask, size: Int) -> List<Set<Point>> {
-  plain_places(paper, size).filter(place => not place.is_cramped()).map(place => place.pixels)
+  plain_places(paper, size)
+    .filter(place => place.has_play() or place.entrances(paper, size).is_empty())
+    .map(place => place.pixels)
 }
 
 fn moved(point: Point, step: Point) -> Point { Point { x: point.x + step.x, y: point.y + step.y } }

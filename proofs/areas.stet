@@ -53,30 +53,54 @@ proof fn linked_can_roll(track: Mask, ball: Ball, paper: Mask, a: Point, b: Poin
   }
 }
 
-// `roomy` has each position with play, and `long` has each long part of the rest.
+spec fn has_all_fitting(fitting: Mask, ball: Ball, paper: Mask) -> Bool {
+  fitting.has_same_canvas(paper)
+    and every at: Point { fitting.has_point(at) == ball.fits(paper, at) }
+}
+
+spec fn is_the_rest(rest: Mask, whole: Mask, part: Mask) -> Bool {
+  rest.has_same_canvas(whole) and every cell: Cell {
+    rest.contains(cell) == (whole.contains(cell) and not part.contains(cell))
+  }
+}
+
+proof fn are_tracks(fitting: Mask, roomy: Mask, snug: Mask, long: Mask, ball: Ball, paper: Mask) {
+  require has_all_fitting(fitting, ball, paper), is_the_rest(snug, fitting, roomy)
+  require roomy.is_part_of(fitting), roomy.is_sealed_in(fitting)
+  require long.is_part_of(snug), long.is_sealed_in(snug)
+  claim is_track(roomy, ball, paper) and is_track(snug, ball, paper) and is_track(long, ball, paper)
+
+  sealed_part_is_track(roomy, fitting, ball, paper)
+  sealed_part_is_track(snug, fitting, ball, paper)
+  sealed_part_is_track(long, snug, ball, paper)
+}
+
+// `roomy` has each position with play, and `long` has each long part of the rest. `kept` has those
+// of them that have no way in.
 proof fn has_open_positions(
   fitting: Mask,
   roomy: Mask,
   snug: Mask,
   long: Mask,
+  kept: Mask,
   positions: Mask,
   ball: Ball,
   paper: Mask,
 ) {
-  require fitting.has_same_canvas(paper),
-    every at: Point { fitting.has_point(at) == ball.fits(paper, at) }
-  require roomy.is_part_of(fitting),
-    roomy.is_sealed_in(fitting),
+  require has_all_fitting(fitting, ball, paper), is_the_rest(snug, fitting, roomy)
+  require is_track(roomy, ball, paper),
+    roomy.is_part_of(fitting),
     has_those_with_play(roomy, fitting)
-  require snug.has_same_canvas(paper),
-    every cell: Cell {
-      snug.contains(cell) == (fitting.contains(cell) and not roomy.contains(cell))
+  require is_track(snug, ball, paper), is_track(long, ball, paper), has_long_ones(long, snug)
+  require kept.is_part_of(long),
+    kept.is_sealed_in(long),
+    every at: Point {
+      if long.has_point(at) and not kept.has_point(at) { has_way_in(ball, paper, at) }
     }
 
-  require long.is_part_of(snug), long.is_sealed_in(snug), has_long_ones(long, snug)
   require positions.has_same_canvas(paper),
     every cell: Cell {
-      positions.contains(cell) == (roomy.contains(cell) or long.contains(cell))
+      positions.contains(cell) == (roomy.contains(cell) or kept.contains(cell))
     }
 
   claim is_track(positions, ball, paper)
@@ -84,11 +108,9 @@ proof fn has_open_positions(
     if is_open_position(ball, paper, at) { positions.has_point(at) }
   }
 
-  sealed_part_is_track(roomy, fitting, ball, paper)
-  sealed_part_is_track(snug, fitting, ball, paper)
-  sealed_part_is_track(long, snug, ball, paper)
+  sealed_part_is_track(kept, long, ball, paper)
   prove every at: Point {
-    positions.has_point(at) == (roomy.has_point(at) or long.has_point(at))
+    positions.has_point(at) == (roomy.has_point(at) or kept.has_point(at))
   }
 
   prove every at: Point {
