@@ -1073,3 +1073,26 @@ test "a corridor stays bare if the ball has play there, or its door is 2 pixels 
     expect outcome.filled.bounds.right == 41
   }
 }
+
+// All the paper that isn't connected to the canvas's corner.
+fn Drawing.enclosed_paper(self) -> Mask { @ink().paper().without(@paper_at(0, 0)) }
+
+fn sharp_triangle(thickness: F64, opacity: u8, gap: u32 = 6, tuck: u32 = usual_tuck) -> Drawing {
+  corners = [(10.0, 10.0), (210.0, 110.0), (200.0, 120.0)]
+  Drawing.outlined((220, 140), corners, thickness, :hard(opacity), Click {
+    x: 195,
+    y: 109,
+    gap,
+    tuck,
+  })
+}
+
+test "a sharp tip in hard-edged ink keeps no white specks, and the background paints none" {
+  (thickness, opacity, count) =
+    each((3.0, 255, 881), (3.0, 254, 881), (3.0, 230, 881), (5.0, 255, 582))
+  hair = sharp_triangle(thickness, u8(opacity))
+  inside = hair.enclosed_paper()
+  expect points(inside).size == count
+  hair.expect_each_tool_fills(inside)
+  expect points(hair.clicked_at(200, 20).painted().intersection(inside)) == []
+}
