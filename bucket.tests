@@ -1096,3 +1096,40 @@ test "a sharp tip in hard-edged ink keeps no white specks, and the background pa
   hair.expect_each_tool_fills(inside)
   expect points(hair.clicked_at(200, 20).painted().intersection(inside)) == []
 }
+
+// A closed triangle with a sharp tip that points any way, and a click near its root.
+fn any_sharp_tip(edit rng: random.Rng, thickness: F64, pen: Pen, gap: u32, tuck: u32) -> Drawing {
+  axis = Stroke.heading((80.0 + rng.float(), 80.0 + rng.float()), 360.0 * rng.float(), 0.0, 0.0)
+  half = 7.0 + 16.0 * rng.float().powi(2)
+  corners = [(-66.0, 0.0), (66.0, half), (66.0, -half)].map(((along, across)) => {
+    (axis.x + along * axis.dx - across * axis.dy, axis.y + along * axis.dy + across * axis.dx)
+  })
+
+  x = (axis.x + 58.0 * axis.dx).to_int_clamped(0, 160)
+  y = (axis.y + 58.0 * axis.dy).to_int_clamped(0, 160)
+  Drawing.outlined((161, 161), corners, thickness, pen, Click { x, y, gap, tuck })
+}
+
+// The paper that's connected to the click, each speck that's just 1 pixel of ink beyond that
+// counting diagonal steps, the next ones beyond those, and so on.
+fn Drawing.tip_with_specks(self) -> Mask {
+  enclosed = Set.of(points(@enclosed_paper()))
+  var reached = Set<Point>(), pending: List<Point> = [Point { x: @click.x, y: @click.y }]
+  while pending.pop() is some(at) {
+    if not enclosed.has(at) or reached.has(at) { continue }
+    reached.add(at)
+    pending.append(List.filled_by(25, i => Point { x: at.x + i % 5 - 2, y: at.y + i / 5 - 2 }))
+  }
+
+  mask_of(@width, @height, (x, y) => reached.has(Point { x, y }))
+}
+
+test "a tip's specks get its color and not the background's, whatever the ink" (seed: u32) {
+  var rng = random.new(seed)
+  pens: List<Pen> = [:hard(255), :hard(u8(64 + rng.below(192))), :soft]
+  pen = pens[rng.below(3)]
+  hair = any_sharp_tip(edit rng, 1.5 + 3.5 * rng.float(), pen, u32(2 + rng.below(5)), 100)
+  tip = hair.tip_with_specks()
+  hair.expect_each_tool_fills(tip)
+  expect points(hair.clicked_at(0, 80).painted().intersection(tip)) == []
+}
