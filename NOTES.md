@@ -47,6 +47,9 @@ Rules 1 to 7 hold for a lasso and a drag as they do for a click. All of them hol
 - A strand that's too thin for the ball is an area of its own if it's at least half as wide again as the
   gap into it, and about 4 pixels wider. Otherwise it's a tip of the area that it opens into.
 - Neighboring areas meet with no bare paper between them, whichever is clicked first.
+- With a gap size of 2 or more, a speck that's just 1 pixel of ink beyond a tip's last paper, counting diagonal
+  steps, is part of that tip, and so is the next one beyond it. Each step, over ink or a speck, uses up a pixel
+  of the tuck. No other area's tuck takes those specks. The nearest tip gets them, and a corner is a tip too.
 - With a gap size of 3 or more, the tuck also paints enclosed slivers of paper up to 2 pixels wide, even
   in a line between two areas. Behind 2 or more pixels of solid ink, a sliver or ink of opacity 223 or less
   is a highlight, and is left.

@@ -86,8 +86,8 @@ pub fn Areas.at(self, click: Cell) -> Mask {
 }
 
 // The slivers of paper, at most two pixels wide, that ink has cut off on every side. They're left
-// where the lines of a tip merge, or sketchy strokes overlap. To a ball that small they're real
-// areas.
+// where the lines of a tip merge, or sketchy strokes overlap. One that the ball fits in is a real
+// area.
 pub fn Areas.specks(self) -> Mask {
   claim every pixel: Point {
     if result.has_point(pixel) { not is_in_the_open(@ball, @paper, pixel) }
@@ -95,8 +95,10 @@ pub fn Areas.specks(self) -> Mask {
 
   claim result.has_same_canvas(@paper)
 
-  if @ball.size <= 2 { return @paper.blank() }
-  @narrow.without(@narrow.reached_from(@narrow.touching(@open).union(@paper.interior())))
+  if @ball.size == 1 { return @paper.blank() }
+  var wide = @paper.interior()
+  if @ball.size == 2 { wide = wide.union(@paper.square_corners()) }
+  @narrow.without(@narrow.reached_from(@narrow.touching(@open).union(wide)))
 }
 
 // Those of `pixels` that are outside a filled region, and in an open area or one of its tips. A

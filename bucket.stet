@@ -227,7 +227,7 @@ export fn Region.find_spreading(ink: Ink, click: Click, spread: u32) -> Region f
   gaps = gaps_around(area, paper)
   specks = areas.specks()
   spec untucked = area
-  unspread = tucked(area, paper, lines, specks, ink.opacity, click.tuck)
+  unspread = tucked(area, paper, lines, specks, areas.ball, ink.opacity, click.tuck)
   proof tuck_keeps_rules(ball_for(click.gap), paper, clicked, untucked, lines, specks, unspread)
   spec before = unspread
   pixels = spread_out(unspread, areas, spread)
@@ -312,7 +312,7 @@ export fn Region.find_gesture_spreading(ink: Ink, gesture: Gesture, spread: u32)
   gaps = gaps_around(area, paper)
   specks = areas.specks()
   spec untucked = area
-  unspread = tucked(area, paper, lines, specks, ink.opacity, gesture.tuck)
+  unspread = tucked(area, paper, lines, specks, areas.ball, ink.opacity, gesture.tuck)
   proof tuck_keeps_gesture_rules(
     ball_for(gesture.gap),
     paper,

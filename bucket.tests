@@ -1133,3 +1133,19 @@ test "a tip's specks get its color and not the background's, whatever the ink" (
   hair.expect_each_tool_fills(tip)
   expect points(hair.clicked_at(0, 80).painted().intersection(tip)) == []
 }
+
+test "a tip's specks are painted as far as the tuck goes, counting diagonal steps" {
+  // The paper that's connected to the click ends at (69, 42).
+  specks = path_of([(68, 41), (67, 41), (66, 40), (65, 40), (64, 39), (62, 38), (60, 37), (58, 36)])
+  (tuck, count) = each((0, 0), (1, 1), (2, 2), (3, 3), (6, 5), (7, 6), (10, 7), (11, 8))
+  painted = sharp_triangle(3.0, 255, u32(each(2, 6)), u32(tuck)).painted()
+  expect specks.filter(at => painted.has(painted.cell(at.x, at.y))) == specks[..count]
+}
+
+test "diagonal steps only start from a tip, so they don't cross a slanted line to a highlight" {
+  drawing = Drawing.of(30, 30, Click { x: 2, y: 2, gap: each(2, 6), tuck: usual_tuck }, (x, y) => {
+    if x + y < 28 or (x == 15 and y == 15) { 0 } else { 255 }
+  })
+
+  expect not points(drawing.painted()).has(Point { x: 15, y: 15 })
+}

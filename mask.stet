@@ -99,6 +99,18 @@ pub fn Mask.only(self, cell: Cell) -> Mask {
   mask
 }
 
+// The members that are among some cells.
+pub fn Mask.among(self, cells: [Cell]) -> Mask {
+  claim result.is_part_of(self)
+
+  var found = @blank()
+  for cell in cells {
+    if @has(cell) { found.add(cell) }
+  }
+
+  found
+}
+
 pub fn Mask.is_empty(self) -> Bool {
   claim if result {
     every cell: Cell { not @contains(cell) }
@@ -116,6 +128,11 @@ pub fn Mask.point(self, cell: Cell) -> Point {
 
 pub fn Mask.neighbors(self, cell: Cell) -> [Cell; 4] {
   [cell - @stride(), cell - 1, cell + 1, cell + @stride()]
+}
+
+pub fn Mask.neighbors_with_diagonals(self, cell: Cell) -> [Cell; 8] {
+  (above, below) = (cell - @stride(), cell + @stride())
+  [above - 1, above, above + 1, cell - 1, cell + 1, below - 1, below, below + 1]
 }
 
 fn bit(cell: Cell) -> u64 { u64(1) << (cell & 63) }
@@ -343,6 +360,26 @@ pub fn Mask.touching(self, other: Mask) -> Mask {
   touching
 }
 
+// The members that are in `other`, or are a step from it counting diagonal steps.
+pub fn Mask.around(self, other: Mask) -> Mask {
+  require @width == other.width, @height == other.height
+
+  var around = @blank()
+  for at in @row_words..@words.size - @row_words {
+    column = other.with_rows_beside(at)
+    left = (column <<% 1) | (other.with_rows_beside(at - 1) >> 63)
+    right = (column >> 1) | (other.with_rows_beside(at + 1) <<% 63)
+    around.words[at] = @words[at] & (left | column | right)
+  }
+
+  around
+}
+
+// The union of a word and those above and below it. There's nothing beyond the frame.
+fn Mask.with_rows_beside(self, at: Int) -> u64 {
+  (@words.get(at - @row_words) else 0) | @words[at] | (@words.get(at + @row_words) else 0)
+}
+
 // The first cell in `from..to` that's in the mask, or else `to`.
 fn Mask.next_member(self, from: Cell, to: Cell) -> Cell {
   claim if from <= to { from <= result <= to }
@@ -401,6 +438,18 @@ pub fn Mask.each_run(self, visit: fn(Cell, Cell)) {
     visit(start, end)
     start = @next_member(end, limit)
   }
+}
+
+// Visits the x and y of each member that's in a window, in reading order.
+pub fn Mask.each_in(self, window: Rect, visit: fn(Int, Int)) {
+  @each_run((start, end) => {
+    first = @point(start)
+    if window.top <= first.y < window.bottom {
+      for x in max(first.x, window.left)..min(first.x + end - start, window.right) {
+        visit(x, first.y)
+      }
+    }
+  })
 }
 
 // The smallest rectangle that has both `bounds` and the run of cells `start..end`.

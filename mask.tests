@@ -69,3 +69,12 @@ test "two marks have the same number just when they're in one part" (seed: u32) 
     for j, other in marks { expect (parts[i] == parts[j]) == part.has(other) }
   }
 }
+
+test "the pixels around a mask are those a step from it, counting diagonal steps" (seed: u32) {
+  mask = scattered(seed)
+  members = points(mask)
+  others = mask_of(mask.width, mask.height, (x, y) => (x + 2 * y) % 5 > 0)
+  expect points(others.around(mask)) == points(others).filter(at => {
+    members.any(member => (member.x - at.x).abs() <= 1 and (member.y - at.y).abs() <= 1)
+  })
+}

@@ -11,6 +11,7 @@ import ./rolling {
   fills_its_area, fills_touched_areas, has_area, has_no_leak, has_only_enclosed_areas,
   has_only_touched_areas, is_in_the_open,
 }
+import ./specks { beyond_tips }
 
 const solid = 255
 
@@ -42,12 +43,13 @@ pub spec fn is_extended(area: Mask, before: Mask, ink: Mask, specks: Mask) -> Bo
 }
 
 // Returns `area` with its share of `ink` and of `specks`, up to `depth` steps in. The rest of
-// `paper` competes for them.
+// `paper` competes for them. With a ball of size 2, only the specks beyond a tip are shared out.
 pub fn tucked(
   take area: Mask,
   paper: Mask,
   ink: Mask,
   specks: Mask,
+  ball: Ball,
   opacity: Plane,
   depth: u32,
 ) -> Mask {
@@ -56,13 +58,26 @@ pub fn tucked(
 
   if depth == 0 { return area }
 
-  var unclaimed = specks.without(area).union(ink)
-  spec at_stake = unclaimed
-  shore = paper.without(unclaimed).touching(unclaimed)
-
   // Paper that's outside this window can't reach any ink that the area can.
   window = area.bounds().grown(2 * Int(depth))
+  var unclaimed = specks.without(area)
+  in_tips = beyond_tips(area, paper, unclaimed, window, depth)
+  if ball.size <= 2 { unclaimed = unclaimed.among(in_tips.map(step => step.cell)) }
+  unclaimed = unclaimed.union(ink)
+  spec at_stake = unclaimed
+
+  shore = paper.without(unclaimed).touching(unclaimed)
   var queues = queues_by_opacity(shore, window, opacity, depth)
+  for step in in_tips {
+    invariant is_extended(area, old area, ink, specks)
+    invariant unclaimed.is_part_of(at_stake)
+
+    if step.is_ours and unclaimed.has(step.cell) { area.add(step.cell) }
+    unclaimed.remove(step.cell)
+    at = paper.point(step.cell)
+    queues[opacity.at(at.x, at.y)].push(Front { cell: step.cell, steps_left: step.steps_left })
+  }
+
   shading = shading_by_level(ink, window.grown(shading_radius), opacity)
   for level in 0..queues.size {
     invariant is_extended(area, old area, ink, specks)
@@ -107,7 +122,7 @@ pub fn tucked(
 // Starts a front at each pixel of `shore` that's in the window.
 fn queues_by_opacity(shore: Mask, window: Rect, opacity: Plane, depth: u32) -> List<List<Front>> {
   var queues = List.filled(solid + 1, List<Front>())
-  each_in_window(shore, window, (x, y) => {
+  shore.each_in(window, (x, y) => {
     queues[opacity.at(x, y)].push(Front { cell: shore.cell(x, y), steps_left: depth })
   })
 
@@ -118,7 +133,7 @@ fn queues_by_opacity(shore: Mask, window: Rect, opacity: Plane, depth: u32) -> L
 // that could outline it. If no color has reached one by then, it's shading.
 fn shading_by_level(ink: Mask, window: Rect, opacity: Plane) -> List<List<Cell>> {
   var middles = List.filled(solid + 1, List<Cell>())
-  each_in_window(ink, window, (x, y) => {
+  ink.each_in(window, (x, y) => {
     var outline = Int(opacity.at(x, y)) + contrast
     for step in 1..=shading_radius {
       if outline > solid { break }
@@ -131,18 +146,6 @@ fn shading_by_level(ink: Mask, window: Rect, opacity: Plane) -> List<List<Cell>>
   })
 
   middles
-}
-
-// Visits the x and y of each of `pixels` that's in the window, in reading order.
-fn each_in_window(pixels: Mask, window: Rect, visit: fn(Int, Int)) {
-  pixels.each_run((start, end) => {
-    first = pixels.point(start)
-    if window.top <= first.y < window.bottom {
-      for x in max(first.x, window.left)..min(first.x + end - start, window.right) {
-        visit(x, first.y)
-      }
-    }
-  })
 }
 
 // Neither ink nor a speck is in an open area, so tucking can't make a leak.
