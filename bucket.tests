@@ -1149,3 +1149,19 @@ test "diagonal steps only start from a tip, so they don't cross a slanted line t
 
   expect not points(drawing.painted()).has(Point { x: 15, y: 15 })
 }
+
+// Bare paper, a line from column 30 on, a band of shading, and then bare paper again.
+fn shaded_band(line: u8, thickness: Int, band: Int, tuck: u32 = usual_tuck) -> Drawing {
+  Drawing.of(130, 40, Click { x: 5, y: 5, gap: 6, tuck }, (x, _) => {
+    if x < 30 or x >= 30 + thickness + band { 0 } else if x < 30 + thickness { line } else { 100 }
+  })
+}
+
+test "color stops in a line that has a band of shading behind it, of any width" {
+  drawing = shaded_band(230, 3, each(7..70))
+  lasso = [(-1, -1), (31, -1), (31, 40), (-1, 40)]
+  for outcome in [drawing.spread(0), drawing.drag([(5, 5)]), drawing.lasso(lasso)] {
+    expect outcome.pixels.count(at => at.x <= 30) == 31 * 40
+    expect outcome.filled.bounds.right <= 33
+  }
+}
