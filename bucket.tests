@@ -1165,3 +1165,29 @@ test "color stops in a line that has a band of shading behind it, of any width" 
     expect outcome.filled.bounds.right <= 33
   }
 }
+
+test "color never crosses a line to shading, wherever the color from beyond it runs out" (
+  seed: u32,
+) {
+  var rng = random.new(seed)
+  shade = 64 + rng.below(160)
+  darkest = shade + 32 + rng.below(224 - shade)
+  tuck = 1 + rng.below(14)
+  thickness = 1.0 + 5.0 * rng.float()
+  band = max(F64(tuck) * (0.6 + 0.5 * rng.float()) + 4.0 * rng.float(), 7.0)
+
+  // The line and the band are rings, around bare paper.
+  pixels = painted_by_depth(27.0 + rng.float(), u32(tuck), depth => {
+    F64(
+      if depth < 0.0 or depth >= thickness + band {
+        0
+      } else if depth < thickness {
+        darkest
+      } else {
+        shade
+      }
+    )
+  })
+
+  expect pixels.count(((depth, is_painted)) => is_painted and depth >= thickness) == 0
+}
