@@ -1191,3 +1191,17 @@ test "color never crosses a line to shading, wherever the color from beyond it r
 
   expect pixels.count(((depth, is_painted)) => is_painted and depth >= thickness) == 0
 }
+
+test "ink that's nearly solid guards highlights" {
+  opacity = u8(each(255, 254, 240, 224))
+  drawing = Drawing.of(60, 60, Click { x: 2, y: 2, gap: 6, tuck: usual_tuck }, (x, y) => {
+    is_highlight = 16 <= x <= 43 and 16 <= y <= 43 and x % 4 < 2 and y % 4 < 2
+    if 10 <= x <= 49 and 10 <= y <= 49 and not is_highlight { opacity } else { 0 }
+  })
+
+  highlights = Set.of(points(drawing.enclosed_paper()))
+  expect highlights.size == 196
+  for outcome in [drawing.spread(0), drawing.drag([(2, 2), (57, 2)])] {
+    expect outcome.pixels.count(at => highlights.has(at)) == 0
+  }
+}
