@@ -390,12 +390,24 @@ test "color covers the near edge of any outline, and none of the paler shading i
   }
 }
 
-test "a highlight of any size and paleness is left, behind 2 pixels of solid ink" (seed: u32) {
+test "a highlight of any size and paleness is left, behind 2 pixels of nearly solid ink" (
+  seed: u32,
+) {
   var rng = random.new(seed)
   (wall, size, palest) = (2.0 + 9.0 * rng.float(), 1.0 + 6.0 * rng.float(), 220.0 * rng.float())
+
+  // The wall's opacity is anything from 224 up, and may be grainy.
+  faintest = each(255, 224 + rng.below(32), 224)
+  grain = rng.below(256 - faintest)
   pixels = painted_by_depth(wall + size, usual_tuck, depth => {
     highlight = 220.0 - (220.0 - palest) * (depth - wall) / size
-    if depth < 0.0 { 0.0 } else if depth <= wall { 255.0 } else { highlight }
+    if depth < 0.0 {
+      0.0
+    } else if depth <= wall {
+      F64(faintest + rng.below(grain + 1))
+    } else {
+      highlight
+    }
   })
 
   for (depth, is_painted) in pixels {
@@ -1204,4 +1216,13 @@ test "ink that's nearly solid guards highlights" {
   for outcome in [drawing.spread(0), drawing.drag([(2, 2), (57, 2)])] {
     expect outcome.pixels.count(at => highlights.has(at)) == 0
   }
+}
+
+test "the background paints no paper inside a nearly solid outline, however sharp its tip" (
+  seed: u32,
+) {
+  var rng = random.new(seed)
+  pen = Pen.hard(u8(224 + rng.below(32)))
+  hair = any_sharp_tip(edit rng, 2.0 + 3.0 * rng.float(), pen, 6, u32(1 + rng.below(40)))
+  expect points(hair.clicked_at(0, 80).painted().intersection(hair.enclosed_paper())) == []
 }
