@@ -51,8 +51,8 @@ Rules 1 to 7 hold for a lasso and a drag as they do for a click. All of them hol
   steps, is part of that tip, and so is the next one beyond it. Each step, over ink or a speck, uses up a pixel
   of the tuck. No other area's tuck takes those specks. The nearest tip gets them, and a corner is a tip too.
 - With a gap size of 3 or more, the tuck also paints enclosed slivers of paper up to 2 pixels wide, even
-  in a line between two areas. Behind 2 or more pixels of solid ink, a sliver or ink of opacity 223 or less
-  is a highlight, and is left.
+  in a line between two areas. Behind 2 or more pixels of ink of opacity 224 or more, any other sliver or paler
+  ink is a highlight, and is left. Unless it's quite solid, the ink at a corner where pale pixels touch doesn't count.
 - Pale ink that's at least 7 pixels across and down is shading. The tuck doesn't cross a line to it, if the
   line is at least 32 more opaque. Thinner pale ink is a crease between strokes, and is painted.
 - Paint replaces what's on the color layer, with no blending, and colors that are there don't stop it.

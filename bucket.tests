@@ -337,6 +337,20 @@ test "a tip's color follows the crease where its lines merge, though the outside
     """
 }
 
+test "a tip's color follows a slanted crease, though the ink beside it is nearly solid" {
+  picture = """
+    *.#######
+    .+%######
+    #%+%#####
+    ##%+%####
+    ###%+%###
+    ####%####
+    #####+###
+    """
+
+  expect filled(picture, tuck: usual_tuck).bytes.count(mark => mark == '+') == 1
+}
+
 // The middle row of a picture that has solid ink above and below it, once it's filled.
 fn filled_crease(row: Str, gap: u32) -> Text {
   wall = "#".repeat(row.size)
@@ -346,11 +360,12 @@ fn filled_crease(row: Str, gap: u32) -> Text {
 test "specks that are cut off from a tip are filled with it" {
   expect filled_crease("*..++..+.+##", 3) == "oooooooooooo"
   expect filled_crease("*..#..#.####", 3) == "oooooooooooo"
-  expect filled_crease("*..%%%..####", 3) == "oooooooooooo"
+  expect filled_crease("*..%..%.####", 3) == "oooooooooooo"
 }
 
 test "a highlight in solid ink is left white, and so is a speck that the ball fits" {
   expect filled_crease("*..##..####", 3) == "ooooo..oooo"
+  expect filled_crease("*..%%%..####", 3) == "oooooo..oooo"
   expect filled_crease("*..+++..###", 1) == "ooooo+..###"
 }
 

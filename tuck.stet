@@ -18,7 +18,11 @@ const solid = 255
 // Opacities that differ by less than this are taken for the grain of a single stroke.
 const contrast = 32
 
-// A speck or pale ink that's behind more solid ink than this is a highlight, and is left alone.
+// Ink that's at least this opaque is as good as solid, and any other is pale.
+const nearly_solid = solid - contrast + 1
+
+// A speck or pale ink that's behind more nearly solid ink than this is a highlight, and is left
+// alone.
 const max_solid_before_highlight = 1
 
 // Pale ink is shading if it reaches this far to each side of some pixel. Anything thinner is a
@@ -29,9 +33,13 @@ const shading_radius = 3
 data Front {
   cell: Cell,
   steps_left: u32,
-  // How many pixels of solid ink the color has been under since it was last on paper.
-  solid_crossed: u32 = 0,
+  // How many pixels of nearly solid ink the color has been under since it was last on paper.
+  solid_crossed: u8 = 0,
+  // Which way it stepped here, if that was out of pale ink and into ink that isn't quite solid.
+  left_pale_ink: Axis? = none,
 }
+
+type Axis = across | down
 
 // Whether `area` has all of `before`, and has gained nothing but ink and specks.
 pub spec fn is_extended(area: Mask, before: Mask, ink: Mask, specks: Mask) -> Bool {
@@ -104,22 +112,34 @@ pub fn tucked(
         at = ink.point(cell)
         darkness = opacity.at(at.x, at.y)
         is_speck = specks.has(cell)
-        is_pale = is_speck or darkness <= solid - contrast
-        if is_pale and front.solid_crossed > max_solid_before_highlight { continue }
+        is_pale = is_speck or darkness < nearly_solid
+        axis: Axis = if (cell - front.cell).abs() == 1 { :across } else { :down }
+
+        // A slanted crease is pale pixels that touch at their corners. The ink that the color steps
+        // around on the way is beside the crease, so it doesn't hide the next of them.
+        is_crease = is_pale and front.left_pale_ink is some(way) and way != axis
+        crossed = front.solid_crossed - u8(is_crease)
+        if is_pale and crossed > max_solid_before_highlight { continue }
 
         unclaimed.remove(cell)
         if area.has(front.cell) { area.add(cell) }
-        solid_crossed = if is_speck { 0 } else { front.solid_crossed + u32(darkness == solid) }
+        is_leaving = not is_pale and darkness < solid and is_pale_ink(front.cell, ink, opacity)
         queues[max(level, darkness)].push(Front {
           cell,
           steps_left: front.steps_left - 1,
-          solid_crossed,
+          solid_crossed: if is_speck { 0 } else { crossed.saturating_add(u8(not is_pale)) },
+          left_pale_ink: if is_leaving { axis } else { none },
         })
       }
     }
   }
 
   area
+}
+
+fn is_pale_ink(cell: Cell, ink: Mask, opacity: Plane) -> Bool {
+  at = ink.point(cell)
+  ink.has(cell) and opacity.at(at.x, at.y) < nearly_solid
 }
 
 // Starts a front at each pixel of `shore` that's in the window.
