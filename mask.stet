@@ -442,14 +442,16 @@ pub fn Mask.each_run(self, visit: fn(Cell, Cell)) {
 
 // Visits the x and y of each member that's in a window, in reading order.
 pub fn Mask.each_in(self, window: Rect, visit: fn(Int, Int)) {
-  @each_run((start, end) => {
-    first = @point(start)
-    if window.top <= first.y < window.bottom {
-      for x in max(first.x, window.left)..min(first.x + end - start, window.right) {
-        visit(x, first.y)
-      }
+  (left, right) = (max(window.left, 0), min(window.right, @width))
+  for y in max(window.top, 0)..min(window.bottom, @height) {
+    (first, limit) = (@cell(0, y), @cell(right, y))
+    var start = @next_member(first + left, limit)
+    while start < limit {
+      end = min(@run_end(start), limit)
+      for x in start - first..end - first { visit(x, y) }
+      start = @next_member(end, limit)
     }
-  })
+  }
 }
 
 // The smallest rectangle that has both `bounds` and the run of cells `start..end`.

@@ -78,3 +78,13 @@ test "the pixels around a mask are those a step from it, counting diagonal steps
     members.any(member => (member.x - at.x).abs() <= 1 and (member.y - at.y).abs() <= 1)
   })
 }
+
+test "a window has just the members inside it, wherever it is" (seed: u32, x: i8, y: i8, side: u8) {
+  mask = scattered(seed)
+  window = Rect { left: x, top: y / 8, right: Int(x) + side, bottom: Int(y) / 8 + side / 8 }
+  var visited = List<Point>()
+  mask.each_in(window, (column, row) => visited.push(Point { x: column, y: row }))
+  expect visited == points(mask).filter(at => {
+    window.left <= at.x < window.right and window.top <= at.y < window.bottom
+  })
+}

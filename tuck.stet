@@ -202,7 +202,8 @@ fn faintest_outline_near(at: Point, ink: Mask, opacity: Plane) -> Int {
   var outline = solid + 1
   for y in max(at.y - shading_radius, 0)..min(at.y + shading_radius + 1, ink.height) {
     for x in max(at.x - shading_radius, 0)..min(at.x + shading_radius + 1, ink.width) {
-      if outline <= least { return least }
+      // A patch that only has grain in it will do, and there's none if this pixel is too dark.
+      if least > solid or outline < min(least + contrast, solid) { return max(outline, least) }
       if ink.has(ink.cell(x, y)) { outline = min(outline, faintest_outline(x, y, ink, opacity)) }
     }
   }
