@@ -1241,3 +1241,17 @@ test "the background paints no paper inside a nearly solid outline, however shar
   hair = any_sharp_tip(edit rng, 2.0 + 3.0 * rng.float(), pen, 6, u32(1 + rng.below(40)))
   expect points(hair.clicked_at(0, 80).painted().intersection(hair.enclosed_paper())) == []
 }
+
+test "a gap at a junction ends at the two lines that the fill's edge runs between" {
+  drawing = Drawing.of(100, 100, Click { x: 17, y: 17, gap: 31, tuck: 0 }, (x, y) => {
+    is_level = (y == 64 and x <= 26) or (y == 44 and x >= 74)
+    is_upright = (x == 44 and y <= 42) or (x == 56 and y >= 58)
+    if is_level or is_upright { 255 } else { 0 }
+  })
+
+  lasso = [(-1, -1), (60, -1), (60, 70), (-1, 70)]
+  for outcome in [drawing.spread(0), drawing.drag([(17, 17)]), drawing.lasso(lasso)] {
+    expect outcome.filled.changed == 2_841
+    expect outcome.filled.gaps == [gap_between(44, 43, 27, 63)]
+  }
+}
