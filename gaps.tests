@@ -73,3 +73,51 @@ test "a grainy line at any slope has as many gaps as breaks" (seed: u32, is_stee
     expect gaps_around(areas.at(click), paper).size == breaks
   }
 }
+
+// Some lines that stop short of the middle of the canvas, each by a different amount.
+fn junction(edit rng: random.Rng, size: Int) -> Mask {
+  count = 3 + rng.below(3)
+  strokes = List.filled_by(count, i => {
+    ray = Stroke.heading((40.0, 40.0), (F64(i) + rng.float()) * 360.0 / F64(count), 0.0, 0.0)
+    short = F64(size) * (0.2 + 0.6 * rng.float())
+    from = (ray.x + short * ray.dx, ray.y + short * ray.dy)
+    Stroke.heading(from, ray.dy.atan2(ray.dx).to_degrees() + 40.0 * rng.float(), 99.0, 1.5)
+  })
+
+  paper_around(strokes, 80, 80)
+}
+
+// The corners of the pixel grid where an area's bare edge meets ink or the canvas's edge, each
+// named by the pixel to its lower right.
+fn bare_edge_ends(area: Mask, paper: Mask) -> List<Point> {
+  points(mask_of(paper.width + 1, paper.height + 1, (x, y) => {
+    around = [(x - 1, y - 1), (x, y - 1), (x, y), (x - 1, y)].map(at => paper.cell(at.0, at.1))
+    not around.all(cell => paper.has(cell)) and [0, 1, 2, 3].any(i => {
+      (a, b) = (around[i], around[(i + 1) % 4])
+      paper.has(a) and paper.has(b) and area.has(a) != area.has(b)
+    })
+  }))
+}
+
+fn is_at_corner(pixel: Point, corner: Point) -> Bool {
+  0 <= corner.x - pixel.x <= 1 and 0 <= corner.y - pixel.y <= 1
+}
+
+test "the gaps' ends are just the places where an area's bare edge meets ink" (seed: u32) {
+  var rng = random.new(seed)
+  size = 4 + rng.below(24)
+  paper = if rng.chance(0.8) { junction(edit rng, size) } else { sketch(seed) }
+  areas = Areas(paper, Ball { size })
+  for _ in 0..6 {
+    click = rng.choice(points(paper)) else return
+    area = areas.at(paper.cell(click.x, click.y))
+    corners = bare_edge_ends(area, paper)
+    ends = gaps_around(area, paper).flat_map(gap => [gap.from, gap.to])
+    expect corners.all(corner => ends.any(end => is_at_corner(end, corner)))
+
+    // An area that's an island in a junction has an edge with no ends.
+    if not corners.is_empty() {
+      expect ends.all(end => corners.any(corner => is_at_corner(end, corner)))
+    }
+  }
+}
