@@ -43,6 +43,8 @@ Rules 1 to 7 hold for a lasso and a drag as they do for a click. All of them hol
   level gap of exactly the chosen size stays open. A slanted one may be closed until it's 1.5 pixels wider.
 - The canvas's edge counts as ink, so a line that stops just short of it is closed too.
 - A gap that the ball can get around by another way isn't closed or reported.
+- A gap's ends are the region's pixels where its bare edge meets ink or the canvas's edge, however that edge bends.
+  An edge that meets neither, around a clicked pixel in the middle of a junction, is reported by its farthest pixels.
 - Breaks with any ink between them are reported separately, if the fill's edge touches that ink.
 - A strand that's too thin for the ball is an area of its own if it's at least half as wide again as the
   gap into it, and about 4 pixels wider. Otherwise it's a tip of the area that it opens into.

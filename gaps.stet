@@ -2,7 +2,8 @@
 import ./mask { Cell, Mask, Point }
 
 // A place where the fill stopped though there's no ink. `from` and `to` are the region's last
-// pixels at the two ends of the opening, in reading order.
+// pixels at the two ends of the opening, where its bare edge meets ink or the canvas's edge.
+// They're in reading order.
 pub data Gap { from: Point, to: Point }
 
 // The side that two pixels of paper share, when just one of them is in the area. A seam is a chain
@@ -18,7 +19,7 @@ pub fn gaps_around(area: Mask, paper: Mask) -> List<Gap> {
       for outside in area.neighbors(inside) {
         edge = Edge { inside, outside }
         if bare.has(outside) and not reported.has(edge) {
-          gaps.push(gap_across(follow_seam(edge, area, paper, edit reported)))
+          gaps.push(follow_seam(edge, area, paper, edit reported))
         }
       }
     }
@@ -27,20 +28,25 @@ pub fn gaps_around(area: Mask, paper: Mask) -> List<Gap> {
   gaps
 }
 
-// Returns the area's pixels along the seam that `start` is in, and adds its edges to `reported`.
-fn follow_seam(start: Edge, area: Mask, paper: Mask, edit reported: Set<Edge>) -> List<Point> {
-  var seam = List<Point>(), pending: List<Edge> = [start]
+// Returns the gap for the seam that `start` is in, and adds its edges to `reported`.
+fn follow_seam(start: Edge, area: Mask, paper: Mask, edit reported: Set<Edge>) -> Gap {
+  var seam = List<Point>(), ends = List<Point>(), pending: List<Edge> = [start]
   while pending.pop() is some(edge) {
     if reported.has(edge) { continue }
     reported.add(edge)
     seam.push(area.point(edge.inside))
     along = if (edge.outside - edge.inside).abs() == 1 { area.stride() } else { 1 }
     for step in [along, -along] {
-      if edge.next(step, area, paper) is some(next) { pending.push(next) }
+      if edge.next(step, area, paper) is some(next) {
+        pending.push(next)
+      } else {
+        ends.push(area.point(edge.inside))
+      }
     }
   }
 
-  seam
+  [a, b] = ends else return gap_across_ring(seam)
+  gap_between(a, b)
 }
 
 // The edge that carries on from one end of this one, unless there's ink at that corner.
@@ -52,11 +58,13 @@ fn Edge.next(self, step: Int, area: Mask, paper: Mask) -> Edge? {
   ahead
 }
 
-// A seam is nearly straight, so the pixel that's farthest from any of its pixels is one of its
-// ends.
-fn gap_across(seam: [Point]) -> Gap {
+// A seam that never meets ink has no ends. It goes around an island in the middle of a junction.
+fn gap_across_ring(seam: [Point]) -> Gap {
   a = farthest(seam, seam[0])
-  b = farthest(seam, a)
+  gap_between(a, farthest(seam, a))
+}
+
+fn gap_between(a: Point, b: Point) -> Gap {
   if (a.y, a.x) <= (b.y, b.x) { Gap { from: a, to: b } } else { Gap { from: b, to: a } }
 }
 
