@@ -98,6 +98,27 @@ static void shaded_panel() {
   CHECK(timed_fill("around a shaded panel", canvas, 100, 100, 20).first == int64_t(width) * height - 3998 * 5998 + 4);
 }
 
+// A comb of 140 hairs, each 3,600 pixels long. It narrows from 16 pixels at its open root to under 2.
+static void slender_tips() {
+  Canvas canvas(width, height);
+  int64_t paper = 0;
+  for (int y = 0; y < height; y++) {
+    for (int x = 0; x < width; x++) {
+      double off_middle = std::abs(y % 50 - 12 - x / 200.0);
+      bool is_paper = x < 100 || (y < 7000 && x < 3700 && off_middle < 8 - (x - 100) / 500.0);
+      canvas.ink[canvas.at(x, y)] = is_paper ? 0 : 255;
+      paper += is_paper;
+    }
+  }
+
+  for (uint32_t gap : {3, 6, 12}) {
+    CHECK(timed_fill("into slender tips", canvas, 50, 50, gap).second == 0);
+    int64_t painted = 0;
+    for (size_t at = 0; at < canvas.ink.size(); at++) painted += canvas.ink[at] == 0 && canvas.colors[at] == red;
+    CHECK(painted == paper);
+  }
+}
+
 // A scrolling comic, with a broken line down its margin.
 static void long_strip() {
   Canvas canvas(800, 100000);
@@ -229,6 +250,7 @@ int main() {
   scribbles();
   screentone();
   shaded_panel();
+  slender_tips();
   long_strip();
   many_cells();
   spreads_under_thick_lines();
