@@ -86,12 +86,12 @@ pub fn tucked(
     queues[opacity.at(at.x, at.y)].push(Front { cell: step.cell, steps_left: step.steps_left })
   }
 
-  var shading = shading_by_level(ink, window.grown(shading_radius), opacity)
+  shading = shading_by_level(ink, window.grown(shading_radius), opacity)
   for level in 0..queues.size {
     invariant is_extended(area, old area, ink, specks)
     invariant unclaimed.is_part_of(at_stake)
 
-    for cell in shading[level] {
+    for cell in still_shading(shading[level], level, unclaimed, ink, opacity) {
       if unclaimed.has(cell) {
         unclaimed.remove(cell)
         queues[level].push(Front { cell, steps_left: depth.saturating_add(shading_radius) })
@@ -102,10 +102,7 @@ pub fn tucked(
     while done < queues[level].size {
       front = queues[level][done]
       done += 1
-      if front.steps_left == 0 {
-        list_shading_ahead(edit shading, front.cell, level, unclaimed, ink, opacity)
-        continue
-      }
+      if front.steps_left == 0 { continue }
 
       for cell in ink.neighbors(front.cell) {
         if not unclaimed.has(cell) { continue }
@@ -157,58 +154,50 @@ fn queues_by_opacity(shore: Mask, window: Rect, opacity: Plane, depth: u32) -> L
 fn shading_by_level(ink: Mask, window: Rect, opacity: Plane) -> List<List<Cell>> {
   var middles = List.filled(solid + 1, List<Cell>())
   ink.each_in(window, (x, y) => {
-    outline = faintest_outline(x, y, ink, opacity)
+    var outline = Int(opacity.at(x, y)) + contrast
+    for step in 1..=shading_radius {
+      if outline > solid { break }
+      across = max(opacity.at(max(x - step, 0), y), opacity.at(min(x + step, ink.width - 1), y))
+      down = max(opacity.at(x, max(y - step, 0)), opacity.at(x, min(y + step, ink.height - 1)))
+      outline = max(outline, Int(max(across, down)) + contrast)
+    }
+
     if outline <= solid { middles[outline - 1].push(ink.cell(x, y)) }
   })
 
   middles
 }
 
-// The faintest line that could outline a patch of shading with its middle at this pixel. It's more
-// than solid if there's none.
-fn faintest_outline(x: Int, y: Int, ink: Mask, opacity: Plane) -> Int {
-  var outline = Int(opacity.at(x, y)) + contrast
-  for step in 1..=shading_radius {
-    if outline > solid { break }
-    across = max(opacity.at(max(x - step, 0), y), opacity.at(min(x + step, ink.width - 1), y))
-    down = max(opacity.at(x, max(y - step, 0)), opacity.at(x, min(y + step, ink.height - 1)))
-    outline = max(outline, Int(max(across, down)) + contrast)
-  }
-
-  outline
-}
-
-// A color that runs out at `last` may have taken all the middles of a patch of shading, and left
-// its rim. That's still shading, so this lists the rim's next pixels as middles are listed.
-fn list_shading_ahead(
-  edit shading: [List<Cell>],
-  last: Cell,
+// Where the shading of one level holds its side from. That's its unclaimed middles. But a color may
+// take a middle and run out before the patch's rim, and then it's what is left of the rim.
+fn still_shading(
+  middles: [Cell],
   level: Int,
   unclaimed: Mask,
   ink: Mask,
   opacity: Plane,
-) {
-  for cell in ink.neighbors(last) {
-    if unclaimed.has(cell) and ink.has(cell) {
-      outline = faintest_outline_near(ink.point(cell), ink, opacity)
-      if level < outline - 1 < solid { shading[outline - 1].push(cell) }
+) -> List<Cell> {
+  var found = List<Cell>()
+  for middle in middles {
+    if unclaimed.has(middle) {
+      found.push(middle)
+      continue
+    }
+
+    at = ink.point(middle)
+    for y in [at.y - shading_radius, at.y, at.y + shading_radius] {
+      for x in [at.x - shading_radius, at.x, at.x + shading_radius] {
+        if not (0 <= x < ink.width and 0 <= y < ink.height) { continue }
+
+        cell = ink.cell(x, y)
+        if unclaimed.has(cell) and ink.has(cell) and Int(opacity.at(x, y)) + contrast <= level + 1 {
+          found.push(cell)
+        }
+      }
     }
   }
-}
 
-// The same as `faintest_outline`, for a patch that has this pixel anywhere in it.
-fn faintest_outline_near(at: Point, ink: Mask, opacity: Plane) -> Int {
-  least = Int(opacity.at(at.x, at.y)) + contrast
-  var outline = solid + 1
-  for y in max(at.y - shading_radius, 0)..min(at.y + shading_radius + 1, ink.height) {
-    for x in max(at.x - shading_radius, 0)..min(at.x + shading_radius + 1, ink.width) {
-      // A patch that only has grain in it will do, and there's none if this pixel is too dark.
-      if least > solid or outline < min(least + contrast, solid) { return max(outline, least) }
-      if ink.has(ink.cell(x, y)) { outline = min(outline, faintest_outline(x, y, ink, opacity)) }
-    }
-  }
-
-  max(outline, least)
+  found
 }
 
 // Neither ink nor a speck is in an open area, so tucking can't make a leak.
