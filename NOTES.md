@@ -1,12 +1,10 @@
 # Notes
 
 ## Open questions
-1. **May a spread paint into another open area?** The ticket has it take each pixel within its distance. Through
-   a closed gap, or over a thin line, that would break rules 1 and 8, which the ticket doesn't name. So the rules
-   win, and the spread leaves the paper of other open areas bare, with their tips and corners. Rule 1 only
-   speaks of gaps, but a click's spread stops at an unbroken line too: that should hold no less than a broken
-   one, and a drag has to fill what its clicks would. The cost is that a white spot that's large enough to be an
-   open area isn't covered as a pinhole is. At a gap size of 0 or 1, that's any spot of 2 by 2 pixels.
+1. **Should a tip's specks be filled at a gap size of 0 or 1?** They're left white there. The ball fits in every
+   pixel, so nothing is a tip, and the bucket keeps to connected paper as a plain one does.
+2. **Should a spread leave a tip's specks?** They're part of the tip for the tuck, but the spread was to stay as
+   it is. So a neighbor's spread still covers them, as it does any pinhole.
 
 ## Rules that must always hold
 Rules 1 to 7 hold for a lasso and a drag as they do for a click. All of them hold with any spread.
@@ -22,6 +20,9 @@ Rules 1 to 7 hold for a lasso and a drag as they do for a click. All of them hol
 10. A spread never loses a pixel that would be painted without it.
 11. A spread never paints a pixel that's further than the spread from the region that I'd get without it.
 12. With a spread of 0, every answer is as it is with no spread, and as fast.
+13. A spread never enters another open area or its tips, whether the line between is broken or not.
+14. A tip's paper between unbroken lines is filled with its area's color, however slender it is, with no gap
+    reported. Only specks may be left: those that are 2 or more pixels of ink further on, or beyond the tuck.
 
 ## Other rules
 - The selection is the artist's own, as an optional mask. It only clips the paint: its edge isn't a wall,
@@ -54,9 +55,10 @@ Rules 1 to 7 hold for a lasso and a drag as they do for a click. All of them hol
   of the tuck. No other area's tuck takes those specks. The nearest tip gets them, and a corner is a tip too.
 - With a gap size of 3 or more, the tuck also paints enclosed slivers of paper up to 2 pixels wide, even
   in a line between two areas. Behind 2 or more pixels of ink of opacity 224 or more, any other sliver or paler
-  ink is a highlight, and is left. Unless it's quite solid, the ink at a corner where pale pixels touch doesn't count.
-- Pale ink that's at least 7 pixels across and down is shading. The tuck doesn't cross a line to it, if the
-  line is at least 32 more opaque. Thinner pale ink is a crease between strokes, and is painted.
+  ink is a highlight, and is left. Where two pixels of pale ink touch at a corner, the ink beside them only counts
+  if it's 255.
+- Pale ink that's at least 7 pixels across and down is shading. The tuck doesn't cross a line to it, however
+  wide it is, if the line is at least 32 more opaque. Thinner pale ink is a crease between strokes, and is painted.
 - Paint replaces what's on the color layer, with no blending, and colors that are there don't stop it.
   A partly selected pixel is painted in full, since blending would change it again at each click.
 - A click on ink or off the canvas is refused. So is a canvas of more than 2^32 pixels, or 2^29 on a side.
@@ -83,9 +85,10 @@ Rules 1 to 7 hold for a lasso and a drag as they do for a click. All of them hol
 - A click, a lasso or a drag may have a spread, from 0 to 4,294,967,295 pixels. Its region is found with its
   tuck, and then takes each pixel of the canvas that's within the spread of one of its own. That's measured in a
   straight line from center to center, and a distance of exactly the spread counts.
-- The only pixels that it leaves are those that a click in another open area would fill with a tuck of 0. It
-  takes ink of any darkness, pinholes, highlights, and thin strands that are areas of their own. What it leaves
-  isn't a wall, so a large spread takes the ink on the far side of another area.
+- The only pixels that it leaves are those that a click in another open area, or in a strand that the ball can
+  roll 20 pixels along, would fill with a tuck of 0. It takes ink of any darkness, pinholes, specks, highlights,
+  and thinner strands that are areas of their own. What it leaves isn't a wall, so a large spread takes the ink
+  on the far side of another area.
 - The bounds and the count of changed pixels include the spread. The selection and kept colors limit the paint
   afterwards, so the spread of a region that isn't selected can still paint pixels that are.
 - The gaps and the refusals are the same as with no spread, and an empty region stays empty.

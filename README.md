@@ -112,9 +112,10 @@ c++ -std=c++17 -O2 -fvisibility=hidden -Iout hosts/cpp/demo.cpp out/libbucket.a 
 1. A ball as wide as the gap size rolls from the click (ball.stet). All that it can cover is an *open
    area* (areas.stet).
 2. Paper that's too narrow for the ball goes to the area that it opens out into, up to its narrowest
-   point (basins.stet).
+   point (basins.stet). So do the stretches of a slender tip where the ball only just fits (snug.stet).
 3. Wherever the area ends on bare paper, a gap is reported (gaps.stet).
-4. The color creeps beneath the ink as far as each line's darkest part (tuck.stet).
+4. The color takes the specks beyond each tip (specks.stet), and creeps beneath the ink as far as each line's
+   darkest part (tuck.stet).
 5. Any spread adds the pixels near all that, but for those of other open areas (spread.stet).
 
 A gesture's points are turned into the pixels that it encloses or touches (paths.stet). Steps 1 and 2 then
@@ -122,6 +123,7 @@ find all of its areas together (sweeps.stet), and steps 3 to 5 treat them as one
 
 On an A4 page at 600 dpi (35 million pixels), a click takes about 0.1 s for a small area, and 0.2 to 1 s
 for the whole background. A gap size so large that the ball fits nowhere takes about 5 s and 700 MB.
+Filling a whole page of slender tips, or of hatching that's just as wide as the ball, takes 1 to 2 s.
 A gesture of 4,000 points over 14,100 areas takes about 1 s at a gap size of 6. On scribbles it takes 1 to 3 s at a
 gap size of 20, and about 5 s at 60. Where the gap size leaves most of the page too narrow for the ball, or
 is in the thousands, it takes 5 to 11 s and up to 900 MB.
@@ -135,21 +137,32 @@ screentone, or of scribbles at a gap size of 60, and about 5 s at 300. NOTES.md 
 - **A cramped spot can be taken for a tip,** and painted. That's a spot where the ball fits, but has no play
   and can't roll 20 pixels. It happens if its gap is within about 4 pixels of its own width, or within a sixth
   of it. At a gap size of 48, a round eye 48 wide is painted through a break of 43.
+- **So can a snug corridor of any length,** if the ball has no play in it and the way in is only about a pixel
+  narrower than the gap size. At a gap size of 8, a corridor 8 wide is painted through a door of 7, but not of 6.
+  One that's 9 wide isn't painted through either.
+- **A tip can keep white specks,** if they're 2 or more pixels of ink beyond its last painted paper, counting
+  diagonal steps, or are further than the tuck goes. At a gap size of 0 or 1 it keeps them all. A neighbor's
+  spread can cover a tip's specks, and in pale ink its tuck can take those that the tip leaves.
+- **If a break beside a hair's tip is wider than the hair is there,** the tip can take the neighbor's color, or
+  need a click of its own.
 - **A click in a tip fills just the tip,** and reports the place where it stopped as a gap. So does a drag that
   touches only the tip. Corners are tips too: at a gap size of 20, a click in the very corner of a blank canvas
-  paints 17 pixels. A lasso has to go around an area's tips and corners too, or it leaves the whole area.
+  paints 17 pixels. So is a hair's root, if it's too thin for the ball and the ball can roll along the hair further
+  on. A lasso has to go around an area's tips and corners too, or it leaves the whole area.
 - **The paper just behind a wide break can belong to the open area in front of it.** At a gap size of 20, a
   click in a thin strand, 5 pixels behind a break of 19, fills the background. So does a drag through there.
 - **Color goes only as far under shading as the tuck,** if the shading is on the ink layer and above the
   tolerance. A spread takes it further. A higher tolerance fills it, but overlooks lines that faint.
+- **Color can pass a break that has shading right behind it,** and can enter the thin tip of a shaded hair. A
+  tolerance above the shading's opacity closes that break.
 - **A spread leaves a white spot that's large enough to be an open area.** At a gap size of 0 or 1, a pinhole of
   2 by 2 pixels is. It does paint into a neighboring strand that's too thin for the ball, and a large spread
   takes the ink on the far side of other areas.
+- **A click on a dusty A4 page at a gap size of 300 takes about 12 seconds.**
 
 ## What's proved, and what's tested
 The proofs protect *open areas*, which are where a ball as wide as the gap size can roll about. **They don't say
-who gets the paper that's too narrow for the ball, such as a hair's tip.** A break beside a tip can let a neighbor's
-color fill it, and a tip in hard-edged ink can keep a few white pixels. REVIEWS.md has examples.
+who gets the paper that's too narrow for the ball, such as a hair's tip.** See Limits for where that goes wrong.
 
 These are proved for every drawing, gap size, tolerance and spread, for calls that return. The *region* is the
 pixels that a click or a gesture finds, before your selection and kept colors limit the paint.
@@ -182,7 +195,8 @@ The proofs of which areas a gesture fills rest on two facts that are checked on 
 that a ball which was found for a pixel covers it, and that no open pixel was missed.
 
 **Where the proofs about areas stop.** This goes for a click, a lasso and a drag alike.
-- Like narrow paper, ink isn't part of an open area. Nor is a *cramped* spot (see Limits).
+- Like narrow paper, ink isn't part of an open area. Nor is a *cramped* spot (see Limits), or a stretch with no
+  play that a ball one size smaller can get into from another place where the ball fits.
 - They take a gap to be closed if the ball can't roll through it. That every gap narrower than the chosen size
   stops the ball is proved for level and upright lines, and only tested for others.
 - The ball bulges through a gap that it can't pass, by up to half its size, and the proofs let paint go that far.
@@ -190,12 +204,13 @@ that a ball which was found for a pixel covers it, and that no open pixel was mi
   or a drag there, they don't promise that either side is filled. A click may fill one side, and a drag both.
 
 These are only tested:
-- Who gets the narrow paper: tips, corners, thin strands, cramped spots and the mouth of a gap.
+- Who gets the narrow paper: tips, corners, thin strands, cramped spots and the mouth of a gap. That a slender
+  tip is filled to its end, and that its snug stretches aren't painted through a narrower door.
 - That a lasso does fill each area that's all inside it, and leaves one that has only a tip outside. That a
   drag fills exactly what its clicks would.
 - How far the color is tucked beneath the ink, which specks it takes, and that it leaves shading and highlights.
 - Which narrow paper a spread takes: that it covers pinholes and thin strands, and leaves other areas' tips.
-- The gap reports, whose ends can be misplaced where several lines stop short of a junction (REVIEWS.md).
+- The gap reports, and that each end is where the fill's bare edge meets ink or the canvas's edge.
 - The exact count of changed pixels, which `Problem` a refusal names, and that the bounds are no larger than
   they need to be.
 - That calls return. Indexes, sums and a few rules about masks are checked at run time, and would panic.

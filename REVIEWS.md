@@ -1,4 +1,6 @@
 # Reviews
+The four bugs below have since been fixed, and the owner has answered each question. NOTES.md has the rules as they
+stand, and README.md the limits that remain.
 
 ## 2027-01-07, at 2f5b406
 Positions are (x, y). The tolerance is 63, and the tuck is the usual 32 unless it's given. A *hard line* 3 thick
