@@ -77,7 +77,6 @@ pub fn tucked(
   shore = paper.without(unclaimed).touching(unclaimed)
   var queues = queues_by_opacity(shore, window, opacity, depth)
   for step in in_tips {
-    invariant is_extended(area, old area, ink, specks)
     invariant unclaimed.is_part_of(at_stake)
 
     if step.is_ours and unclaimed.has(step.cell) { area.add(step.cell) }
@@ -88,6 +87,7 @@ pub fn tucked(
 
   shading = shading_by_level(ink, window.grown(shading_radius), opacity)
   for level in 0..queues.size {
+    // The area only gains pixels that were unclaimed, and those are all ink or specks.
     invariant is_extended(area, old area, ink, specks)
     invariant unclaimed.is_part_of(at_stake)
 

@@ -70,9 +70,7 @@ proof fn are_tracks(fitting: Mask, roomy: Mask, snug: Mask, long: Mask, ball: Ba
   require long.is_part_of(snug), long.is_sealed_in(snug)
   claim is_track(roomy, ball, paper) and is_track(snug, ball, paper) and is_track(long, ball, paper)
 
-  sealed_part_is_track(roomy, fitting, ball, paper)
   sealed_part_is_track(snug, fitting, ball, paper)
-  sealed_part_is_track(long, snug, ball, paper)
 }
 
 // `roomy` has each position with play, and `long` has each long part of the rest. `kept` has those

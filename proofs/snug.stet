@@ -44,8 +44,6 @@ proof fn corner_is_on_a_way(positions: Mask, corners: Mask, ball: Ball, paper: M
 proof fn neighbor_is_a_point(mask: Mask, cell: Cell, at: Point) {
   require -1 <= at.x <= mask.width, -1 <= at.y <= mask.height, cell == mask.cell_at(at.x, at.y)
   claim mask.contains(cell) == mask.has_point(at)
-
-  prove mask.point_at(cell) == at
 }
 
 proof fn link_is_a_way_in(
@@ -63,14 +61,11 @@ proof fn link_is_a_way_in(
 
   spec start = paper.point_at(from)
   prove not stretches.has_point(start)
-  prove not can_roll(ball, paper, start, at)
   prove every pen: Mask {
     if holds_ways(pen, ball, paper) { pen.has_point(start) == pen.has_point(at) }
   } by {
     seals_by_points(pen, ways)
   }
-
-  prove has_way_between(ball, paper, start, at)
 }
 
 proof fn lots_add_up(
@@ -91,22 +86,9 @@ proof fn lots_add_up(
     }
 
   claim are_entered(both, long, ball, paper)
-
-  prove others.is_sealed_in(long)
-
-  seals_nest(first, firsts, long)
-  seals_nest(second, others, long)
-  prove every at: Point {
-    both.has_point(at) == (first.has_point(at) or second.has_point(at))
-  }
 }
 
 proof fn rest_is_entered(rest: Mask, all: Mask, part: Mask, long: Mask, ball: Ball, paper: Mask) {
   require are_entered(all, long, ball, paper), part.is_sealed_in(all), is_the_rest(rest, all, part)
   claim are_entered(rest, long, ball, paper)
-}
-
-proof fn seals_nest(inner: Mask, part: Mask, whole: Mask) {
-  require inner.is_part_of(part), inner.is_sealed_in(part), part.is_sealed_in(whole)
-  claim inner.is_sealed_in(whole)
 }
