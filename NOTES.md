@@ -1,28 +1,20 @@
 # Notes
 
-## Open questions
-1. **Should a tip's specks be filled at a gap size of 0 or 1?** They're left white there. The ball fits in every
-   pixel, so nothing is a tip, and the bucket keeps to connected paper as a plain one does.
-2. **Should a spread leave a tip's specks?** They're part of the tip for the tuck, but the spread was to stay as
-   it is. So a neighbor's spread still covers them, as it does any pinhole.
-
 ## Rules that must always hold
-Rules 1 to 7 hold for a lasso and a drag as they do for a click. All of them hold with any spread.
-1. Paint never escapes into a neighboring open area through a gap narrower than the size I chose.
-2. My ink layer is never changed.
-3. No pixel outside my selection is changed.
-4. Clicking the same spot again changes nothing further.
-5. The area that I clicked is filled completely: into its sharp tips, and under the soft edge of its ink.
+They hold for a click, a lasso and a drag, with any spread.
+1. Paint stays out of the open areas that I didn't choose. It never escapes into one through a gap narrower than
+   the size I chose. A lasso never paints one that it doesn't enclose, and a drag never paints one that it doesn't
+   touch. A spread never enters another open area or its tips, whether the line between is broken or not.
+2. The area that I chose is filled completely: under the soft edge of its ink, and into its sharp tips. A tip
+   between unbroken lines is filled however slender it is, with no gap reported. Only specks may be left: those
+   that are 2 or more pixels of ink further on or beyond the tuck, and all of them at a gap size of 0 or 1.
+3. My ink layer is never changed. Nor is any pixel outside my selection, or any that I've colored when I ask to
+   keep my colors.
+4. A call that's refused leaves my colors as they were.
+5. Doing the same thing again changes nothing further.
 6. I'm told of each gap that was closed for me.
-7. A click that's refused leaves my colors as they were.
-8. A lasso never paints an open area that it doesn't enclose, and a drag never paints one that it doesn't touch.
-9. When I ask to keep my colors, no pixel that I've colored changes.
-10. A spread never loses a pixel that would be painted without it.
-11. A spread never paints a pixel that's further than the spread from the region that I'd get without it.
-12. With a spread of 0, every answer is as it is with no spread, and as fast.
-13. A spread never enters another open area or its tips, whether the line between is broken or not.
-14. A tip's paper between unbroken lines is filled with its area's color, however slender it is, with no gap
-    reported. Only specks may be left: those that are 2 or more pixels of ink further on, or beyond the tuck.
+7. A spread keeps every pixel that would be painted without it, and adds none that's further than the spread from
+   the region that I'd get without it.
 
 ## Other rules
 - The selection is the artist's own, as an optional mask. It only clips the paint: its edge isn't a wall,
@@ -86,9 +78,9 @@ Rules 1 to 7 hold for a lasso and a drag as they do for a click. All of them hol
   tuck, and then takes each pixel of the canvas that's within the spread of one of its own. That's measured in a
   straight line from center to center, and a distance of exactly the spread counts.
 - The only pixels that it leaves are those that a click in another open area, or in a strand that the ball can
-  roll 20 pixels along, would fill with a tuck of 0. It takes ink of any darkness, pinholes, specks, highlights,
-  and thinner strands that are areas of their own. What it leaves isn't a wall, so a large spread takes the ink
-  on the far side of another area.
+  roll 20 pixels along, would fill with a tuck of 0. It takes ink of any darkness, pinholes, highlights, specks
+  (even those of a neighbor's tip), and thinner strands that are areas of their own. What it leaves isn't a wall,
+  so a large spread takes the ink on the far side of another area.
 - The bounds and the count of changed pixels include the spread. The selection and kept colors limit the paint
   afterwards, so the spread of a region that isn't selected can still paint pixels that are.
 - The gaps and the refusals are the same as with no spread, and an empty region stays empty.
