@@ -59,31 +59,82 @@ const red: u32 = 0xff0000ff
 
 fn red_everywhere() -> Paint { Paint { color: red, selection: none } }
 
-// The pixels that the drawing's click paints.
-fn Drawing.painted(self) -> Mask {
-  var colors = @blank_colors()
-  _ = fill(@ink(), @click, edit colors, u32(@width), red_everywhere())
-  mask_of(@width, @height, (x, y) => colors[y * @width + x] == red)
+// What the artist does. A gesture has the gap size and the tuck of the drawing's click.
+type Action = click | gesture(Tool, List<Point>)
+
+fn lasso(path: [(Int, Int)]) -> Action { :gesture(:lasso, path_of(path)) }
+fn drag(path: [(Int, Int)]) -> Action { :gesture(:drag, path_of(path)) }
+
+// Fills a color layer, by the simplest of the library's calls that takes these arguments.
+fn Drawing.fill_layer(
+  self,
+  edit colors: [u32],
+  action: Action = :click,
+  spread: u32? = none,
+  paint: Paint = red_everywhere(),
+  uncolored: u32? = none,
+) -> Filled {
+  (ink, row_step) = (@ink(), u32(@width))
+  match action {
+    :click => if spread is some(distance) {
+      fill_spreading(ink, @click, distance, edit colors, row_step, paint, uncolored)
+    } else if uncolored is not none {
+      fill_keeping(ink, @click, edit colors, row_step, paint, uncolored)
+    } else {
+      fill(ink, @click, edit colors, row_step, paint)
+    }
+    :gesture(tool, path) => {
+      gesture = Gesture { tool, points: path, gap: @click.gap, tuck: @click.tuck }
+      if spread is some(distance) {
+        fill_gesture_spreading(ink, gesture, distance, edit colors, row_step, paint, uncolored)
+      } else {
+        fill_gesture(ink, gesture, edit colors, row_step, paint, uncolored)
+      }
+    }
+  }
 }
 
-// The same, but with the drawing turned for the fill if `is_turned`.
+// What a fill reported, and the pixels that it painted.
+data Outcome { filled: Filled, painted: Mask }
+
+fn Outcome.pixels(self) -> List<Point> { points(@painted) }
+fn Outcome.has(self, x: Int, y: Int) -> Bool { @painted.has(@painted.cell(x, y)) }
+
+fn Outcome.is_nothing(self) -> Bool {
+  @filled == Filled { changed: 0, bounds: Rect {}, gaps: [] } and @painted.is_empty()
+}
+
+// Fills a fresh layer, and reads it back. The count has to be right, and a repeat has to change
+// nothing.
+fn Drawing.fill(
+  self,
+  action: Action = :click,
+  spread: u32? = none,
+  paint: Paint = red_everywhere(),
+) -> Outcome {
+  var colors = @blank_colors()
+  filled = @fill_layer(edit colors, action, spread, paint)
+  painted = mask_of(@width, @height, (x, y) => colors[y * @width + x] == paint.color)
+  expect filled.changed == colors.count(color => color == paint.color)
+  expect @fill_layer(edit colors, action, spread, paint).changed == 0
+  Outcome { filled, painted }
+}
+
+// The pixels that the click paints, with the drawing turned for the fill if `is_turned`.
 fn Drawing.painted_turned(self, is_turned: Bool) -> Mask {
-  if not is_turned { return @painted() }
-  painted = @transposed().painted()
-  mask_of(@width, @height, (x, y) => painted.has(painted.cell(y, x)))
+  if not is_turned { return @fill().painted }
+  turned = @transposed().fill()
+  mask_of(@width, @height, (x, y) => turned.has(y, x))
 }
 
 // The picture after its click, with o for each painted pixel.
-fn filled(picture: Str, gap: u32 = 0, tuck: u32 = 0, paint: Paint = red_everywhere()) -> Text {
-  drawing = Drawing(picture, gap, tuck)
-  var colors = drawing.blank_colors()
-  _ = fill(drawing.ink(), drawing.click, edit colors, u32(drawing.width), paint)
-
+fn after_click(picture: Str, gap: u32 = 0, tuck: u32 = 0, paint: Paint = red_everywhere()) -> Text {
+  outcome = Drawing(picture, gap, tuck).fill(paint: paint)
   var rows = List<Text>()
   for y, row in picture.lines() {
     var shown = ""
     for x, mark in row.bytes {
-      shown.push_char(if colors[y * drawing.width + x] == red { 'o' } else { Char(mark) })
+      shown.push_char(if outcome.has(x, y) { 'o' } else { Char(mark) })
     }
 
     rows.push(shown)
@@ -99,7 +150,7 @@ const two_rooms = """
   """
 
 test "paint covers faint ink, and stops at a line" {
-  expect filled(two_rooms) == """
+  expect after_click(two_rooms) == """
     ooo+#+-..
     ooo+#+-..
     ooo+#+-..
@@ -115,12 +166,11 @@ fn ramp(tolerance: Int, clicked: Int) -> Drawing {
 test "the caller's tolerance is the most ink that's painted over, or that can be clicked" {
   for tolerance in 0..=255 {
     for clicked in [0, tolerance] {
-      expect ramp(tolerance, clicked).painted().bounds() == Rect { right: tolerance + 1, bottom: 1 }
+      expect ramp(tolerance, clicked).fill().painted.bounds()
+        == Rect { right: tolerance + 1, bottom: 1 }
     }
 
-    if tolerance < 255 {
-      expect ramp(tolerance, tolerance + 1).painted() fails :on_ink
-    }
+    if tolerance < 255 { expect ramp(tolerance, tolerance + 1).fill() fails :on_ink }
   }
 }
 
@@ -135,7 +185,7 @@ const broken_wall = """
   """
 
 test "a gap that's narrower than the chosen size is closed" {
-  expect filled(broken_wall, gap: 4) == """
+  expect after_click(broken_wall, gap: 4) == """
     ooooooo#.......
     ooooooo#.......
     oooooooo.......
@@ -146,7 +196,7 @@ test "a gap that's narrower than the chosen size is closed" {
     """
 }
 
-test "a gap of the chosen size stays open" { expect not filled(broken_wall, gap: 3).has('.') }
+test "a gap of the chosen size stays open" { expect not after_click(broken_wall, gap: 3).has('.') }
 
 // The bounds of the paint in two square rooms, with a door in the wall between them.
 fn painted_through_door(room: Int, door: Int, gap: u32, is_turned: Bool) -> Rect {
@@ -231,13 +281,13 @@ fn Drawing.clicked_at(self, x: Int, y: Int) -> Drawing {
 test "a snug corridor doesn't carry paint between two rooms" {
   gap = each(2, 3, 4, 7, 8, 15)
   drawing = corridor_between_rooms(gap, (gap - 1, gap - 1), gap - each(0, 1))
-  (left, right) = (drawing.painted(), drawing.clicked_at(146, 15).painted())
+  (left, right) = (drawing.fill().painted, drawing.clicked_at(146, 15).fill().painted)
   expect left.bounds().right <= 132 and right.bounds().left >= 30
   expect left.intersection(right).is_empty()
     and left.union(right).words == drawing.ink().paper().words
 
   // Nor does a click in the corridor fill either.
-  inside = drawing.clicked_at(50, 5 + gap / 2).painted().bounds()
+  inside = drawing.clicked_at(50, 5 + gap / 2).fill().painted.bounds()
   expect inside.left >= 30 and inside.right <= 132
 }
 
@@ -247,15 +297,17 @@ test "a way into a snug corridor from elsewhere doesn't let paint through a narr
   door = max(gap - each(2, 3, 6), 1)
   drawing = corridor_between_rooms(gap, (door, other_door), pinch)
   expect drawing.painted_turned(each(false, true)).bounds().right <= 31
-  expect drawing.spread(100).pixels.all(at => at.x <= 30 or drawing.plane().at(at.x, at.y) > 0)
+  expect drawing.fill(spread: 100)
+    .pixels()
+    .all(at => at.x <= 30 or drawing.plane().at(at.x, at.y) > 0)
 }
 
 test "a closed strand that the ball can roll along is one area, and a spread leaves it" {
   gap = each(2, 3, 8)
   drawing = corridor_between_rooms(gap, (0, 0), gap - 1)
   strand = drawing.paper_at(50, 5)
-  expect drawing.clicked_at(each(31, 50, 100), 5).painted().words == strand.words
-  expect drawing.spread(200).pixels.all(at => not strand.has(strand.cell(at.x, at.y)))
+  expect drawing.clicked_at(each(31, 50, 100), 5).fill().painted.words == strand.words
+  expect drawing.fill(spread: 200).pixels().all(at => not strand.has(strand.cell(at.x, at.y)))
 }
 
 test "a hair tip is filled up to where it's left open, and no further" {
@@ -271,7 +323,7 @@ test "a hair tip is filled up to where it's left open, and no further" {
     ########..................
     """
 
-  expect filled(picture, gap: 4) == """
+  expect after_click(picture, gap: 4) == """
     ########..................
     oooooooo#####.............
     ooooooooooooo####.........
@@ -285,15 +337,15 @@ test "a hair tip is filled up to where it's left open, and no further" {
 }
 
 test "color goes under a line's soft edge to its darkest part, and never out the other side" {
-  expect filled("*.-++#+-..", tuck: usual_tuck) == "ooooo#+-.."
-  expect filled("..-++#+-.*", tuck: usual_tuck) == "..-++ooooo"
-  expect filled("*.+######+..", tuck: u32.max_value()) == "oooooo###+.."
-  expect filled("..+######+.*", tuck: u32.max_value()) == "..+###oooooo"
+  expect after_click("*.-++#+-..", tuck: usual_tuck) == "ooooo#+-.."
+  expect after_click("..-++#+-.*", tuck: usual_tuck) == "..-++ooooo"
+  expect after_click("*.+######+..", tuck: u32.max_value()) == "oooooo###+.."
+  expect after_click("..+######+.*", tuck: u32.max_value()) == "..+###oooooo"
 }
 
 test "a line that's one pixel thick goes to the side with the paler paper" {
-  expect filled("*.#-.", tuck: usual_tuck) == "ooo-."
-  expect filled("*-#..", tuck: usual_tuck) == "oo#.."
+  expect after_click("*.#-.", tuck: usual_tuck) == "ooo-."
+  expect after_click("*-#..", tuck: usual_tuck) == "oo#.."
 }
 
 test "color stops at the middle of a thick line, from whichever side it comes" {
@@ -311,8 +363,8 @@ test "color stops at the middle of a thick line, from whichever side it comes" {
 }
 
 test "color goes no deeper than it's asked to" {
-  expect filled("*.+########", tuck: 1) == "ooo########"
-  expect filled("*.+########", tuck: 3) == "ooooo######"
+  expect after_click("*.+########", tuck: 1) == "ooo########"
+  expect after_click("*.+########", tuck: 3) == "ooooo######"
 }
 
 test "a tip's color follows the crease where its lines merge, though the outside is nearer" {
@@ -326,7 +378,7 @@ test "a tip's color follows the crease where its lines merge, though the outside
     ............
     """
 
-  expect filled(picture, tuck: usual_tuck) == """
+  expect after_click(picture, tuck: usual_tuck) == """
     ............
     ###########.
     ooooooooo##.
@@ -348,31 +400,31 @@ test "a tip's color follows a slanted crease, though the ink beside it is nearly
     #####+###
     """
 
-  expect filled(picture, tuck: usual_tuck).bytes.count(mark => mark == '+') == 1
+  expect after_click(picture, tuck: usual_tuck).bytes.count(mark => mark == '+') == 1
 }
 
 // The middle row of a picture that has solid ink above and below it, once it's filled.
-fn filled_crease(row: Str, gap: u32) -> Text {
+fn crease_after_click(row: Str, gap: u32) -> Text {
   wall = "#".repeat(row.size)
-  filled([wall, copy row, wall].join("\n"), gap, usual_tuck).lines()[1]
+  after_click([wall, copy row, wall].join("\n"), gap, usual_tuck).lines()[1]
 }
 
 test "specks that are cut off from a tip are filled with it" {
-  expect filled_crease("*..++..+.+##", 3) == "oooooooooooo"
-  expect filled_crease("*..#..#.####", 3) == "oooooooooooo"
-  expect filled_crease("*..%..%.####", 3) == "oooooooooooo"
+  expect crease_after_click("*..++..+.+##", 3) == "oooooooooooo"
+  expect crease_after_click("*..#..#.####", 3) == "oooooooooooo"
+  expect crease_after_click("*..%..%.####", 3) == "oooooooooooo"
 }
 
 test "a highlight in solid ink is left white, and so is a speck that the ball fits" {
-  expect filled_crease("*..##..####", 3) == "ooooo..oooo"
-  expect filled_crease("*..%%%..####", 3) == "oooooo..oooo"
-  expect filled_crease("*..+++..###", 1) == "ooooo+..###"
+  expect crease_after_click("*..##..####", 3) == "ooooo..oooo"
+  expect crease_after_click("*..%%%..####", 3) == "oooooo..oooo"
+  expect crease_after_click("*..+++..###", 1) == "ooooo+..###"
 }
 
 test "color doesn't cross an unbroken line to shading, or to the soft edge of a highlight" {
-  expect filled("*..####++++++++++", tuck: usual_tuck) == "ooooo##++++++++++"
-  expect filled("*..%%++++++++++", tuck: usual_tuck) == "oooo%++++++++++"
-  expect filled_crease("*..##+.+####", 3) == "ooooo+.+oooo"
+  expect after_click("*..####++++++++++", tuck: usual_tuck) == "ooooo##++++++++++"
+  expect after_click("*..%%++++++++++", tuck: usual_tuck) == "oooo%++++++++++"
+  expect crease_after_click("*..##+.+####", 3) == "ooooo+.+oooo"
 }
 
 // Clicks outside a round shape, whose opacity depends on how far in from its edge a pixel is.
@@ -384,8 +436,8 @@ fn painted_by_depth(radius: F64, tuck: u32, opacity_at: fn(F64) -> F64) -> List<
 
   opacity = depths.map(depth => u8(opacity_at(depth).to_int_clamped(0, 255)))
   drawing = Drawing { width: 60, height: 60, opacity, click: Click { x: 2, y: 2, gap: 3, tuck } }
-  painted = drawing.painted()
-  List.filled_by(60 * 60, at => (depths[at], painted.has(painted.cell(at % 60, at / 60))))
+  outcome = drawing.fill()
+  List.filled_by(60 * 60, at => (depths[at], outcome.has(at % 60, at / 60)))
 }
 
 test "color covers the near edge of any outline, and none of the paler shading in it" (seed: u32) {
@@ -431,20 +483,14 @@ test "a highlight of any size and paleness is left, behind 2 pixels of nearly so
   }
 }
 
-fn gaps_in(picture: Str, gap: u32) -> List<Gap> {
-  drawing = Drawing(picture, gap)
-  var colors = drawing.blank_colors()
-  fill(drawing.ink(), drawing.click, edit colors, u32(drawing.width), red_everywhere()).gaps
-}
-
 fn gap_between(x1: Int, y1: Int, x2: Int, y2: Int) -> Gap {
   Gap { from: Point { x: x1, y: y1 }, to: Point { x: x2, y: y2 } }
 }
 
 test "a gap is reported only if it was closed" {
-  expect gaps_in(broken_wall, 4) == [gap_between(7, 2, 7, 4)]
-  expect gaps_in(broken_wall, 3) == []
-  expect gaps_in(two_rooms, 2) == []
+  expect Drawing(broken_wall, gap: 4).fill().filled.gaps == [gap_between(7, 2, 7, 4)]
+  expect Drawing(broken_wall, gap: 3).fill().filled.gaps == []
+  expect Drawing(two_rooms, gap: 2).fill().filled.gaps == []
 }
 
 test "each gap is reported, including one at the canvas's edge" {
@@ -462,7 +508,7 @@ test "each gap is reported, including one at the canvas's edge" {
     ..............
     """
 
-  expect gaps_in(picture, 3)
+  expect Drawing(picture, gap: 3).fill().filled.gaps
     == [gap_between(3, 5, 3, 5), gap_between(5, 5, 6, 5), gap_between(12, 5, 13, 5)]
 }
 
@@ -498,8 +544,7 @@ test "a slanted line holds paint back at large gap sizes too" {
       if across.abs() <= 1.5 and along.abs() >= F64(opening) / 2.0 { 255 } else { 0 }
     })
 
-    painted = drawing.painted()
-    expect painted.has(painted.cell(2 * middle - click.x, 2 * middle - click.y)) != is_closed
+    expect drawing.fill().has(2 * middle - click.x, 2 * middle - click.y) != is_closed
   }
 }
 
@@ -517,10 +562,8 @@ test "a whole fill, with its tips and its tuck, stays out of other open areas" (
   clicked = bare[seed % bare.size]
   click = Click { x: clicked.x, y: clicked.y, gap, tuck: usual_tuck }
 
-  drawing = Drawing { width, height, opacity, click }
-  var colors = drawing.blank_colors()
-  _ = fill(drawing.ink(), click, edit colors, u32(width), red_everywhere())
-  painted = Set.of(bare.filter(at => colors[at.y * width + at.x] == red))
+  outcome = Drawing { width, height, opacity, click }.fill()
+  painted = Set.of(bare.filter(at => outcome.has(at.x, at.y)))
   expect painted.has(clicked)
 
   // All of the painted open paper has to be in one open area, which has the click.
@@ -533,7 +576,7 @@ test "a whole fill, with its tips and its tuck, stays out of other open areas" (
 test "the smallest canvases are filled, whatever the gap size" {
   picture = each("*", "*.", "*\n.", "*.\n..", "...\n.*.\n...")
   gap = each(0, 1, 2, 3, u32.max_value())
-  expect filled(picture, gap, usual_tuck) == picture.replace(".", "o").replace("*", "o")
+  expect after_click(picture, gap, usual_tuck) == picture.replace(".", "o").replace("*", "o")
 }
 
 test "the selection clips the paint, and isn't a wall" {
@@ -543,7 +586,7 @@ test "the selection clips the paint, and isn't a wall" {
     ...######
     """)
 
-  expect filled(two_rooms, paint: Paint { color: red, selection: selection.plane() }) == """
+  expect after_click(two_rooms, paint: Paint { color: red, selection: selection.plane() }) == """
     o.o+#+-..
     o*o+#+-..
     ..-+#+-..
@@ -646,44 +689,13 @@ fn three_rooms(gap: u32 = 6, tuck: u32 = 0) -> Drawing {
   })
 }
 
-// Makes a gesture that has the gap size and the tuck of the drawing's click.
-fn Drawing.sweep(
-  self,
-  tool: Tool,
-  path: [Point],
-  edit colors: [u32],
-  paint: Paint = red_everywhere(),
-  uncolored: u32? = none,
-) -> Filled {
-  gesture = Gesture { tool, points: path, gap: @click.gap, tuck: @click.tuck }
-  fill_gesture(@ink(), gesture, edit colors, u32(@width), paint, uncolored)
-}
-
-// What a gesture does on a fresh layer.
-data Swept { filled: Filled, pixels: List<Point> }
-
-fn Drawing.swept(self, tool: Tool, path: [Point]) -> Swept {
-  var colors = @blank_colors()
-  outcome = @sweep(tool, path, edit colors)
-  pixels = points(mask_of(@width, @height, (x, y) => colors[y * @width + x] == red))
-  expect outcome.changed == pixels.size
-  Swept { filled: outcome, pixels }
-}
-
-fn Drawing.lasso(self, path: [(Int, Int)]) -> Swept { @swept(:lasso, path_of(path)) }
-fn Drawing.drag(self, path: [(Int, Int)]) -> Swept { @swept(:drag, path_of(path)) }
-
 // A loop from off the left of the three rooms, to a column.
 fn loop_to(right: Int) -> List<(Int, Int)> { [(-5, -5), (right, -5), (right, 25), (-5, 25)] }
 
-fn nothing_swept() -> Swept {
-  Swept { filled: Filled { changed: 0, bounds: Rect {}, gaps: [] }, pixels: [] }
-}
-
 test "a lasso fills the room that it goes around, and not the one that it cuts through" {
   drawing = three_rooms(gap: each(6, 30))
-  left_room = drawing.lasso(loop_to(30))
-  expect left_room.pixels == points(drawing.painted())
+  left_room = drawing.fill(lasso(loop_to(30)))
+  expect left_room.pixels() == drawing.fill().pixels()
   expect left_room.filled == Filled {
     changed: 403,
     bounds: Rect { right: 21, bottom: 20 },
@@ -692,62 +704,63 @@ test "a lasso fills the room that it goes around, and not the one that it cuts t
 
   var colors = drawing.blank_colors()
   for changed in [403, 0] {
-    expect drawing.sweep(:lasso, path_of(loop_to(30)), edit colors).changed == changed
+    expect drawing.fill_layer(edit colors, lasso(loop_to(30))).changed == changed
   }
 }
 
 test "a lasso's color is tucked as a click's is, even outside the loop" {
   drawing = three_rooms(tuck: usual_tuck)
-  expect drawing.lasso(loop_to(30)).pixels == points(drawing.painted())
-  expect drawing.lasso(loop_to(30)).filled.changed == 420
-  expect drawing.lasso(loop_to(each(40, 50))).pixels == points(mask_of(62, 20, (x, _) => x <= 41))
+  expect drawing.fill(lasso(loop_to(30))).pixels() == drawing.fill().pixels()
+  expect drawing.fill(lasso(loop_to(30))).filled.changed == 420
+  expect drawing.fill(lasso(loop_to(each(40, 50)))).pixels()
+    == points(mask_of(62, 20, (x, _) => x <= 41))
 }
 
 test "a lasso's loop isn't a wall" {
-  expect three_rooms(gap: 0).lasso(loop_to(30)) == nothing_swept()
+  expect three_rooms(gap: 0).fill(lasso(loop_to(30))).is_nothing()
 }
 
 test "a gap between two of a gesture's own areas isn't reported" {
   both = Filled { changed: 803, bounds: Rect { right: 41, bottom: 20 }, gaps: [] }
-  expect three_rooms().lasso(loop_to(50)).filled == both
-  expect three_rooms().drag([(5, 5), (30, 5)]).filled == both
+  expect three_rooms().fill(lasso(loop_to(50))).filled == both
+  expect three_rooms().fill(drag([(5, 5), (30, 5)])).filled == both
 }
 
 test "pixels on the loop are inside it, whichever way and however often it goes around" {
   edge: List<(Int, Int)> = [(42, 0), (61, 0), (61, 19), (42, 19)]
   for path in [edge, edge.reversed(), edge + edge] {
-    expect three_rooms().lasso(path).pixels == points(mask_of(62, 20, (x, _) => x >= 42))
+    expect three_rooms().fill(lasso(path)).pixels() == points(mask_of(62, 20, (x, _) => x >= 42))
   }
 
-  expect three_rooms().lasso([(43, 0), (61, 0), (61, 19), (43, 19)]) == nothing_swept()
+  expect three_rooms().fill(lasso([(43, 0), (61, 0), (61, 19), (43, 19)])).is_nothing()
 }
 
 test "a corner isn't an area to a lasso, but a drag fills it as a click does" {
-  expect three_rooms().lasso([(-2, -2), (3, -2), (3, 3), (-2, 3)]) == nothing_swept()
+  expect three_rooms().fill(lasso([(-2, -2), (3, -2), (3, 3), (-2, 3)])).is_nothing()
 
   drawing = Drawing { ..three_rooms(), click: Click { x: 0, y: 0, gap: 6, tuck: 0 } }
-  expect points(drawing.painted()) == [Point { x: 0, y: 0 }]
-  expect drawing.drag([(0, 0)]).pixels == [Point { x: 0, y: 0 }]
+  expect drawing.fill().pixels() == [Point { x: 0, y: 0 }]
+  expect drawing.fill(drag([(0, 0)])).pixels() == [Point { x: 0, y: 0 }]
 }
 
 test "a drag fills each room that it touches, and passes over ink and what's off the canvas" {
-  across = three_rooms().drag([(30, 5), (90, 5)])
-  expect across.pixels == points(mask_of(62, 20, (x, _) => x > 20 and x != 41))
+  across = three_rooms().fill(drag([(30, 5), (90, 5)]))
+  expect across.pixels() == points(mask_of(62, 20, (x, _) => x > 20 and x != 41))
   expect across.filled.changed == 800 and across.filled.gaps == [gap_between(21, 8, 21, 10)]
 
-  over = three_rooms().drag([(5, 5), (5, -9), (50, -9), (50, 5)])
-  expect over.pixels.all(at => at.x <= 20 or at.x >= 42)
+  over = three_rooms().fill(drag([(5, 5), (5, -9), (50, -9), (50, 5)]))
+  expect over.pixels().all(at => at.x <= 20 or at.x >= 42)
   expect over.filled.changed == 803 and over.filled.gaps == [gap_between(20, 8, 20, 10)]
 
-  expect three_rooms(tuck: each(0, usual_tuck)).drag([(41, 2), (41, 17)]) == nothing_swept()
+  expect three_rooms(tuck: each(0, usual_tuck)).fill(drag([(41, 2), (41, 17)])).is_nothing()
 }
 
 test "a drag that passes midway between two pixels touches both" {
   (picture, changed) = each(("#.#\n###", 1), ("###\n#.#", 1), ("###\n.##", 0))
-  expect Drawing(picture).drag([(0, 0), (2, 1)]).filled.changed == changed
+  expect Drawing(picture).fill(drag([(0, 0), (2, 1)])).filled.changed == changed
 }
 
-test "a lasso can sweep up around a room that's been colored" {
+test "a lasso can fill the rooms around one that's been colored" {
   blue: u32 = 0xffff0000
   drawing = three_rooms()
   middle = Click { ..drawing.click, x: 30 }
@@ -759,13 +772,9 @@ test "a lasso can sweep up around a room that's been colored" {
     each((true, false, 803), (true, true, 402), (false, false, 1_203))
   paint = Paint { color: blue, selection: if is_selected { top_half.plane() } else { none } }
   var colors = copy before
-  expect drawing.sweep(
-    :lasso,
-    path_of(loop_to(70)),
-    edit colors,
-    paint,
-    if is_kept { 0 } else { none },
-  ) == Filled { changed, bounds: Rect { right: 62, bottom: 20 }, gaps: [] }
+  uncolored: u32? = if is_kept { 0 } else { none }
+  expect drawing.fill_layer(edit colors, lasso(loop_to(70)), paint: paint, uncolored: uncolored)
+    == Filled { changed, bounds: Rect { right: 62, bottom: 20 }, gaps: [] }
   expect colors.count(color => color == red) == if is_kept { 400 } else { 0 }
 
   again = fill_keeping(drawing.ink(), middle, edit before, 62, paint, 0)
@@ -776,29 +785,30 @@ test "a bad gesture says what's wrong, and paints nothing" {
   tool = each(Tool.all)
   drawing = three_rooms()
   var colors = drawing.blank_colors()
-  expect drawing.sweep(tool, [], edit colors) fails :no_points
+  expect drawing.fill_layer(edit colors, :gesture(tool, [])) fails :no_points
   for far in [536_870_913, -536_870_913, Int.max_value(), Int.min_value()] {
     for point in [(far, 0), (0, far)] {
       for path in [[point], loop_to(70) + [point]] {
-        expect drawing.sweep(tool, path_of(path), edit colors) fails :point_too_far
+        expect drawing.fill_layer(edit colors, :gesture(tool, path_of(path))) fails :point_too_far
       }
     }
   }
 
   // The layers are checked even if the gesture finds nothing.
-  path = path_of(if each(false, true) { loop_to(70) } else { [(-9, -9)] })
-  expect Drawing { ..drawing, height: 0 }.sweep(tool, path, edit colors) fails :bad_canvas_size
-  expect Drawing { ..drawing, height: 21 }.sweep(tool, path, edit colors) fails :bad_ink_layer
-  expect drawing.sweep(tool, path, edit colors[1..]) fails :bad_color_layer
+  gesture = Action.gesture(tool, path_of(if each(false, true) { loop_to(70) } else { [(-9, -9)] }))
+  expect Drawing { ..drawing, height: 0 }.fill_layer(edit colors, gesture) fails :bad_canvas_size
+  expect Drawing { ..drawing, height: 21 }.fill_layer(edit colors, gesture) fails :bad_ink_layer
+  expect drawing.fill_layer(edit colors[1..], gesture) fails :bad_color_layer
   paint = Paint { color: red, selection: Plane { ..drawing.plane(), pixel_step: 0 } }
-  expect drawing.sweep(tool, path, edit colors, paint) fails :bad_selection
+  expect drawing.fill_layer(edit colors, gesture, paint: paint) fails :bad_selection
   expect colors == drawing.blank_colors()
 }
 
 test "a gesture's points can be as far as 2^29 from zero" {
   far = 536_870_912
-  expect three_rooms().drag([(-far, 5), (far, 5)]).filled.changed == 1_203
-  expect three_rooms().lasso([(-far, -far), (far, -far), (far, far), (-far, far)]).filled.changed
+  expect three_rooms().fill(drag([(-far, 5), (far, 5)])).filled.changed == 1_203
+  expect three_rooms()
+      .fill(lasso([(-far, -far), (far, -far), (far, far), (-far, far)])).filled.changed
     == 1_203
 }
 
@@ -813,17 +823,16 @@ fn expect_drag_matches_clicks(seed: u32, gap: u32, tuck: u32) {
   path = random_path(edit rng, paper)
   touched = touched_by(path, paper).intersection(paper)
   var colors = drawing.blank_colors()
-  for at in points(touched) {
-    click = Click { x: at.x, y: at.y, gap, tuck }
-    _ = fill(drawing.ink(), click, edit colors, u32(width), red_everywhere())
-  }
+  for at in points(touched) { _ = drawing.clicked_at(at.x, at.y).fill_layer(edit colors) }
 
   // A drag tucks from a speck that it touches, where another click would creep through it. So the
   // tuck's depth can run out in other places, and then only the rest of the paper is the same.
   specks = Areas(paper, ball_for(gap)).specks()
   is_exact = tuck == 0 or touched.intersection(specks).is_empty()
   compared = if is_exact { paper.blank().inverted() } else { paper.without(specks).union(touched) }
-  expect drawing.swept(:drag, path).pixels.filter(at => compared.has(paper.cell(at.x, at.y)))
+  expect drawing.fill(:gesture(:drag, path))
+      .pixels()
+      .filter(at => compared.has(paper.cell(at.x, at.y)))
     == points(compared).filter(at => colors[at.y * width + at.x] == red)
 }
 
@@ -836,7 +845,7 @@ test "a gesture's tuck takes specks as a click's does, and starts from those tha
   wall = "#".repeat(13)
   crease = Drawing("{wall}\n...+.+++##.##\n{wall}", gap: 3, tuck: 2)
   for (right, reached) in [(2, 5), (4, 7)] {
-    painted = crease.swept(tool, path_of([(0, 1), (right, 1)])).pixels
+    painted = crease.fill(:gesture(tool, path_of([(0, 1), (right, 1)]))).pixels()
     expect painted.filter(at => at.y == 1).map(at => at.x) == List.filled_by(reached, x => x)
   }
 }
@@ -852,17 +861,6 @@ fn one_room(tuck: u32 = 0) -> Drawing {
   })
 }
 
-// What the drawing's click does on a fresh layer, with a spread. Repeating it has to change
-// nothing.
-fn Drawing.spread(self, spread: u32, paint: Paint = red_everywhere()) -> Swept {
-  var colors = @blank_colors()
-  outcome = fill_spreading(@ink(), @click, spread, edit colors, u32(@width), paint, none)
-  pixels = points(mask_of(@width, @height, (x, y) => colors[y * @width + x] == red))
-  expect outcome.changed == pixels.size
-  expect fill_spreading(@ink(), @click, spread, edit colors, u32(@width), paint, none).changed == 0
-  Swept { filled: outcome, pixels }
-}
-
 test "a spread takes each pixel within its distance, and the bounds include it" {
   (spread, changed, margin) = each(
     (0, 100, 10),
@@ -875,28 +873,29 @@ test "a spread takes each pixel within its distance, and the bounds include it" 
   )
 
   bounds = Rect { left: margin, top: margin, right: 30 - margin, bottom: 30 - margin }
-  expect one_room().spread(u32(spread)).filled == Filled { changed, bounds, gaps: [] }
+  expect one_room().fill(spread: u32(spread)).filled == Filled { changed, bounds, gaps: [] }
   expect Region.find_spreading(one_room().ink(), one_room().click, u32(spread)).bounds() == bounds
 }
 
 test "a distance of exactly the spread counts" {
-  painted = one_room().spread(5).pixels
+  painted = one_room().fill(spread: 5).pixels()
   expect painted.has(Point { x: 7, y: 6 }) and not painted.has(Point { x: 6, y: 6 })
 }
 
 test "a spread starts from where the tuck ends" {
-  expect one_room(tuck: 2).spread(0).filled.changed == 184
-  expect one_room(tuck: 2).spread(1).filled.changed == 232
+  expect one_room(tuck: 2).fill().filled.changed == 184
+  expect one_room(tuck: 2).fill(spread: 1).filled.changed == 232
 }
 
 test "a click on ink is refused, though the spread would reach paper" {
   drawing = Drawing { ..one_room(), click: Click { ..one_room().click, x: 9 } }
-  expect drawing.spread(3) fails :on_ink
+  expect drawing.fill(spread: 3) fails :on_ink
 }
 
 test "the selection limits the paint after the spread" {
   selection = Drawing.of(30, 30, one_room().click, (x, _) => u8(x < 10))
-  painted = one_room().spread(3, Paint { color: red, selection: selection.plane() }).pixels
+  painted =
+    one_room().fill(spread: 3, paint: Paint { color: red, selection: selection.plane() }).pixels()
   expect painted.size == 38 and painted.all(at => at.x < 10)
 }
 
@@ -905,16 +904,17 @@ test "a spread covers a pinhole that the tuck leaves" {
   tucking.opacity[15 * 30 + 22] = 0
   spreading.opacity[15 * 30 + 22] = 0
   pinhole = Point { x: 22, y: 15 }
-  expect tucking.spread(0).pixels.size == 899 and not tucking.spread(0).pixels.has(pinhole)
-  expect spreading.spread(3).pixels.size == 236 and spreading.spread(3).pixels.has(pinhole)
+  expect tucking.fill().pixels().size == 899 and not tucking.fill().pixels().has(pinhole)
+  expect spreading.fill(spread: 3).pixels().size == 236
+    and spreading.fill(spread: 3).pixels().has(pinhole)
 }
 
 test "a spread goes past the middle of a line, and over colors unless they're kept" {
   blue = Paint { color: 0xffff0000, selection: none }
   left = Click { x: 5, y: 5, gap: 6, tuck: usual_tuck }
   drawing = Drawing.of(46, 20, left, (x, _) => if 19 <= x <= 26 { 255 } else { 0 })
-  expect drawing.spread(0).pixels == points(mask_of(46, 20, (x, _) => x <= 22))
-  expect drawing.spread(3).pixels == points(mask_of(46, 20, (x, _) => x <= 25))
+  expect drawing.fill().pixels() == points(mask_of(46, 20, (x, _) => x <= 22))
+  expect drawing.fill(spread: 3).pixels() == points(mask_of(46, 20, (x, _) => x <= 25))
 
   (is_kept, changed, first_blue) = each((false, 520, 20), (true, 400, 26))
   uncolored: u32? = if is_kept { 0 } else { none }
@@ -928,13 +928,13 @@ test "a spread goes past the middle of a line, and over colors unless they're ke
 }
 
 test "a spread leaves other open areas and their corners, behind a gap or an unbroken line" {
-  near = three_rooms().spread(each(3, 20))
-  expect near.pixels == points(mask_of(62, 20, (x, _) => x <= 20))
+  near = three_rooms().fill(spread: each(3, 20))
+  expect near.pixels() == points(mask_of(62, 20, (x, _) => x <= 20))
   expect near.filled.bounds == Rect { right: 21, bottom: 20 }
   expect near.filled.gaps == [gap_between(20, 8, 20, 10)]
 
   // It still takes the ink beyond them.
-  expect three_rooms().spread(u32.max_value()).pixels
+  expect three_rooms().fill(spread: u32.max_value()).pixels()
     == points(mask_of(62, 20, (x, _) => x <= 20 or x == 41))
 }
 
@@ -944,40 +944,26 @@ test "a spread takes a strand that's too thin for the ball, even if it leads to 
     if (x == 20 or x == 28) and y != 10 { 255 } else { 0 }
   })
 
-  expect drawing.spread(0).filled.bounds.right == 21
-  expect drawing.spread(6).pixels.count(at => at.x == 25) == 20
-}
-
-// The same as `Drawing.spread`, for a gesture.
-fn Drawing.spread_gesture(self, tool: Tool, path: [Point], spread: u32) -> Swept {
-  gesture = Gesture { tool, points: path, gap: @click.gap, tuck: @click.tuck }
-  (paint, row_step) = (red_everywhere(), u32(@width))
-  var colors = @blank_colors()
-  outcome = fill_gesture_spreading(@ink(), gesture, spread, edit colors, row_step, paint, none)
-  pixels = points(mask_of(@width, @height, (x, y) => colors[y * @width + x] == red))
-  expect outcome.changed == pixels.size
-  again = fill_gesture_spreading(@ink(), gesture, spread, edit colors, row_step, paint, none)
-  expect again.changed == 0
-  Swept { filled: outcome, pixels }
+  expect drawing.fill().filled.bounds.right == 21
+  expect drawing.fill(spread: 6).pixels().count(at => at.x == 25) == 20
 }
 
 test "a lasso and a drag spread as a click does" {
-  clicked = one_room().spread(3)
-  edge = path_of([(10, 10), (19, 10), (19, 19), (10, 19)])
-  expect one_room().spread_gesture(:lasso, edge, 3) == clicked
-  expect one_room().spread_gesture(:drag, path_of([(0, 15), (15, 15)]), 3) == clicked
+  clicked = one_room().fill(spread: 3)
+  expect one_room().fill(lasso([(10, 10), (19, 10), (19, 19), (10, 19)]), spread: 3) == clicked
+  expect one_room().fill(drag([(0, 15), (15, 15)]), spread: 3) == clicked
 }
 
 test "a gesture that finds nothing has nothing to spread, and a bad one is still refused" {
   (tool, spread) = (each(Tool.all), each(3, u32.max_value()))
-  expect one_room().spread_gesture(tool, path_of([(0, 8), (15, 8)]), spread) == nothing_swept()
-  expect one_room().spread_gesture(tool, [], spread) fails :no_points
-  expect one_room().spread_gesture(tool, path_of([(536_870_913, 0)]), spread) fails :point_too_far
+  expect one_room().fill(:gesture(tool, path_of([(0, 8), (15, 8)])), spread).is_nothing()
+  expect one_room().fill(:gesture(tool, []), spread) fails :no_points
+  expect one_room().fill(:gesture(tool, path_of([(536_870_913, 0)])), spread) fails :point_too_far
 }
 
 test "a gesture's spread leaves the rooms that it doesn't enclose or touch" {
-  (tool, path) = each((Tool.lasso, path_of(loop_to(50))), (Tool.drag, path_of([(5, 5), (30, 5)])))
-  expect three_rooms().spread_gesture(tool, path, each(3, u32.max_value())).pixels
+  action = each(lasso(loop_to(50)), drag([(5, 5), (30, 5)]))
+  expect three_rooms().fill(action, spread: each(3, u32.max_value())).pixels()
     == points(mask_of(62, 20, (x, _) => x <= 41))
 }
 
@@ -987,7 +973,7 @@ fn Drawing.open_areas_with_tips(self) -> Mask {
   for at in plain_places(@ink().paper(), @click.gap).flat_map(place => place.pixels.keys()) {
     if found.has(found.cell(at.x, at.y)) { continue }
     click = Click { x: at.x, y: at.y, gap: @click.gap, tuck: 0 }
-    found = found.union(Drawing { ..self, click }.painted())
+    found = found.union(Drawing { ..self, click }.fill().painted)
   }
 
   found
@@ -1008,16 +994,13 @@ test "a spread adds all that's near but for other open areas, and keeps the gaps
 
   spread = if rng.chance(0.1) { u32.max_value() } else { u32(rng.below(12)) }
   path = random_path(edit rng, paper)
-  (before, after) = match rng.below(3) {
-    0 => (drawing.spread(0), drawing.spread(spread))
-    1 => (drawing.swept(:lasso, path), drawing.spread_gesture(:lasso, path, spread))
-    else => (drawing.swept(:drag, path), drawing.spread_gesture(:drag, path, spread))
-  }
+  actions: List<Action> = [:click, :gesture(:lasso, path), :gesture(:drag, path)]
+  action = actions[rng.below(3)]
+  (before, after) = (drawing.fill(action), drawing.fill(action, spread))
 
-  var region = paper.blank()
-  for at in before.pixels { region.add(region.cell(at.x, at.y)) }
+  region = before.painted
   expected = plain_grown(region, spread).without(drawing.open_areas_with_tips()).union(region)
-  expect after.pixels == points(expected)
+  expect after.pixels() == points(expected)
   expect after.filled.bounds == expected.bounds() and after.filled.gaps == before.filled.gaps
 }
 
@@ -1061,12 +1044,10 @@ fn Drawing.paper_at(self, x: Int, y: Int) -> Mask {
 fn Drawing.expect_each_tool_fills(self, inside: Mask) {
   (right, bottom) = (@width - 2, @height - 2)
   (wanted, background) = (Set.of(points(inside)), Set.of(points(@paper_at(0, 0))))
-  for outcome in [
-    @spread(0),
-    @drag([(@click.x, @click.y)]),
-    @lasso([(1, 1), (right, 1), (right, bottom), (1, bottom)]),
-  ] {
-    painted = Set.of(outcome.pixels)
+  around = [(1, 1), (right, 1), (right, bottom), (1, bottom)]
+  for action in [Action.click, drag([(@click.x, @click.y)]), lasso(around)] {
+    outcome = @fill(action)
+    painted = Set.of(outcome.pixels())
     expect wanted.difference(painted).size == 0
     expect not painted.has_any(background) and outcome.filled.gaps == []
   }
@@ -1095,7 +1076,8 @@ test "a corridor stays bare if the ball has play there, or its door is 2 pixels 
     if is_paper { 0 } else { 255 }
   })
 
-  for outcome in [drawing.spread(0), drawing.drag([(10, 30)])] {
+  for action in [Action.click, drag([(10, 30)])] {
+    outcome = drawing.fill(action)
     expect outcome.filled.changed == changed and outcome.filled.gaps.size == 1
     expect outcome.filled.bounds.right == 41
   }
@@ -1121,7 +1103,7 @@ test "a sharp tip in hard-edged ink keeps no white specks, and the background pa
   inside = hair.enclosed_paper()
   expect points(inside).size == count
   hair.expect_each_tool_fills(inside)
-  expect points(hair.clicked_at(200, 20).painted().intersection(inside)) == []
+  expect points(hair.clicked_at(200, 20).fill().painted.intersection(inside)) == []
 }
 
 // A closed triangle with a sharp tip that points any way, and a click near its root.
@@ -1158,15 +1140,15 @@ test "a tip's specks get its color and not the background's, whatever the ink" (
   hair = any_sharp_tip(edit rng, 1.5 + 3.5 * rng.float(), pen, u32(2 + rng.below(5)), 100)
   tip = hair.tip_with_specks()
   hair.expect_each_tool_fills(tip)
-  expect points(hair.clicked_at(0, 80).painted().intersection(tip)) == []
+  expect points(hair.clicked_at(0, 80).fill().painted.intersection(tip)) == []
 }
 
 test "a tip's specks are painted as far as the tuck goes, counting diagonal steps" {
   // The paper that's connected to the click ends at (69, 42).
   specks = path_of([(68, 41), (67, 41), (66, 40), (65, 40), (64, 39), (62, 38), (60, 37), (58, 36)])
   (tuck, count) = each((0, 0), (1, 1), (2, 2), (3, 3), (6, 5), (7, 6), (10, 7), (11, 8))
-  painted = sharp_triangle(3.0, 255, u32(each(2, 6)), u32(tuck)).painted()
-  expect specks.filter(at => painted.has(painted.cell(at.x, at.y))) == specks[..count]
+  outcome = sharp_triangle(3.0, 255, u32(each(2, 6)), u32(tuck)).fill()
+  expect specks.filter(at => outcome.has(at.x, at.y)) == specks[..count]
 }
 
 test "diagonal steps only start from a tip, so they don't cross a slanted line to a highlight" {
@@ -1174,7 +1156,7 @@ test "diagonal steps only start from a tip, so they don't cross a slanted line t
     if x + y < 28 or (x == 15 and y == 15) { 0 } else { 255 }
   })
 
-  expect not points(drawing.painted()).has(Point { x: 15, y: 15 })
+  expect not drawing.fill().has(15, 15)
 }
 
 // Bare paper, a line from column 30 on, a band of shading, and then bare paper again.
@@ -1186,9 +1168,10 @@ fn shaded_band(line: u8, thickness: Int, band: Int, tuck: u32 = usual_tuck) -> D
 
 test "color stops in a line that has a band of shading behind it, of any width" {
   drawing = shaded_band(230, 3, each(7..70))
-  lasso = [(-1, -1), (31, -1), (31, 40), (-1, 40)]
-  for outcome in [drawing.spread(0), drawing.drag([(5, 5)]), drawing.lasso(lasso)] {
-    expect outcome.pixels.count(at => at.x <= 30) == 31 * 40
+  around = [(-1, -1), (31, -1), (31, 40), (-1, 40)]
+  for action in [Action.click, drag([(5, 5)]), lasso(around)] {
+    outcome = drawing.fill(action)
+    expect outcome.pixels().count(at => at.x <= 30) == 31 * 40
     expect outcome.filled.bounds.right <= 33
   }
 }
@@ -1228,8 +1211,9 @@ test "ink that's nearly solid guards highlights" {
 
   highlights = Set.of(points(drawing.enclosed_paper()))
   expect highlights.size == 196
-  for outcome in [drawing.spread(0), drawing.drag([(2, 2), (57, 2)])] {
-    expect outcome.pixels.count(at => highlights.has(at)) == 0
+  for action in [Action.click, drag([(2, 2), (57, 2)])] {
+    outcome = drawing.fill(action)
+    expect outcome.pixels().count(at => highlights.has(at)) == 0
   }
 }
 
@@ -1239,7 +1223,7 @@ test "the background paints no paper inside a nearly solid outline, however shar
   var rng = random.new(seed)
   pen = Pen.hard(u8(224 + rng.below(32)))
   hair = any_sharp_tip(edit rng, 2.0 + 3.0 * rng.float(), pen, 6, u32(1 + rng.below(40)))
-  expect points(hair.clicked_at(0, 80).painted().intersection(hair.enclosed_paper())) == []
+  expect points(hair.clicked_at(0, 80).fill().painted.intersection(hair.enclosed_paper())) == []
 }
 
 test "a gap at a junction ends at the two lines that the fill's edge runs between" {
@@ -1249,8 +1233,9 @@ test "a gap at a junction ends at the two lines that the fill's edge runs betwee
     if is_level or is_upright { 255 } else { 0 }
   })
 
-  lasso = [(-1, -1), (60, -1), (60, 70), (-1, 70)]
-  for outcome in [drawing.spread(0), drawing.drag([(17, 17)]), drawing.lasso(lasso)] {
+  around = [(-1, -1), (60, -1), (60, 70), (-1, 70)]
+  for action in [Action.click, drag([(17, 17)]), lasso(around)] {
+    outcome = drawing.fill(action)
     expect outcome.filled.changed == 2_841
     expect outcome.filled.gaps == [gap_between(44, 43, 27, 63)]
   }
