@@ -1,8 +1,8 @@
 import random
 import ./mask { Mask }
 import ./samples {
-  Stroke, mask_of, path_of, plain_grown, plain_open_areas, plain_places, points, random_path,
-  sketch_or_maze,
+  Stroke, grainy_opacity, mask_of, path_of, plain_grown, plain_open_areas, plain_places, points,
+  random_path, sketch_or_maze,
 }
 
 // A drawing's characters: # is solid ink, % is nearly solid, + is soft ink that holds paint back,
@@ -36,6 +36,12 @@ fn Drawing.new(picture: Str, gap: u32 = 0, tuck: u32 = 0) -> Drawing {
 fn Drawing.of(width: Int, height: Int, click: Click, opacity_at: fn(Int, Int) -> u8) -> Drawing {
   opacity = List.filled_by(width * height, at => opacity_at(at % width, at / width))
   Drawing { width, height, opacity, click }
+}
+
+// A drawing with grainy ink wherever there's no `paper`.
+fn Drawing.grainy(paper: Mask, click: Click, edit rng: random.Rng) -> Drawing {
+  opacity = grainy_opacity(paper, edit rng)
+  Drawing { width: paper.width, height: paper.height, opacity, click }
 }
 
 // Turns a drawing so that its left edge is at the top.
@@ -815,11 +821,7 @@ test "a gesture's points can be as far as 2^29 from zero" {
 fn expect_drag_matches_clicks(seed: u32, gap: u32, tuck: u32) {
   var rng = random.new(seed)
   paper = sketch_or_maze(seed, gap)
-  (width, height) = (paper.width, paper.height)
-  drawing = Drawing.of(width, height, Click { x: 0, y: 0, gap, tuck }, (x, y) => {
-    u8(if paper.has(paper.cell(x, y)) { rng.below(64) } else { 64 + rng.below(192) })
-  })
-
+  drawing = Drawing.grainy(paper, Click { x: 0, y: 0, gap, tuck }, edit rng)
   path = random_path(edit rng, paper)
   touched = touched_by(path, paper).intersection(paper)
   var colors = drawing.blank_colors()
@@ -833,7 +835,7 @@ fn expect_drag_matches_clicks(seed: u32, gap: u32, tuck: u32) {
   expect drawing.fill(:gesture(:drag, path))
       .pixels()
       .filter(at => compared.has(paper.cell(at.x, at.y)))
-    == points(compared).filter(at => colors[at.y * width + at.x] == red)
+    == points(compared).filter(at => colors[at.y * paper.width + at.x] == red)
 }
 
 test "a drag paints what its clicks would, with their tucks" (seed: u32, gap: SmallGap) {
@@ -985,13 +987,9 @@ test "a spread adds all that's near but for other open areas, and keeps the gaps
 ) {
   var rng = random.new(seed)
   paper = sketch_or_maze(seed, gap)
-  (width, height) = (paper.width, paper.height)
   clicked = rng.choice(points(paper)) else panic("each drawing has paper")
   click = Click { x: clicked.x, y: clicked.y, gap, tuck: u32(rng.below(4)) }
-  drawing = Drawing.of(width, height, click, (x, y) => {
-    u8(if paper.has(paper.cell(x, y)) { rng.below(64) } else { 64 + rng.below(192) })
-  })
-
+  drawing = Drawing.grainy(paper, click, edit rng)
   spread = if rng.chance(0.1) { u32.max_value() } else { u32(rng.below(12)) }
   path = random_path(edit rng, paper)
   actions: List<Action> = [:click, :gesture(:lasso, path), :gesture(:drag, path)]

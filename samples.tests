@@ -112,6 +112,15 @@ pub fn sketch_or_maze(seed: u32, size: Int) -> Mask {
   if seed % 2 == 0 { sketch(seed / 2) } else { maze(seed / 2, size) }
 }
 
+// An opacity for each pixel, in reading order. It's random, but within the usual tolerance on
+// `paper`, and above it elsewhere.
+pub fn grainy_opacity(paper: Mask, edit rng: random.Rng) -> List<u8> {
+  List.filled_by(paper.width * paper.height, at => {
+    is_paper = paper.has(paper.cell(at % paper.width, at / paper.width))
+    u8(if is_paper { rng.below(64) } else { 64 + rng.below(192) })
+  })
+}
+
 pub data Stroke { x: F64, y: F64, dx: F64, dy: F64, length: F64, thickness: F64 }
 
 pub fn Stroke.heading(from: (F64, F64), degrees: F64, length: F64, thickness: F64) -> Stroke {

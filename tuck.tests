@@ -1,20 +1,8 @@
 import random
 import ./mask { Point }
-import ./samples { beside, mask_of, points, sketch }
+import ./samples { beside, grainy_opacity, mask_of, points, sketch }
 
 type SmallDepth = u32 where it <= 6
-
-// Ink of any opacity, wherever a sketch has some.
-fn rough_opacity(paper: Mask, seed: u32) -> List<u8> {
-  var rng = random.new(seed), bytes = List<u8>()
-  for y in 0..paper.height {
-    for x in 0..paper.width {
-      bytes.push(u8(if paper.has(paper.cell(x, y)) { rng.below(64) } else { 64 + rng.below(192) }))
-    }
-  }
-
-  bytes
-}
 
 test "tucking covers the near edge of the ink, and nothing it shouldn't" (
   seed: u32,
@@ -23,7 +11,8 @@ test "tucking covers the near edge of the ink, and nothing it shouldn't" (
   paper = sketch(seed)
   (width, height) = (paper.width, paper.height)
   ink = paper.inverted()
-  bytes = rough_opacity(paper, seed)
+  var rng = random.new(seed)
+  bytes = grainy_opacity(paper, edit rng)
   opacity = Plane { bytes, pixel_step: 1, row_step: u32(width) }
   area = mask_of(width, height, (x, _) => x < width / 2).intersection(paper)
 
