@@ -1,159 +1,12 @@
 import random
-import ./mask { Mask }
 import ./samples {
-  Stroke, grainy_opacity, mask_of, path_of, plain_grown, plain_open_areas, plain_places, points,
-  random_path, sketch_or_maze,
+  mask_of, path_of, plain_grown, plain_open_areas, plain_places, points, random_path,
+  sketch_or_maze,
 }
-
-// A drawing's characters: # is solid ink, % is nearly solid, + is soft ink that holds paint back,
-// and - is ink that's too faint to. * is where the click is, and anything else is bare paper.
-type Drawing {
-  width: Int,
-  height: Int,
-  opacity: List<u8>,
-  click: Click,
-  tolerance: u8 = usual_tolerance,
+import ./tests/drawings {
+  Action, Drawing, Pen, SmallGap, after_click, any_sharp_tip, broken_wall, crease_after_click, drag,
+  gap_between, lasso, loop_to, painted_by_depth, red, red_everywhere, three_rooms, two_rooms,
 }
-
-table opacity_of(mark: u8) -> u8 {
-  '#'  => 255
-  '%'  => 254
-  '+'  => 150
-  '-'  => 40
-  else => 0
-}
-
-fn Drawing.new(picture: Str, gap: u32 = 0, tuck: u32 = 0) -> Drawing {
-  rows = picture.lines()
-  marks = rows.join("")
-  clicked = marks.find('*') else 0
-  width = rows[0].size
-  click = Click { x: clicked % width, y: clicked / width, gap, tuck }
-  Drawing { width, height: rows.size, opacity: marks.bytes.map(opacity_of), click }
-}
-
-// A drawing that's too large to write out.
-fn Drawing.of(width: Int, height: Int, click: Click, opacity_at: fn(Int, Int) -> u8) -> Drawing {
-  opacity = List.filled_by(width * height, at => opacity_at(at % width, at / width))
-  Drawing { width, height, opacity, click }
-}
-
-// A drawing with grainy ink wherever there's no `paper`.
-fn Drawing.grainy(paper: Mask, click: Click, edit rng: random.Rng) -> Drawing {
-  opacity = grainy_opacity(paper, edit rng)
-  Drawing { width: paper.width, height: paper.height, opacity, click }
-}
-
-// Turns a drawing so that its left edge is at the top.
-fn Drawing.transposed(self) -> Drawing {
-  click = Click { ..@click, x: @click.y, y: @click.x }
-  turned = Drawing.of(@height, @width, click, (x, y) => @opacity[x * @width + y])
-  Drawing { ..turned, tolerance: @tolerance }
-}
-
-fn Drawing.plane(self) -> Plane {
-  Plane { bytes: @opacity, pixel_step: 1, row_step: u32(@width) }
-}
-
-fn Drawing.ink(self) -> Ink {
-  Ink { width: @width, height: @height, opacity: @plane(), tolerance: @tolerance }
-}
-
-fn Drawing.blank_colors(self) -> List<u32> { List.filled(@width * @height, u32(0)) }
-
-const red: u32 = 0xff0000ff
-
-fn red_everywhere() -> Paint { Paint { color: red, selection: none } }
-
-// What the artist does. A gesture has the gap size and the tuck of the drawing's click.
-type Action = click | gesture(Tool, List<Point>)
-
-fn lasso(path: [(Int, Int)]) -> Action { :gesture(:lasso, path_of(path)) }
-fn drag(path: [(Int, Int)]) -> Action { :gesture(:drag, path_of(path)) }
-
-// Fills a color layer, by the simplest of the library's calls that takes these arguments.
-fn Drawing.fill_layer(
-  self,
-  edit colors: [u32],
-  action: Action = :click,
-  spread: u32? = none,
-  paint: Paint = red_everywhere(),
-  uncolored: u32? = none,
-) -> Filled {
-  (ink, row_step) = (@ink(), u32(@width))
-  match action {
-    :click => if spread is some(distance) {
-      fill_spreading(ink, @click, distance, edit colors, row_step, paint, uncolored)
-    } else if uncolored is not none {
-      fill_keeping(ink, @click, edit colors, row_step, paint, uncolored)
-    } else {
-      fill(ink, @click, edit colors, row_step, paint)
-    }
-    :gesture(tool, path) => {
-      gesture = Gesture { tool, points: path, gap: @click.gap, tuck: @click.tuck }
-      if spread is some(distance) {
-        fill_gesture_spreading(ink, gesture, distance, edit colors, row_step, paint, uncolored)
-      } else {
-        fill_gesture(ink, gesture, edit colors, row_step, paint, uncolored)
-      }
-    }
-  }
-}
-
-// What a fill reported, and the pixels that it painted.
-data Outcome { filled: Filled, painted: Mask }
-
-fn Outcome.pixels(self) -> List<Point> { points(@painted) }
-fn Outcome.has(self, x: Int, y: Int) -> Bool { @painted.has(@painted.cell(x, y)) }
-
-fn Outcome.is_nothing(self) -> Bool {
-  @filled == Filled { changed: 0, bounds: Rect {}, gaps: [] } and @painted.is_empty()
-}
-
-// Fills a fresh layer, and reads it back. The count has to be right, and a repeat has to change
-// nothing.
-fn Drawing.fill(
-  self,
-  action: Action = :click,
-  spread: u32? = none,
-  paint: Paint = red_everywhere(),
-) -> Outcome {
-  var colors = @blank_colors()
-  filled = @fill_layer(edit colors, action, spread, paint)
-  painted = mask_of(@width, @height, (x, y) => colors[y * @width + x] == paint.color)
-  expect filled.changed == colors.count(color => color == paint.color)
-  expect @fill_layer(edit colors, action, spread, paint).changed == 0
-  Outcome { filled, painted }
-}
-
-// The pixels that the click paints, with the drawing turned for the fill if `is_turned`.
-fn Drawing.painted_turned(self, is_turned: Bool) -> Mask {
-  if not is_turned { return @fill().painted }
-  turned = @transposed().fill()
-  mask_of(@width, @height, (x, y) => turned.has(y, x))
-}
-
-// The picture after its click, with o for each painted pixel.
-fn after_click(picture: Str, gap: u32 = 0, tuck: u32 = 0, paint: Paint = red_everywhere()) -> Text {
-  outcome = Drawing(picture, gap, tuck).fill(paint: paint)
-  var rows = List<Text>()
-  for y, row in picture.lines() {
-    var shown = ""
-    for x, mark in row.bytes {
-      shown.push_char(if outcome.has(x, y) { 'o' } else { Char(mark) })
-    }
-
-    rows.push(shown)
-  }
-
-  rows.join("\n")
-}
-
-const two_rooms = """
-  ..-+#+-..
-  .*-+#+-..
-  ..-+#+-..
-  """
 
 test "paint covers faint ink, and stops at a line" {
   expect after_click(two_rooms) == """
@@ -179,16 +32,6 @@ test "the caller's tolerance is the most ink that's painted over, or that can be
     if tolerance < 255 { expect ramp(tolerance, tolerance + 1).fill() fails :on_ink }
   }
 }
-
-const broken_wall = """
-  .......#.......
-  .*.....#.......
-  ...............
-  ...............
-  ...............
-  .......#.......
-  .......#.......
-  """
 
 test "a gap that's narrower than the chosen size is closed" {
   expect after_click(broken_wall, gap: 4) == """
@@ -278,10 +121,6 @@ fn corridor_between_rooms(gap: Int, doors: (Int, Int), pinch: Int) -> Drawing {
     top = 5 + (gap - width) / 2
     if x < 30 or x > 131 or top <= y < top + width { 0 } else { 255 }
   })
-}
-
-fn Drawing.clicked_at(self, x: Int, y: Int) -> Drawing {
-  Drawing { ..self, click: Click { ..@click, x, y } }
 }
 
 test "a snug corridor doesn't carry paint between two rooms" {
@@ -409,12 +248,6 @@ test "a tip's color follows a slanted crease, though the ink beside it is nearly
   expect after_click(picture, tuck: usual_tuck).bytes.count(mark => mark == '+') == 1
 }
 
-// The middle row of a picture that has solid ink above and below it, once it's filled.
-fn crease_after_click(row: Str, gap: u32) -> Text {
-  wall = "#".repeat(row.size)
-  after_click([wall, copy row, wall].join("\n"), gap, usual_tuck).lines()[1]
-}
-
 test "specks that are cut off from a tip are filled with it" {
   expect crease_after_click("*..++..+.+##", 3) == "oooooooooooo"
   expect crease_after_click("*..#..#.####", 3) == "oooooooooooo"
@@ -431,19 +264,6 @@ test "color doesn't cross an unbroken line to shading, or to the soft edge of a 
   expect after_click("*..####++++++++++", tuck: usual_tuck) == "ooooo##++++++++++"
   expect after_click("*..%%++++++++++", tuck: usual_tuck) == "oooo%++++++++++"
   expect crease_after_click("*..##+.+####", 3) == "ooooo+.+oooo"
-}
-
-// Clicks outside a round shape, whose opacity depends on how far in from its edge a pixel is.
-// Returns that depth for each pixel, and whether it was painted.
-fn painted_by_depth(radius: F64, tuck: u32, opacity_at: fn(F64) -> F64) -> List<(F64, Bool)> {
-  depths = List.filled_by(60 * 60, at => {
-    radius - ((F64(at % 60) - 30.3).powi(2) + (F64(at / 60) - 29.6).powi(2)).sqrt()
-  })
-
-  opacity = depths.map(depth => u8(opacity_at(depth).to_int_clamped(0, 255)))
-  drawing = Drawing { width: 60, height: 60, opacity, click: Click { x: 2, y: 2, gap: 3, tuck } }
-  outcome = drawing.fill()
-  List.filled_by(60 * 60, at => (depths[at], outcome.has(at % 60, at / 60)))
 }
 
 test "color covers the near edge of any outline, and none of the paler shading in it" (seed: u32) {
@@ -487,10 +307,6 @@ test "a highlight of any size and paleness is left, behind 2 pixels of nearly so
     if depth < 0.5 { expect is_painted }
     if depth > wall { expect not is_painted }
   }
-}
-
-fn gap_between(x1: Int, y1: Int, x2: Int, y2: Int) -> Gap {
-  Gap { from: Point { x: x1, y: y1 }, to: Point { x: x2, y: y2 } }
 }
 
 test "a gap is reported only if it was closed" {
@@ -553,8 +369,6 @@ test "a slanted line holds paint back at large gap sizes too" {
     expect drawing.fill().has(2 * middle - click.x, 2 * middle - click.y) != is_closed
   }
 }
-
-type SmallGap = u32 where 1 <= it <= 8
 
 test "a whole fill, with its tips and its tuck, stays out of other open areas" (
   seed: u32,
@@ -687,16 +501,6 @@ test "a layer whose steps are absurd is refused, however wide the canvas is" {
   ink = Ink { ..drawing.ink(), width: each(9, 1 << 25, 1 << 29), opacity }
   expect Region.find(ink, drawing.click) fails :bad_ink_layer
 }
-
-// The wall down column 20 has a break in rows 8 to 10, and the one down column 41 has none.
-fn three_rooms(gap: u32 = 6, tuck: u32 = 0) -> Drawing {
-  Drawing.of(62, 20, Click { x: 5, y: 5, gap, tuck }, (x, y) => {
-    if x == 41 or (x == 20 and not (8 <= y <= 10)) { 255 } else { 0 }
-  })
-}
-
-// A loop from off the left of the three rooms, to a column.
-fn loop_to(right: Int) -> List<(Int, Int)> { [(-5, -5), (right, -5), (right, 25), (-5, 25)] }
 
 test "a lasso fills the room that it goes around, and not the one that it cuts through" {
   drawing = three_rooms(gap: each(6, 30))
@@ -1002,41 +806,6 @@ test "a spread adds all that's near but for other open areas, and keeps the gaps
   expect after.filled.bounds == expected.bounds() and after.filled.gaps == before.filled.gaps
 }
 
-// Hard ink has one opacity. Soft ink fades out over a pixel, as the small caller's does.
-type Pen = hard(u8) | soft
-
-fn Pen.opacity_at(self, depth: F64) -> u8 {
-  match self {
-    :hard(opacity) => if depth >= 0.0 { opacity } else { 0 }
-    :soft => u8((255.0 * (depth + 0.5)).to_int_clamped(0, 255))
-  }
-}
-
-// A closed outline through some corners.
-fn Drawing.outlined(
-  size: (Int, Int),
-  corners: [(F64, F64)],
-  thickness: F64,
-  pen: Pen,
-  click: Click,
-) -> Drawing {
-  sides = List.filled_by(corners.size, i => {
-    Stroke.between(corners[i], corners[(i + 1) % corners.size], thickness)
-  })
-
-  Drawing.of(size.0, size.1, click, (x, y) => {
-    var opacity: u8 = 0
-    for side in sides { opacity = max(opacity, pen.opacity_at(side.depth_at(x, y))) }
-    opacity
-  })
-}
-
-// The paper that's connected to a pixel.
-fn Drawing.paper_at(self, x: Int, y: Int) -> Mask {
-  paper = @ink().paper()
-  paper.reached_from(paper.only(paper.cell(x, y)))
-}
-
 // The drawing's click, a drag there, and a lasso of all but the canvas's edge each have to paint
 // all of `inside` and none of the background, and report no gap.
 fn Drawing.expect_each_tool_fills(self, inside: Mask) {
@@ -1081,9 +850,6 @@ test "a corridor stays bare if the ball has play there, or its door is 2 pixels 
   }
 }
 
-// All the paper that isn't connected to the canvas's corner.
-fn Drawing.enclosed_paper(self) -> Mask { @ink().paper().without(@paper_at(0, 0)) }
-
 fn sharp_triangle(thickness: F64, opacity: u8, gap: u32 = 6, tuck: u32 = usual_tuck) -> Drawing {
   corners = [(10.0, 10.0), (210.0, 110.0), (200.0, 120.0)]
   Drawing.outlined((220, 140), corners, thickness, :hard(opacity), Click {
@@ -1102,19 +868,6 @@ test "a sharp tip in hard-edged ink keeps no white specks, and the background pa
   expect points(inside).size == count
   hair.expect_each_tool_fills(inside)
   expect points(hair.clicked_at(200, 20).fill().painted.intersection(inside)) == []
-}
-
-// A closed triangle with a sharp tip that points any way, and a click near its root.
-fn any_sharp_tip(edit rng: random.Rng, thickness: F64, pen: Pen, gap: u32, tuck: u32) -> Drawing {
-  axis = Stroke.heading((80.0 + rng.float(), 80.0 + rng.float()), 360.0 * rng.float(), 0.0, 0.0)
-  half = 7.0 + 16.0 * rng.float().powi(2)
-  corners = [(-66.0, 0.0), (66.0, half), (66.0, -half)].map(((along, across)) => {
-    (axis.x + along * axis.dx - across * axis.dy, axis.y + along * axis.dy + across * axis.dx)
-  })
-
-  x = (axis.x + 58.0 * axis.dx).to_int_clamped(0, 160)
-  y = (axis.y + 58.0 * axis.dy).to_int_clamped(0, 160)
-  Drawing.outlined((161, 161), corners, thickness, pen, Click { x, y, gap, tuck })
 }
 
 // The paper that's connected to the click, each speck that's just 1 pixel of ink beyond that
