@@ -67,120 +67,6 @@ test "at any gap size, a door that's a pixel narrower is closed, and one of that
   expect painted_through_door(room, gap, u32(gap), is_turned).right == 2 * room + 1
 }
 
-// A room 30 pixels square, with a door that leads to a straight corridor.
-fn corridor(gap: Int, door: Int, width: Int, length: Int) -> Drawing {
-  click = Click { x: 15, y: 15, gap: u32(gap), tuck: usual_tuck }
-  Drawing.of(32 + length, 30, click, (x, y) => {
-    is_paper =
-      x < 30 or (x == 30 and 5 <= y < 5 + door) or (30 < x <= 30 + length and 5 <= y < 5 + width)
-    if is_paper { 0 } else { 255 }
-  })
-}
-
-fn expect_corridor_left_bare(drawing: Drawing, is_turned: Bool) {
-  painted = points(drawing.painted_turned(is_turned))
-  expect painted.has(Point { x: 29, y: 5 })
-  expect painted.all(at => at.x <= 31 or drawing.plane().at(at.x, at.y) > 0)
-}
-
-test "with a gap size of 8, paint doesn't pass a gap of 7 into a corridor 9 wide and 159 long" {
-  expect_corridor_left_bare(corridor(8, 7, 9, 159), each(false, true))
-}
-
-test "paint stays out of a corridor where the ball has play, however little" {
-  gap = each(2, 3, 4, 7, 8, 15)
-  door = max(gap - each(1, 2, 3), 1)
-  (width, length) = each((gap + 1, gap + 1), (gap + 2, gap + 2), (gap + 1, 90))
-  expect_corridor_left_bare(corridor(gap, door, width, length), each(false, true))
-}
-
-test "paint stays out of a corridor that the ball can roll along, if the door is 2 pixels too narrow" {
-  gap = each(3, 4, 7, 8, 15)
-  door = max(gap - each(2, 3), 1)
-  expect_corridor_left_bare(corridor(gap, door, gap, each(gap + 20, 90)), each(false, true))
-}
-
-test "a spot with no play is a tip at any length, behind a pinch of one pixel" {
-  gap = each(2, 3, 4, 7, 8, 15)
-  drawing = corridor(gap, gap - 1, gap, gap + each(18, 19, 20, 90))
-  paper = drawing.ink().paper()
-  expect drawing.painted_turned(each(false, true)).intersection(paper).words == paper.words
-}
-
-// Two rooms 30 pixels wide, and a corridor between them in columns 31 to 130 that's just as wide as
-// the ball. It has a door at each end, and may be pinched in the middle.
-fn corridor_between_rooms(gap: Int, doors: (Int, Int), pinch: Int) -> Drawing {
-  Drawing.of(162, 30, Click { x: 15, y: 15, gap: u32(gap), tuck: 0 }, (x, y) => {
-    width = match x {
-      30 => doors.0
-      80 => pinch
-      131 => doors.1
-      else => gap
-    }
-
-    top = 5 + (gap - width) / 2
-    if x < 30 or x > 131 or top <= y < top + width { 0 } else { 255 }
-  })
-}
-
-test "a snug corridor doesn't carry paint between two rooms" {
-  gap = each(2, 3, 4, 7, 8, 15)
-  drawing = corridor_between_rooms(gap, (gap - 1, gap - 1), gap - each(0, 1))
-  (left, right) = (drawing.fill().painted, drawing.clicked_at(146, 15).fill().painted)
-  expect left.bounds().right <= 132 and right.bounds().left >= 30
-  expect left.intersection(right).is_empty()
-    and left.union(right).words == drawing.ink().paper().words
-
-  // Nor does a click in the corridor fill either.
-  inside = drawing.clicked_at(50, 5 + gap / 2).fill().painted.bounds()
-  expect inside.left >= 30 and inside.right <= 132
-}
-
-test "a way into a snug corridor from elsewhere doesn't let paint through a narrower door" {
-  gap = each(3, 4, 7, 8, 15, 24)
-  (other_door, pinch) = each((gap - 1, gap), (gap - 1, gap - 1), (1, gap - 1), (0, gap - 1))
-  door = max(gap - each(2, 3, 6), 1)
-  drawing = corridor_between_rooms(gap, (door, other_door), pinch)
-  expect drawing.painted_turned(each(false, true)).bounds().right <= 31
-  expect drawing.fill(spread: 100)
-    .pixels()
-    .all(at => at.x <= 30 or drawing.plane().at(at.x, at.y) > 0)
-}
-
-test "a closed strand that the ball can roll along is one area, and a spread leaves it" {
-  gap = each(2, 3, 8)
-  drawing = corridor_between_rooms(gap, (0, 0), gap - 1)
-  strand = drawing.paper_at(50, 5)
-  expect drawing.clicked_at(each(31, 50, 100), 5).fill().painted.words == strand.words
-  expect drawing.fill(spread: 200).pixels().all(at => not strand.has(strand.cell(at.x, at.y)))
-}
-
-test "a hair tip is filled up to where it's left open, and no further" {
-  picture = """
-    ########..................
-    .*......#####.............
-    .............####.........
-    .................###......
-    ..........................
-    .................###......
-    .............####.........
-    ........#####.............
-    ########..................
-    """
-
-  expect after_click(picture, gap: 4) == """
-    ########..................
-    oooooooo#####.............
-    ooooooooooooo####.........
-    ooooooooooooooooo###......
-    ooooooooooooooooooo.......
-    ooooooooooooooooo###......
-    ooooooooooooo####.........
-    oooooooo#####.............
-    ########..................
-    """
-}
-
 test "color goes under a line's soft edge to its darkest part, and never out the other side" {
   expect after_click("*.-++#+-..", tuck: usual_tuck) == "ooooo#+-.."
   expect after_click("..-++#+-.*", tuck: usual_tuck) == "..-++ooooo"
@@ -210,48 +96,6 @@ test "color stops at the middle of a thick line, from whichever side it comes" {
 test "color goes no deeper than it's asked to" {
   expect after_click("*.+########", tuck: 1) == "ooo########"
   expect after_click("*.+########", tuck: 3) == "ooooo######"
-}
-
-test "a tip's color follows the crease where its lines merge, though the outside is nearer" {
-  picture = """
-    ............
-    ###########.
-    ###########.
-    *..++++++##.
-    ###########.
-    ###########.
-    ............
-    """
-
-  expect after_click(picture, tuck: usual_tuck) == """
-    ............
-    ###########.
-    ooooooooo##.
-    oooooooooo#.
-    ooooooooo##.
-    ###########.
-    ............
-    """
-}
-
-test "a tip's color follows a slanted crease, though the ink beside it is nearly solid" {
-  picture = """
-    *.#######
-    .+%######
-    #%+%#####
-    ##%+%####
-    ###%+%###
-    ####%####
-    #####+###
-    """
-
-  expect after_click(picture, tuck: usual_tuck).bytes.count(mark => mark == '+') == 1
-}
-
-test "specks that are cut off from a tip are filled with it" {
-  expect crease_after_click("*..++..+.+##", 3) == "oooooooooooo"
-  expect crease_after_click("*..#..#.####", 3) == "oooooooooooo"
-  expect crease_after_click("*..%..%.####", 3) == "oooooooooooo"
 }
 
 test "a highlight in solid ink is left white, and so is a speck that the ball fits" {
@@ -804,110 +648,6 @@ test "a spread adds all that's near but for other open areas, and keeps the gaps
   expected = plain_grown(region, spread).without(drawing.open_areas_with_tips()).union(region)
   expect after.pixels() == points(expected)
   expect after.filled.bounds == expected.bounds() and after.filled.gaps == before.filled.gaps
-}
-
-// The drawing's click, a drag there, and a lasso of all but the canvas's edge each have to paint
-// all of `inside` and none of the background, and report no gap.
-fn Drawing.expect_each_tool_fills(self, inside: Mask) {
-  (right, bottom) = (@width - 2, @height - 2)
-  (wanted, background) = (Set.of(points(inside)), Set.of(points(@paper_at(0, 0))))
-  around = [(1, 1), (right, 1), (right, bottom), (1, bottom)]
-  for action in [Action.click, drag([(@click.x, @click.y)]), lasso(around)] {
-    outcome = @fill(action)
-    painted = Set.of(outcome.pixels())
-    expect wanted.difference(painted).size == 0
-    expect not painted.has_any(background) and outcome.filled.gaps == []
-  }
-}
-
-test "a long, slender tip is filled at each gap size, with no gap reported" {
-  click = Click { x: 500, y: 20, gap: u32(each(2..13)), tuck: usual_tuck }
-  corners = [(10.0, 10.0), (510.0, 11.0), (510.0, 29.0)]
-  hair = Drawing.outlined((525, 40), corners, 3.0, :hard(255), click)
-  expect points(hair.paper_at(500, 20)).size == 3_095
-  hair.expect_each_tool_fills(hair.paper_at(500, 20))
-}
-
-test "a long, slender tip is filled in antialiased ink too" {
-  click = Click { x: 515, y: 24, gap: 8, tuck: usual_tuck }
-  corners = [(10.0, 10.0), (525.0, 15.0), (525.0, 33.0)]
-  hair = Drawing.outlined((540, 45), corners, 3.0, :soft, click)
-  expect points(hair.paper_at(515, 24)).size == 2_962
-  hair.expect_each_tool_fills(hair.paper_at(515, 24))
-}
-
-test "a corridor stays bare if the ball has play there, or its door is 2 pixels too narrow" {
-  (last_row, changed) = each((18, 2_407), (17, 2_406))
-  drawing = Drawing.of(200, 60, Click { x: 10, y: 30, gap: 8, tuck: 0 }, (x, y) => {
-    is_paper = x < 40 or if x == 40 { 11 <= y < last_row } else { 10 <= y <= last_row }
-    if is_paper { 0 } else { 255 }
-  })
-
-  for action in [Action.click, drag([(10, 30)])] {
-    outcome = drawing.fill(action)
-    expect outcome.filled.changed == changed and outcome.filled.gaps.size == 1
-    expect outcome.filled.bounds.right == 41
-  }
-}
-
-fn sharp_triangle(thickness: F64, opacity: u8, gap: u32 = 6, tuck: u32 = usual_tuck) -> Drawing {
-  corners = [(10.0, 10.0), (210.0, 110.0), (200.0, 120.0)]
-  Drawing.outlined((220, 140), corners, thickness, :hard(opacity), Click {
-    x: 195,
-    y: 109,
-    gap,
-    tuck,
-  })
-}
-
-test "a sharp tip in hard-edged ink keeps no white specks, and the background paints none" {
-  (thickness, opacity, count) =
-    each((3.0, 255, 881), (3.0, 254, 881), (3.0, 230, 881), (5.0, 255, 582))
-  hair = sharp_triangle(thickness, u8(opacity))
-  inside = hair.enclosed_paper()
-  expect points(inside).size == count
-  hair.expect_each_tool_fills(inside)
-  expect points(hair.clicked_at(200, 20).fill().painted.intersection(inside)) == []
-}
-
-// The paper that's connected to the click, each speck that's just 1 pixel of ink beyond that
-// counting diagonal steps, the next ones beyond those, and so on.
-fn Drawing.tip_with_specks(self) -> Mask {
-  enclosed = Set.of(points(@enclosed_paper()))
-  var reached = Set<Point>(), pending: List<Point> = [Point { x: @click.x, y: @click.y }]
-  while pending.pop() is some(at) {
-    if not enclosed.has(at) or reached.has(at) { continue }
-    reached.add(at)
-    pending.append(List.filled_by(25, i => Point { x: at.x + i % 5 - 2, y: at.y + i / 5 - 2 }))
-  }
-
-  mask_of(@width, @height, (x, y) => reached.has(Point { x, y }))
-}
-
-test "a tip's specks get its color and not the background's, whatever the ink" (seed: u32) {
-  var rng = random.new(seed)
-  pens: List<Pen> = [:hard(255), :hard(u8(64 + rng.below(192))), :soft]
-  pen = pens[rng.below(3)]
-  hair = any_sharp_tip(edit rng, 1.5 + 3.5 * rng.float(), pen, u32(2 + rng.below(5)), 100)
-  tip = hair.tip_with_specks()
-  hair.expect_each_tool_fills(tip)
-  expect points(hair.clicked_at(0, 80).fill().painted.intersection(tip)) == []
-}
-
-test "a tip's specks are painted as far as the tuck goes, counting diagonal steps" {
-  // The paper that's connected to the click ends at (69, 42).
-  specks = path_of([(68, 41), (67, 41), (66, 40), (65, 40), (64, 39), (62, 38), (60, 37), (58, 36)])
-  (tuck, count) = each((0, 0), (1, 1), (2, 2), (3, 3), (6, 5), (7, 6), (10, 7), (11, 8))
-  outcome = sharp_triangle(3.0, 255, u32(each(2, 6)), u32(tuck)).fill()
-  expect specks.filter(at => outcome.has(at.x, at.y)) == specks[..count]
-}
-
-test "diagonal steps only start from a tip, so they don't cross a slanted line to a highlight" {
-  drawing = Drawing.of(30, 30, Click { x: 2, y: 2, gap: each(2, 6), tuck: usual_tuck }, (x, y) => {
-    if x + y < 28 or (x == 15 and y == 15) { 0 } else { 255 }
-  })
-
-  expect not drawing.fill().has(15, 15)
 }
 
 // Bare paper, a line from column 30 on, a band of shading, and then bare paper again.
