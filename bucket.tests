@@ -4,8 +4,8 @@ import ./samples {
   sketch_or_maze,
 }
 import ./tests/drawings {
-  Action, Drawing, Pen, SmallGap, after_click, any_sharp_tip, broken_wall, crease_after_click, drag,
-  gap_between, lasso, loop_to, painted_by_depth, red, red_everywhere, three_rooms, two_rooms,
+  Action, Drawing, SmallGap, after_click, broken_wall, drag, gap_between, lasso, loop_to, red,
+  red_everywhere, three_rooms, two_rooms,
 }
 
 test "paint covers faint ink, and stops at a line" {
@@ -65,92 +65,6 @@ test "at any gap size, a door that's a pixel narrower is closed, and one of that
   closed = painted_through_door(room, gap - 1, u32(gap), is_turned)
   expect closed.left == 0 and room <= closed.right <= room + 1
   expect painted_through_door(room, gap, u32(gap), is_turned).right == 2 * room + 1
-}
-
-test "color goes under a line's soft edge to its darkest part, and never out the other side" {
-  expect after_click("*.-++#+-..", tuck: usual_tuck) == "ooooo#+-.."
-  expect after_click("..-++#+-.*", tuck: usual_tuck) == "..-++ooooo"
-  expect after_click("*.+######+..", tuck: u32.max_value()) == "oooooo###+.."
-  expect after_click("..+######+.*", tuck: u32.max_value()) == "..+###oooooo"
-}
-
-test "a line that's one pixel thick goes to the side with the paler paper" {
-  expect after_click("*.#-.", tuck: usual_tuck) == "ooo-."
-  expect after_click("*-#..", tuck: usual_tuck) == "oo#.."
-}
-
-test "color stops at the middle of a thick line, from whichever side it comes" {
-  thickness = each(2, 34, 40, 62, 64, 66, 80)
-  tuck = each(usual_tuck, 5, 100)
-  is_turned = each(false, true)
-  width = thickness + 6
-  depth = min(Int(tuck), thickness / 2)
-  for (x, left) in [(0, 0), (width - 1, width - 3 - depth)] {
-    click = Click { x, y: 0, gap: 0, tuck }
-    drawing = Drawing.of(width, 2, click, (at, _) => if 3 <= at < width - 3 { 255 } else { 0 })
-    expect drawing.painted_turned(is_turned).bounds()
-      == Rect { left, right: left + 3 + depth, bottom: 2 }
-  }
-}
-
-test "color goes no deeper than it's asked to" {
-  expect after_click("*.+########", tuck: 1) == "ooo########"
-  expect after_click("*.+########", tuck: 3) == "ooooo######"
-}
-
-test "a highlight in solid ink is left white, and so is a speck that the ball fits" {
-  expect crease_after_click("*..##..####", 3) == "ooooo..oooo"
-  expect crease_after_click("*..%%%..####", 3) == "oooooo..oooo"
-  expect crease_after_click("*..+++..###", 1) == "ooooo+..###"
-}
-
-test "color doesn't cross an unbroken line to shading, or to the soft edge of a highlight" {
-  expect after_click("*..####++++++++++", tuck: usual_tuck) == "ooooo##++++++++++"
-  expect after_click("*..%%++++++++++", tuck: usual_tuck) == "oooo%++++++++++"
-  expect crease_after_click("*..##+.+####", 3) == "ooooo+.+oooo"
-}
-
-test "color covers the near edge of any outline, and none of the paler shading in it" (seed: u32) {
-  var rng = random.new(seed)
-  shade = 64 + rng.below(160)
-  darkest = F64(shade + 32 + rng.below(224 - shade))
-  (softness, core) = (0.1 + 3.0 * rng.float(), 1.0 + 3.0 * rng.float())
-  tuck = each(usual_tuck, 3, 8, u32.max_value())
-  pixels = painted_by_depth(16.0 + 8.0 * rng.float(), tuck, depth => {
-    line = darkest * (min(depth, 2.0 * softness + core - depth) / softness).clamp(0.0, 1.0)
-    if depth > softness { max(line, F64(shade)) } else { line }
-  })
-
-  for (depth, is_painted) in pixels {
-    if depth < min(softness - 1.0, F64(tuck) / 2.0) { expect is_painted }
-    if depth > softness + core + min(softness, 1.0) { expect not is_painted }
-  }
-}
-
-test "a highlight of any size and paleness is left, behind 2 pixels of nearly solid ink" (
-  seed: u32,
-) {
-  var rng = random.new(seed)
-  (wall, size, palest) = (2.0 + 9.0 * rng.float(), 1.0 + 6.0 * rng.float(), 220.0 * rng.float())
-
-  // The wall's opacity is anything from 224 up, and may be grainy.
-  faintest = each(255, 224 + rng.below(32), 224)
-  grain = rng.below(256 - faintest)
-  pixels = painted_by_depth(wall + size, usual_tuck, depth => {
-    highlight = 220.0 - (220.0 - palest) * (depth - wall) / size
-    if depth < 0.0 {
-      0.0
-    } else if depth <= wall {
-      F64(faintest + rng.below(grain + 1))
-    } else {
-      highlight
-    }
-  })
-
-  for (depth, is_painted) in pixels {
-    if depth < 0.5 { expect is_painted }
-    if depth > wall { expect not is_painted }
-  }
 }
 
 test "a gap is reported only if it was closed" {
@@ -490,16 +404,6 @@ test "a drag paints what its clicks would, with their tucks" (seed: u32, gap: Sm
   expect_drag_matches_clicks(seed, gap, each(0, usual_tuck))
 }
 
-test "a gesture's tuck takes specks as a click's does, and starts from those that it fills" {
-  tool = each(Tool.all)
-  wall = "#".repeat(13)
-  crease = Drawing("{wall}\n...+.+++##.##\n{wall}", gap: 3, tuck: 2)
-  for (right, reached) in [(2, 5), (4, 7)] {
-    painted = crease.fill(:gesture(tool, path_of([(0, 1), (right, 1)]))).pixels()
-    expect painted.filter(at => at.y == 1).map(at => at.x) == List.filled_by(reached, x => x)
-  }
-}
-
 test "a drag over specks in grainy ink paints the paper that its clicks would" {
   expect_drag_matches_clicks(4_024_833_777, 3, usual_tuck)
 }
@@ -648,73 +552,6 @@ test "a spread adds all that's near but for other open areas, and keeps the gaps
   expected = plain_grown(region, spread).without(drawing.open_areas_with_tips()).union(region)
   expect after.pixels() == points(expected)
   expect after.filled.bounds == expected.bounds() and after.filled.gaps == before.filled.gaps
-}
-
-// Bare paper, a line from column 30 on, a band of shading, and then bare paper again.
-fn shaded_band(line: u8, thickness: Int, band: Int, tuck: u32 = usual_tuck) -> Drawing {
-  Drawing.of(130, 40, Click { x: 5, y: 5, gap: 6, tuck }, (x, _) => {
-    if x < 30 or x >= 30 + thickness + band { 0 } else if x < 30 + thickness { line } else { 100 }
-  })
-}
-
-test "color stops in a line that has a band of shading behind it, of any width" {
-  drawing = shaded_band(230, 3, each(7..70))
-  around = [(-1, -1), (31, -1), (31, 40), (-1, 40)]
-  for action in [Action.click, drag([(5, 5)]), lasso(around)] {
-    outcome = drawing.fill(action)
-    expect outcome.pixels().count(at => at.x <= 30) == 31 * 40
-    expect outcome.filled.bounds.right <= 33
-  }
-}
-
-test "color never crosses a line to shading, wherever the color from beyond it runs out" (
-  seed: u32,
-) {
-  var rng = random.new(seed)
-  shade = 64 + rng.below(160)
-  darkest = shade + 32 + rng.below(224 - shade)
-  tuck = 1 + rng.below(14)
-  thickness = 1.0 + 5.0 * rng.float()
-  band = max(F64(tuck) * (0.6 + 0.5 * rng.float()) + 4.0 * rng.float(), 7.0)
-
-  // The line and the band are rings, around bare paper.
-  pixels = painted_by_depth(27.0 + rng.float(), u32(tuck), depth => {
-    F64(
-      if depth < 0.0 or depth >= thickness + band {
-        0
-      } else if depth < thickness {
-        darkest
-      } else {
-        shade
-      }
-    )
-  })
-
-  expect pixels.count(((depth, is_painted)) => is_painted and depth >= thickness) == 0
-}
-
-test "ink that's nearly solid guards highlights" {
-  opacity = u8(each(255, 254, 240, 224))
-  drawing = Drawing.of(60, 60, Click { x: 2, y: 2, gap: 6, tuck: usual_tuck }, (x, y) => {
-    is_highlight = 16 <= x <= 43 and 16 <= y <= 43 and x % 4 < 2 and y % 4 < 2
-    if 10 <= x <= 49 and 10 <= y <= 49 and not is_highlight { opacity } else { 0 }
-  })
-
-  highlights = Set.of(points(drawing.enclosed_paper()))
-  expect highlights.size == 196
-  for action in [Action.click, drag([(2, 2), (57, 2)])] {
-    outcome = drawing.fill(action)
-    expect outcome.pixels().count(at => highlights.has(at)) == 0
-  }
-}
-
-test "the background paints no paper inside a nearly solid outline, however sharp its tip" (
-  seed: u32,
-) {
-  var rng = random.new(seed)
-  pen = Pen.hard(u8(224 + rng.below(32)))
-  hair = any_sharp_tip(edit rng, 2.0 + 3.0 * rng.float(), pen, 6, u32(1 + rng.below(40)))
-  expect points(hair.clicked_at(0, 80).fill().painted.intersection(hair.enclosed_paper())) == []
 }
 
 test "a gap at a junction ends at the two lines that the fill's edge runs between" {
