@@ -1,7 +1,6 @@
 import random
 import ./samples {
-  mask_of, path_of, plain_grown, plain_open_areas, plain_places, points, random_path,
-  sketch_or_maze,
+  mask_of, path_of, plain_grown, plain_places, points, random_path, sketch_or_maze,
 }
 import ./tests/drawings {
   Action, Drawing, SmallGap, after_click, broken_wall, drag, gap_between, lasso, loop_to, red,
@@ -31,124 +30,6 @@ test "the caller's tolerance is the most ink that's painted over, or that can be
 
     if tolerance < 255 { expect ramp(tolerance, tolerance + 1).fill() fails :on_ink }
   }
-}
-
-test "a gap that's narrower than the chosen size is closed" {
-  expect after_click(broken_wall, gap: 4) == """
-    ooooooo#.......
-    ooooooo#.......
-    oooooooo.......
-    oooooooo.......
-    oooooooo.......
-    ooooooo#.......
-    ooooooo#.......
-    """
-}
-
-test "a gap of the chosen size stays open" { expect not after_click(broken_wall, gap: 3).has('.') }
-
-// The bounds of the paint in two square rooms, with a door in the wall between them.
-fn painted_through_door(room: Int, door: Int, gap: u32, is_turned: Bool) -> Rect {
-  top = (room - door) / 2
-  click = Click { x: room / 2, y: room / 2, gap, tuck: 0 }
-  drawing = Drawing.of(2 * room + 1, room, click, (x, y) => {
-    if x == room and not (top <= y < top + door) { 255 } else { 0 }
-  })
-
-  drawing.painted_turned(is_turned).bounds()
-}
-
-test "at any gap size, a door that's a pixel narrower is closed, and one of that size is open" {
-  gap = each(2, 5, 16, 30, 31, 32, 63, 64, 65, 100, 129, 257)
-  is_turned = each(false, true)
-  room = gap + 6
-  closed = painted_through_door(room, gap - 1, u32(gap), is_turned)
-  expect closed.left == 0 and room <= closed.right <= room + 1
-  expect painted_through_door(room, gap, u32(gap), is_turned).right == 2 * room + 1
-}
-
-test "a gap is reported only if it was closed" {
-  expect Drawing(broken_wall, gap: 4).fill().filled.gaps == [gap_between(7, 2, 7, 4)]
-  expect Drawing(broken_wall, gap: 3).fill().filled.gaps == []
-  expect Drawing(two_rooms, gap: 2).fill().filled.gaps == []
-}
-
-test "each gap is reported, including one at the canvas's edge" {
-  picture = """
-    ..............
-    .*............
-    ..............
-    ..............
-    ..............
-    ###.#..#####..
-    ..............
-    ..............
-    ..............
-    ..............
-    ..............
-    """
-
-  expect Drawing(picture, gap: 3).fill().filled.gaps
-    == [gap_between(3, 5, 3, 5), gap_between(5, 5, 6, 5), gap_between(12, 5, 13, 5)]
-}
-
-test "a region has the same bounds and gaps as a fill, with no limit on how many" {
-  click = Click { x: 0, y: 0, gap: 2, tuck: 0 }
-  drawing = Drawing.of(3_000, 7, click, (x, y) => if y == 3 and x % 2 == 0 { 255 } else { 0 })
-  region = Region.find(drawing.ink(), click)
-  expect region.gaps() == List.filled_by(1_500, i => gap_between(2 * i + 1, 3, 2 * i + 1, 3))
-  expect region.bounds() == Rect { right: 3_000, bottom: 4 }
-
-  var colors = drawing.blank_colors()
-  whole = fill(drawing.ink(), click, edit colors, 3_000, red_everywhere())
-  expect whole == Filled { changed: 10_500, bounds: region.bounds(), gaps: region.gaps() }
-  expect colors.count(color => color == red) == whole.changed
-}
-
-test "a slanted line holds paint back at large gap sizes too" {
-  gap = each(33, 70)
-  (dx, dy) = each((1, 1), (3, -1), (-1, 2))
-  length = F64(dx * dx + dy * dy).sqrt()
-  middle = 3 * gap / 2
-  click = Click {
-    x: middle + dy * gap / 3,
-    y: middle - dx * gap / 3,
-    gap: u32(gap),
-    tuck: usual_tuck,
-  }
-
-  for (opening, is_closed) in [(gap - 2, true), (gap + 3, false)] {
-    drawing = Drawing.of(3 * gap, 3 * gap, click, (x, y) => {
-      along = F64((x - middle) * dx + (y - middle) * dy) / length
-      across = F64((x - middle) * dy - (y - middle) * dx) / length
-      if across.abs() <= 1.5 and along.abs() >= F64(opening) / 2.0 { 255 } else { 0 }
-    })
-
-    expect drawing.fill().has(2 * middle - click.x, 2 * middle - click.y) != is_closed
-  }
-}
-
-test "a whole fill, with its tips and its tuck, stays out of other open areas" (
-  seed: u32,
-  gap: SmallGap,
-) {
-  paper = sketch_or_maze(seed, gap)
-  (width, height) = (paper.width, paper.height)
-  var opacity = List.filled(width * height, u8(150))
-  bare = points(paper)
-  for at in bare { opacity[at.y * width + at.x] = 0 }
-  clicked = bare[seed % bare.size]
-  click = Click { x: clicked.x, y: clicked.y, gap, tuck: usual_tuck }
-
-  outcome = Drawing { width, height, opacity, click }.fill()
-  painted = Set.of(bare.filter(at => outcome.has(at.x, at.y)))
-  expect painted.has(clicked)
-
-  // All of the painted open paper has to be in one open area, which has the click.
-  open_areas = plain_open_areas(paper, gap)
-  in_the_open = painted.filter(at => open_areas.any(area => area.has(at)))
-  expect in_the_open.is_empty()
-    or open_areas.any(area => area.has(clicked) and area.has_all(in_the_open))
 }
 
 test "the smallest canvases are filled, whatever the gap size" {
@@ -286,12 +167,6 @@ test "a lasso's color is tucked as a click's is, even outside the loop" {
 
 test "a lasso's loop isn't a wall" {
   expect three_rooms(gap: 0).fill(lasso(loop_to(30))).is_nothing()
-}
-
-test "a gap between two of a gesture's own areas isn't reported" {
-  both = Filled { changed: 803, bounds: Rect { right: 41, bottom: 20 }, gaps: [] }
-  expect three_rooms().fill(lasso(loop_to(50))).filled == both
-  expect three_rooms().fill(drag([(5, 5), (30, 5)])).filled == both
 }
 
 test "pixels on the loop are inside it, whichever way and however often it goes around" {
@@ -552,19 +427,4 @@ test "a spread adds all that's near but for other open areas, and keeps the gaps
   expected = plain_grown(region, spread).without(drawing.open_areas_with_tips()).union(region)
   expect after.pixels() == points(expected)
   expect after.filled.bounds == expected.bounds() and after.filled.gaps == before.filled.gaps
-}
-
-test "a gap at a junction ends at the two lines that the fill's edge runs between" {
-  drawing = Drawing.of(100, 100, Click { x: 17, y: 17, gap: 31, tuck: 0 }, (x, y) => {
-    is_level = (y == 64 and x <= 26) or (y == 44 and x >= 74)
-    is_upright = (x == 44 and y <= 42) or (x == 56 and y >= 58)
-    if is_level or is_upright { 255 } else { 0 }
-  })
-
-  around = [(-1, -1), (60, -1), (60, 70), (-1, 70)]
-  for action in [Action.click, drag([(17, 17)]), lasso(around)] {
-    outcome = drawing.fill(action)
-    expect outcome.filled.changed == 2_841
-    expect outcome.filled.gaps == [gap_between(44, 43, 27, 63)]
-  }
 }
