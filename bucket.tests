@@ -2,7 +2,8 @@
 import random
 import ./samples { path_of }
 import ./tests/drawings {
-  Action, Drawing, after_click, broken_wall, loop_to, red, red_everywhere, three_rooms, two_rooms,
+  Action, Drawing, after_click, broken_wall, drag, lasso, loop_to, red, red_everywhere, three_rooms,
+  two_rooms,
 }
 
 test "paint covers faint ink, and stops at a line" {
@@ -160,4 +161,18 @@ test "a bad gesture says what's wrong, and paints nothing" {
   paint = Paint { color: red, selection: Plane { ..drawing.plane(), pixel_step: 0 } }
   expect drawing.fill_layer(edit colors, gesture, paint: paint) fails :bad_selection
   expect colors == drawing.blank_colors()
+}
+
+test "a call with several faults names its ink, then its points, its colors and its selection" {
+  blank = Drawing.of(10, 10, Click { x: 10, y: 0, gap: 6, tuck: usual_tuck }, (_, _) => 0)
+  short = Drawing { ..blank, opacity: List.filled(99, u8(0)) }
+  var colors = List.filled(90, u32(0))
+  expect short.fill_layer(edit colors, lasso([])) fails :bad_ink_layer
+  expect blank.fill_layer(edit colors, lasso([])) fails :no_points
+  expect blank.fill_layer(edit colors, drag([(536_870_913, 0)])) fails :point_too_far
+  expect blank.fill_layer(edit colors) fails :off_canvas
+
+  paint = Paint { color: red, selection: short.plane() }
+  expect blank.fill_layer(edit colors, drag([(1, 1)]), paint: paint) fails :bad_color_layer
+  expect colors.all(color => color == 0)
 }

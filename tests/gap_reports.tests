@@ -64,3 +64,15 @@ test "a gap at a junction ends at the two lines that the fill's edge runs betwee
     expect outcome.filled.gaps == [gap_between(44, 43, 27, 63)]
   }
 }
+
+test "an island in the middle of a junction is reported by its farthest pixels" {
+  drawing = Drawing.of(60, 60, Click { x: 32, y: 29, gap: 15, tuck: 0 }, (x, y) => {
+    is_level = (y == 32 and x <= 18) or (y == 28 and x >= 44)
+    is_upright = x == 31 and (y <= 25 or y >= 38)
+    if is_level or is_upright { 255 } else { 0 }
+  })
+
+  outcome = drawing.fill()
+  expect outcome.filled.changed == 7 and outcome.filled.gaps == [gap_between(32, 27, 32, 31)]
+  expect drawing.ink().paper().inverted().around(outcome.painted).is_empty()
+}

@@ -12,19 +12,27 @@ test "a highlight in solid ink is left white, and so is a speck that the ball fi
   expect crease_after_click("*..+++..###", 1) == "ooooo+..###"
 }
 
-test "ink that's nearly solid guards highlights" {
-  opacity = u8(each(255, 254, 240, 224))
-  drawing = Drawing.of(60, 60, Click { x: 2, y: 2, gap: 6, tuck: usual_tuck }, (x, y) => {
+// A square of ink with rows of small highlights in it, and a click outside.
+fn dotted_square(opacity: u8) -> Drawing {
+  Drawing.of(60, 60, Click { x: 2, y: 2, gap: 6, tuck: usual_tuck }, (x, y) => {
     is_highlight = 16 <= x <= 43 and 16 <= y <= 43 and x % 4 < 2 and y % 4 < 2
     if 10 <= x <= 49 and 10 <= y <= 49 and not is_highlight { opacity } else { 0 }
   })
+}
 
+test "ink that's nearly solid guards highlights" {
+  drawing = dotted_square(each(255, 254, 240, 224))
   highlights = Set.of(points(drawing.enclosed_paper()))
   expect highlights.size == 196
   for action in [Action.click, drag([(2, 2), (57, 2)])] {
     outcome = drawing.fill(action)
     expect outcome.pixels().count(at => highlights.has(at)) == 0
   }
+}
+
+test "ink of opacity 224 is the faintest that guards highlights" {
+  expect dotted_square(224).fill().filled.changed == 3_404
+  expect dotted_square(223).fill().filled.changed == 3_600
 }
 
 test "a highlight of any size and paleness is left, behind 2 pixels of nearly solid ink" (

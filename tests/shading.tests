@@ -1,6 +1,7 @@
 // The tuck doesn't cross a line to the shading behind it.
 import random
 import ../bucket { Click, usual_tuck }
+import ../samples { mask_of, points }
 import ./drawings {
   Action, Drawing, after_click, crease_after_click, drag, lasso, painted_by_depth,
 }
@@ -43,6 +44,21 @@ test "color stops in a line that has a band of shading behind it, of any width" 
     expect outcome.pixels().count(at => at.x <= 30) == 31 * 40
     expect outcome.filled.bounds.right <= 33
   }
+}
+
+test "a line holds the shading's side if it's at least 32 more opaque" {
+  (line, last_column) = each((132, 31), (131, 33))
+  expect shaded_band(u8(line), 3, 97).fill().pixels()
+    == points(mask_of(130, 40, (x, _) => x <= last_column))
+}
+
+test "pale ink is shading if it's 7 pixels wide, and a crease if it's 6" {
+  (band, last_column) = each((7, 31), (6, 61))
+  drawing = Drawing.of(130, 40, Click { x: 5, y: 5, gap: 6, tuck: usual_tuck }, (x, _) => {
+    if x < 30 { 0 } else if x < 33 { 200 } else if x < 33 + band { 100 } else { 255 }
+  })
+
+  expect drawing.fill().pixels() == points(mask_of(130, 40, (x, _) => x <= last_column))
 }
 
 test "color never crosses a line to shading, wherever the color from beyond it runs out" (

@@ -115,6 +115,12 @@ fn sharp_triangle(thickness: F64, opacity: u8, gap: u32 = 6, tuck: u32 = usual_t
   })
 }
 
+// The specks in that triangle if its lines are 3 thick, from the nearest on. The paper that's
+// connected to the click ends at (69, 42).
+fn triangle_specks() -> List<Point> {
+  path_of([(68, 41), (67, 41), (66, 40), (65, 40), (64, 39), (62, 38), (60, 37), (58, 36)])
+}
+
 test "a sharp tip in hard-edged ink keeps no white specks, and the background paints none" {
   (thickness, opacity, count) =
     each((3.0, 255, 881), (3.0, 254, 881), (3.0, 230, 881), (5.0, 255, 582))
@@ -150,11 +156,34 @@ test "a tip's specks get its color and not the background's, whatever the ink" (
 }
 
 test "a tip's specks are painted as far as the tuck goes, counting diagonal steps" {
-  // The paper that's connected to the click ends at (69, 42).
-  specks = path_of([(68, 41), (67, 41), (66, 40), (65, 40), (64, 39), (62, 38), (60, 37), (58, 36)])
+  specks = triangle_specks()
   (tuck, count) = each((0, 0), (1, 1), (2, 2), (3, 3), (6, 5), (7, 6), (10, 7), (11, 8))
   outcome = sharp_triangle(3.0, 255, u32(each(2, 6)), u32(tuck)).fill()
   expect specks.filter(at => outcome.has(at.x, at.y)) == specks[..count]
+}
+
+test "at a gap size of 0 or 1, a tip's specks stay white" {
+  hair = sharp_triangle(3.0, 255, gap: each(0, 1))
+  (inside, painted) = (hair.enclosed_paper(), hair.fill().painted)
+  expect points(painted.intersection(inside)).size == 873
+  expect Set.of(points(inside.without(painted))) == Set.of(triangle_specks())
+}
+
+test "a neighbor's spread covers a tip's specks, and none of its other paper" {
+  background = sharp_triangle(3.0, 255).clicked_at(200, 20)
+  spread: u32 = each(1, 2, 5)
+  painted = background.fill(spread: spread).painted.intersection(background.enclosed_paper())
+  expect Set.of(points(painted)) == if spread == 1 { Set() } else { Set.of(triangle_specks()) }
+}
+
+test "a pinhole that's beyond no tip is only painted at a gap size of 3 or more" {
+  (gap, changed) = each((2, 544), (3, 600))
+  drawing = Drawing.of(30, 20, Click { x: 5, y: 5, gap: u32(gap), tuck: usual_tuck }, (x, y) => {
+    if x < 15 or (x == 16 and y == 10) { 0 } else { 255 }
+  })
+
+  outcome = drawing.fill()
+  expect outcome.filled.changed == changed and outcome.has(16, 10) == (gap == 3)
 }
 
 test "diagonal steps only start from a tip, so they don't cross a slanted line to a highlight" {
