@@ -119,7 +119,7 @@ c++ -std=c++17 -O2 -fvisibility=hidden -Iout hosts/cpp/demo.cpp out/libbucket.a 
 5. Any spread adds the pixels near all that, but for those of other open areas (spread.stet).
 
 A gesture's points are turned into the pixels that it encloses or touches (paths.stet). Steps 1 and 2 then
-find all of its areas together (sweeps.stet), and steps 3 to 5 treat them as one.
+find all of its areas together (gestures.stet), and steps 3 to 5 treat them as one.
 
 On an A4 page at 600 dpi (35 million pixels), a click takes about 0.1 s for a small area, and 0.2 to 1 s
 for the whole background. A gap size so large that the ball fits nowhere takes about 5 s and 700 MB.

@@ -1,5 +1,5 @@
 // Divides the paper into the areas that an artist sees, as if the gaps in the ink were closed.
-part snug, sweeps, proofs/areas, proofs/snug, proofs/sweeps
+part snug, gestures, proofs/areas, proofs/snug, proofs/gestures
 
 import ./ball { Ball, covers_by_rings, fits_on_canvas }
 import ./basins { Basins }

@@ -94,10 +94,12 @@ test "a line at any angle holds paint back until its gap is as wide as the ball"
 }
 
 // Two lines run from a tip near one side of the canvas, and off its other side.
-fn expect_tip_filled(heading: F64, spread: F64, size: Side) {
+fn expect_tip_filled(heading: F64, half_angle: F64, size: Side) {
   middle = Stroke.heading((60.3, 60.6), heading, 0.0, 0.0)
   tip = (middle.x - 55.0 * middle.dx, middle.y - 55.0 * middle.dy)
-  sides = [heading - spread, heading + spread].map(angle => Stroke.heading(tip, angle, 300.0, 2.0))
+  sides = [heading - half_angle, heading + half_angle].map(
+    angle => Stroke.heading(tip, angle, 300.0, 2.0)
+  )
   paper = paper_around(sides, 120, 120)
   x = (middle.x + 50.0 * middle.dx).to_int_clamped(0, 119)
   y = (middle.y + 50.0 * middle.dy).to_int_clamped(0, 119)

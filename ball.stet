@@ -54,7 +54,7 @@ pub fn Ball.positions(self, paper: Mask) -> Mask {
     }
 
     @sweep(edit blocked, walls, y)
-    if @offset() == 1 { spread_left(edit blocked) }
+    if @offset() == 1 { smear_left(edit blocked) }
     invert(edit blocked)
     prove every x in 0..paper.width { bit_at(blocked, x + 1) == @fits(paper, Point { x, y }) } by {
       fits_unless_swept(self, walls, Point { x, y })
@@ -87,7 +87,7 @@ pub fn Ball.cover(self, positions: Mask) -> Mask {
     }
 
     @sweep(edit touched, centers, y - @offset())
-    if @offset() == 1 { spread_right(edit touched) }
+    if @offset() == 1 { smear_right(edit touched) }
     covered.set_row(y, touched)
     prove every x in 0..positions.width {
       bit_at(touched, x + 1) == @covers_from_any(positions, Point { x, y })
@@ -113,7 +113,7 @@ fn Ball.reach(self, ring: Int) -> Int {
   (((@size + 1) * (@size + 1) - 1 - rise * rise).isqrt() - @offset()) / 2
 }
 
-// What a sweep spreads: a mask's members in the rows `top..bottom`, or else its other cells there.
+// What a sweep smears: a mask's members in the rows `top..bottom`, or else its other cells there.
 type Source { mask: read Mask, is_inverted: Bool, top: Int, bottom: Int }
 
 fn Source.add_row(self, edit row: [u64], y: Int) {
@@ -128,8 +128,8 @@ fn Source.add_row(self, edit row: [u64], y: Int) {
   }
 }
 
-// Makes `row` the union of the source's rows in each ring, spread sideways by that ring's reach.
-// `middle` is the upper row of ring 0. The widest ring goes first, so that each step of spreading
+// Makes `row` the union of the source's rows in each ring, smeared sideways by that ring's reach.
+// `middle` is the upper row of ring 0. The widest ring goes first, so that each step of smearing
 // serves all the rings so far.
 fn Ball.sweep(self, edit row: [u64], source: Source, middle: Int) {
   require row.size == source.mask.row_words
@@ -139,7 +139,7 @@ fn Ball.sweep(self, edit row: [u64], source: Source, middle: Int) {
   rings = (@size + 1) / 2
   var reach = @reach(0)
   for ring in 0..rings {
-    // The rings so far are in the row, and each has `reach` steps still to spread.
+    // The rings so far are in the row, and each has `reach` steps still to smear.
     invariant @has_swept(row, source, middle, ring, reach)
     invariant if ring < rings {
       reach >= 0 and @reaches(ring, reach) and not @reaches(ring, reach + 1)
@@ -154,9 +154,9 @@ fn Ball.sweep(self, edit row: [u64], source: Source, middle: Int) {
     next_reach = if ring + 1 < rings { @reach(ring + 1) } else { 0 }
     while reach > next_reach {
       spec narrower = row
-      spread_left(edit row)
-      spread_right(edit row)
-      proof spreads_a_step(self, narrower, row, source, middle, ring, reach)
+      smear_left(edit row)
+      smear_right(edit row)
+      proof smears_a_step(self, narrower, row, source, middle, ring, reach)
       reach -= 1
     }
   }
@@ -186,7 +186,7 @@ fn invert(edit row: [u64]) {
   for edit word in row { word = ~word }
 }
 
-fn spread_left(edit row: [u64]) {
+fn smear_left(edit row: [u64]) {
   claim every at in 0..row.size * 64 {
     bit_at(row, at) == (bit_at(old row, at) or bit_at(old row, at + 1))
   }
@@ -205,7 +205,7 @@ fn spread_left(edit row: [u64]) {
   }
 }
 
-fn spread_right(edit row: [u64]) {
+fn smear_right(edit row: [u64]) {
   claim every at in 0..row.size * 64 {
     bit_at(row, at) == (bit_at(old row, at) or bit_at(old row, at - 1))
   }

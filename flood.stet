@@ -54,7 +54,7 @@ spec fn is_in_a_run(runs: [(Cell, Cell)], cell: Cell) -> Bool {
   any i in 0..runs.size { runs[i].0 <= cell < runs[i].1 }
 }
 
-// Whether a flood from `origin` could have left `rest` of `whole`, with `pending` still to spread
+// Whether a flood from `origin` could have left `rest` of `whole`, with `pending` still to go on
 // from.
 spec fn is_flooding(whole: Mask, rest: Mask, origin: Cell, pending: [(Cell, Cell)]) -> Bool {
   rest.is_part_of(whole)
@@ -112,7 +112,7 @@ fn Mask.remove_part(edit self, member: Cell, edit pending: List<(Cell, Cell)>) -
   claim @is_part_of(old self) and @is_sealed_in(old self) and not @contains(member)
   claim every cell: Cell {
     if (old self).contains(cell) and not @contains(cell) {
-      (old self).links(member, cell) and @is_within(cell, result)
+      (old self).links(member, cell) and @is_in_rect(cell, result)
     }
   }
 
@@ -124,7 +124,7 @@ fn Mask.remove_part(edit self, member: Cell, edit pending: List<(Cell, Cell)>) -
     invariant is_flooding(whole, self, member, pending) and not @contains(member)
     invariant every cell: Cell {
       if whole.contains(cell) and not @contains(cell) and not is_in_a_run(pending, cell) {
-        whole.is_within(cell, bounds)
+        whole.is_in_rect(cell, bounds)
           and not @contains(cell - @stride())
           and not @contains(cell + @stride())
       }

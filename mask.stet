@@ -58,7 +58,7 @@ pub spec fn Mask.point_at(self, cell: Cell) -> Point {
 }
 
 // Whether a cell's pixel is inside a rectangle.
-spec fn Mask.is_within(self, cell: Int, bounds: Rect) -> Bool {
+spec fn Mask.is_in_rect(self, cell: Int, bounds: Rect) -> Bool {
   bounds.has(cell % (@row_words * 64) - 1, cell / (@row_words * 64) - 1)
 }
 
@@ -457,7 +457,7 @@ pub fn Mask.each_in(self, window: Rect, visit: fn(Int, Int)) {
 // The smallest rectangle that has both `bounds` and the run of cells `start..end`.
 fn Mask.bounds_with(self, bounds: Rect, start: Cell, end: Cell) -> Rect {
   proved require start < end, every cell in start..end { @is_pixel(cell) }
-  claim every cell in start..end { @is_within(cell, result) }
+  claim every cell in start..end { @is_in_rect(cell, result) }
   claim result.left <= bounds.left and result.top <= bounds.top
   claim result.right >= bounds.right and result.bottom >= bounds.bottom
   claim result.left >= min(bounds.left, 0) and result.top >= min(bounds.top, 0)
@@ -493,7 +493,7 @@ pub fn Mask.bounds(self) -> Rect {
   while start < limit {
     invariant start == limit or @contains(start)
     invariant every cell in 0..start {
-      if @contains(cell) { @is_within(cell, bounds) }
+      if @contains(cell) { @is_in_rect(cell, bounds) }
     }
 
     invariant 0 <= bounds.left

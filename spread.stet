@@ -10,13 +10,13 @@ import ./rolling {
 }
 
 // Whether two pixels are at most `distance` apart, in a straight line from center to center.
-pub spec fn is_within(a: Point, b: Point, distance: Int) -> Bool {
+pub spec fn is_within_distance(a: Point, b: Point, distance: Int) -> Bool {
   (a.x - b.x) * (a.x - b.x) + (a.y - b.y) * (a.y - b.y) <= distance * distance
 }
 
 pub spec fn is_near(members: Mask, at: Point, distance: Int) -> Bool {
   any member: Point {
-    members.has_point(member) and is_within(member, at, distance)
+    members.has_point(member) and is_within_distance(member, at, distance)
   }
 }
 

@@ -152,7 +152,7 @@ proof fn adds_a_ring(
   claim ball.has_swept(row, source, middle, ring + 1, reach)
 }
 
-proof fn spreads_a_step(
+proof fn smears_a_step(
   ball: Ball,
   before: [u64],
   row: [u64],

@@ -32,7 +32,7 @@ spec fn is_reached(members: Mask, at: Point, step: Int, radius: Int) -> Bool {
   any member: Point {
     members.has_point(member)
       and 0 <= rise_from(member.y, at.y, step) <= radius
-      and is_within(member, at, radius)
+      and is_within_distance(member, at, radius)
   }
 }
 
@@ -53,7 +53,7 @@ proof fn squares_grow(a: Int, b: Int) {
 }
 
 proof fn near_is_in_span(member: Point, at: Point, half: Int, rise: Int, radius: Int) {
-  require is_within(member, at, radius), 0 <= rise <= (at.y - member.y).abs(), half >= 0
+  require is_within_distance(member, at, radius), 0 <= rise <= (at.y - member.y).abs(), half >= 0
   require radius * radius < (half + 1) * (half + 1) + rise * rise
   claim (at.x - member.x).abs() <= half
 }
@@ -88,7 +88,7 @@ proof fn row_is_reached(
       if at.y == y
           and members.has_point(member)
           and 0 <= rise_from(member.y, y, step) <= radius
-          and is_within(member, at, radius) {
+          and is_within_distance(member, at, radius) {
         spans(member.x, at.x, rises, half_widths)
       }
     }
@@ -110,8 +110,10 @@ proof fn passes_add_up(members: Mask, reach: Int, radius: Int) {
   squares_grow(reach, radius)
   prove every at: Point {
     every member: Point {
-      if members.is_on_canvas(at) and members.has_point(member) and is_within(member, at, radius) {
-        is_within(member, at, reach) and (member.y - at.y).abs() <= reach
+      if members.is_on_canvas(at)
+          and members.has_point(member)
+          and is_within_distance(member, at, radius) {
+        is_within_distance(member, at, reach) and (member.y - at.y).abs() <= reach
       }
     }
   } by {

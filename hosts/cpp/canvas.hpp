@@ -74,10 +74,10 @@ class Canvas {
   }
 
   // Fills each area that's wholly inside a loop, as one step of the undo history.
-  Fill lasso(const Path &points, uint32_t color) { return sweep(bucket_Tool_lasso, points, color); }
+  Fill lasso(const Path &points, uint32_t color) { return fill_gesture(bucket_Tool_lasso, points, color); }
 
   // Fills each area that a stroke touches, as one step of the undo history.
-  Fill drag(const Path &points, uint32_t color) { return sweep(bucket_Tool_drag, points, color); }
+  Fill drag(const Path &points, uint32_t color) { return fill_gesture(bucket_Tool_drag, points, color); }
 
   // Takes back the last fill that changed something. Returns false if there's none.
   bool undo() {
@@ -99,7 +99,7 @@ class Canvas {
 
   std::vector<Patch> history;
 
-  Fill sweep(bucket_Tool tool, const Path &points, uint32_t color) {
+  Fill fill_gesture(bucket_Tool tool, const Path &points, uint32_t color) {
     bucket_Ink lines = ink_layer();
     bucket_Gesture gesture = {tool, {points.data(), points.size()}, gap, bucket_usual_tuck};
     return paint_region(bucket_Region_find_gesture_spreading(&lines, &gesture, spread), color);

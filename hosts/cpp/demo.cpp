@@ -85,7 +85,7 @@ int main() {
   canvas.uncolored = 0;
   report("the same drag, keeping colors", canvas.drag(across_the_eyes, eyes));
 
-  // A rough loop around the head sweeps up the pockets in the hair, and leaves the background.
+  // A rough loop around the head fills the pockets in the hair, and leaves the background.
   const Path around_the_head = {{240, 5}, {440, 70}, {470, 460}, {15, 465}, {40, 80}};
   report("a lasso around the head", canvas.lasso(around_the_head, hair));
   report("background", canvas.fill(10, 10, 0xfffff2a8));
