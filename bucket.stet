@@ -6,10 +6,11 @@ import ./layers { Paint, Plane, fits_rows, has_rows, is_inside, is_kept }
 import ./mask { Mask, Point, Rect, Side, cell_of_point, max_side }
 import ./paths { enclosed_by, is_in_range, touched_by }
 import ./rolling {
-  fills_its_area, fills_touched_areas, has_no_leak, has_only_enclosed_areas, has_only_touched_areas,
+  fills_its_area, fills_touched_areas, gains_nothing_open, growing_keeps_rules, has_no_leak,
+  has_only_enclosed_areas, has_only_touched_areas,
 }
-import ./spread { is_spread, spread_keeps_gesture_rules, spread_keeps_rules, spread_out }
-import ./tuck { tuck_keeps_gesture_rules, tuck_keeps_rules, tucked }
+import ./spread { is_spread, spread_out }
+import ./tuck { tucked }
 
 // A `tolerance` that ignores faint smudges, and still sees a thin antialiased line.
 export const usual_tolerance: u8 = 63
@@ -218,22 +219,13 @@ export fn Region.find_spreading(ink: Ink, click: Click, spread: u32) -> Region f
   if not (0 <= click.x < ink.width and 0 <= click.y < ink.height) { fail :off_canvas }
   if ink.opacity.at(click.x, click.y) > ink.tolerance { fail :on_ink }
 
-  paper = ink.paper()
-  lines = paper.inverted()
-  areas = Areas(paper, ball_for(click.gap))
-  prove paper.has_point(clicked)
-  proof cell_of_point(paper, clicked)
-  area = areas.at(paper.cell(click.x, click.y))
-  gaps = gaps_around(area, paper)
-  specks = areas.specks()
-  spec untucked = area
-  unspread = tucked(area, paper, lines, specks, areas.ball, ink.opacity, click.tuck)
-  proof tuck_keeps_rules(ball_for(click.gap), paper, clicked, untucked, lines, specks, unspread)
-  spec before = unspread
-  pixels = spread_out(unspread, areas, spread)
-  proof spread_keeps_rules(ball_for(click.gap), paper, clicked, before, pixels)
-  prove before.has_point(clicked) and pixels.has_point(clicked)
-  Region { bounds: pixels.bounds(), pixels, gaps }
+  areas = Areas(ink.paper(), ball_for(click.gap))
+  proof cell_of_point(areas.paper, clicked)
+  area = areas.at(areas.paper.cell(click.x, click.y))
+  spec before = area
+  region = Region.grown_from(area, areas, ink.opacity, click.tuck, spread)
+  proof growing_keeps_rules(region.pixels, before, areas.ball, areas.paper)
+  region
 }
 
 // Finds the region that a lasso or a drag would fill, and paints nothing. It may be empty.
@@ -296,35 +288,35 @@ export fn Region.find_gesture_spreading(ink: Ink, gesture: Gesture, spread: u32)
   if gesture.points.is_empty() { fail :no_points }
   if not gesture.points.all(is_in_range) { fail :point_too_far }
 
-  paper = ink.paper()
-  lines = paper.inverted()
-  areas = Areas(paper, ball_for(gesture.gap))
-  chosen = match gesture.tool {
-    :lasso => enclosed_by(gesture.points, paper)
-    :drag => touched_by(gesture.points, paper)
-  }
-
+  areas = Areas(ink.paper(), ball_for(gesture.gap))
   area = match gesture.tool {
-    :lasso => areas.within(chosen)
-    :drag => areas.at_each(chosen)
+    :lasso => areas.within(enclosed_by(gesture.points, areas.paper))
+    :drag => areas.at_each(touched_by(gesture.points, areas.paper))
   }
 
-  gaps = gaps_around(area, paper)
-  specks = areas.specks()
-  spec untucked = area
-  unspread = tucked(area, paper, lines, specks, areas.ball, ink.opacity, gesture.tuck)
-  proof tuck_keeps_gesture_rules(
-    ball_for(gesture.gap),
-    paper,
-    chosen,
-    untucked,
-    lines,
-    specks,
-    unspread,
-  )
-  spec before = unspread
+  spec before = area
+  region = Region.grown_from(area, areas, ink.opacity, gesture.tuck, spread)
+  proof growing_keeps_rules(region.pixels, before, areas.ball, areas.paper)
+  region
+}
+
+// The steps from the paper that a click or a gesture chose to its region. The gaps are found first,
+// so neither the tuck nor the spread changes them.
+fn Region.grown_from(
+  take area: Mask,
+  areas: Areas,
+  opacity: Plane,
+  tuck: u32,
+  spread: u32,
+) -> Region {
+  proved require area.has_same_canvas(areas.paper)
+  claim result.pixels.has_same_canvas(areas.paper)
+  claim gains_nothing_open(result.pixels, old area, areas.ball, areas.paper)
+
+  gaps = gaps_around(area, areas.paper)
+  unspread =
+    tucked(area, areas.paper, areas.paper.inverted(), areas.specks(), areas.ball, opacity, tuck)
   pixels = spread_out(unspread, areas, spread)
-  proof spread_keeps_gesture_rules(ball_for(gesture.gap), paper, chosen, before, pixels)
   Region { bounds: pixels.bounds(), pixels, gaps }
 }
 

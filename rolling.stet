@@ -188,3 +188,44 @@ pub spec fn has_area(ball: Ball, paper: Mask, start: Point, pixels: Mask) -> Boo
     if belongs_to(ball, paper, start, pixel) { pixels.has_point(pixel) }
   }
 }
+
+// Whether `after` has all of `before`, and has gained no pixel of an open area.
+pub spec fn gains_nothing_open(after: Mask, before: Mask, ball: Ball, paper: Mask) -> Bool {
+  every at: Point {
+    if before.has_point(at) or is_in_the_open(ball, paper, at) {
+      after.has_point(at) == before.has_point(at)
+    }
+  }
+}
+
+// A region that gains no open pixel keeps its rules, since they only forbid pixels of open areas,
+// and otherwise only ask for more. That's why neither the tuck nor a spread can make a leak.
+// `chosen` is the pixels that a gesture encloses or touches.
+pub proof fn growing_keeps_rules(after: Mask, before: Mask, ball: Ball, paper: Mask) {
+  require gains_nothing_open(after, before, ball, paper)
+  claim every click: Point {
+    if has_no_leak(ball, paper, click, before) { has_no_leak(ball, paper, click, after) }
+  }
+
+  claim every click: Point {
+    if fills_its_area(ball, paper, click, before) { fills_its_area(ball, paper, click, after) }
+  }
+
+  claim every chosen: Mask {
+    if has_only_enclosed_areas(ball, paper, chosen, before) {
+      has_only_enclosed_areas(ball, paper, chosen, after)
+    }
+  }
+
+  claim every chosen: Mask {
+    if has_only_touched_areas(ball, paper, chosen, before) {
+      has_only_touched_areas(ball, paper, chosen, after)
+    }
+  }
+
+  claim every chosen: Mask {
+    if fills_touched_areas(ball, paper, chosen, before) {
+      fills_touched_areas(ball, paper, chosen, after)
+    }
+  }
+}

@@ -2,12 +2,8 @@
 part proofs/spread
 
 import ./areas { Areas }
-import ./ball { Ball }
 import ./mask { Mask, Point, cell_of_point }
-import ./rolling {
-  fills_its_area, fills_touched_areas, has_area, has_no_leak, has_only_enclosed_areas,
-  has_only_touched_areas, is_in_the_open,
-}
+import ./rolling { gains_nothing_open }
 
 // Whether two pixels are at most `distance` apart, in a straight line from center to center.
 pub spec fn is_within_distance(a: Point, b: Point, distance: Int) -> Bool {
@@ -28,15 +24,6 @@ pub spec fn is_spread(after: Mask, before: Mask, paper: Mask, spread: Int) -> Bo
     } else {
       not before.has_point(at)
         and (paper.has_point(at) or not before.is_on_canvas(at) or not is_near(before, at, spread))
-    }
-  }
-}
-
-// Whether `after` has all of `before`, and has gained no pixel of an open area.
-pub spec fn gains_nothing_open(after: Mask, before: Mask, ball: Ball, paper: Mask) -> Bool {
-  every at: Point {
-    if before.has_point(at) or is_in_the_open(ball, paper, at) {
-      after.has_point(at) == before.has_point(at)
     }
   }
 }

@@ -6,11 +6,7 @@
 // covered holds its own side of a line, as paper does.
 import ./ball { Ball }
 import ./layers { Plane }
-import ./mask { Cell, Mask, Point, Rect }
-import ./rolling {
-  fills_its_area, fills_touched_areas, has_area, has_no_leak, has_only_enclosed_areas,
-  has_only_touched_areas, is_in_the_open,
-}
+import ./mask { Cell, Mask, Rect }
 import ./specks { beyond_tips }
 
 const solid = 255
@@ -198,88 +194,4 @@ fn still_shading(
   }
 
   found
-}
-
-// Neither ink nor a speck is in an open area, so tucking can't make a leak.
-pub proof fn tuck_keeps_rules(
-  ball: Ball,
-  paper: Mask,
-  click: Point,
-  area: Mask,
-  ink: Mask,
-  specks: Mask,
-  painted: Mask,
-) {
-  require area.has_same_canvas(paper), ink.has_same_canvas(paper), specks.has_same_canvas(paper)
-  require has_no_leak(ball, paper, click, area), fills_its_area(ball, paper, click, area)
-  require every at: Point {
-    if ink.has_point(at) { not paper.has_point(at) }
-  }
-
-  require every at: Point {
-    if specks.has_point(at) { not is_in_the_open(ball, paper, at) }
-  }
-
-  require is_extended(painted, area, ink, specks)
-  claim has_no_leak(ball, paper, click, painted) and fills_its_area(ball, paper, click, painted)
-  claim every at: Point {
-    if area.has_point(at) { painted.has_point(at) }
-  }
-
-  prove every at: Point {
-    if area.has_point(at) { painted.has_point(at) }
-  }
-
-  prove every at: Point {
-    if is_in_the_open(ball, paper, at) { paper.has_point(at) }
-  }
-
-  prove every at: Point {
-    if painted.has_point(at) and is_in_the_open(ball, paper, at) { area.has_point(at) }
-  }
-}
-
-// The same goes for a gesture. `chosen` is the pixels that it encloses or touches.
-pub proof fn tuck_keeps_gesture_rules(
-  ball: Ball,
-  paper: Mask,
-  chosen: Mask,
-  area: Mask,
-  ink: Mask,
-  specks: Mask,
-  painted: Mask,
-) {
-  require area.has_same_canvas(paper), ink.has_same_canvas(paper), specks.has_same_canvas(paper)
-  require every at: Point {
-    if ink.has_point(at) { not paper.has_point(at) }
-  }
-
-  require every at: Point {
-    if specks.has_point(at) { not is_in_the_open(ball, paper, at) }
-  }
-
-  require is_extended(painted, area, ink, specks)
-  claim if has_only_enclosed_areas(ball, paper, chosen, area) {
-    has_only_enclosed_areas(ball, paper, chosen, painted)
-  }
-
-  claim if has_only_touched_areas(ball, paper, chosen, area) {
-    has_only_touched_areas(ball, paper, chosen, painted)
-  }
-
-  claim if fills_touched_areas(ball, paper, chosen, area) {
-    fills_touched_areas(ball, paper, chosen, painted)
-  }
-
-  prove every at: Point {
-    if area.has_point(at) { painted.has_point(at) }
-  }
-
-  prove every at: Point {
-    if painted.has_point(at) and is_in_the_open(ball, paper, at) { area.has_point(at) }
-  }
-
-  prove every start: Point {
-    if has_area(ball, paper, start, area) { has_area(ball, paper, start, painted) }
-  }
 }

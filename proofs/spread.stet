@@ -1,4 +1,4 @@
-// Why two passes find just the pixels that are near, and why a spread makes no leak.
+// Why two passes find just the pixels that are near.
 part of spread
 
 spec fn are_half_widths(half_widths: [Int], radius: Int, rows: Int) -> Bool {
@@ -119,34 +119,5 @@ proof fn passes_add_up(members: Mask, reach: Int, radius: Int) {
   } by {
     squares_grow(member.x - at.x, members.width)
     squares_grow(member.y - at.y, members.height)
-  }
-}
-
-// The rules for a click only forbid pixels of open areas, and only ask for more.
-pub proof fn spread_keeps_rules(ball: Ball, paper: Mask, click: Point, before: Mask, after: Mask) {
-  require gains_nothing_open(after, before, ball, paper)
-  require has_no_leak(ball, paper, click, before), fills_its_area(ball, paper, click, before)
-  claim has_no_leak(ball, paper, click, after) and fills_its_area(ball, paper, click, after)
-}
-
-// The same goes for a gesture. `chosen` is the pixels that it encloses or touches.
-pub proof fn spread_keeps_gesture_rules(
-  ball: Ball,
-  paper: Mask,
-  chosen: Mask,
-  before: Mask,
-  after: Mask,
-) {
-  require gains_nothing_open(after, before, ball, paper)
-  claim if has_only_enclosed_areas(ball, paper, chosen, before) {
-    has_only_enclosed_areas(ball, paper, chosen, after)
-  }
-
-  claim if has_only_touched_areas(ball, paper, chosen, before) {
-    has_only_touched_areas(ball, paper, chosen, after)
-  }
-
-  claim if fills_touched_areas(ball, paper, chosen, before) {
-    fills_touched_areas(ball, paper, chosen, after)
   }
 }
