@@ -166,25 +166,9 @@ pub spec fn Filled.describes(self, region: Region) -> Bool {
 
 // Finds the region that a click would fill, and paints nothing.
 export fn Region.find(ink: Ink, click: Click) -> Region fails Problem {
-  spec clicked = Point { x: click.x, y: click.y }
-
-  // Any click on the paper of a well-formed canvas is accepted, and no other is.
   claim succeeds == ink.can_be_clicked(click.x, click.y)
-  claim if succeeds {
-    result.pixels.width == ink.width and result.pixels.height == ink.height
-  }
 
-  // Paint doesn't escape into another open area, through a gap that the ball can't pass.
-  claim if succeeds {
-    has_no_leak(ball_for(click.gap), ink.paper(), clicked, result.pixels)
-  }
-
-  // The region has the clicked pixel, and all of the open area that it belongs to.
-  claim if succeeds { result.has(click.x, click.y) }
-  claim if succeeds {
-    fills_its_area(ball_for(click.gap), ink.paper(), clicked, result.pixels)
-  }
-
+  // So all that's claimed of `Region.find_spreading` holds here too.
   claim if succeeds { identical(result, Region.find_spreading(ink, click, 0)) }
 
   Region.find_spreading(ink, click, 0)
@@ -231,27 +215,8 @@ export fn Region.find_spreading(ink: Ink, click: Click, spread: u32) -> Region f
 // Finds the region that a lasso or a drag would fill, and paints nothing. It may be empty.
 export fn Region.find_gesture(ink: Ink, gesture: Gesture) -> Region fails Problem {
   claim succeeds == (ink.is_well_formed() and gesture.has_valid_points())
-  claim if succeeds {
-    result.pixels.width == ink.width and result.pixels.height == ink.height
-  }
 
-  // A lasso paints no open area that it doesn't enclose, and no part of one without the rest.
-  claim if succeeds and gesture.tool == :lasso {
-    has_only_enclosed_areas(
-      ball_for(gesture.gap),
-      ink.paper(),
-      enclosed_by(gesture.points, ink.paper()),
-      result.pixels,
-    )
-  }
-
-  // A drag paints each open area that it touches, and no other.
-  claim if succeeds and gesture.tool == :drag {
-    touched = touched_by(gesture.points, ink.paper())
-    has_only_touched_areas(ball_for(gesture.gap), ink.paper(), touched, result.pixels)
-      and fills_touched_areas(ball_for(gesture.gap), ink.paper(), touched, result.pixels)
-  }
-
+  // So all that's claimed of `Region.find_gesture_spreading` holds here too.
   claim if succeeds {
     identical(result, Region.find_gesture_spreading(ink, gesture, 0))
   }
