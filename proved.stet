@@ -3,8 +3,8 @@ part proofs/proved
 
 import ./ball { Ball, covers_by_ring, covers_its_width, fits_on_canvas }
 import ./bucket {
-  Click, Gesture, Ink, Region, ball_for, fill, fill_gesture, fill_gesture_spreading, fill_keeping,
-  fill_spreading,
+  Click, Filled, Gesture, Ink, Region, ball_for, fill, fill_gesture, fill_gesture_spreading,
+  fill_keeping, fill_spreading,
 }
 import ./layers { Paint }
 import ./mask { Mask, Point, cell_of_point }
@@ -13,119 +13,41 @@ import ./rolling {
   can_reach, can_roll, has_no_leak, has_play, is_in_the_open, is_open_position, is_pen,
 }
 
-// A click that worked once works again, and changes nothing further.
-pub fn repeating_a_click_changes_nothing(
-  ink: Ink,
-  click: Click,
-  edit colors: [u32],
-  row_step: u32,
-  paint: Paint,
-) -> Bool {
-  claim result
+// One of the five calls that find a region and paint it, with the arguments that set it apart.
+pub type Call =
+  | click(Click)
+  | keeping_click(Click, u32?)
+  | spreading_click(Click, u32, u32?)
+  | gesture(Gesture, u32?)
+  | spreading_gesture(Gesture, u32, u32?)
 
-  _ = fill(ink, click, edit colors, row_step, paint) catch _ { return true }
-  once = copy colors
-  again = fill(ink, click, edit colors, row_step, paint) catch _ { return false }
-  colors == once and again.changed == 0
+fn Call.make(self, ink: Ink, edit colors: [u32], row_step: u32, paint: Paint) -> Filled {
+  match self {
+    :click(click) => fill(ink, click, edit colors, row_step, paint)
+    :keeping_click(click, uncolored) =>
+      fill_keeping(ink, click, edit colors, row_step, paint, uncolored)
+    :spreading_click(click, spread, uncolored) =>
+      fill_spreading(ink, click, spread, edit colors, row_step, paint, uncolored)
+    :gesture(gesture, uncolored) =>
+      fill_gesture(ink, gesture, edit colors, row_step, paint, uncolored)
+    :spreading_gesture(gesture, spread, uncolored) =>
+      fill_gesture_spreading(ink, gesture, spread, edit colors, row_step, paint, uncolored)
+  }
 }
 
-// So does one that keeps colors.
-pub fn repeating_a_keeping_click_changes_nothing(
+// A fill that worked once works again, and changes nothing further.
+pub fn repeating_a_fill_changes_nothing(
+  call: Call,
   ink: Ink,
-  click: Click,
   edit colors: [u32],
   row_step: u32,
   paint: Paint,
-  uncolored: u32?,
 ) -> Bool {
   claim result
 
-  _ = fill_keeping(ink, click, edit colors, row_step, paint, uncolored) catch _ { return true }
+  _ = call.make(ink, edit colors, row_step, paint) catch _ { return true }
   once = copy colors
-  again = fill_keeping(ink, click, edit colors, row_step, paint, uncolored) catch _ { return false }
-  colors == once and again.changed == 0
-}
-
-// And so does a lasso or a drag.
-pub fn repeating_a_gesture_changes_nothing(
-  ink: Ink,
-  gesture: Gesture,
-  edit colors: [u32],
-  row_step: u32,
-  paint: Paint,
-  uncolored: u32?,
-) -> Bool {
-  claim result
-
-  _ = fill_gesture(ink, gesture, edit colors, row_step, paint, uncolored) catch _ { return true }
-  once = copy colors
-  again = fill_gesture(ink, gesture, edit colors, row_step, paint, uncolored) catch _ {
-    return false
-  }
-
-  colors == once and again.changed == 0
-}
-
-// A spread makes no difference to that, for a click or for a gesture.
-pub fn repeating_a_spread_click_changes_nothing(
-  ink: Ink,
-  click: Click,
-  spread: u32,
-  edit colors: [u32],
-  row_step: u32,
-  paint: Paint,
-  uncolored: u32?,
-) -> Bool {
-  claim result
-
-  _ = fill_spreading(ink, click, spread, edit colors, row_step, paint, uncolored) catch _ {
-    return true
-  }
-
-  once = copy colors
-  again = fill_spreading(ink, click, spread, edit colors, row_step, paint, uncolored) catch _ {
-    return false
-  }
-
-  colors == once and again.changed == 0
-}
-
-pub fn repeating_a_spread_gesture_changes_nothing(
-  ink: Ink,
-  gesture: Gesture,
-  spread: u32,
-  edit colors: [u32],
-  row_step: u32,
-  paint: Paint,
-  uncolored: u32?,
-) -> Bool {
-  claim result
-
-  _ = fill_gesture_spreading(
-    ink,
-    gesture,
-    spread,
-    edit colors,
-    row_step,
-    paint,
-    uncolored,
-  ) catch _ {
-    return true
-  }
-
-  once = copy colors
-  again = fill_gesture_spreading(
-    ink,
-    gesture,
-    spread,
-    edit colors,
-    row_step,
-    paint,
-    uncolored,
-  ) catch _ {
-    return false
-  }
-
+  again = call.make(ink, edit colors, row_step, paint) catch _ { return false }
   colors == once and again.changed == 0
 }
 
