@@ -2,7 +2,7 @@
 import ./areas { Areas }
 import ./ball { Ball }
 import ./gaps { Gap, gaps_around }
-import ./layers { Paint, Plane, fits_rows, has_rows, is_inside, is_kept }
+import ./layers { Paint, Plane, has_rows }
 import ./mask { Mask, Point, Rect, Side, cell_of_point, max_side }
 import ./paths { enclosed_by, is_in_range, touched_by }
 import ./rolling {
@@ -128,24 +128,6 @@ pub type Region { pixels: Mask, bounds: Rect, gaps: List<Gap> }
 // Whether a pixel is in the region.
 pub spec fn Region.has(self, x: Int, y: Int) -> Bool { @pixels.has_pixel(x, y) }
 
-// Whether each pixel of the region that's selected and isn't kept has the paint's color, and the
-// rest of `colors` is as it was `before`.
-pub spec fn Region.is_painted(
-  self,
-  colors: [u32],
-  before: [u32],
-  row_step: u32,
-  paint: Paint,
-  uncolored: u32?,
-) -> Bool {
-  row_step > 0 and colors.size == before.size and every at in 0..colors.size {
-    is_painted = @has(at % row_step, at / row_step)
-      and paint.selects(at, row_step)
-      and not is_kept(before[at], uncolored)
-    colors[at] == if is_painted { paint.color } else { before[at] }
-  }
-}
-
 // Whether the region has all of one that wasn't spread, all the ink that's within `spread` of that,
 // and nothing that's further. It has the same gaps.
 pub spec fn Region.is_spread_from(self, plain: Region, paper: Mask, spread: Int) -> Bool {
@@ -160,8 +142,21 @@ pub data Filled {
   gaps: List<Gap>,
 }
 
-pub spec fn Filled.describes(self, region: Region) -> Bool {
-  @bounds == region.bounds and @gaps == region.gaps
+// Whether a fill has painted a region, and reports that region's bounds and gaps. Colors aren't
+// walls, so keeping them makes no difference to those.
+pub spec fn Filled.is_fill_of(
+  self,
+  region: Region,
+  colors: [u32],
+  before: [u32],
+  row_step: u32,
+  paint: Paint,
+  uncolored: u32?,
+) -> Bool {
+  paint.has_painted(region.pixels, colors, before, row_step, uncolored)
+    and (@changed == 0) == (colors == before)
+    and @bounds == region.bounds
+    and @gaps == region.gaps
 }
 
 // Finds the region that a click would fill, and paints nothing.
@@ -303,16 +298,10 @@ export fn Region.gaps(self) -> [Gap] { @gaps }
 // Paints the selected part of the region, and returns how many pixels now have a different color.
 // A pixel is at `colors[y * row_step + x]`.
 export fn Region.paint(self, edit colors: [u32], row_step: u32, paint: Paint) -> Int fails Problem {
-  claim succeeds
-    == (has_rows(colors.size, row_step, @pixels.width, @pixels.height)
-      and (paint.selection is not some(selection)
-        or selection.covers(@pixels.width, @pixels.height)))
+  claim succeeds == paint.fits(colors.size, row_step, @pixels.width, @pixels.height)
   claim if fails { colors == old colors }
   claim if succeeds {
-    every at in 0..colors.size {
-      is_painted = paint.lands_on(at, row_step, @pixels, @bounds)
-      colors[at] == if is_painted { paint.color } else { (old colors)[at] }
-    }
+    paint.has_painted(@pixels, colors, old colors, row_step, none)
   }
 
   claim if succeeds { (result == 0) == (colors == old colors) }
@@ -333,7 +322,10 @@ export fn Region.paint_keeping(
 ) -> Int fails Problem {
   claim succeeds == paint.fits(colors.size, row_step, @pixels.width, @pixels.height)
   claim if fails { colors == old colors }
-  claim if succeeds { @is_painted(colors, old colors, row_step, paint, uncolored) }
+  claim if succeeds {
+    paint.has_painted(@pixels, colors, old colors, row_step, uncolored)
+  }
+
   claim if succeeds { (result == 0) == (colors == old colors) }
 
   // No pixel that's been colored changes.
@@ -349,52 +341,29 @@ export fn Region.paint_keeping(
   paint.apply(@pixels, @bounds, edit colors, row_step, uncolored)
 }
 
+// Paints the region, and reports what was done.
+fn Region.fill(
+  take self,
+  edit colors: [u32],
+  row_step: u32,
+  paint: Paint,
+  uncolored: u32?,
+) -> Filled {
+  changed = @paint_keeping(edit colors, row_step, paint, uncolored)
+  Filled { changed, bounds: @bounds, gaps: @gaps }
+}
+
 // Finds a click's region and paints it. A pixel is at `colors[y * row_step + x]`.
 export fn fill(ink: Ink, click: Click, edit colors: [u32], row_step: u32, paint: Paint) -> Filled
     fails Problem {
   claim succeeds
     == (ink.can_be_clicked(click.x, click.y)
-      and fits_rows(colors.size, row_step, ink.width, ink.height)
-      and (paint.selection is not some(selection)
-        or selection.has_bytes_for(ink.width, ink.height)))
-
-  // A refused click changes nothing.
+      and paint.fits(colors.size, row_step, ink.width, ink.height))
   claim if fails { colors == old colors }
-
-  // Nothing outside the selection changes, and undo only needs what's inside the bounds.
   claim if succeeds {
-    every at in 0..colors.size {
-      if colors[at] != (old colors)[at] {
-        colors[at] == paint.color
-          and paint.selects(at, row_step)
-          and is_inside(result.bounds, at, row_step)
-      }
-    }
+    region = Region.find(ink, click)
+    result.is_fill_of(region, colors, old colors, row_step, paint, none)
   }
-
-  // The bounds hold the whole region.
-  claim if succeeds {
-    every at: Point {
-      if Region.find(ink, click).has(at.x, at.y) { result.bounds.has(at.x, at.y) }
-    }
-  }
-
-  // Each selected pixel of the click's region gets the color, and the rest keep theirs.
-  claim if succeeds {
-    every at in 0..colors.size {
-      is_painted =
-        Region.find(ink, click).has(at % row_step, at / row_step) and paint.selects(at, row_step)
-      colors[at] == if is_painted { paint.color } else { (old colors)[at] }
-    }
-  }
-
-  // The clicked pixel is painted, if it's selected.
-  claim if succeeds {
-    clicked = click.y * row_step + click.x
-    if paint.selects(clicked, row_step) { colors.get(clicked) == paint.color }
-  }
-
-  claim if succeeds { (result.changed == 0) == (colors == old colors) }
 
   fill_keeping(ink, click, edit colors, row_step, paint, none)
 }
@@ -413,13 +382,9 @@ export fn fill_keeping(
       and paint.fits(colors.size, row_step, ink.width, ink.height))
   claim if fails { colors == old colors }
   claim if succeeds {
-    Region.find(ink, click).is_painted(colors, old colors, row_step, paint, uncolored)
+    region = Region.find(ink, click)
+    result.is_fill_of(region, colors, old colors, row_step, paint, uncolored)
   }
-
-  claim if succeeds { (result.changed == 0) == (colors == old colors) }
-
-  // Colors aren't walls, so keeping them makes no difference to the bounds or the gaps.
-  claim if succeeds { result.describes(Region.find(ink, click)) }
 
   fill_spreading(ink, click, 0, edit colors, row_step, paint, uncolored)
 }
@@ -439,16 +404,11 @@ export fn fill_spreading(
       and paint.fits(colors.size, row_step, ink.width, ink.height))
   claim if fails { colors == old colors }
   claim if succeeds {
-    Region.find_spreading(ink, click, spread)
-      .is_painted(colors, old colors, row_step, paint, uncolored)
+    region = Region.find_spreading(ink, click, spread)
+    result.is_fill_of(region, colors, old colors, row_step, paint, uncolored)
   }
 
-  claim if succeeds { (result.changed == 0) == (colors == old colors) }
-  claim if succeeds { result.describes(Region.find_spreading(ink, click, spread)) }
-
-  region = Region.find_spreading(ink, click, spread)
-  changed = region.paint_keeping(edit colors, row_step, paint, uncolored)
-  Filled { changed, bounds: region.bounds, gaps: region.gaps }
+  Region.find_spreading(ink, click, spread).fill(edit colors, row_step, paint, uncolored)
 }
 
 // Finds a lasso's or a drag's region, and paints it as `Region.paint_keeping` does.
@@ -466,11 +426,9 @@ export fn fill_gesture(
       and paint.fits(colors.size, row_step, ink.width, ink.height))
   claim if fails { colors == old colors }
   claim if succeeds {
-    Region.find_gesture(ink, gesture).is_painted(colors, old colors, row_step, paint, uncolored)
+    region = Region.find_gesture(ink, gesture)
+    result.is_fill_of(region, colors, old colors, row_step, paint, uncolored)
   }
-
-  claim if succeeds { (result.changed == 0) == (colors == old colors) }
-  claim if succeeds { result.describes(Region.find_gesture(ink, gesture)) }
 
   fill_gesture_spreading(ink, gesture, 0, edit colors, row_step, paint, uncolored)
 }
@@ -492,15 +450,8 @@ export fn fill_gesture_spreading(
   claim if fails { colors == old colors }
   claim if succeeds {
     region = Region.find_gesture_spreading(ink, gesture, spread)
-    region.is_painted(colors, old colors, row_step, paint, uncolored)
+    result.is_fill_of(region, colors, old colors, row_step, paint, uncolored)
   }
 
-  claim if succeeds { (result.changed == 0) == (colors == old colors) }
-  claim if succeeds {
-    result.describes(Region.find_gesture_spreading(ink, gesture, spread))
-  }
-
-  region = Region.find_gesture_spreading(ink, gesture, spread)
-  changed = region.paint_keeping(edit colors, row_step, paint, uncolored)
-  Filled { changed, bounds: region.bounds, gaps: region.gaps }
+  Region.find_gesture_spreading(ink, gesture, spread).fill(edit colors, row_step, paint, uncolored)
 }

@@ -130,24 +130,38 @@ pub spec fn Paint.selects(self, at: Int, row_step: Int) -> Bool {
   selection.bytes.get(byte) is some(value) and value != 0
 }
 
-// Whether the item at `at` in a color layer is a pixel inside the rectangle.
-pub spec fn is_inside(bounds: Rect, at: Int, row_step: Int) -> Bool {
-  bounds.left <= at % row_step < bounds.right and bounds.top <= at / row_step < bounds.bottom
-}
-
-pub spec fn Paint.lands_on(self, at: Int, row_step: Int, area: Mask, bounds: Rect) -> Bool {
-  is_inside(bounds, at, row_step)
-    and area.has_pixel(at % row_step, at / row_step)
+// Whether the item at `at` in a color layer is to be painted, if it now holds `color`. It has to be
+// a selected pixel of `area`. If there's an `uncolored`, then any other color is kept.
+pub spec fn Paint.lands_on(
+  self,
+  area: Mask,
+  at: Int,
+  row_step: Int,
+  color: u32,
+  uncolored: u32?,
+) -> Bool {
+  area.has_pixel(at % row_step, at / row_step)
     and @selects(at, row_step)
+    and (uncolored is not some(blank) or color == blank)
 }
 
-// Whether a pixel's color has to stay, since it isn't the value that means "not colored yet".
-pub spec fn is_kept(color: u32, uncolored: u32?) -> Bool {
-  uncolored is some(blank) and color != blank
+// What painting `area` does, for every call that paints. Each item that the paint lands on has its
+// color, and the rest of `colors` is as it was `before`.
+pub spec fn Paint.has_painted(
+  self,
+  area: Mask,
+  colors: [u32],
+  before: [u32],
+  row_step: u32,
+  uncolored: u32?,
+) -> Bool {
+  row_step > 0 and colors.size == before.size and every at in 0..colors.size {
+    is_painted = @lands_on(area, at, row_step, before[at], uncolored)
+    colors[at] == if is_painted { @color } else { before[at] }
+  }
 }
 
-// Paints the selected pixels of `area` that are within `bounds`, and returns how many changed. If
-// there's an `uncolored`, it only paints those that hold it.
+// Paints `area`, which is all within `bounds`, and returns how many pixels changed.
 pub fn Paint.apply(
   self,
   area: Mask,
@@ -159,11 +173,13 @@ pub fn Paint.apply(
   require 0 <= bounds.left <= bounds.right <= area.width <= row_step,
     0 <= bounds.top <= bounds.bottom <= area.height
 
-  claim every at in 0..colors.size {
-    is_painted = @lands_on(at, row_step, area, bounds) and not is_kept((old colors)[at], uncolored)
-    colors[at] == if is_painted { @color } else { (old colors)[at] }
+  proved require every x in 0..area.width {
+    every y in 0..area.height {
+      if area.has_pixel(x, y) { bounds.has(x, y) }
+    }
   }
 
+  claim @has_painted(area, colors, old colors, row_step, uncolored)
   claim (result == 0) == (colors == old colors)
 
   var changed = 0
@@ -171,8 +187,7 @@ pub fn Paint.apply(
     for x in bounds.left..bounds.right {
       invariant every at in 0..colors.size {
         is_done = at / row_step < y or (at / row_step == y and at % row_step < x)
-        is_painted =
-          @lands_on(at, row_step, area, bounds) and not is_kept((old colors)[at], uncolored)
+        is_painted = @lands_on(area, at, row_step, (old colors)[at], uncolored)
         colors[at] == if is_done and is_painted { @color } else { (old colors)[at] }
       }
 

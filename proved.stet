@@ -51,6 +51,44 @@ pub fn repeating_a_fill_changes_nothing(
   colors == once and again.changed == 0
 }
 
+// Nothing outside the selection changes, and undo only needs what's inside the bounds.
+pub fn a_fill_keeps_to_its_selection_and_bounds(
+  call: Call,
+  ink: Ink,
+  edit colors: [u32],
+  row_step: u32,
+  paint: Paint,
+) -> ProofOnly<Bool> {
+  claim result
+
+  before = copy colors
+  filled = call.make(ink, edit colors, row_step, paint) catch _ { return proof_only(true) }
+  proof_only(
+    every at in 0..colors.size {
+      if colors[at] != before[at] {
+        colors[at] == paint.color
+          and paint.selects(at, row_step)
+          and filled.bounds.has(at % row_step, at / row_step)
+      }
+    }
+  )
+}
+
+// The clicked pixel is painted, if it's selected.
+pub fn a_click_paints_its_own_pixel(
+  ink: Ink,
+  click: Click,
+  edit colors: [u32],
+  row_step: u32,
+  paint: Paint,
+) -> ProofOnly<Bool> {
+  spec clicked = click.y * row_step + click.x
+  claim result
+
+  _ = fill(ink, click, edit colors, row_step, paint) catch _ { return proof_only(true) }
+  proof_only(not paint.selects(clicked, row_step) or colors.get(clicked) == paint.color)
+}
+
 // A level or upright line across the whole canvas. Its near side is at the top or the left, unless
 // `is_reversed`.
 pub data Line { at: u32, is_level: Bool, is_reversed: Bool }
