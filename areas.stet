@@ -14,6 +14,7 @@ import ./rolling {
   is_in_the_open, is_open_position, is_pen, has_way_between, has_way_in, holds_ways, is_on_a_way,
   nearly_fits,
 }
+import ./specks { Specks }
 
 // An open area is all that the ball can cover as it rolls about. The rest of the paper is narrow.
 pub type Areas {
@@ -85,19 +86,29 @@ pub fn Areas.at(self, click: Cell) -> Mask {
   filled
 }
 
-// The slivers of paper, at most two pixels wide, that ink has cut off on every side. They're left
-// where the lines of a tip merge, or sketchy strokes overlap. One that the ball fits in is a real
-// area.
-pub fn Areas.specks(self) -> Mask {
+// The specks at this gap size, and which of them the tuck may take.
+pub fn Areas.specks(self) -> Specks {
+  claim result.pixels.has_same_canvas(@paper)
   claim every pixel: Point {
-    if result.has_point(pixel) { not is_in_the_open(@ball, @paper, pixel) }
+    if result.pixels.has_point(pixel) { not is_in_the_open(@ball, @paper, pixel) }
   }
 
-  claim result.has_same_canvas(@paper)
+  // A sliver that the ball fits in is a real area. The smallest ball fits in any, and one of size 2
+  // fits in a square of four pixels.
+  match @ball.size {
+    1 => Specks { pixels: @paper.blank(), are_only_for_tips: true }
+    2 => {
+      wide = @paper.interior().union(@paper.square_corners())
+      Specks { pixels: @slivers(wide), are_only_for_tips: true }
+    }
+    else => Specks { pixels: @slivers(@paper.interior()), are_only_for_tips: false }
+  }
+}
 
-  if @ball.size == 1 { return @paper.blank() }
-  var wide = @paper.interior()
-  if @ball.size == 2 { wide = wide.union(@paper.square_corners()) }
+// The narrow paper that's cut off from the open areas, and from any pixel that's `wide`.
+fn Areas.slivers(self, wide: Mask) -> Mask {
+  claim result.is_part_of(@narrow)
+
   @narrow.without(@narrow.reached_from(@narrow.touching(@open).union(wide)))
 }
 

@@ -216,7 +216,7 @@ test "a click in a tip fills just the tip" {
 test "a speck is thin and enclosed, and the ball doesn't fit there" (seed: u32, size: SmallSize) {
   paper = if seed % 2 == 0 { sketch(seed) } else { scattered(seed) }
   bare = Set.of(points(paper))
-  specks = Set.of(points(Areas(paper, Ball { size }).specks()))
+  specks = Set.of(points(Areas(paper, Ball { size }).specks().pixels))
   for speck in specks {
     expect beside(speck).any(next => not bare.has(next))
     expect beside(speck).all(next => specks.has(next) or not bare.has(next))

@@ -4,10 +4,9 @@
 // darkest part of a line, or the middle of a solid one, and neither shows on the far side. A tip's
 // color also follows the pale crease where its two lines merge. Shading that no color has
 // covered holds its own side of a line, as paper does.
-import ./ball { Ball }
 import ./layers { Plane }
 import ./mask { Cell, Mask, Rect }
-import ./specks { beyond_tips }
+import ./specks { Specks }
 
 const solid = 255
 
@@ -47,27 +46,24 @@ pub spec fn is_extended(area: Mask, before: Mask, ink: Mask, specks: Mask) -> Bo
 }
 
 // Returns `area` with its share of `ink` and of `specks`, up to `depth` steps in. The rest of
-// `paper` competes for them. With a ball of size 2, only the specks beyond a tip are shared out.
+// `paper` competes for them.
 pub fn tucked(
   take area: Mask,
   paper: Mask,
   ink: Mask,
-  specks: Mask,
-  ball: Ball,
+  specks: Specks,
   opacity: Plane,
   depth: u32,
 ) -> Mask {
   require area.width == ink.width, area.height == ink.height
-  claim is_extended(result, old area, ink, specks)
+  claim is_extended(result, old area, ink, specks.pixels)
 
   if depth == 0 { return area }
 
   // Paper that's outside this window can't reach any ink that the area can.
   window = area.bounds().grown(2 * Int(depth))
-  var unclaimed = specks.without(area)
-  in_tips = beyond_tips(area, paper, unclaimed, window, depth)
-  if ball.size <= 2 { unclaimed = unclaimed.among(in_tips.map(step => step.cell)) }
-  unclaimed = unclaimed.union(ink)
+  (loose, in_tips) = specks.at_stake(area, paper, window, depth)
+  var unclaimed = loose.union(ink)
   spec at_stake = unclaimed
 
   shore = paper.without(unclaimed).touching(unclaimed)
@@ -84,7 +80,7 @@ pub fn tucked(
   shading = shading_by_level(ink, window.grown(shading_radius), opacity)
   for level in 0..queues.size {
     // The area only gains pixels that were unclaimed, and those are all ink or specks.
-    invariant is_extended(area, old area, ink, specks)
+    invariant is_extended(area, old area, ink, specks.pixels)
     invariant unclaimed.is_part_of(at_stake)
 
     for cell in still_shading(shading[level], level, unclaimed, ink, opacity) {
@@ -104,7 +100,7 @@ pub fn tucked(
         if not unclaimed.has(cell) { continue }
         at = ink.point(cell)
         darkness = opacity.at(at.x, at.y)
-        is_speck = specks.has(cell)
+        is_speck = specks.pixels.has(cell)
         is_pale = is_speck or darkness < nearly_solid
         axis: Axis = if (cell - front.cell).abs() == 1 { :across } else { :down }
 

@@ -112,7 +112,7 @@ fn expect_drag_matches_clicks(seed: u32, gap: u32, tuck: u32) {
 
   // A drag tucks from a speck that it touches, where another click would creep through it. So the
   // tuck's depth can run out in other places, and then only the rest of the paper is the same.
-  specks = Areas(paper, ball_for(gap)).specks()
+  specks = Areas(paper, ball_for(gap)).specks().pixels
   is_exact = tuck == 0 or touched.intersection(specks).is_empty()
   compared = if is_exact { paper.blank().inverted() } else { paper.without(specks).union(touched) }
   expect drawing.fill(:gesture(:drag, path))
