@@ -4,6 +4,8 @@
 // darkest part of a line, or the middle of a solid one, and neither shows on the far side. A tip's
 // color also follows the pale crease where its two lines merge. Shading that no color has
 // covered holds its own side of a line, as paper does.
+part shading
+
 import ./layers { Plane }
 import ./mask { Cell, Mask, Rect }
 import ./specks { Specks }
@@ -19,10 +21,6 @@ const nearly_solid = solid - contrast + 1
 // A speck or pale ink that's behind more nearly solid ink than this is a highlight, and is left
 // alone.
 const max_solid_before_highlight = 1
-
-// Pale ink is shading if it reaches this far to each side of some pixel. Anything thinner is a
-// crease between strokes, which would show as a pale streak if it weren't painted.
-const shading_radius = 3
 
 // A pixel that some color has reached.
 data Front {
@@ -77,7 +75,7 @@ pub fn tucked(
     queues[opacity.at(at.x, at.y)].push(Front { cell: step.cell, steps_left: step.steps_left })
   }
 
-  shading = shading_by_level(ink, window.grown(shading_radius), opacity)
+  shading = shading_by_level(ink, window, opacity)
   for level in 0..queues.size {
     // The area only gains pixels that were unclaimed, and those are all ink or specks.
     invariant is_extended(area, old area, ink, specks.pixels)
@@ -139,55 +137,4 @@ fn queues_by_opacity(shore: Mask, window: Rect, opacity: Plane, depth: u32) -> L
   })
 
   queues
-}
-
-// The middles of the patches of pale ink, each listed at the level just below the faintest line
-// that could outline it. If no color has reached one by then, it's shading.
-fn shading_by_level(ink: Mask, window: Rect, opacity: Plane) -> List<List<Cell>> {
-  var middles = List.filled(solid + 1, List<Cell>())
-  ink.each_in(window, (x, y) => {
-    var outline = Int(opacity.at(x, y)) + contrast
-    for step in 1..=shading_radius {
-      if outline > solid { break }
-      across = max(opacity.at(max(x - step, 0), y), opacity.at(min(x + step, ink.width - 1), y))
-      down = max(opacity.at(x, max(y - step, 0)), opacity.at(x, min(y + step, ink.height - 1)))
-      outline = max(outline, Int(max(across, down)) + contrast)
-    }
-
-    if outline <= solid { middles[outline - 1].push(ink.cell(x, y)) }
-  })
-
-  middles
-}
-
-// Where the shading of one level holds its side from. That's its unclaimed middles. But a color may
-// take a middle and run out before the patch's rim, and then it's what is left of the rim.
-fn still_shading(
-  middles: [Cell],
-  level: Int,
-  unclaimed: Mask,
-  ink: Mask,
-  opacity: Plane,
-) -> List<Cell> {
-  var found = List<Cell>()
-  for middle in middles {
-    if unclaimed.has(middle) {
-      found.push(middle)
-      continue
-    }
-
-    at = ink.point(middle)
-    for y in [at.y - shading_radius, at.y, at.y + shading_radius] {
-      for x in [at.x - shading_radius, at.x, at.x + shading_radius] {
-        if not (0 <= x < ink.width and 0 <= y < ink.height) { continue }
-
-        cell = ink.cell(x, y)
-        if unclaimed.has(cell) and ink.has(cell) and Int(opacity.at(x, y)) + contrast <= level + 1 {
-          found.push(cell)
-        }
-      }
-    }
-  }
-
-  found
 }
