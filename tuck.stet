@@ -4,7 +4,7 @@
 // darkest part of a line, or the middle of a solid one, and neither shows on the far side. A tip's
 // color also follows the pale crease where its two lines merge. Shading that no color has
 // covered holds its own side of a line, as paper does.
-part shading
+part highlights, shading
 
 import ./layers { Plane }
 import ./mask { Cell, Mask, Rect }
@@ -15,24 +15,8 @@ const solid = 255
 // Opacities that differ by less than this are taken for the grain of a single stroke.
 const contrast = 32
 
-// Ink that's at least this opaque is as good as solid, and any other is pale.
-const nearly_solid = solid - contrast + 1
-
-// A speck or pale ink that's behind more nearly solid ink than this is a highlight, and is left
-// alone.
-const max_solid_before_highlight = 1
-
 // A pixel that some color has reached.
-data Front {
-  cell: Cell,
-  steps_left: u32,
-  // How many pixels of nearly solid ink the color has been under since it was last on paper.
-  solid_crossed: u8 = 0,
-  // Which way it stepped here, if that was out of pale ink and into ink that isn't quite solid.
-  left_pale_ink: Axis? = none,
-}
-
-type Axis = across | down
+data Front { cell: Cell, steps_left: u32, trail: Trail = Trail {} }
 
 // Whether `area` has all of `before`, and has gained nothing but ink and specks.
 pub spec fn is_extended(area: Mask, before: Mask, ink: Mask, specks: Mask) -> Bool {
@@ -84,7 +68,11 @@ pub fn tucked(
     for cell in still_shading(shading[level], level, unclaimed, ink, opacity) {
       if unclaimed.has(cell) {
         unclaimed.remove(cell)
-        queues[level].push(Front { cell, steps_left: depth.saturating_add(shading_radius) })
+        queues[level].push(Front {
+          cell,
+          steps_left: depth.saturating_add(shading_radius),
+          trail: Trail { place: :in_pale_ink },
+        })
       }
     }
 
@@ -98,35 +86,16 @@ pub fn tucked(
         if not unclaimed.has(cell) { continue }
         at = ink.point(cell)
         darkness = opacity.at(at.x, at.y)
-        is_speck = specks.pixels.has(cell)
-        is_pale = is_speck or darkness < nearly_solid
-        axis: Axis = if (cell - front.cell).abs() == 1 { :across } else { :down }
-
-        // A slanted crease is pale pixels that touch at their corners. The ink that the color steps
-        // around on the way is beside the crease, so it doesn't hide the next of them.
-        is_crease = is_pale and front.left_pale_ink is some(way) and way != axis
-        crossed = front.solid_crossed - u8(is_crease)
-        if is_pale and crossed > max_solid_before_highlight { continue }
-
+        tone = Tone.of(darkness, specks.pixels.has(cell))
+        trail = front.trail.onto(tone, Axis.of(cell - front.cell)) else continue
         unclaimed.remove(cell)
         if area.has(front.cell) { area.add(cell) }
-        is_leaving = not is_pale and darkness < solid and is_pale_ink(front.cell, ink, opacity)
-        queues[max(level, darkness)].push(Front {
-          cell,
-          steps_left: front.steps_left - 1,
-          solid_crossed: if is_speck { 0 } else { crossed.saturating_add(u8(not is_pale)) },
-          left_pale_ink: if is_leaving { axis } else { none },
-        })
+        queues[max(level, darkness)].push(Front { cell, steps_left: front.steps_left - 1, trail })
       }
     }
   }
 
   area
-}
-
-fn is_pale_ink(cell: Cell, ink: Mask, opacity: Plane) -> Bool {
-  at = ink.point(cell)
-  ink.has(cell) and opacity.at(at.x, at.y) < nearly_solid
 }
 
 // Starts a front at each pixel of `shore` that's in the window.
