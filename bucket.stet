@@ -274,7 +274,7 @@ fn Region.grown_from(
   claim gains_nothing_open(result.pixels, old area, areas.ball, areas.paper)
 
   gaps = gaps_around(area, areas.paper)
-  unspread = tucked(area, areas.paper, areas.paper.inverted(), areas.specks(), opacity, tuck)
+  unspread = tucked(area, areas.paper, areas.specks(), opacity, tuck)
   pixels = spread_out(unspread, areas, spread)
   Region { bounds: pixels.bounds(), pixels, gaps }
 }

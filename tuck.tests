@@ -1,5 +1,4 @@
 import random
-import ./mask { Point }
 import ./samples { beside, grainy_opacity, mask_of, points, sketch }
 
 type SmallDepth = u32 where it <= 6
@@ -20,7 +19,7 @@ test "tucking covers the near edge of the ink, and nothing it shouldn't" (
 
   mine = Set.of(points(area))
   theirs = Set.of(points(paper.without(area)))
-  painted = Set.of(points(tucked(area, paper, ink, no_specks(paper), opacity, depth)))
+  painted = Set.of(points(tucked(area, paper, no_specks(paper), opacity, depth)))
   expect painted.has_all(mine) and not painted.has_any(theirs)
 
   for at in points(ink) {
@@ -56,7 +55,7 @@ test "solid ink goes to the nearest paper, however far that is from the area" (
   for at in points(paper) { bytes[at.y * width + at.x] = 0 }
   opacity = Plane { bytes, pixel_step: 1, row_step: u32(width) }
 
-  painted = tucked(area, paper, ink, no_specks(paper), opacity, depth)
+  painted = tucked(area, paper, no_specks(paper), opacity, depth)
   for at in points(ink) {
     near = steps_between(at, mine)
     rival = spots.map(spot => steps_between(at, spot)).min() else Int.max_value()
