@@ -24,7 +24,7 @@ pub type Areas {
   positions: Mask,
   open: Mask,
   narrow: Mask,
-  // The ways that lead to the tips where the ball fits snugly. Each is shared out as one piece.
+  // The lanes along the middle of the snug tips. See `SnugTips.lanes`.
   lanes: Mask,
 }
   claim is_track(@positions, @ball, @paper)
@@ -38,28 +38,28 @@ pub type Areas {
     @narrow.contains(cell) == (@paper.contains(cell) and not @open.contains(cell))
   }
 
-// How far the ball has to roll for a snug corridor to be an open area.
+// How far the ball has to roll for a place with no play to be a stretch.
 const long_roll = 20
 
 pub fn Areas.new(take paper: Mask, ball: Ball) -> Areas {
   claim result.paper == old paper and result.ball == ball
 
-  // Where a slanted tip narrows to the ball's size, the pixel grid leaves stray spots where the
-  // ball just fits and can't roll out. Counting those as open areas would cut the tip off. So
-  // somewhere in an open area, the ball has to have a pixel of play both across and down, or else
-  // it has to be able to roll a long way, in a stretch that isn't part of a slender tip.
+  // The ball fits in three kinds of place. Where it has a pixel of play both across and down,
+  // that's an open area. Where it has none but can roll a long way, that's a stretch, which is
+  // either a tip or a corridor (snug.stet). The rest are cramped spots, such as the pixel grid
+  // leaves where a slanted tip narrows to the ball's size. Counting those as open areas would cut
+  // the tip off.
   fitting = ball.positions(paper)
   roomy = fitting.reached_from(fitting.interior().union(fitting.square_corners()))
-  spec all = fitting
   snug = fitting.without(roomy)
-  long = snug.reached_from(snug.one_of_each_long_part(long_roll))
-  spec stretches = long
-  proof are_tracks(all, roomy, snug, stretches, ball, paper)
-  tips = SnugTips.find(long, roomy, fitting, ball, paper)
-  corridors = if tips is some(found) { long.without(found.positions) } else { long }
-  spec kept = corridors
+  stretches = snug.reached_from(snug.one_of_each_long_part(long_roll))
+  proof are_tracks(fitting, roomy, snug, stretches, ball, paper)
+
+  tips = SnugTips.find(stretches, roomy, fitting, ball, paper)
+  spec all_stretches = stretches
+  corridors = if tips is some(found) { stretches.without(found.positions) } else { stretches }
+  proof are_open_positions(fitting, roomy, snug, all_stretches, corridors, ball, paper)
   positions = corridors.union(roomy)
-  proof has_open_positions(all, roomy, snug, stretches, kept, positions, ball, paper)
   open = ball.cover(positions)
   proof part_by_points(open, paper)
   lanes = if tips is some(found) { found.lanes(positions, open) } else { paper.blank() }

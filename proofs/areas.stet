@@ -64,24 +64,32 @@ spec fn is_the_rest(rest: Mask, whole: Mask, part: Mask) -> Bool {
   }
 }
 
-proof fn are_tracks(fitting: Mask, roomy: Mask, snug: Mask, long: Mask, ball: Ball, paper: Mask) {
+proof fn are_tracks(
+  fitting: Mask,
+  roomy: Mask,
+  snug: Mask,
+  stretches: Mask,
+  ball: Ball,
+  paper: Mask,
+) {
   require has_all_fitting(fitting, ball, paper), is_the_rest(snug, fitting, roomy)
   require roomy.is_part_of(fitting), roomy.is_sealed_in(fitting)
-  require long.is_part_of(snug), long.is_sealed_in(snug)
-  claim is_track(roomy, ball, paper) and is_track(snug, ball, paper) and is_track(long, ball, paper)
+  require stretches.is_part_of(snug), stretches.is_sealed_in(snug)
+  claim is_track(roomy, ball, paper)
+    and is_track(snug, ball, paper)
+    and is_track(stretches, ball, paper)
 
   sealed_part_is_track(snug, fitting, ball, paper)
 }
 
-// `roomy` has each position with play, and `long` has each long part of the rest. `kept` has those
-// of them that have no way in.
-proof fn has_open_positions(
+// `roomy` has each position with play, and `stretches` has each long part of the rest. `corridors`
+// has those of them that have no way in.
+proof fn are_open_positions(
   fitting: Mask,
   roomy: Mask,
   snug: Mask,
-  long: Mask,
-  kept: Mask,
-  positions: Mask,
+  stretches: Mask,
+  corridors: Mask,
   ball: Ball,
   paper: Mask,
 ) {
@@ -89,26 +97,24 @@ proof fn has_open_positions(
   require is_track(roomy, ball, paper),
     roomy.is_part_of(fitting),
     has_those_with_play(roomy, fitting)
-  require is_track(snug, ball, paper), is_track(long, ball, paper), has_long_ones(long, snug)
-  require kept.is_part_of(long),
-    kept.is_sealed_in(long),
+  require is_track(snug, ball, paper),
+    is_track(stretches, ball, paper),
+    has_long_ones(stretches, snug)
+  require corridors.is_part_of(stretches),
+    corridors.is_sealed_in(stretches),
     every at: Point {
-      if long.has_point(at) and not kept.has_point(at) { has_way_in(ball, paper, at) }
+      if stretches.has_point(at) and not corridors.has_point(at) { has_way_in(ball, paper, at) }
     }
 
-  require positions.has_same_canvas(paper),
-    every cell: Cell {
-      positions.contains(cell) == (roomy.contains(cell) or kept.contains(cell))
-    }
-
+  spec positions = corridors.union(roomy)
   claim is_track(positions, ball, paper)
   claim every at: Point {
     if is_open_position(ball, paper, at) { positions.has_point(at) }
   }
 
-  sealed_part_is_track(kept, long, ball, paper)
+  sealed_part_is_track(corridors, stretches, ball, paper)
   prove every at: Point {
-    positions.has_point(at) == (roomy.has_point(at) or kept.has_point(at))
+    positions.has_point(at) == (roomy.has_point(at) or corridors.has_point(at))
   }
 
   prove every at: Point {
@@ -126,11 +132,11 @@ proof fn has_open_positions(
       if snug.has_point(from)
           and can_roll(ball, paper, from, to)
           and (from.x - to.x >= 20 or from.y - to.y >= 20) {
-        long.has_point(from)
+        stretches.has_point(from)
       }
     }
   } by {
-    far_is_long(snug, long, ball, paper, from, to)
+    far_is_long(snug, stretches, ball, paper, from, to)
   }
 }
 
@@ -147,14 +153,14 @@ spec fn has_those_with_play(roomy: Mask, fitting: Mask) -> Bool {
   }
 }
 
-spec fn has_long_ones(long: Mask, snug: Mask) -> Bool {
+spec fn has_long_ones(stretches: Mask, snug: Mask) -> Bool {
   every a: Cell {
     every b: Cell {
       if snug.contains(a)
           and snug.contains(b)
           and snug.links(a, b)
           and snug.are_apart(a, b, long_roll) {
-        long.contains(a)
+        stretches.contains(a)
       }
     }
   }
@@ -168,12 +174,14 @@ proof fn play_is_roomy(fitting: Mask, roomy: Mask, ball: Ball, paper: Mask, at: 
   claim roomy.has_point(at)
 }
 
-proof fn far_is_long(snug: Mask, long: Mask, ball: Ball, paper: Mask, from: Point, to: Point) {
-  require is_track(snug, ball, paper), long.has_same_canvas(snug), has_long_ones(long, snug)
+proof fn far_is_long(snug: Mask, stretches: Mask, ball: Ball, paper: Mask, from: Point, to: Point) {
+  require is_track(snug, ball, paper),
+    stretches.has_same_canvas(snug),
+    has_long_ones(stretches, snug)
   require snug.has_point(from),
     can_roll(ball, paper, from, to),
     from.x - to.x >= 20 or from.y - to.y >= 20
-  claim long.has_point(from)
+  claim stretches.has_point(from)
 
   linked_can_roll(snug, ball, paper, from, to)
   cell_of_point(snug, from)

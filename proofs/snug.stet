@@ -7,9 +7,9 @@ spec fn has_only_ways(ways: Mask, ball: Ball, paper: Mask) -> Bool {
   }
 }
 
-// Whether `part` is some whole stretches of `long`, each with a way in.
-spec fn are_entered(part: Mask, long: Mask, ball: Ball, paper: Mask) -> Bool {
-  part.is_part_of(long) and part.is_sealed_in(long) and every at: Point {
+// Whether `part` is some of the `stretches`, whole, and each with a way in.
+spec fn are_entered(part: Mask, stretches: Mask, ball: Ball, paper: Mask) -> Bool {
+  part.is_part_of(stretches) and part.is_sealed_in(stretches) and every at: Point {
     if part.has_point(at) { has_way_in(ball, paper, at) }
   }
 }
@@ -68,27 +68,8 @@ proof fn link_is_a_way_in(
   }
 }
 
-proof fn lots_add_up(
-  both: Mask,
-  first: Mask,
-  second: Mask,
-  firsts: Mask,
-  others: Mask,
-  long: Mask,
-  ball: Ball,
-  paper: Mask,
-) {
-  require firsts.is_part_of(long), firsts.is_sealed_in(long), is_the_rest(others, long, firsts)
-  require are_entered(first, firsts, ball, paper), are_entered(second, others, ball, paper)
-  require both.has_same_canvas(long),
-    every cell: Cell {
-      both.contains(cell) == (first.contains(cell) or second.contains(cell))
-    }
-
-  claim are_entered(both, long, ball, paper)
-}
-
-proof fn rest_is_entered(rest: Mask, all: Mask, part: Mask, long: Mask, ball: Ball, paper: Mask) {
-  require are_entered(all, long, ball, paper), part.is_sealed_in(all), is_the_rest(rest, all, part)
-  claim are_entered(rest, long, ball, paper)
+proof fn part_is_entered(entered: Mask, part: Mask, stretches: Mask, ball: Ball, paper: Mask) {
+  require part.is_part_of(stretches), part.is_sealed_in(stretches)
+  require are_entered(entered, part, ball, paper)
+  claim are_entered(entered, stretches, ball, paper)
 }
