@@ -20,8 +20,11 @@ const hand_noise = parts_per_pixel * 3 / 2
 // It's half a diagonal, rounded up.
 const corner_to_center = parts_per_pixel * 3 / 4
 
-// This is added to the clearance along a lane, which is within 2 pixels of the ball's radius, as
-// the roomiest of the other pixels is. So lanes are taken first, and each is a chamber to the rest.
+// Each pixel of a lane counts as having this much more clearance than it does. Its real clearance
+// is at most about 2 pixels under the ball's radius, and no pixel that's shared out is more than
+// about 2 over. So a lane comes out some 4 pixels roomier than any other pixel, with two effects:
+// - It's taken first, so it's joined to the open area at its end before another can get to it.
+// - Any neck that's off the lane is far tighter than it, so `is_chamber` keeps that door shut.
 const lane_bonus = parts_per_pixel * 8
 
 // A pixel's number among those being shared out. There can be millions, so these are kept small.
@@ -35,7 +38,7 @@ pub type Basins { numbering: Numbering, rim: Mask, nodes: List<Node> }
   claim every node in @nodes { @numbering.members.contains(node.cell) }
 
 // `pockets` is the narrow paper to share out, and `rim` is the pixels of open areas that touch it.
-// `lanes` are ways through both that only the pixel grid has pinched, so no neck there is a gap.
+// `lanes` are the lanes along the middle of the snug tips. See `SnugTips.lanes`.
 pub fn Basins.new(
   take pockets: Mask,
   take rim: Mask,
@@ -133,7 +136,8 @@ fn Basins.join_neighbors(edit self, node: Id, lanes: Mask, ball: Ball) {
   for neighbor in taken[..count] { @join(node, neighbor, lanes, ball) }
 }
 
-// Two basins meet at `neck`. The lesser joins the greater, unless it's an area in its own right.
+// Two basins meet at `neck`. The lesser joins the greater, unless it's an area in its own right. A
+// neck on a lane is only a pinch of the pixel grid, so it never sets one apart.
 fn Basins.join(edit self, neck: Id, neighbor: Id, lanes: Mask, ball: Ball) {
   a = @root(neck)
   b = @root(neighbor)
