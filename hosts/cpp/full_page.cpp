@@ -1,5 +1,4 @@
-// Fills A4 pages at 600 dpi and a long strip, checks what was painted, and prints how long each fill took.
-#include <chrono>
+// Fills A4 pages at 600 dpi and a long strip, checks what was painted, and prints each fill's processor time.
 #include <ctime>
 #include <random>
 
@@ -9,22 +8,50 @@
 constexpr int width = 4961, height = 7016;
 constexpr uint32_t red = 0xffff0000;
 
-// Returns how many pixels changed, and how many gaps were closed.
-static std::pair<int64_t, size_t> timed_fill(const char *name, Canvas &canvas, int x, int y, uint32_t gap) {
+struct Timed {
+  int64_t changed;
+  size_t gaps;
+  double seconds;
+};
+
+// Clears the canvas's colors, times a call that fills them, and prints a line about it.
+template <typename Call>
+static Timed timed(const char *name, Canvas &canvas, uint32_t gap, uint32_t spread, Call call) {
   std::fill(canvas.colors.begin(), canvas.colors.end(), 0);
   bucket_Ink ink = canvas.ink_layer();
-  bucket_Click click = {x, y, gap, bucket_usual_tuck};
   bucket_Paint paint = canvas.paint(red);
-  auto start = std::chrono::steady_clock::now();
-  bucket_FilledOrProblem filled = bucket_fill(&ink, &click, canvas.color_layer(), canvas.width, &paint);
-  std::chrono::duration<double, std::milli> time = std::chrono::steady_clock::now() - start;
+  std::clock_t start = std::clock();
+  bucket_FilledOrProblem filled = call(&ink, &paint);
+  double seconds = double(std::clock() - start) / CLOCKS_PER_SEC;
   CHECK(filled.kind == bucket_FilledOrProblem_ok);
 
-  std::pair counts(filled.ok.changed, filled.ok.gaps.size);
-  std::printf("%-22s gap %10u: %5.0f ms, %8lld pixels, %zu gaps\n", name, gap, time.count(),
-              (long long)counts.first, counts.second);
+  Timed result = {filled.ok.changed, filled.ok.gaps.size, seconds};
   bucket_drop_Filled(&filled.ok);
-  return counts;
+  std::printf("%-22s gap %10u, spread %10u: %5.0f ms, %8lld pixels, %zu gaps\n", name, gap, spread,
+              1000 * seconds, (long long)result.changed, result.gaps);
+  return result;
+}
+
+// A click with the usual tuck.
+static Timed timed_click(const char *name, Canvas &canvas, int x, int y, uint32_t gap) {
+  bucket_Click click = {x, y, gap, bucket_usual_tuck};
+  return timed(name, canvas, gap, 0, [&](auto ink, auto paint) {
+    return bucket_fill(ink, &click, canvas.color_layer(), canvas.width, paint);
+  });
+}
+
+// A gesture with no tuck, which has to take under 10 s and close no gaps. With no spread it keeps colors, so
+// that that's timed too. Returns how many pixels changed.
+static int64_t timed_gesture(const char *name, Canvas &canvas, bucket_Tool tool, const Path &points, uint32_t gap,
+                             std::optional<uint32_t> spread = {}) {
+  bucket_Gesture gesture = {tool, {points.data(), points.size()}, gap, 0};
+  Timed result = timed(name, canvas, gap, spread.value_or(0), [&](auto ink, auto paint) {
+    auto colors = canvas.color_layer();
+    return spread ? bucket_fill_gesture_spreading(ink, &gesture, *spread, colors, canvas.width, paint, {})
+                  : bucket_fill_gesture(ink, &gesture, colors, canvas.width, paint, {true, 0});
+  });
+  CHECK(result.seconds < 10 && result.gaps == 0);
+  return result.changed;
 }
 
 // 20 by 30 square cells in the middle of the page, with a break of 10 pixels in every side.
@@ -49,22 +76,22 @@ static void broken_cells() {
     return count;
   };
 
-  auto [cell_pixels, cell_gaps] = timed_fill("one cell", canvas, 2000, 3000, 20);
-  CHECK(cell_gaps == 4 && 199 * 199 <= cell_pixels && cell_pixels <= 201 * 201);
-  CHECK(timed_fill("around the cells", canvas, 100, 100, 20).second == 100 && painted_in_grid() == 0);
-  CHECK(timed_fill("around the cells", canvas, 100, 100, 150).second == 100 && painted_in_grid() == 0);
-  CHECK(timed_fill("through every break", canvas, 100, 100, 10).first == int64_t(width) * height);
-  CHECK(timed_fill("no room for the ball", canvas, 2000, 3000, UINT32_MAX).second == 4);
+  Timed cell = timed_click("one cell", canvas, 2000, 3000, 20);
+  CHECK(cell.gaps == 4 && 199 * 199 <= cell.changed && cell.changed <= 201 * 201);
+  CHECK(timed_click("around the cells", canvas, 100, 100, 20).gaps == 100 && painted_in_grid() == 0);
+  CHECK(timed_click("around the cells", canvas, 100, 100, 150).gaps == 100 && painted_in_grid() == 0);
+  CHECK(timed_click("through every break", canvas, 100, 100, 10).changed == int64_t(width) * height);
+  CHECK(timed_click("no room for the ball", canvas, 2000, 3000, UINT32_MAX).gaps == 4);
 }
 
 // A line across the page, with a break of 1200 pixels.
 static void wide_break() {
   Canvas canvas(width, height);
   for (int x = 0; x < width; x++) canvas.ink[canvas.at(x, 3500)] = 2000 <= x && x < 3200 ? 0 : 255;
-  auto [pixels, gaps] = timed_fill("up to a wide break", canvas, 2500, 1500, 1201);
-  CHECK(gaps == 1 && pixels >= int64_t(width) * 3500);
+  Timed half = timed_click("up to a wide break", canvas, 2500, 1500, 1201);
+  CHECK(half.gaps == 1 && half.changed >= int64_t(width) * 3500);
   CHECK(std::count(canvas.colors.begin() + canvas.at(0, 3501), canvas.colors.end(), red) == 0);
-  CHECK(timed_fill("through a wide break", canvas, 2500, 1500, 1200).first == int64_t(width) * height);
+  CHECK(timed_click("through a wide break", canvas, 2500, 1500, 1200).changed == int64_t(width) * height);
 }
 
 static void scribbles() {
@@ -74,7 +101,7 @@ static void scribbles() {
     Spot from = {500.0 + random() % 4000, 500.0 + random() % 6000};
     canvas.stroke(from, {from.x + random() % 200 - 100, from.y + random() % 200 - 100}, 5, 2);
   }
-  for (uint32_t gap : {0, 20, 60}) CHECK(timed_fill("around scribbles", canvas, 100, 100, gap).first > 0);
+  for (uint32_t gap : {0, 20, 60}) CHECK(timed_click("around scribbles", canvas, 100, 100, gap).changed > 0);
 }
 
 static void screentone() {
@@ -82,8 +109,8 @@ static void screentone() {
   for (int y = 1000; y < 3000; y++) {
     for (int x = 0; x < width; x++) canvas.ink[canvas.at(x, y)] = x % 10 < 4 && y % 10 < 4 ? 255 : 0;
   }
-  CHECK(timed_fill("through screentone", canvas, 100, 100, 4).first == int64_t(width) * height);
-  timed_fill("up to screentone", canvas, 100, 100, 20);
+  CHECK(timed_click("through screentone", canvas, 100, 100, 4).changed == int64_t(width) * height);
+  timed_click("up to screentone", canvas, 100, 100, 20);
   CHECK(canvas.colors[canvas.at(100, 999)] == red && canvas.colors[canvas.at(100, 3000)] == 0);
 }
 
@@ -95,7 +122,8 @@ static void shaded_panel() {
       canvas.ink[canvas.at(x, y)] = x < 502 || x >= 4498 || y < 502 || y >= 6498 ? 230 : 90;
     }
   }
-  CHECK(timed_fill("around a shaded panel", canvas, 100, 100, 20).first == int64_t(width) * height - 3998 * 5998 + 4);
+  CHECK(timed_click("around a shaded panel", canvas, 100, 100, 20).changed ==
+        int64_t(width) * height - 3998 * 5998 + 4);
 }
 
 // A comb of 140 hairs, each 3,600 pixels long. It narrows from 16 pixels at its open root to under 2.
@@ -112,7 +140,7 @@ static void slender_tips() {
   }
 
   for (uint32_t gap : {3, 6, 12}) {
-    CHECK(timed_fill("into slender tips", canvas, 50, 50, gap).second == 0);
+    CHECK(timed_click("into slender tips", canvas, 50, 50, gap).gaps == 0);
     int64_t painted = 0;
     for (size_t at = 0; at < canvas.ink.size(); at++) painted += canvas.ink[at] == 0 && canvas.colors[at] == red;
     CHECK(painted == paper);
@@ -123,28 +151,7 @@ static void slender_tips() {
 static void long_strip() {
   Canvas canvas(800, 100000);
   for (int y = 0; y < canvas.height; y++) canvas.ink[canvas.at(10, y)] = y % 500 < 6 ? 0 : 255;
-  CHECK(timed_fill("a long strip", canvas, 400, 0, 20).second == 200);
-}
-
-// Makes a gesture with no tuck, which has to take under 10 s of processor time. Returns how many pixels
-// changed, and how many gaps were closed.
-static std::pair<int64_t, size_t> timed_gesture(const char *name, Canvas &canvas, bucket_Tool tool,
-                                                const Path &points, uint32_t gap) {
-  std::fill(canvas.colors.begin(), canvas.colors.end(), 0);
-  bucket_Ink ink = canvas.ink_layer();
-  bucket_Gesture gesture = {tool, {points.data(), points.size()}, gap, 0};
-  bucket_Paint paint = canvas.paint(red);
-  std::clock_t start = std::clock();
-  auto filled = bucket_fill_gesture(&ink, &gesture, canvas.color_layer(), canvas.width, &paint, {true, 0});
-  double seconds = double(std::clock() - start) / CLOCKS_PER_SEC;
-  CHECK(filled.kind == bucket_FilledOrProblem_ok);
-
-  std::pair counts(filled.ok.changed, filled.ok.gaps.size);
-  std::printf("%-22s gap %10u: %5.0f ms, %8lld pixels, %zu gaps\n", name, gap, 1000 * seconds,
-              (long long)counts.first, counts.second);
-  bucket_drop_Filled(&filled.ok);
-  CHECK(seconds < 10);
-  return counts;
+  CHECK(timed_click("a long strip", canvas, 400, 0, 20).gaps == 200);
 }
 
 // 14,100 cells, with ink in every fiftieth row and column.
@@ -154,7 +161,7 @@ static void many_cells() {
     for (int x = 0; x < width; x++) canvas.ink[canvas.at(x, y)] = x % 50 == 0 || y % 50 == 0 ? 255 : 0;
   }
 
-  const std::pair<int64_t, size_t> every_cell(33419375, 0);
+  const int64_t every_cell = 33419375;
   const Path page = {{0, 0}, {4960, 0}, {4960, 7015}, {0, 7015}};
   CHECK(timed_gesture("a lasso of every cell", canvas, bucket_Tool_lasso, page, 6) == every_cell);
 
@@ -164,7 +171,7 @@ static void many_cells() {
     zigzag.push_back({i * width / 4000, i % 2 == 0 ? bucket_max_coordinate : -bucket_max_coordinate});
   }
   CHECK(timed_gesture("a drag over every cell", canvas, bucket_Tool_drag, zigzag, 6) == every_cell);
-  CHECK(timed_gesture("a lasso that cuts each", canvas, bucket_Tool_lasso, zigzag, 6).first == 0);
+  CHECK(timed_gesture("a lasso that cuts each", canvas, bucket_Tool_lasso, zigzag, 6) == 0);
 
   // A diamond of 4,000 points, which has the cells whose four corners it has.
   Path diamond;
@@ -174,27 +181,7 @@ static void many_cells() {
     diamond.push_back({2500 + steps[side].x, 3500 + steps[side].y});
   }
   int64_t cells = 4 * (39 * 40 / 2);
-  CHECK(timed_gesture("a lasso of some cells", canvas, bucket_Tool_lasso, diamond, 20).first == cells * 49 * 49);
-}
-
-// Makes a gesture with a spread and no tuck, which has to take under 10 s of processor time. Returns how
-// many pixels changed.
-static int64_t timed_spread(const char *name, Canvas &canvas, bucket_Tool tool, const Path &points,
-                            uint32_t spread) {
-  std::fill(canvas.colors.begin(), canvas.colors.end(), 0);
-  bucket_Ink ink = canvas.ink_layer();
-  bucket_Gesture gesture = {tool, {points.data(), points.size()}, 6, 0};
-  bucket_Paint paint = canvas.paint(red);
-  std::clock_t start = std::clock();
-  auto filled = bucket_fill_gesture_spreading(&ink, &gesture, spread, canvas.color_layer(), canvas.width, &paint, {});
-  double seconds = double(std::clock() - start) / CLOCKS_PER_SEC;
-  CHECK(filled.kind == bucket_FilledOrProblem_ok && filled.ok.gaps.size == 0);
-
-  int64_t changed = filled.ok.changed;
-  std::printf("%-19s spread %10u: %5.0f ms, %8lld pixels\n", name, spread, 1000 * seconds, (long long)changed);
-  bucket_drop_Filled(&filled.ok);
-  CHECK(seconds < 10);
-  return changed;
+  CHECK(timed_gesture("a lasso of some cells", canvas, bucket_Tool_lasso, diamond, 20) == cells * 49 * 49);
 }
 
 // Cells of 40 by 40 pixels, between lines that are 10 thick.
@@ -206,14 +193,14 @@ static void spreads_under_thick_lines() {
 
   const Path page = {{0, 0}, {4960, 0}, {4960, 7015}, {0, 7015}};
   const int64_t paper = 22205366, all = int64_t(width) * height;
-  CHECK(timed_spread("every cell", canvas, bucket_Tool_lasso, page, 0) == paper);
-  CHECK(timed_spread("every cell", canvas, bucket_Tool_lasso, page, 3) == 29114947);
-  CHECK(timed_spread("every cell", canvas, bucket_Tool_lasso, page, UINT32_MAX) == all);
+  CHECK(timed_gesture("every cell", canvas, bucket_Tool_lasso, page, 6, 0) == paper);
+  CHECK(timed_gesture("every cell", canvas, bucket_Tool_lasso, page, 6, 3) == 29114947);
+  CHECK(timed_gesture("every cell", canvas, bucket_Tool_lasso, page, 6, UINT32_MAX) == all);
 
   // One cell's spread takes all the ink, and leaves the other cells but for the slivers in the last column.
   const int64_t slivers = 140 * 40 + 6;
   for (uint32_t spread : {5000u, UINT32_MAX}) {
-    CHECK(timed_spread("one cell", canvas, bucket_Tool_drag, {{2525, 3525}}, spread) ==
+    CHECK(timed_gesture("one cell", canvas, bucket_Tool_drag, {{2525, 3525}}, 6, spread) ==
           all - paper + 40 * 40 + slivers);
   }
 }
@@ -222,8 +209,8 @@ static void spreads_under_thick_lines() {
 static void spreads_along_a_strip(int across, int down) {
   Canvas canvas(across, down);
   std::fill(canvas.ink.begin() + 1, canvas.ink.end(), 255);
-  CHECK(timed_spread("a strip", canvas, bucket_Tool_drag, {{0, 0}}, 300000) == 10 * 300000 + 1);
-  CHECK(timed_spread("a strip", canvas, bucket_Tool_drag, {{0, 0}}, UINT32_MAX) == int64_t(across) * down);
+  CHECK(timed_gesture("a strip", canvas, bucket_Tool_drag, {{0, 0}}, 6, 300000) == 10 * 300000 + 1);
+  CHECK(timed_gesture("a strip", canvas, bucket_Tool_drag, {{0, 0}}, 6, UINT32_MAX) == int64_t(across) * down);
 }
 
 // The processor time that it takes to fill all of a blank canvas.
