@@ -27,7 +27,15 @@ table opacity_of(mark: u8) -> u8 {
   else => 0
 }
 
+// Whether some text has rows, all of one length.
+fn is_picture(text: Str) -> Bool {
+  rows = text.lines()
+  rows.size > 0 and rows.all(row => row.size == rows[0].size)
+}
+
 pub fn Drawing.new(picture: Str, gap: u32 = 0, tuck: u32 = 0) -> Drawing {
+  require is_picture(picture)
+
   rows = picture.lines()
   marks = rows.join("")
   clicked = marks.find('*') else 0
@@ -162,6 +170,8 @@ pub fn after_click(
   tuck: u32 = 0,
   paint: Paint = red_everywhere(),
 ) -> Text {
+  require is_picture(picture)
+
   outcome = Drawing(picture, gap, tuck).fill(paint: paint)
   var rows = List<Text>()
   for y, row in picture.lines() {
