@@ -29,34 +29,30 @@ fn Axis.of(step: Int) -> Axis {
   if step.abs() == 1 { :across } else { :down }
 }
 
-// A color is beside pale ink if its last step, along that axis, was from there to nearly solid ink.
-type Place = in_pale_ink | beside_pale_ink(Axis) | elsewhere
-
 // What a color has been through since it was last on paper.
 data Trail {
   // How many pixels of nearly solid or solid ink it has been under.
   wall: u8 = 0,
-  place: Place = :elsewhere,
+  is_in_pale_ink: Bool = false,
+  // Which way it stepped here, if that was from pale ink to nearly solid ink.
+  step_aside: Axis? = none,
 }
 
 // The trail after one more step, or none if that step is onto a highlight.
-inline fn Trail.onto(self, tone: Tone, axis: Axis) -> Trail? {
-  match tone {
-    :speck | :pale => {
-      wall = @wall - u8(@turns_along_crease(axis))
-      if wall > max_wall { return none }
-      if tone == :speck { Trail {} } else { Trail { wall, place: :in_pale_ink } }
-    }
-    :nearly_solid if @place == :in_pale_ink => Trail {
-      wall: @wall.saturating_add(1),
-      place: :beside_pale_ink(axis),
-    }
-    :nearly_solid | :solid => Trail { wall: @wall.saturating_add(1) }
+fn Trail.onto(self, tone: Tone, axis: Axis) -> Trail? {
+  is_pale = tone is :speck | :pale
+  wall = @wall - u8(is_pale and @turns_along_crease(axis))
+  if is_pale and wall > max_wall { return none }
+
+  Trail {
+    wall: if tone == :speck { 0 } else { wall.saturating_add(u8(not is_pale)) },
+    is_in_pale_ink: tone == :pale,
+    step_aside: if tone == :nearly_solid and @is_in_pale_ink { axis } else { none },
   }
 }
 
 // A slanted crease is pale pixels that touch at their corners, so a color gets from one to the next
 // by a step aside and a turn. The ink that it steps on is beside the crease, and isn't a wall.
 fn Trail.turns_along_crease(self, axis: Axis) -> Bool {
-  @place is :beside_pale_ink(step_aside) and step_aside != axis
+  @step_aside is some(step_aside) and step_aside != axis
 }

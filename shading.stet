@@ -13,14 +13,15 @@ fn shading_level(opacity: u8) -> Int { Int(opacity) + contrast - 1 }
 fn shading_by_level(ink: Mask, window: Rect, opacity: Plane) -> List<List<Cell>> {
   var middles = List.filled(solid + 1, List<Cell>())
   ink.each_in(window.grown(shading_radius), (x, y) => {
-    var level = shading_level(opacity.at(x, y))
+    var darkest = opacity.at(x, y)
     for step in 1..=shading_radius {
-      if level >= solid { break }
+      if shading_level(darkest) >= solid { return }
       across = max(opacity.at(max(x - step, 0), y), opacity.at(min(x + step, ink.width - 1), y))
       down = max(opacity.at(x, max(y - step, 0)), opacity.at(x, min(y + step, ink.height - 1)))
-      level = max(level, shading_level(max(across, down)))
+      darkest = max(darkest, max(across, down))
     }
 
+    level = shading_level(darkest)
     if level < solid { middles[level].push(ink.cell(x, y)) }
   })
 

@@ -102,12 +102,13 @@ fn Creep.start_from_shading(edit self, shading: [Cell], level: Int, depth: u32) 
   claim @follows(old self)
 
   steps_left = depth.saturating_add(shading_radius)
+  trail = Trail { is_in_pale_ink: true }
   for cell in shading {
     invariant @follows(old self)
 
     if not @unclaimed.has(cell) { continue }
     @unclaimed.remove(cell)
-    @fronts[level].push(Front { cell, steps_left, trail: Trail { place: :in_pale_ink } })
+    @fronts[level].push(Front { cell, steps_left, trail })
   }
 }
 
@@ -124,11 +125,11 @@ fn Creep.advance(edit self, level: Int, specks: Mask, opacity: Plane) {
     done += 1
     if front.steps_left == 0 { continue }
 
-    for cell in @area.neighbors(front.cell) {
+    for cell in specks.neighbors(front.cell) {
       invariant @follows(old self)
 
       if not @unclaimed.has(cell) { continue }
-      at = @area.point(cell)
+      at = specks.point(cell)
       darkness = opacity.at(at.x, at.y)
       tone = Tone.of(darkness, specks.has(cell))
       trail = front.trail.onto(tone, Axis.of(cell - front.cell)) else continue
