@@ -83,7 +83,7 @@ pub spec fn has_way_in(ball: Ball, paper: Mask, at: Point) -> Bool {
 }
 
 // An open area is anywhere that the ball fits, except for the cramped spots and the snug stretches
-// of tips that NOTES.md explains.
+// of tips that README.md explains.
 pub spec fn is_open_position(ball: Ball, paper: Mask, position: Point) -> Bool {
   any at: Point {
     can_roll(ball, paper, position, at)

@@ -209,7 +209,7 @@ pub fn Place.entrances(self, paper: Mask, size: Int) -> Set<Point> {
   reached.intersection(fitting).difference(@positions)
 }
 
-// The pixels of each open area. Those places are left out that NOTES.md lets count as tips.
+// The pixels of each open area. Those places are left out that README.md lets count as tips.
 pub fn plain_open_areas(paper: Mask, size: Int) -> List<Set<Point>> {
   plain_places(paper, size)
     .filter(place => place.has_play() or place.entrances(paper, size).is_empty())
