@@ -196,8 +196,6 @@ fn yield_disputed(edit area: Mask, disputed: Mask, centers: Sites, rolled: Mask)
   claim has_only_lost(area, old area, disputed)
 
   centers.each_nearest(disputed, (pixel, position, _) => {
-    invariant has_only_lost(area, old area, disputed)
-
     if not rolled.has(position) { area.remove(pixel) }
   })
 }

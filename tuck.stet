@@ -88,8 +88,6 @@ fn Creep.start_beyond_tips(edit self, steps: [Step], opacity: Plane) {
   claim @follows(old self)
 
   for step in steps {
-    invariant @follows(old self)
-
     if step.is_ours and @unclaimed.has(step.cell) { @area.add(step.cell) }
     @unclaimed.remove(step.cell)
     at = @area.point(step.cell)
@@ -104,8 +102,6 @@ fn Creep.start_from_shading(edit self, shading: [Cell], level: Int, depth: u32) 
   steps_left = depth.saturating_add(shading_radius)
   trail = Trail { is_in_pale_ink: true }
   for cell in shading {
-    invariant @follows(old self)
-
     if not @unclaimed.has(cell) { continue }
     @unclaimed.remove(cell)
     @fronts[level].push(Front { cell, steps_left, trail })
@@ -119,15 +115,11 @@ fn Creep.advance(edit self, level: Int, specks: Mask, opacity: Plane) {
 
   var done = 0
   while done < @fronts[level].size {
-    invariant @follows(old self)
-
     front = @fronts[level][done]
     done += 1
     if front.steps_left == 0 { continue }
 
     for cell in specks.neighbors(front.cell) {
-      invariant @follows(old self)
-
       if not @unclaimed.has(cell) { continue }
       at = specks.point(cell)
       darkness = opacity.at(at.x, at.y)

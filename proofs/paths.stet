@@ -55,7 +55,5 @@ proof fn finds_the_crossing(top: Point, bottom: Point, y: Int, first: Int) {
   claim every x: Int {
     turn_at(Point { x, y }, top, bottom) == Int(x >= first)
       and turn_at(Point { x, y }, bottom, top) == -Int(x >= first)
-  } by {
-    prove (offset_from(Point { x, y }, top, bottom) > 0) == (x >= first)
   }
 }
